@@ -105,14 +105,14 @@ pub fn Builder.clear(edit self) {
   @summary.clear()
 }
 
-// A header as it was read, which may be garbage until `matches` says otherwise. The link is the
+// A header as it was read, which may be garbage until `summary_in` accepts it. The link is the
 // checksum of the chunk or the checkpoint that comes before this one in the log. The offsets count
 // from the start of the chunk.
 pub type Header {
   pub readonly checksum: u64,
   pub readonly link: u64,
-  pub readonly summary_start: Size,
-  pub readonly summary_end: Size,
+  summary_start: Size,
+  summary_end: Size,
   seed: u64,
 }
 
@@ -131,7 +131,11 @@ pub fn Header.read(bytes: [u8]) -> Header {
 
 pub fn Header.chunk_size(self) -> Size { @summary_end.round_up(sector_size) }
 
-pub fn Header.matches(self, summary: [u8]) -> Bool { xxh.xxh64(summary, seed: @seed) == @checksum }
+// Returns the summary from bytes that start with this header, or none if either is torn or damaged.
+pub fn Header.summary_in(self, bytes: [u8]) -> [u8]? {
+  summary = try bytes.slice(@summary_start, @summary_end)
+  if xxh.xxh64(summary, seed: @seed) == @checksum { summary } else { none }
+}
 
 // The summary's checksum starts from this, so that it covers the header's other fields too.
 fn seed_of(header: [u8]) -> u64 { xxh.xxh64(header[8..header_size]) }

@@ -21,8 +21,8 @@ test "a chunk reads back as it was built" (samples: List<Sample>, link: u64) {
   checksum = builder.seal(link)
 
   header = Header.read(builder.bytes)
-  summary = builder.bytes[header.summary_start..header.summary_end]
-  expect header.checksum == checksum and header.link == link and header.matches(summary)
+  summary = header.summary_in(builder.bytes) else panic("the chunk is sound")
+  expect header.checksum == checksum and header.link == link
   expect header.chunk_size() == builder.bytes.size and builder.bytes.size % sector_size == 0
 
   entries = read_entries(summary)
@@ -33,10 +33,7 @@ test "a chunk reads back as it was built" (samples: List<Sample>, link: u64) {
   }
 }
 
-fn is_sound(bytes: [u8]) -> Bool {
-  header = Header.read(bytes)
-  bytes.slice(header.summary_start, header.summary_end) is some(summary) and header.matches(summary)
-}
+fn is_sound(bytes: [u8]) -> Bool { Header.read(bytes).summary_in(bytes) is not none }
 
 test "a changed bit in a header or a summary is noticed" {
   var builder = Builder.new()
