@@ -1,10 +1,20 @@
 // The ways in which the file system refuses a call.
 
-pub type Error = drive_too_small | not_formatted | damaged(Text)
+// Each Text is the path in question, except that `damaged` says what was found.
+pub type Error =
+  | invalid_path(Text)
+  | not_found(Text)
+  | not_a_directory(Text)
+  | drive_too_small
+  | not_formatted
+  | damaged(Text)
 
 Error is Shown {
   fn text(self) -> Text {
     match self {
+      :invalid_path(path) => "{path} has a name that's `.`, `..` or longer than 255 bytes"
+      :not_found(path) => "{path} wasn't found"
+      :not_a_directory(path) => "{path} has a file where a directory is needed"
       :drive_too_small => "the drive is too small for segments of that size"
       :not_formatted => "the drive doesn't hold this file system"
       :damaged(what) => "the disk is damaged: {what}"

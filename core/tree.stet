@@ -1,0 +1,144 @@
+// The files and directories, and where each one's inode and blocks are. All of this is kept in
+// memory. A change marks what it adds as live and what it replaces as dead, so the live entries on
+// the disk are exactly those that the tree refers to.
+
+import ./chunk { Inode, Kind, max_name_size }
+import ./error { Error }
+import ./log { Extent }
+import ./usage { Place, Usage }
+
+pub const root: u32 = 0
+
+pub type Contents = file(List<Extent>) | directory(Map<Text, u32>)
+
+// Only the root has no place, since it's never logged.
+pub data Node { parent: u32, name: Text, size: Size, place: Place?, contents: Contents }
+
+pub fn Node.kind(self) -> Kind {
+  if @contents is :file(_) { :file } else { :directory }
+}
+
+// Nodes are indexed by inode number. `vacant` has every unused number, and may have used ones.
+pub type Tree { nodes: List<Node?>, vacant: List<u32> }
+
+// A name in a directory that exists, and the inode that has that name, if one does.
+pub data Location { parent: u32, name: Str, number: u32? }
+
+pub fn Tree.new() -> Tree {
+  top = Node { parent: root, name: "", size: 0, place: none, contents: :directory(Map()) }
+  Tree { nodes: [top], vacant: [] }
+}
+
+pub fn Tree.node(self, number: u32) -> edit Node {
+  @nodes[number] else panic("the inode is in use")
+}
+
+pub fn Tree.children(self, number: u32) -> edit Map<Text, u32> {
+  if edit @node(number).contents is :directory(children) { children } else { panic("a directory") }
+}
+
+pub fn Tree.extents(self, number: u32) -> edit List<Extent> {
+  if edit @node(number).contents is :file(extents) { extents } else { panic("a file") }
+}
+
+// Follows a path from the root. Only its last name may be missing.
+pub fn Tree.locate(self, path: Str) -> Location fails Error {
+  var found = Location { parent: root, name: "", number: root }
+  for name in path.split('/') {
+    if name.is_empty() { continue }
+    if name == "." or name == ".." or name.size > max_name_size { fail :invalid_path(path) }
+    parent = found.number else fail :not_found(path)
+    :directory(children) = @node(parent).contents else fail :not_a_directory(path)
+    found = Location { parent, name, number: children.get(name) }
+  }
+
+  found
+}
+
+pub fn Tree.find(self, path: Str) -> u32 fails Error {
+  @locate(path).number else fail :not_found(path)
+}
+
+pub fn Tree.unused_number(edit self) -> u32 {
+  while @vacant.last() is some(number) {
+    if @nodes[number] is none { return number }
+    _ = @vacant.pop()
+  }
+
+  u32(@nodes.size)
+}
+
+// Adds an inode, or updates the one with its number. Any other that has its name is removed.
+pub fn Tree.put_inode(edit self, inode: Inode, place: Place, edit usage: Usage) {
+  usage.mark_live(place)
+  @make_slot(inode.number)
+  if edit @nodes[inode.number] is some(node) {
+    usage.mark_dead(node.place else panic("the root isn't logged"))
+    node.place = place
+    node.size = inode.size
+    if node.parent == inode.parent and node.name == inode.name { return }
+
+    old_parent = replace(edit node.parent, inode.parent)
+    old_name = replace(edit node.name, inode.name)
+    _ = @children(old_parent).swap_remove(old_name)
+  } else {
+    @nodes[inode.number] = new_node(inode, place)
+  }
+
+  if @children(inode.parent).put(inode.name, inode.number) is some(replaced) {
+    @discard(replaced, edit usage)
+  }
+}
+
+// Replaces or adds a file's blocks from index `first` on, and drops any past the first `count`.
+pub fn Tree.put_blocks(
+  edit self,
+  number: u32,
+  first: Size,
+  written: [Extent],
+  count: Size,
+  edit usage: Usage,
+) {
+  edit extents = @extents(number)
+  for i, extent in written {
+    usage.mark_live(extent.place)
+    if first + i == extents.size {
+      extents.push(extent)
+    } else {
+      usage.mark_dead(replace(edit extents[first + i], extent).place)
+    }
+  }
+
+  for extent in extents[count..] { usage.mark_dead(extent.place) }
+  extents.truncate(count)
+}
+
+// Removes a file or an empty directory.
+pub fn Tree.remove(edit self, number: u32, edit usage: Usage) {
+  node = @node(number)
+  _ = @children(node.parent).swap_remove(node.name)
+  @discard(number, edit usage)
+}
+
+// Forgets a node that no directory lists any more.
+fn Tree.discard(edit self, number: u32, edit usage: Usage) {
+  node = @nodes[number].take() else panic("the inode is in use")
+  usage.mark_dead(node.place else panic("the root isn't removed"))
+  if node.contents is :file(extents) {
+    for extent in extents { usage.mark_dead(extent.place) }
+  }
+
+  @vacant.push(number)
+}
+
+fn Tree.make_slot(edit self, number: u32) {
+  while @nodes.size <= number {
+    @vacant.push(u32(@nodes.size))
+    @nodes.push(none)
+  }
+}
+
+fn new_node(inode: Inode, place: Place) -> Node {
+  contents: Contents = if inode.kind == :file { :file([]) } else { :directory(Map()) }
+  Node { parent: inode.parent, name: inode.name, size: inode.size, place, contents }
+}

@@ -1,0 +1,66 @@
+// A tree whose inodes each weigh 1 and whose blocks each weigh 100, all in one segment.
+type Fixture { tree: Tree, usage: Usage }
+
+fn Fixture.new() -> Fixture {
+  var usage = Usage.new(1)
+  usage.open(0)
+  Fixture { tree: Tree.new(), usage }
+}
+
+fn Fixture.put(edit self, number: u32, parent: u32, name: Str, kind: Kind) {
+  place = @usage.add_slot(0, 1, 0)
+  @tree.put_inode(Inode { number, parent, kind, size: 0, name }, place, edit @usage)
+}
+
+// Each block's offset is its mark, to tell them apart.
+fn Fixture.put_blocks(edit self, number: u32, first: Size, marks: [u32], count: Size) {
+  written = marks.map(offset => Extent { place: @usage.add_slot(0, 100, 0), offset, checksum: 0 })
+  @tree.put_blocks(number, first, written, count, edit @usage)
+}
+
+test "a path is followed through directories" {
+  var fixture = Fixture()
+  fixture.put(1, root, "oven", :directory)
+  fixture.put(2, 1, "rye", :file)
+  tree = fixture.tree
+
+  expect tree.find(each("/oven/rye", "oven/rye", "//oven//rye/")) == 2
+  expect tree.find(each("/", "")) == root
+  expect tree.locate("/oven/new") == Location { parent: 1, name: "new", number: none }
+  expect tree.locate("/shelf/new") fails :not_found("/shelf/new")
+  expect tree.locate("/oven/rye/crumb") fails :not_a_directory(_)
+  expect tree.locate("/oven/..") fails :invalid_path(_)
+  expect tree.locate("x".repeat(255)).number is none
+  expect tree.locate("x".repeat(256)) fails :invalid_path(_)
+}
+
+test "blocks that are replaced or cut off die" {
+  var fixture = Fixture()
+  fixture.put(1, root, "rye", :file)
+  fixture.put_blocks(1, 0, [10, 11], 2)
+  fixture.put_blocks(1, 1, [21, 22], 3)
+  expect fixture.tree.extents(1).map(extent => extent.offset) == [10, 21, 22]
+  expect fixture.usage.live_bytes == 301
+  fixture.put_blocks(1, 0, [30], 1)
+  expect fixture.usage.live_bytes == 101
+}
+
+test "an inode that takes another's name removes it" {
+  var fixture = Fixture()
+  fixture.put(1, root, "draft", :file)
+  fixture.put(2, root, "final", :file)
+  fixture.put_blocks(2, 0, [10], 1)
+  fixture.put(1, root, "final", :file)
+  expect fixture.tree.children(root).keys() == ["final"] and fixture.tree.find("final") == 1
+  expect fixture.usage.live_bytes == 1
+}
+
+test "numbers that were skipped or given up are used again" {
+  var fixture = Fixture()
+  fixture.put(2, root, "b", :file)
+  expect fixture.tree.unused_number() == 1
+  fixture.put(1, root, "a", :file)
+  expect fixture.tree.unused_number() == 3
+  fixture.tree.remove(2, edit fixture.usage)
+  expect fixture.tree.unused_number() == 2 and fixture.tree.locate("b").number is none
+}
