@@ -5,6 +5,12 @@ pub type Error =
   | invalid_path(Text)
   | not_found(Text)
   | not_a_directory(Text)
+  | is_a_directory(Text)
+  | already_exists(Text)
+  | not_empty(Text)
+  | is_the_root
+  | no_space
+  | halted
   | drive_too_small
   | not_formatted
   | damaged(Text)
@@ -15,6 +21,12 @@ Error is Shown {
       :invalid_path(path) => "{path} has a name that's `.`, `..` or longer than 255 bytes"
       :not_found(path) => "{path} wasn't found"
       :not_a_directory(path) => "{path} has a file where a directory is needed"
+      :is_a_directory(path) => "{path} is a directory"
+      :already_exists(path) => "{path} already exists"
+      :not_empty(path) => "{path} isn't empty"
+      :is_the_root => "the root directory can't be removed or replaced"
+      :no_space => "the disk has no room for that"
+      :halted => "an earlier call failed partway, so the file system has to be mounted again"
       :drive_too_small => "the drive is too small for segments of that size"
       :not_formatted => "the drive doesn't hold this file system"
       :damaged(what) => "the disk is damaged: {what}"

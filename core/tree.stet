@@ -43,6 +43,8 @@ pub fn Tree.extents(self, number: u32) -> edit List<Extent> {
 
 // Follows a path from the root. Only its last name may be missing.
 pub fn Tree.locate(self, path: Str) -> Location fails Error {
+  from path
+
   var found = Location { parent: root, name: "", number: root }
   for name in path.split('/') {
     if name.is_empty() { continue }
@@ -53,10 +55,6 @@ pub fn Tree.locate(self, path: Str) -> Location fails Error {
   }
 
   found
-}
-
-pub fn Tree.find(self, path: Str) -> u32 fails Error {
-  @locate(path).number else fail :not_found(path)
 }
 
 pub fn Tree.unused_number(edit self) -> u32 {

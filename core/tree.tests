@@ -24,8 +24,8 @@ test "a path is followed through directories" {
   fixture.put(2, 1, "rye", :file)
   tree = fixture.tree
 
-  expect tree.find(each("/oven/rye", "oven/rye", "//oven//rye/")) == 2
-  expect tree.find(each("/", "")) == root
+  expect tree.locate(each("/oven/rye", "oven/rye", "//oven//rye/")).number == 2
+  expect tree.locate(each("/", "")).number == root
   expect tree.locate("/oven/new") == Location { parent: 1, name: "new", number: none }
   expect tree.locate("/shelf/new") fails :not_found("/shelf/new")
   expect tree.locate("/oven/rye/crumb") fails :not_a_directory(_)
@@ -51,7 +51,8 @@ test "an inode that takes another's name removes it" {
   fixture.put(2, root, "final", :file)
   fixture.put_blocks(2, 0, [10], 1)
   fixture.put(1, root, "final", :file)
-  expect fixture.tree.children(root).keys() == ["final"] and fixture.tree.find("final") == 1
+  expect fixture.tree.children(root).keys() == ["final"]
+    and fixture.tree.locate("final").number == 1
   expect fixture.usage.live_bytes == 1
 }
 

@@ -1,0 +1,60 @@
+// The state of a mounted file system, and the two changes that every call comes down to: putting an
+// inode with some of its blocks, and removing one. Each is logged first and then applied.
+
+import ./chunk { Block, Entry, Inode }
+import ./layout { Layout }
+import ./log { Extent, Log }
+import ./tree { Tree }
+import ./usage { Place }
+
+pub data Volume {
+  log: Log,
+  tree: Tree,
+  clock: Size = 0,  // Counts the changes since formatting, and is what ages are measured by.
+}
+
+pub fn Volume.new(layout: Layout) -> Volume { Volume { log: Log.new(layout), tree: Tree.new() } }
+
+// Returns how many bytes of the log `put` would take.
+pub fn Volume.weight_of(self, inode: Inode, contents: [u8]) -> Size {
+  blocks = contents.size.ceil_div(@log.layout.block_size())
+  Entry.inode(inode).weight() + blocks * chunk.block_entry_size + contents.size
+}
+
+// Saves an inode, and `contents` as its blocks from index `first` on.
+pub fn Volume.put(edit self, inode: Inode, first: Size, contents: [u8]) {
+  var extents = List<Extent>()
+  for bytes in contents.chunks(@log.layout.block_size()) {
+    block = Block {
+      inode: inode.number,
+      index: u32(first + extents.size),
+      size: u16(bytes.size),
+      checksum: chunk.block_checksum(bytes),
+    }
+
+    extents.push(@log.add_block(:hot, block, bytes, @clock))
+  }
+
+  place = @log.add_inode(:hot, inode, @clock)
+  @apply_put(inode, place, first, extents)
+}
+
+pub fn Volume.remove(edit self, number: u32) {
+  @log.add_removal(number)
+  @apply_removal(number)
+}
+
+pub fn Volume.apply_put(edit self, inode: Inode, place: Place, first: Size, extents: [Extent]) {
+  @tree.put_inode(inode, place, edit @log.usage)
+  if inode.kind == :file {
+    count = inode.size.ceil_div(@log.layout.block_size())
+    @tree.put_blocks(inode.number, first, extents, count, edit @log.usage)
+  }
+
+  @clock += 1
+}
+
+pub fn Volume.apply_removal(edit self, number: u32) {
+  @tree.remove(number, edit @log.usage)
+  @clock += 1
+}
