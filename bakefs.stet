@@ -5,9 +5,11 @@
 
 pub module
 
+import ./core/checkpoint
 import ./core/chunk { Entry, Inode }
 import ./core/error
 import ./core/layout { Layout }
+import ./core/recovery
 import ./core/tree { Location, root }
 import ./core/volume { Volume }
 import ./drive { Drive, PowerCut }
@@ -30,8 +32,15 @@ pub fn FileSystem.format(segment_size: SegmentSize = 256 << 10) -> FileSystem fa
     uses Drive {
   plan = Layout.plan(Drive.sector_count(), segment_size)
   plan.erase_drive()
-  plan.save()
-  FileSystem { volume: Volume.new(plan) }
+  var volume = Volume.new(plan)
+  checkpoint.save(edit volume)
+  plan.save()  // This comes last, so a drive that's half formatted doesn't mount.
+  FileSystem { volume }
+}
+
+// Opens the file system that's on the drive. Stop using any other that's open on it.
+pub fn FileSystem.mount() -> FileSystem fails Error | PowerCut uses Drive {
+  FileSystem { volume: recovery.recover(Layout.load()) }
 }
 
 // Makes a file, or replaces its contents. The new ones need room beside the old.
@@ -80,6 +89,11 @@ pub fn FileSystem.info(self, path: Str) -> Info? fails Error {
 // Once this returns, every change so far survives a power cut.
 pub fn FileSystem.sync(edit self) fails Error | PowerCut uses Drive {
   @change((edit volume) => volume.log.flush())
+}
+
+// Syncs, and leaves the next mount nothing to roll forward. Checkpoints are also taken as needed.
+pub fn FileSystem.checkpoint(edit self) fails Error | PowerCut uses Drive {
+  @change((edit volume) => checkpoint.save(edit volume))
 }
 
 pub fn FileSystem.space(self) -> Space {

@@ -1,5 +1,5 @@
 import random
-import ./drive { PowerCut, SimDisk }
+import ./drive { PowerCut, SimDisk, sector_size }
 
 with Drive = SimDisk.new(128 << 10)
 
@@ -71,3 +71,60 @@ test "after the drive fails, nothing is answered from memory" {
 test "a drive with too few segments can't be formatted" {
   expect FileSystem.format() fails Error.drive_too_small
 }
+
+fn spoil_sector(sector: Size) {
+  Drive.write(sector, noise(sector_size))
+  Drive.flush()
+}
+
+// Has a directory, a file of several segments and an empty one, and has had others.
+fn stocked() -> FileSystem {
+  var fs = small()
+  fs.make_directory("/oven")
+  fs.write("/oven/rye", "stale")
+  fs.write("/bun", noise(9000))
+  fs.write("/oven/rye", noise(20_000))
+  fs.write("/empty", "")
+  fs.remove("/bun")
+  fs
+}
+
+fn expect_stock(fs: FileSystem) {
+  expect fs.list("/") == ["empty", "oven"] and fs.list("/oven") == ["rye"]
+  expect fs.read("/oven/rye") == noise(20_000) and fs.read("/empty").is_empty()
+}
+
+test "mounting restores a checkpoint" {
+  var fs = stocked()
+  fs.checkpoint()
+  Drive.restart(:everything)
+  mounted = FileSystem.mount()
+  expect_stock(mounted)
+  expect mounted.space() == fs.space()
+  expect mounted.volume.log.usage == fs.volume.log.usage
+}
+
+test "either copy of the checkpoint is enough, and mounting mends the other" {
+  var fs = stocked()
+  fs.checkpoint()
+  first = each(0, 1)
+  spoil_sector(fs.volume.log.layout.checkpoint_sector(first))
+  expect_stock(FileSystem.mount())
+  spoil_sector(fs.volume.log.layout.checkpoint_sector(1 - first))
+  expect_stock(FileSystem.mount())
+}
+
+test "a disk that has lost both checkpoints or a summary doesn't mount" {
+  var fs = stocked()
+  fs.checkpoint()
+  plan = fs.volume.log.layout
+  if each(true, false) {
+    for copy_number in 0..2 { spoil_sector(plan.checkpoint_sector(copy_number)) }
+  } else {
+    spoil_sector(plan.sector_of(0, 0))
+  }
+
+  expect FileSystem.mount() fails Error.damaged(_)
+}
+
+test "a blank drive doesn't mount" { expect FileSystem.mount() fails Error.not_formatted }

@@ -19,8 +19,8 @@ pub const max_block_size = 4096
 
 // A checkpoint has a header, and for each segment a record and one bit for each slot. Nothing that
 // has a slot takes fewer than 16 bytes of its segment.
-pub const checkpoint_header_size = 36
-pub const segment_record_size = 21
+pub const checkpoint_header_size = 40
+const segment_record_size = 17
 const bytes_per_bitmap_byte = 16 * 8
 
 pub type Layout {

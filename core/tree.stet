@@ -2,7 +2,7 @@
 // memory. A change marks what it adds as live and what it replaces as dead, so the live entries on
 // the disk are exactly those that the tree refers to.
 
-import ./chunk { Inode, Kind, max_name_size }
+import ./chunk { Block, Inode, Kind, max_name_size }
 import ./error { Error }
 import ./log { Extent }
 import ./usage { Place, Usage }
@@ -127,6 +127,42 @@ fn Tree.discard(edit self, number: u32, edit usage: Usage) {
   }
 
   @vacant.push(number)
+}
+
+// Adds an inode that a checkpoint has, whose parent may not have been seen yet.
+pub fn Tree.restore_inode(edit self, inode: Inode, place: Place) fails Error {
+  @make_slot(inode.number)
+  if @nodes[inode.number] is not none { fail :damaged("two inodes have the same number") }
+  @nodes[inode.number] = new_node(inode, place)
+}
+
+// Once every inode is restored, lists each in its directory and gives each file its blocks.
+pub fn Tree.finish_restoring(edit self, take blocks: List<(Block, Extent)>) fails Error {
+  for number in 1..@nodes.size {
+    node = @nodes[number] else continue
+    if @kind_of(node.parent) != :directory { fail :damaged("an inode has no directory") }
+    if @children(node.parent).put(node.name, u32(number)) is not none {
+      fail :damaged("two inodes have the same name")
+    }
+  }
+
+  blocks.sort_by_int(((block, _)) => block.index)
+  for (block, extent) in blocks {
+    if @kind_of(block.inode) != :file { fail :damaged("a block has no file") }
+    edit extents = @extents(block.inode)
+    if extents.size != block.index { fail :damaged("a file's blocks have a gap") }
+    extents.push(extent)
+  }
+
+  for slot in @nodes {
+    if slot is some(node) and node.contents is :file(extents) {
+      if extents.sum(Extent.size) != node.size { fail :damaged("a file's size is wrong") }
+    }
+  }
+}
+
+fn Tree.kind_of(self, number: u32) -> Kind? {
+  if @nodes.get(number) is some(some(node)) { node.kind() } else { none }
 }
 
 fn Tree.make_slot(edit self, number: u32) {

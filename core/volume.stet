@@ -10,7 +10,9 @@ import ./usage { Place }
 pub data Volume {
   log: Log,
   tree: Tree,
-  clock: Size = 0,  // Counts the changes since formatting, and is what ages are measured by.
+  clock: Size = 0,         // Counts the changes since formatting, and is what ages are measured by.
+  serial: Size = 0,        // The number of the last checkpoint.
+  trusted_copy: Size = 0,  // One of the checkpoint's copies that's known to have that number.
 }
 
 pub fn Volume.new(layout: Layout) -> Volume { Volume { log: Log.new(layout), tree: Tree.new() } }
