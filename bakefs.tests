@@ -128,3 +128,51 @@ test "a disk that has lost both checkpoints or a summary doesn't mount" {
 }
 
 test "a blank drive doesn't mount" { expect FileSystem.mount() fails Error.not_formatted }
+
+test "mounting rolls forward over what was synced after the checkpoint" {
+  var fs = stocked()
+  fs.sync()
+  Drive.restart(:everything)
+  mounted = FileSystem.mount()
+  expect_stock(mounted)
+  expect mounted.space() == fs.space() and mounted.volume.clock == fs.volume.clock
+}
+
+test "a write that's cut off after some of its segments leaves the old contents" {
+  var fs = stocked()
+  fs.sync()
+  Drive.cut_power_after(each(0..3))
+  expect fs.write("/oven/rye", noise(30_000, seed: 1)) fails PowerCut {}
+  Drive.restart(:nothing)
+  expect_stock(FileSystem.mount())
+  expect FileSystem.mount().space() == fs.space()
+}
+
+// Syncs three files, each in a chunk of two sectors, and returns where the second chunk starts.
+fn sync_three(edit fs: FileSystem) -> Size {
+  for name in ["a", "b", "c"] {
+    fs.write(name, noise(600))
+    fs.sync()
+  }
+
+  fs.volume.log.layout.sector_of(0, 2 * sector_size)
+}
+
+test "a torn chunk is discarded with all that follows it, and none of that comes back" {
+  var fs = small()
+  spoil_sector(sync_three(edit fs) + each(0, 1))
+  var mounted = FileSystem.mount()
+  expect mounted.list("/") == ["a"]
+
+  // This is the torn chunk again, in the same place, and the old third one is still after it.
+  mounted.write("b", noise(600))
+  mounted.sync()
+  expect FileSystem.mount().list("/") == ["a", "b"]
+}
+
+test "formatting leaves nothing of an earlier log to roll forward" {
+  var fs = small()
+  _ = sync_three(edit fs)
+  _ = small()
+  expect FileSystem.mount().list("/").is_empty()
+}

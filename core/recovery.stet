@@ -1,7 +1,8 @@
-// Mounting: rebuilds what's kept in memory from the last good checkpoint.
+// Mounting: rebuilds what's kept in memory from the last good checkpoint and the log after it.
 
+import ../drive { Drive, sector_size }
 import ./checkpoint { Checkpoint }
-import ./chunk { Block }
+import ./chunk { Block, Header }
 import ./error { Error }
 import ./layout { Layout }
 import ./log { Extent, Log }
@@ -11,6 +12,10 @@ import ./volume { Volume }
 
 pub fn recover(layout: Layout) -> Volume {
   var volume = restore(layout, checkpoint.load(layout))
+  roll_forward(edit volume)
+
+  // New chunks will link to this checkpoint. Without it, one of them could turn out the same as a
+  // chunk that was torn, and bring the discarded ones after that back into the log.
   checkpoint.save(edit volume)
   volume
 }
@@ -52,4 +57,66 @@ fn restore(layout: Layout, saved: Checkpoint) -> Volume {
 
   volume.log.link = saved.checksum
   volume
+}
+
+// Applies the changes in each chunk that follows the checkpoint, up to the first that's torn. A
+// change's blocks wait for its inode, so one that was cut off leaves only dead blocks.
+fn roll_forward(edit volume: Volume) {
+  var waiting = List<Extent>(), first = 0
+  while find_next_chunk(edit volume.log) is some(bytes) {
+    header = Header.read(bytes)
+    segment = volume.log.segment_of(:hot)
+    start = volume.log.usage.segments[segment].end
+    summary = header.summary_in(bytes) else panic("the chunk is whole")
+    for (entry, offset) in chunk.read_entries(summary) {
+      match entry {
+        :block(block) => {
+          if waiting.is_empty() { first = block.index }
+          place = volume.log.usage.add_slot(segment, entry.weight(), volume.clock)
+          waiting.push(Extent { place, offset: u32(start + offset), checksum: block.checksum })
+        }
+        :inode(inode) => {
+          place = volume.log.usage.add_slot(segment, entry.weight(), volume.clock)
+          volume.apply_put(inode, place, first, waiting)
+          waiting.clear()
+        }
+        :removal(number) => volume.apply_removal(number)
+      }
+    }
+
+    volume.log.usage.advance(segment, bytes.size)
+    volume.log.link = header.checksum
+  }
+}
+
+// The log goes on either where it ended or in the next free segment. Segments are only freed by a
+// checkpoint, and the cleaner only takes them just before one, so that's the one the writer chose.
+fn find_next_chunk(edit so_far: Log) -> List<u8>? {
+  current = so_far.segment_of(:hot)
+  end = so_far.usage.segments[current].end
+  if read_whole_chunk(so_far.layout, current, end, so_far.link) is some(bytes) { return bytes }
+
+  next = try so_far.usage.next_free(current)
+  bytes = try read_whole_chunk(so_far.layout, next, 0, so_far.link)
+  so_far.move_to(:hot, next)
+  bytes
+}
+
+// Returns the chunk at an offset, if it has this link and every part of it reached the disk.
+fn read_whole_chunk(layout: Layout, segment: Size, offset: Size, link: u64) -> List<u8>? {
+  if offset == layout.segment_size { return none }
+  sector = layout.sector_of(segment, offset)
+  var bytes = List.filled(sector_size, u8(0))
+  Drive.read(sector, edit bytes)
+  header = Header.read(bytes)
+  if header.link != link or header.chunk_size() > layout.segment_size - offset { return none }
+
+  bytes.grow_to(header.chunk_size(), 0)
+  if bytes.size > sector_size { Drive.read(sector + 1, edit bytes[sector_size..]) }
+  for (entry, at) in chunk.read_entries(try header.summary_in(bytes)) {
+    :block(block) = entry else continue
+    if chunk.block_checksum(bytes[at..at + block.size]) != block.checksum { return none }
+  }
+
+  bytes
 }
