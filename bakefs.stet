@@ -7,6 +7,7 @@ pub module
 
 import ./core/checkpoint
 import ./core/chunk { Entry, Inode }
+import ./core/cleaner
 import ./core/error
 import ./core/layout { Layout }
 import ./core/recovery
@@ -17,6 +18,7 @@ import ./drive { Drive, PowerCut }
 pub type Error = error.Error
 pub type Kind = chunk.Kind
 pub type SegmentSize = layout.SegmentSize
+pub type Stats = volume.Stats
 
 // A directory's size is 0.
 pub data Info { kind: Kind, size: Size }
@@ -69,7 +71,10 @@ pub fn FileSystem.make_directory(edit self, path: Str) fails Error | PowerCut us
 pub fn FileSystem.remove(edit self, path: Str) fails Error | PowerCut uses Drive {
   number = @find(path)
   @check_removable(number, path)
-  @change((edit volume) => volume.remove(number))
+  @change((edit volume) => {
+    cleaner.make_room(edit volume, Entry.removal(number).weight())
+    volume.remove(number)
+  })
 }
 
 // Returns the names in a directory, sorted by their bytes.
@@ -91,7 +96,7 @@ pub fn FileSystem.sync(edit self) fails Error | PowerCut uses Drive {
   @change((edit volume) => volume.log.flush())
 }
 
-// Syncs, and leaves the next mount nothing to roll forward. Checkpoints are also taken as needed.
+// Syncs, and leaves the next mount nothing to roll forward. Cleaning takes checkpoints too.
 pub fn FileSystem.checkpoint(edit self) fails Error | PowerCut uses Drive {
   @change((edit volume) => checkpoint.save(edit volume))
 }
@@ -99,6 +104,8 @@ pub fn FileSystem.checkpoint(edit self) fails Error | PowerCut uses Drive {
 pub fn FileSystem.space(self) -> Space {
   Space { used: @volume.log.usage.live_bytes, capacity: @volume.log.layout.capacity() }
 }
+
+pub fn FileSystem.stats(self) -> Stats { @volume.stats }
 
 fn FileSystem.locate(self, path: Str) -> Location {
   from path
@@ -125,7 +132,10 @@ fn FileSystem.put(edit self, inode: Inode, first: Size, contents: [u8]) {
   weight = @volume.weight_of(inode, contents)
   space = @space()
   if weight > space.capacity - space.used { fail Error.no_space }
-  @change((edit volume) => volume.put(inode, first, contents))
+  @change((edit volume) => {
+    cleaner.make_room(edit volume, weight)
+    volume.put(inode, first, contents)
+  })
 }
 
 // Runs work that writes to the drive. If that fails partway, what's in memory may no longer match

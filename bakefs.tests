@@ -176,3 +176,117 @@ test "formatting leaves nothing of an earlier log to roll forward" {
   _ = small()
   expect FileSystem.mount().list("/").is_empty()
 }
+
+// Writes the disk over several times, with files that are soon replaced.
+fn churn(edit fs: FileSystem) {
+  for n in 0..1500 { fs.write("/busy{n % 5}", noise(300, seed: n)) }
+  for n in 0..5 { fs.remove("/busy{n}") }
+}
+
+// Forces the cleaner to pack what's live, with a file that needs nearly all of the other space.
+fn squeeze(edit fs: FileSystem) {
+  fs.write("/filler", noise((fs.space().capacity - fs.space().used) * 96 / 100))
+  fs.remove("/filler")
+}
+
+// Leaves a little live data in every segment that it fills.
+fn scatter_audit_files(edit fs: FileSystem) {
+  for n in 0..40 {
+    fs.write("/audit{n}", noise(300, seed: n))
+    for _ in 0..5 { fs.write("/busy", noise(300)) }
+  }
+}
+
+test "segments in which everything has died are reused with no copying" {
+  var fs = stocked()
+  churn(edit fs)
+  expect fs.stats().recopied_bytes == 0 and fs.stats().logged_bytes > 3 * (128 << 10)
+  expect_stock(fs)
+  fs.sync()
+  Drive.restart(:everything)
+  expect_stock(FileSystem.mount())
+}
+
+test "long-lived files are gathered apart from busy ones, and then left alone" {
+  var fs = small()
+  scatter_audit_files(edit fs)
+  expect segments_of_audit_files(fs).size >= 10
+  squeeze(edit fs)
+  audit_segments = segments_of_audit_files(fs)
+  expect audit_segments.size <= 4
+
+  recopied = fs.stats().recopied_bytes
+  churn(edit fs)
+  fs.write("/new", "x")
+  expect fs.stats().recopied_bytes == recopied and not audit_segments.has(segment_of(fs, "/new"))
+}
+
+test "files that were moved read back, before and after a power cut" {
+  var fs = small()
+  scatter_audit_files(edit fs)
+  squeeze(edit fs)
+  expect fs.stats().recopied_bytes > 30 * 300
+  for n in 0..40 { expect fs.read("/audit{n}") == noise(300, seed: n) }
+
+  Drive.restart(:everything)
+  mounted = FileSystem.mount()
+  for n in 0..40 { expect mounted.read("/audit{n}") == noise(300, seed: n) }
+}
+
+fn segments_of_audit_files(fs: FileSystem) -> Set<u32> {
+  Set.of(List.filled_by(40, n => segment_of(fs, "/audit{n}")))
+}
+
+fn segment_of(fs: FileSystem, path: Str) -> u32 {
+  fs.volume.tree.extents(fs.find(path))[0].place.segment
+}
+
+test "a damaged block is still reported after it's been moved" {
+  var fs = small()
+  fs.write("/rye", noise(2000))
+  fs.sync()
+  spoil_sector(fs.volume.log.layout.sector_of(0, sector_size))
+  scatter_audit_files(edit fs)
+  squeeze(edit fs)
+  expect segment_of(fs, "/rye") != 0
+  expect fs.read("/rye") fails Error.damaged(_)
+}
+
+// The sizes give the most entries for the checkpoint to describe, and the widest gaps at the ends
+// of segments. Syncs add the most padding.
+test "a full disk goes on working for as long as files are removed" {
+  var fs = small(), rng = random.new(1), count = 0
+  contents = noise(each(1, 512, 5000))
+  should_sync = each(true, false)
+  loop {
+    fs.write("/{count}", contents) catch Error.no_space { break }
+    count += 1
+  }
+
+  expect fs.space().capacity - fs.space().used < contents.size + 200
+  for _ in 0..300 {
+    path = "/{rng.below(count)}"
+    fs.remove(path)
+    fs.write(path, contents)
+    if should_sync { fs.sync() }
+  }
+
+  fs.sync()
+  var mounted = FileSystem.mount()
+  for n in 0..count {
+    expect mounted.read("/{n}") == contents
+    mounted.remove("/{n}")
+  }
+
+  expect mounted.space().used == 0
+}
+
+test "one file can take the whole capacity, on a disk that's been used" {
+  var fs = small()
+  churn(edit fs)
+  room = fs.space().capacity - 18 - 1
+  size = room - 15 * room.ceil_div(512 + 15)
+  expect fs.write("/a", noise(size + 1)) fails Error.no_space
+  fs.write("/a", noise(size))
+  expect fs.space().used == fs.space().capacity and fs.read("/a") == noise(size)
+}

@@ -36,6 +36,7 @@ pub fn save(edit volume: Volume) {
   write_copy(volume.log.layout, volume.trusted_copy, bytes)
   volume.log.link = bytes.load_le64(0)
   volume.log.usage.free_dead()
+  volume.stats.checkpoints += 1
 }
 
 fn write_copy(layout: Layout, copy_number: Size, bytes: [u8]) {

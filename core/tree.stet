@@ -111,6 +111,12 @@ pub fn Tree.put_blocks(
   extents.truncate(count)
 }
 
+// Points a file at a new copy of one of its blocks.
+pub fn Tree.move_block(edit self, block: Block, to: Extent, edit usage: Usage) {
+  usage.mark_live(to.place)
+  usage.mark_dead(replace(edit @extents(block.inode)[block.index], to).place)
+}
+
 // Removes a file or an empty directory.
 pub fn Tree.remove(edit self, number: u32, edit usage: Usage) {
   node = @node(number)

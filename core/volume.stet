@@ -7,9 +7,18 @@ import ./log { Extent, Log }
 import ./tree { Tree }
 import ./usage { Place }
 
+// What's been done since mounting. Both counts of bytes include inodes and summaries' entries.
+pub data Stats {
+  logged_bytes: Size = 0,     // What the caller's changes added to the log.
+  recopied_bytes: Size = 0,   // What the cleaner moved.
+  segments_copied: Size = 0,  // This leaves out those that were freed with nothing to move.
+  checkpoints: Size = 0,
+}
+
 pub data Volume {
   log: Log,
   tree: Tree,
+  stats: Stats = Stats {},
   clock: Size = 0,         // Counts the changes since formatting, and is what ages are measured by.
   serial: Size = 0,        // The number of the last checkpoint.
   trusted_copy: Size = 0,  // One of the checkpoint's copies that's known to have that number.
@@ -39,11 +48,13 @@ pub fn Volume.put(edit self, inode: Inode, first: Size, contents: [u8]) {
 
   place = @log.add_inode(:hot, inode, @clock)
   @apply_put(inode, place, first, extents)
+  @stats.logged_bytes += @weight_of(inode, contents)
 }
 
 pub fn Volume.remove(edit self, number: u32) {
   @log.add_removal(number)
   @apply_removal(number)
+  @stats.logged_bytes += Entry.removal(number).weight()
 }
 
 pub fn Volume.apply_put(edit self, inode: Inode, place: Place, first: Size, extents: [Extent]) {
