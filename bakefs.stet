@@ -53,10 +53,45 @@ pub fn FileSystem.write(edit self, path: Str, contents: [u8]) fails Error | Powe
   @put(Inode { number, parent, kind: :file, size: contents.size, name }, 0, contents)
 }
 
+// Writes over part of a file, which grows if that goes past its end. A gap isn't allowed.
+pub fn FileSystem.write_at(edit self, path: Str, offset: Size, bytes: [u8]) fails Error | PowerCut
+    uses Drive {
+  number = @find_file(path)
+  node = @volume.tree.node(number)
+  if offset > node.size { fail Error.past_the_end(path) }
+  if bytes.is_empty() { return }
+
+  // Blocks are written whole, so the ones at each end keep what they had outside the range.
+  block_size = @volume.log.layout.block_size()
+  end = offset + bytes.size
+  var blocks = @volume.read(number, offset - offset % block_size, offset)
+  blocks.extend(bytes)
+  if end < node.size {
+    blocks.append(@volume.read(number, end, min(end.round_up(block_size), node.size)))
+  }
+
+  Location { parent, name, .. } = @locate(path)
+  inode = Inode { number, parent, kind: :file, size: max(node.size, end), name }
+  @put(inode, offset / block_size, blocks)
+}
+
+// Adds to the end of a file, and makes the file if there's none.
+pub fn FileSystem.append(edit self, path: Str, bytes: [u8]) fails Error | PowerCut uses Drive {
+  if @info(path) is some(info) { @write_at(path, info.size, bytes) } else { @write(path, bytes) }
+}
+
 pub fn FileSystem.read(self, path: Str) -> List<u8> fails Error | PowerCut uses Drive {
-  number = @find(path)
-  @check_kind(number, :file, path)
-  @volume.log.read(@volume.tree.extents(number))
+  number = @find_file(path)
+  @volume.read(number, 0, @volume.tree.node(number).size)
+}
+
+// Reads `count` bytes, or fewer if the file ends first.
+pub fn FileSystem.read_at(self, path: Str, offset: Size, count: Size) -> List<u8>
+    fails Error | PowerCut uses Drive {
+  number = @find_file(path)
+  size = @volume.tree.node(number).size
+  if offset > size { fail Error.past_the_end(path) }
+  @volume.read(number, offset, min(offset + count, size))
 }
 
 // Makes a directory in one that exists.
@@ -75,6 +110,25 @@ pub fn FileSystem.remove(edit self, path: Str) fails Error | PowerCut uses Drive
     cleaner.make_room(edit volume, Entry.removal(number).weight())
     volume.remove(number)
   })
+}
+
+// Moves a file or a directory. In the same step it replaces a file with a file, or an empty
+// directory with a directory.
+pub fn FileSystem.rename(edit self, path: Str, new_path: Str) fails Error | PowerCut uses Drive {
+  number = @find(path)
+  Location { parent, name, number: existing } = @locate(new_path)
+  if number == root { fail Error.is_the_root }
+  if existing == number { return }
+  if @volume.tree.is_within(parent, number) { fail Error.inside_itself(path) }
+
+  node = @volume.tree.node(number)
+  if existing is some(replaced) {
+    @check_kind(replaced, node.kind(), new_path)
+    @check_removable(replaced, new_path)
+  }
+
+  inode = Inode { number, parent, kind: node.kind(), size: node.size, name }
+  @put(inode, 0, [])
 }
 
 // Returns the names in a directory, sorted by their bytes.
@@ -115,6 +169,12 @@ fn FileSystem.locate(self, path: Str) -> Location {
 }
 
 fn FileSystem.find(self, path: Str) -> u32 { @locate(path).number else fail Error.not_found(path) }
+
+fn FileSystem.find_file(self, path: Str) -> u32 {
+  number = @find(path)
+  @check_kind(number, :file, path)
+  number
+}
 
 fn FileSystem.check_kind(self, number: u32, kind: Kind, path: Str) {
   if @volume.tree.node(number).kind() == kind { return }

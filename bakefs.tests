@@ -290,3 +290,48 @@ test "one file can take the whole capacity, on a disk that's been used" {
   fs.write("/a", noise(size))
   expect fs.space().used == fs.space().capacity and fs.read("/a") == noise(size)
 }
+
+test "part of a file can be written and read, wherever the blocks end" {
+  var fs = small()
+  before = noise(1300)
+  offset = each(0, 1, 511, 512, 1024, 1299, 1300)
+  bytes = noise(each(0, 1, 512, 1500), seed: 1)
+  fs.write("/rye", before)
+  fs.write_at("/rye", offset, bytes)
+  expect fs.read("/rye") == before[..offset] + bytes + before[min(offset + bytes.size, 1300)..]
+  expect fs.read_at("/rye", offset, bytes.size) == bytes
+}
+
+test "an offset can be at the end of a file, but not past it" {
+  var fs = small()
+  fs.append("/rye", "cr")
+  fs.append("/rye", "ust")
+  expect fs.read_at("/rye", 3, 99) == "st".bytes and fs.read_at("/rye", 5, 99).is_empty()
+  expect fs.read_at("/rye", 6, 1) fails Error.past_the_end("/rye")
+  expect fs.write_at("/rye", 6, "x") fails Error.past_the_end("/rye")
+}
+
+test "renaming moves a whole directory, or replaces a file, and copies no blocks" {
+  var fs = stocked()
+  logged = fs.stats().logged_bytes
+  fs.rename("/oven", "/shelf")
+  fs.rename("/shelf/rye", "/empty")
+  fs.rename("/empty", "//empty")
+  expect fs.stats().logged_bytes - logged == 2 * (18 + 5)
+
+  fs.sync()
+  mounted = FileSystem.mount()
+  expect mounted.list("/") == ["empty", "shelf"] and mounted.list("/shelf").is_empty()
+  expect mounted.read("/empty") == noise(20_000)
+}
+
+test "a rename that would lose or strand something is refused" {
+  var fs = stocked()
+  fs.make_directory("/shelf")
+  expect fs.rename("/oven", "/oven/rack") fails Error.inside_itself("/oven")
+  expect fs.rename("/shelf", "/oven") fails Error.not_empty("/oven")
+  expect fs.rename("/shelf", "/empty") fails Error.not_a_directory("/empty")
+  expect fs.rename("/empty", "/shelf") fails Error.is_a_directory("/shelf")
+  expect fs.rename("/", "/top") fails Error.is_the_root
+  expect fs.rename("/shelf", "/") fails Error.is_the_root
+}

@@ -8,6 +8,8 @@ pub type Error =
   | is_a_directory(Text)
   | already_exists(Text)
   | not_empty(Text)
+  | past_the_end(Text)
+  | inside_itself(Text)
   | is_the_root
   | no_space
   | halted
@@ -24,7 +26,9 @@ Error is Shown {
       :is_a_directory(path) => "{path} is a directory"
       :already_exists(path) => "{path} already exists"
       :not_empty(path) => "{path} isn't empty"
-      :is_the_root => "the root directory can't be removed or replaced"
+      :past_the_end(path) => "the offset is past the end of {path}"
+      :inside_itself(path) => "{path} can't be moved inside itself"
+      :is_the_root => "the root directory can't be moved, removed or replaced"
       :no_space => "the disk has no room for that"
       :halted => "an earlier call failed partway, so the file system has to be mounted again"
       :drive_too_small => "the drive is too small for segments of that size"

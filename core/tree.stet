@@ -57,6 +57,13 @@ pub fn Tree.locate(self, path: Str) -> Location fails Error {
   found
 }
 
+// Says whether a directory is the given inode, or is somewhere below it.
+pub fn Tree.is_within(self, directory: u32, ancestor: u32) -> Bool {
+  var number = directory
+  while number != ancestor and number != root { number = @node(number).parent }
+  number == ancestor
+}
+
 pub fn Tree.unused_number(edit self) -> u32 {
   while @vacant.last() is some(number) {
     if @nodes[number] is none { return number }

@@ -26,6 +26,19 @@ pub data Volume {
 
 pub fn Volume.new(layout: Layout) -> Volume { Volume { log: Log.new(layout), tree: Tree.new() } }
 
+// Returns a file's bytes from `start` up to `end`, and reads only the blocks that hold them.
+pub fn Volume.read(self, number: u32, start: Size, end: Size) -> List<u8> {
+  require start <= end <= @tree.node(number).size
+
+  if start == end { return [] }
+  block_size = @log.layout.block_size()
+  first = start / block_size
+  var bytes = @log.read(@tree.extents(number)[first..end.ceil_div(block_size)])
+  bytes.truncate(end - first * block_size)
+  bytes.remove_range(0, start - first * block_size)
+  bytes
+}
+
 // Returns how many bytes of the log `put` would take.
 pub fn Volume.weight_of(self, inode: Inode, contents: [u8]) -> Size {
   blocks = contents.size.ceil_div(@log.layout.block_size())
