@@ -335,3 +335,37 @@ test "a rename that would lose or strand something is refused" {
   expect fs.rename("/", "/top") fails Error.is_the_root
   expect fs.rename("/shelf", "/") fails Error.is_the_root
 }
+
+// Mounts a copy of the disk on which every free segment has been overwritten.
+fn mount_without_free_segments(fs: FileSystem, take disk: SimDisk) -> List<List<u8>> {
+  plan = fs.volume.log.layout
+  disk.restart(:everything)
+  with Drive = edit disk {
+    for number, segment in fs.volume.log.usage.segments {
+      if segment.state == :free { Drive.write(plan.sector_of(number, 0), [u8(255); 8192]) }
+    }
+
+    mounted = FileSystem.mount()
+    mounted.list("/").map(name => mounted.read(name))
+  }
+}
+
+test "neither a live file nor a recovery needs anything in a free segment" {
+  var disk = SimDisk.new(80 << 10), rng = random.new(1)
+  var fs = with Drive = edit disk { small() }
+  var files = List.filled_by(20, n => noise(1200, seed: n))
+  for n, contents in files {
+    with Drive = edit disk { fs.write("/{n.zero_pad(2)}", contents) }
+  }
+
+  for _ in 0..200 {
+    with Drive = edit disk { fs.sync() }
+    synced = copy files
+    n = rng.below(20)
+    files[n] = rng.bytes(1200)
+    with Drive = edit disk { fs.write("/{n.zero_pad(2)}", files[n]) }
+    expect mount_without_free_segments(fs, disk) == synced
+  }
+
+  expect fs.stats().segments_copied > 20
+}

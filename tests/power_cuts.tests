@@ -1,0 +1,117 @@
+import bakefs { Error, FileSystem }
+import random
+import ../drive { Drive, Loss, PowerCut, SimDisk }
+import ./model { Model, Step, everything_in, perform, random_step, segment_size }
+
+// What the caller was told is safe, and the steps that were begun after that.
+type Promise { synced: Model, later: List<Step> = [] }
+
+fn new_disk(size: Size) -> (SimDisk, Promise) {
+  var disk = SimDisk.new(size)
+  capacity = with Drive = edit disk { FileSystem.format(segment_size).space().capacity }
+  disk.reset_traffic()
+  (disk, Promise { synced: Model { capacity } })
+}
+
+fn Promise.work(edit self, edit fs: FileSystem, steps: [Step]) {
+  for step in steps {
+    @later.push(step)
+    _ = perform(edit fs, step)
+    if step is :sync | :checkpoint {
+      for done in @later.take() { _ = @synced.apply(done) }
+    }
+  }
+}
+
+// Expects all that was synced, and then some whole steps in order. From then on that's promised
+// too.
+fn Promise.check(edit self, fs: FileSystem) {
+  found = everything_in(fs)
+  for step in @later.take() {
+    if @synced.items == found { break }
+    _ = @synced.apply(step)
+  }
+
+  expect found == @synced.items
+  expect fs.space().used == @synced.used()
+}
+
+// Mounts, checks and works, until the power goes. Returns false if it never does.
+fn Promise.run_shift(edit self, edit disk: SimDisk, steps: [Step]) -> Bool {
+  with Drive = edit disk {
+    var fs = FileSystem.mount()
+    @check(fs)
+    @work(edit fs, steps)
+  } catch PowerCut(_) {
+    return true
+  }
+
+  false
+}
+
+fn random_steps(count: Size, edit rng: random.Rng) -> List<Step> {
+  List.filled_by(count, _ => random_step(edit rng))
+}
+
+test "what was synced survives a power cut at every write and flush" {
+  set_time_limit(120s)
+  var rng = random.new(each(1, 2))
+  steps = random_steps(600, edit rng)
+  (blank, nothing_yet) = new_disk(each(64 << 10, 100 << 10))
+
+  var uncut = copy blank
+  with Drive = edit uncut {
+    var fs = FileSystem.mount()
+    for step in steps { _ = perform(edit fs, step) }
+    expect fs.stats().segments_copied >= 10
+  }
+
+  for cut in 0..uncut.traffic.writes + uncut.traffic.flushes {
+    var disk = copy blank, promise = copy nothing_yet
+    disk.cut_power_after(cut)
+    expect promise.run_shift(edit disk, steps)
+
+    losses: List<Loss> =
+      [:nothing, :everything] + List.filled_by(4, n => Loss.at_random(4 * cut + n))
+    for loss in losses {
+      var restarted = copy disk, owed = copy promise
+      restarted.restart(loss)
+      expect not owed.run_shift(edit restarted, [])
+    }
+  }
+}
+
+// Half of the cuts come within the few writes that mounting makes. Sometimes only the program
+// stops, which leaves writes in the cache for the next cut to lose.
+test "one disk survives cut after cut" (seed: u32) {
+  set_time_limit(120s)
+  var rng = random.new(seed)
+  (blank, nothing_yet) = new_disk((44 << 10) + rng.below(80 << 10))
+  var disk = blank, promise = nothing_yet
+  for _ in 0..25 {
+    disk.cut_power_after(rng.below(if rng.chance(0.5) { 7 } else { 80 }))
+    was_cut = promise.run_shift(edit disk, random_steps(rng.below(80), edit rng))
+    if was_cut or rng.chance(0.5) { disk.restart(:at_random(rng.below(1 << 30))) }
+  }
+
+  disk.restart(:everything)
+  expect not promise.run_shift(edit disk, [])
+}
+
+test "a format that's cut off leaves the old file system, an empty one or none" {
+  (blank, _) = new_disk(64 << 10)
+  var disk = blank
+  with Drive = edit disk {
+    var fs = FileSystem.mount()
+    fs.write("/rye", "crust")
+    fs.sync()
+  }
+
+  disk.cut_power_after(each(0..25))
+  with Drive = edit disk { expect FileSystem.format(segment_size) fails PowerCut {} }
+  disk.restart(:at_random(each(0..8)))
+  with Drive = edit disk {
+    fs = FileSystem.mount() catch Error.not_formatted { return }
+    expect fs.list("/").is_empty() or fs.read("/rye") == "crust".bytes
+  }
+}
