@@ -369,3 +369,13 @@ test "neither a live file nor a recovery needs anything in a free segment" {
 
   expect fs.stats().segments_copied > 20
 }
+
+test "a power cut while mounting can't tear the only good checkpoint" {
+  var fs = stocked()
+  fs.checkpoint()
+  spoil_sector(fs.volume.log.layout.checkpoint_sector(each(0, 1)))
+  Drive.cut_power_after(each(0..5))
+  expect FileSystem.mount() fails PowerCut {}
+  Drive.restart(:at_random(each(0..40)))
+  expect_stock(FileSystem.mount())
+}
