@@ -59,6 +59,8 @@ pub fn Log.add_block(
   contents: [u8],
   written_at: Size,
 ) -> Extent {
+  require contents.size == block.size, 0 < contents.size <= @layout.block_size()
+
   offset = @append(stream, :block(block), contents)
   place = @usage.add_slot(@segment_of(stream), Entry.block(block).weight(), written_at)
   Extent { place, offset: u32(offset), checksum: block.checksum }
@@ -166,6 +168,8 @@ pub fn read_segment(layout: Layout, segment: Size, end: Size) -> List<u8> {
 
 // Returns the entries that have slots, in the order of those, each with its offset in the segment.
 pub fn slots_in(segment: [u8]) -> List<(Entry, Size)> fails Error {
+  require segment.size % sector_size == 0
+
   var slots = List<(Entry, Size)>(), at = 0
   while at < segment.size {
     bytes = segment[at..]
