@@ -12,8 +12,12 @@ import ./core/error
 import ./core/layout { Layout }
 import ./core/recovery
 import ./core/tree { Location, root }
+import ./core/usage { Usage }
 import ./core/volume { Volume }
 import ./drive { Drive, PowerCut }
+
+// Only a checkpoint frees segments.
+claim never uses Usage.free_dead except [checkpoint.save]
 
 pub type Error = error.Error
 pub type Kind = chunk.Kind
@@ -147,6 +151,10 @@ pub fn FileSystem.info(self, path: Str) -> Info? fails Error {
 
 // Once this returns, every change so far survives a power cut.
 pub fn FileSystem.sync(edit self) fails Error | PowerCut uses Drive {
+  claim if succeeds {
+    Drive.flush returned _ and after Drive.write(_, _) returned _ { Drive.flush returned _ }
+  }
+
   @change((edit volume) => volume.log.flush())
 }
 

@@ -10,13 +10,15 @@ import cursor { Cursor }
 import xxh
 import ../drive { Drive, sector_size }
 import ./error { Error }
-import ./layout { Layout, checkpoint_header_size }
+import ./layout { CopyNumber, Layout, checkpoint_header_size }
+import ./log { Log }
+import ./usage { Usage }
 import ./volume { Volume }
 
 pub data SavedSegment { end: Size, written_at: Size, slot_count: Size, live_slots: List<u8> }
 
 pub data Checkpoint {
-  copy_number: Size,
+  copy_number: CopyNumber,
   checksum: u64,
   serial: Size,
   clock: Size,
@@ -27,6 +29,11 @@ pub data Checkpoint {
 
 // Writes a checkpoint, and then frees the segments that it doesn't need.
 pub fn save(edit volume: Volume) {
+  claim before write_copy(_, _, _) { Log.flush returned _ }
+  claim before Usage.free_dead(_) {
+    write_copy(copy_number: 0) returned _ and write_copy(copy_number: 1) returned _
+  }
+
   volume.log.flush()
   volume.serial += 1
   bytes = encode(volume)
@@ -39,8 +46,11 @@ pub fn save(edit volume: Volume) {
   volume.stats.checkpoints += 1
 }
 
-fn write_copy(layout: Layout, copy_number: Size, bytes: [u8]) {
+fn write_copy(layout: Layout, copy_number: CopyNumber, bytes: [u8]) {
   require bytes.size <= layout.checkpoint_sectors * sector_size
+  claim if succeeds {
+    Drive.write returned _ and after Drive.write(_, _) returned _ { Drive.flush returned _ }
+  }
 
   Drive.write(layout.checkpoint_sector(copy_number), bytes)
   Drive.flush()
@@ -75,7 +85,7 @@ pub fn load(layout: Layout) -> Checkpoint {
   whole.max_by(found => found.serial) else fail Error.damaged("neither checkpoint is whole")
 }
 
-fn load_copy(layout: Layout, copy_number: Size) -> Checkpoint? {
+fn load_copy(layout: Layout, copy_number: CopyNumber) -> Checkpoint? {
   var bytes = List.filled(layout.checkpoint_sectors * sector_size, u8(0))
   Drive.read(layout.checkpoint_sector(copy_number), edit bytes)
   checksum = bytes.load_le64(0)

@@ -15,7 +15,9 @@ const magic = "bakefs01"
 // cleaning. In a larger one, offsets would come too near the end of their 32 bits.
 pub type SegmentSize = Int where 8192 <= it <= 1 << 30 and it % sector_size == 0
 
-pub const max_block_size = 4096
+pub type CopyNumber = Int where 0 <= it <= 1
+
+const max_block_size = 4096
 
 // A checkpoint has a header, and for each segment a record and one bit for each slot. Nothing that
 // has a slot takes fewer than 16 bytes of its segment.
@@ -49,13 +51,13 @@ pub fn Layout.plan(sector_count: Size, segment_size: SegmentSize) -> Layout fail
 // A file is cut into blocks of this size. Its last block takes only the bytes that it needs.
 pub fn Layout.block_size(self) -> Size { min(max_block_size, @segment_size / 16) }
 
-pub fn Layout.checkpoint_sector(self, copy_number: Size) -> Size {
+pub fn Layout.checkpoint_sector(self, copy_number: CopyNumber) -> Size {
   1 + copy_number * @checkpoint_sectors
 }
 
 // Returns the sector that holds a byte of a segment.
 pub fn Layout.sector_of(self, segment: Size, offset: Size) -> Size {
-  @checkpoint_sector(2) + (segment * @segment_size + offset) / sector_size
+  1 + 2 * @checkpoint_sectors + (segment * @segment_size + offset) / sector_size
 }
 
 // The free segments that only the cleaner may use.
