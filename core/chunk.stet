@@ -17,7 +17,7 @@ pub const header_size = 24
 pub const max_name_size = 255
 pub const block_entry_size = 15
 pub const inode_entry_size = 18  // The name comes on top of this.
-const removal_entry_size = 5
+pub const removal_entry_size = 5
 
 const block_tag: u8 = 1
 const file_tag: u8 = 2

@@ -31,6 +31,7 @@ pub type Layout {
   pub readonly segment_count: Size,
   pub readonly checkpoint_sectors: Size,
 }
+  claim @segment_count > held_back(@segment_count)
 
 // Fits as many segments as it can on a drive.
 pub fn Layout.plan(sector_count: Size, segment_size: SegmentSize) -> Layout fails Error {

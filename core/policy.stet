@@ -1,9 +1,9 @@
 // Decides when to clean, and which segments.
 
 import ../drive { sector_size }
-import ./chunk { block_entry_size, header_size }
+import ./chunk { block_entry_size, header_size, removal_entry_size }
 import ./layout { Layout }
-import ./usage { Segment }
+import ./usage { Segment, Usage }
 
 // The most that moving on to a new segment wastes: a header, and a gap too small for a block.
 fn waste_per_segment(layout: Layout) -> Size {
@@ -24,6 +24,10 @@ pub fn free_segments_needed(layout: Layout, weight: Size) -> Size {
 
 // Cleaning such a segment always frees more than it takes.
 pub fn is_worth_cleaning(layout: Layout, segment: Segment) -> Bool {
+  claim if result {
+    segment.state == :closed and segment.live_bytes < layout.segment_size
+  }
+
   segment.state == :closed and segment.live_bytes + copying_overhead(layout) <= layout.segment_size
 }
 
@@ -45,6 +49,14 @@ pub fn choose_victims(
   free_count: Size,
   clock: Size,
 ) -> List<Size> {
+  claim every number in result {
+    number < segments.size and is_worth_cleaning(layout, segments[number])
+  }
+
+  claim if free_count > 0 and segments.any(segment => is_worth_cleaning(layout, segment)) {
+    result.size > 0
+  }
+
   var victims = List<Size>()
   for number, segment in segments {
     if is_worth_cleaning(layout, segment) { victims.push(number) }
@@ -60,4 +72,40 @@ pub fn choose_victims(
   }
 
   victims
+}
+
+// The disk can't jam. While a change that fits the capacity is short of free segments, there's one
+// that's worth cleaning. So there is for a removal, which doesn't have to fit.
+pub proof fn some_segment_is_worth_cleaning(layout: Layout, usage: Usage, weight: Size) {
+  require usage.segments.size == layout.segment_count
+  require usage.segments.count(segment => segment.state == :open) == 2
+  require usage.live_bytes + weight <= layout.capacity()
+    or (weight == removal_entry_size and usage.live_bytes <= layout.capacity())
+  require usage.free_count < free_segments_needed(layout, weight)
+  claim usage.segments.any(segment => is_worth_cleaning(layout, segment))
+
+  // Otherwise each closed segment would hold more than its share, and together they'd hold too
+  // much.
+  share = layout.share_per_segment()
+  if not usage.segments.any(segment => is_worth_cleaning(layout, segment)) {
+    prove share + copying_overhead(layout) <= layout.segment_size
+    closed_hold_at_least(usage.segments, share + 1)
+    closed = layout.segment_count - usage.free_count - 2
+    prove usage.live_bytes >= closed * (share + 1)
+    opened = free_segments_needed(layout, weight) - layout.reserve()
+    prove (opened - 1) * share <= weight
+  }
+}
+
+proof fn closed_hold_at_least(segments: [Segment], least: Int) {
+  require every segment in segments {
+    if segment.state == :closed { segment.live_bytes >= least }
+  }
+
+  spec others = segments.count(segment => segment.state == :free)
+    + segments.count(segment => segment.state == :open)
+
+  claim segments.sum(segment => segment.live_bytes) >= (segments.size - others) * least
+
+  if segments.size > 0 { closed_hold_at_least(segments[..segments.size - 1], least) }
 }
