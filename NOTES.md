@@ -10,3 +10,11 @@
 4. No segment is reused while a live file or a possible recovery still needs it.
 5. The disk never jams. A change that fits is accepted, and I can always remove a file, however full the disk is.
 6. A change that's refused changes nothing.
+
+## Other rules
+- A path always starts from the root, and extra slashes are ignored. A name has at most 255 bytes, and can't be `.` or `..`.
+- Files have no gaps, so an offset past the end is refused.
+- A change needs room for what it writes beside what it replaces. So a full disk can refuse a rename, or a write that would make a file smaller.
+- Once a change has failed partway, every call on files fails with `halted` until the disk is mounted again.
+- Mounting writes a checkpoint, and starts the counts in `stats` from zero.
+- A damaged block fails only the calls that read it. A damaged summary in a segment that's in use fails the mount, or halts the file system when the cleaner reaches it. There's no repair tool.

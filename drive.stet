@@ -56,7 +56,8 @@ pub fn SimDisk.new(size: Size) -> SimDisk {
 // Lets this many more writes and flushes succeed, and cuts the power during the next.
 pub fn SimDisk.cut_power_after(edit self, steps: Size) { @steps_until_cut = steps }
 
-// Cuts the power, if it's still on, and turns it on again.
+// Cuts the power, if it's still on, and turns it on again. A file system that was open can't tell,
+// so drop it and mount again.
 pub fn SimDisk.restart(edit self, loss: Loss) {
   match loss {
     :nothing => @overwritten.clear()
