@@ -1,0 +1,17 @@
+// The load that the package is tuned on, at full size.
+
+import ../bench/load { Shift }
+
+data Missed { goal: Text }
+
+fn demand(is_met: Bool, goal: Str) {
+  if not is_met { fail Missed { goal } }
+}
+
+fn main() {
+  report = load.run(Shift {})
+  Console.print("{report}")
+  demand(report.files_left == 120_000, "every audit file and waiting file reads back")
+  demand(report.bytes_left == 22_548_695, "they have all of their readings")
+  demand(report.stats.recopied_bytes < report.stats.logged_bytes / 30, "little is recopied")
+}
