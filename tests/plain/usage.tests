@@ -1,0 +1,118 @@
+// Tracks which segments are in use, and which of the entries in each are still live.
+
+// A segment is open while it's being filled. It stays closed after everything in it has died, since
+// a recovery may need it, until a checkpoint that doesn't is on the disk.
+pub type State = free | open | closed
+
+pub data Segment {
+  state: State = :free,
+  end: Size = 0,         // How many bytes have been written to the drive.
+  written_at: Size = 0,  // The age of its youngest data, on a clock that counts changes.
+  live_bytes: Size = 0,
+  slot_count: Size = 0,
+  live_slots: List<u8> = [],  // One bit for each slot.
+}
+
+// Where a block or an inode is. A segment's slots number those in the order of its summaries.
+pub data Place { segment: u32, slot: u32, weight: u16 }
+
+pub type Usage {
+  pub readonly segments: List<Segment>,
+  pub readonly free_count: Size,
+  pub readonly live_bytes: Size,
+}
+
+pub fn Usage.new(segment_count: Size) -> Usage {
+  Usage {
+    segments: List.filled(segment_count, Segment {}),
+    free_count: segment_count,
+    live_bytes: 0,
+  }
+}
+
+// Returns the nearest free segment after the given one, going around at the end of the disk.
+// Rolling forward finds the log's next segment by asking the same question.
+pub fn Usage.next_free(self, after: Size) -> Size? {
+  require after < @segments.size
+
+  for number in after..@segments.size {
+    if @segments[number].state == :free { return number }
+  }
+
+  for number in 0..after {
+    if @segments[number].state == :free { return number }
+  }
+
+  none
+}
+
+pub fn Usage.open(edit self, number: Size) {
+  require @segments[number].state == :free
+
+  @segments[number] = Segment { state: :open }
+  @free_count -= 1
+}
+
+pub fn Usage.close(edit self, number: Size) {
+  require @segments[number].state == :open
+
+  @segments[number].state = :closed
+}
+
+// Records that a chunk was written at the end of a segment.
+pub fn Usage.advance(edit self, number: Size, size: Size) {
+  require @segments[number].state == :open
+
+  @segments[number].end += size
+}
+
+// Gives a new entry its place. It's dead until it's marked live.
+pub fn Usage.add_slot(edit self, number: Size, weight: Size, written_at: Size) -> Place {
+  require @segments[number].state == :open
+
+  edit segment = @segments[number]
+  slot = segment.slot_count
+  if slot % 8 == 0 { segment.live_slots.push(0) }
+  segment.slot_count += 1
+  segment.written_at = max(segment.written_at, written_at)
+  Place { segment: u32(number), slot: u32(slot), weight: u16(weight) }
+}
+
+pub fn has_slot(bitmap: [u8], slot: Size) -> Bool { (bitmap[slot / 8] & bit_of(slot)) != 0 }
+
+fn bit_of(slot: Size) -> u8 { u8(1) << (slot % 8) }
+
+pub fn Usage.is_live(self, segment: Size, slot: Size) -> Bool {
+  has_slot(@segments[segment].live_slots, slot)
+}
+
+pub fn Usage.mark_live(edit self, place: Place) {
+  require @segments[place.segment].state != :free, not @is_live(place.segment, place.slot)
+
+  edit segment = @segments[place.segment]
+  segment.live_slots[place.slot / 8] |= bit_of(place.slot)
+  segment.live_bytes += place.weight
+  @live_bytes += place.weight
+}
+
+pub fn Usage.mark_dead(edit self, place: Place) {
+  require @is_live(place.segment, place.slot)
+
+  edit segment = @segments[place.segment]
+  segment.live_slots[place.slot / 8] &= ~bit_of(place.slot)
+  segment.live_bytes -= place.weight
+  @live_bytes -= place.weight
+}
+
+pub fn Segment.is_dead(self) -> Bool { @state == :closed and @live_bytes == 0 }
+
+// Frees the segments that hold nothing live. Only call this once a checkpoint that leaves them out
+// is safely on the disk.
+pub fn Usage.free_dead(edit self) {
+  for number in 0..@segments.size {
+    if @segments[number].is_dead() {
+      @segments[number] = Segment {}
+      @free_count += 1
+    }
+  }
+}
