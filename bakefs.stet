@@ -51,7 +51,7 @@ pub fn FileSystem.mount() -> FileSystem fails Error | PowerCut uses Drive {
 
 // Makes a file, or replaces its contents. The new ones need room beside the old.
 pub fn FileSystem.write(edit self, path: Str, contents: [u8]) fails Error | PowerCut uses Drive {
-  Location { parent, name, number: existing } = @locate(path)
+  Location { parent, name, number: existing, .. } = @locate(path)
   if existing is some(found) { @check_kind(found, :file, path) }
   number = existing else @volume.tree.unused_number()
   @put(Inode { number, parent, kind: :file, size: contents.size, name }, 0, contents)
@@ -61,8 +61,8 @@ pub fn FileSystem.write(edit self, path: Str, contents: [u8]) fails Error | Powe
 pub fn FileSystem.write_at(edit self, path: Str, offset: Size, bytes: [u8]) fails Error | PowerCut
     uses Drive {
   number = @find_file(path)
-  node = @volume.tree.node(number)
-  if offset > node.size { fail Error.past_the_end(path) }
+  size = @volume.tree.size(number)
+  if offset > size { fail Error.past_the_end(path) }
   if bytes.is_empty() { return }
 
   // Blocks are written whole, so the ones at each end keep what they had outside the range.
@@ -70,12 +70,12 @@ pub fn FileSystem.write_at(edit self, path: Str, offset: Size, bytes: [u8]) fail
   end = offset + bytes.size
   var blocks = @volume.read(number, offset - offset % block_size, offset)
   blocks.extend(bytes)
-  if end < node.size {
-    blocks.append(@volume.read(number, end, min(end.round_up(block_size), node.size)))
+  if end < size {
+    blocks.append(@volume.read(number, end, min(end.round_up(block_size), size)))
   }
 
   Location { parent, name, .. } = @locate(path)
-  inode = Inode { number, parent, kind: :file, size: max(node.size, end), name }
+  inode = Inode { number, parent, kind: :file, size: max(size, end), name }
   @put(inode, offset / block_size, blocks)
 }
 
@@ -86,21 +86,21 @@ pub fn FileSystem.append(edit self, path: Str, bytes: [u8]) fails Error | PowerC
 
 pub fn FileSystem.read(self, path: Str) -> List<u8> fails Error | PowerCut uses Drive {
   number = @find_file(path)
-  @volume.read(number, 0, @volume.tree.node(number).size)
+  @volume.read(number, 0, @volume.tree.size(number))
 }
 
 // Reads `count` bytes, or fewer if the file ends first.
 pub fn FileSystem.read_at(self, path: Str, offset: Size, count: Size) -> List<u8>
     fails Error | PowerCut uses Drive {
   number = @find_file(path)
-  size = @volume.tree.node(number).size
+  size = @volume.tree.size(number)
   if offset > size { fail Error.past_the_end(path) }
   @volume.read(number, offset, min(offset + count, size))
 }
 
 // Makes a directory in one that exists.
 pub fn FileSystem.make_directory(edit self, path: Str) fails Error | PowerCut uses Drive {
-  Location { parent, name, number: existing } = @locate(path)
+  Location { parent, name, number: existing, .. } = @locate(path)
   if existing is not none { fail Error.already_exists(path) }
   number = @volume.tree.unused_number()
   @put(Inode { number, parent, kind: :directory, size: 0, name }, 0, [])
@@ -120,18 +120,18 @@ pub fn FileSystem.remove(edit self, path: Str) fails Error | PowerCut uses Drive
 // directory with a directory.
 pub fn FileSystem.rename(edit self, path: Str, new_path: Str) fails Error | PowerCut uses Drive {
   number = @find(path)
-  Location { parent, name, number: existing } = @locate(new_path)
+  Location { parent, name, number: existing, .. } = @locate(new_path)
   if number == root { fail Error.is_the_root }
   if existing == number { return }
   if @volume.tree.is_within(parent, number) { fail Error.inside_itself(path) }
 
-  node = @volume.tree.node(number)
+  kind = @volume.tree.kind(number)
   if existing is some(replaced) {
-    @check_kind(replaced, node.kind(), new_path)
+    @check_kind(replaced, kind, new_path)
     @check_removable(replaced, new_path)
   }
 
-  inode = Inode { number, parent, kind: node.kind(), size: node.size, name }
+  inode = Inode { number, parent, kind, size: @volume.tree.size(number), name }
   @put(inode, 0, [])
 }
 
@@ -139,14 +139,13 @@ pub fn FileSystem.rename(edit self, path: Str, new_path: Str) fails Error | Powe
 pub fn FileSystem.list(self, path: Str) -> List<Text> fails Error {
   number = @find(path)
   @check_kind(number, :directory, path)
-  @volume.tree.children(number).keys().sorted()
+  @volume.tree.list(number)
 }
 
 // Describes a file or a directory, or returns none if the path leads to neither.
 pub fn FileSystem.info(self, path: Str) -> Info? fails Error {
   number = @find(path) catch Error.not_found(_) | Error.not_a_directory(_) { return none }
-  node = @volume.tree.node(number)
-  Info { kind: node.kind(), size: node.size }
+  Info { kind: @volume.tree.kind(number), size: @volume.tree.size(number) }
 }
 
 // Once this returns, every change so far survives a power cut.
@@ -185,15 +184,13 @@ fn FileSystem.find_file(self, path: Str) -> u32 {
 }
 
 fn FileSystem.check_kind(self, number: u32, kind: Kind, path: Str) {
-  if @volume.tree.node(number).kind() == kind { return }
+  if @volume.tree.kind(number) == kind { return }
   fail if kind == :file { Error.is_a_directory(path) } else { Error.not_a_directory(path) }
 }
 
 fn FileSystem.check_removable(self, number: u32, path: Str) {
   if number == root { fail Error.is_the_root }
-  if @volume.tree.node(number).contents is :directory(children) and not children.is_empty() {
-    fail Error.not_empty(path)
-  }
+  if @volume.tree.has_children(number) { fail Error.not_empty(path) }
 }
 
 fn FileSystem.put(edit self, inode: Inode, first: Size, contents: [u8]) {

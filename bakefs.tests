@@ -238,7 +238,7 @@ fn segments_of_audit_files(fs: FileSystem) -> Set<u32> {
 }
 
 fn segment_of(fs: FileSystem, path: Str) -> u32 {
-  fs.volume.tree.extents(fs.find(path))[0].place.segment
+  fs.volume.tree.extent(fs.find(path), 0).place.segment
 }
 
 test "a damaged block is still reported after it's been moved" {

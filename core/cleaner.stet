@@ -39,7 +39,7 @@ fn evacuate(edit volume: Volume, number: Size) {
     match entry {
       :block(block) => {
         extent = volume.log.add_block(:cold, block, bytes[offset..offset + block.size], written_at)
-        volume.tree.move_block(block, extent, edit volume.log.usage)
+        volume.tree.put_block(block.inode, block.index, extent, edit volume.log.usage)
       }
       :inode(inode) => {
         place = volume.log.add_inode(:cold, inode, written_at)

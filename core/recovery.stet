@@ -2,11 +2,11 @@
 
 import ../drive { Drive, sector_size }
 import ./checkpoint { Checkpoint }
-import ./chunk { Block, Header }
+import ./chunk { Header }
 import ./error { Error }
 import ./layout { Layout }
 import ./log { Extent, Log }
-import ./tree { Tree }
+import ./tree { Restorer }
 import ./usage { Usage, has_slot }
 import ./volume { Volume }
 
@@ -22,7 +22,7 @@ pub fn recover(layout: Layout) -> Volume {
 
 // Reads the summaries of the checkpoint's segments, and builds the tree from their live entries.
 fn restore(layout: Layout, saved: Checkpoint) -> Volume {
-  var usage = Usage.new(layout.segment_count), tree = Tree.new(), blocks = List<(Block, Extent)>()
+  var usage = Usage.new(layout.segment_count), restorer = Restorer.new()
   for number, record in saved.segments {
     segment = record else continue
     bytes = log.read_segment(layout, number, segment.end)
@@ -36,8 +36,8 @@ fn restore(layout: Layout, saved: Checkpoint) -> Volume {
       usage.mark_live(place)
       match entry {
         :block(block) =>
-          blocks.push((block, Extent { place, offset: u32(offset), checksum: block.checksum }))
-        :inode(inode) => tree.restore_inode(inode, place)
+          restorer.add_block(block, Extent { place, offset: u32(offset), checksum: block.checksum })
+        :inode(inode) => restorer.add_inode(inode, place)
         :removal(_) => panic("a removal has no slot")
       }
     }
@@ -46,10 +46,9 @@ fn restore(layout: Layout, saved: Checkpoint) -> Volume {
     if number != saved.hot and number != saved.cold { usage.close(number) }
   }
 
-  tree.finish_restoring(blocks)
   var volume = Volume {
     log: Log.resume(layout, usage, saved.hot, saved.cold),
-    tree,
+    tree: restorer.finish(),
     clock: saved.clock,
     serial: saved.serial,
     trusted_copy: saved.copy_number,

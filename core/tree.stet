@@ -2,56 +2,129 @@
 // memory. A change marks what it adds as live and what it replaces as dead, so the live entries on
 // the disk are exactly those that the tree refers to.
 
-import ./chunk { Block, Inode, Kind, max_name_size }
+import ./chunk { Block, Inode, Kind, inode_entry_size, max_name_size }
+import ./directory { Directory }
 import ./error { Error }
 import ./log { Extent }
+import ./name { Key, Names, no_name }
+import ./pool { Pool }
 import ./usage { Place, Usage }
 
 pub const root: u32 = 0
 
-pub type Contents = file(List<Extent>) | directory(Map<Text, u32>)
+// One block's extent is laid out flat, which packs it beside the tag. The last two cases have an
+// index into a pool.
+type Contents =
+  | unused
+  | no_blocks
+  | one_block(weight: u16, segment: u32, slot: u32, offset: u32, checksum: u32)
+  | many_blocks(u32)
+  | children(u32)
 
-// Only the root has no place, since it's never logged.
-pub data Node { parent: u32, name: Text, size: Size, place: Place?, contents: Contents }
+inline fn one_block(extent: Extent) -> Contents {
+  place = extent.place
+  :one_block(place.weight, place.segment, place.slot, extent.offset, extent.checksum)
+}
 
-pub fn Node.kind(self) -> Kind {
-  if @contents is :file(_) { :file } else { :directory }
+inline fn Contents.only_extent(self) -> Extent? {
+  :one_block(weight, segment, slot, offset, checksum) = self else return none
+  Extent { place: Place { segment, slot, weight }, offset, checksum }
+}
+
+// A node takes 48 bytes, and for a tiny file with a short name that's all. The segment and the slot
+// are its inode's, and mean nothing for the root, which is never logged.
+type Node {
+  name: Key = no_name,
+  parent: u32 = root,
+  segment: u32 = 0,
+  slot: u32 = 0,
+  contents: Contents = :unused,
+}
+
+inline fn Node.place(self) -> Place {
+  Place { segment: @segment, slot: @slot, weight: u16(inode_entry_size + @name.size()) }
 }
 
 // Nodes are indexed by inode number. `vacant` has every unused number, and may have used ones.
-pub type Tree { nodes: List<Node?>, vacant: List<u32> }
+pub type Tree {
+  nodes: List<Node>,
+  vacant: List<u32>,
+  names: Names,
+  directories: Pool<Directory>,
+  block_lists: Pool<List<Extent>>,
+}
 
 // A name in a directory that exists, and the inode that has that name, if one does.
-pub data Location { parent: u32, name: Str, number: u32? }
+pub data Location { parent: u32, name: Str, key: Key, number: u32? }
 
 pub fn Tree.new() -> Tree {
-  top = Node { parent: root, name: "", size: 0, place: none, contents: :directory(Map()) }
-  Tree { nodes: [top], vacant: [] }
+  var directories = Pool<Directory>.new()
+  top = Node { contents: :children(directories.add(Directory.new())) }
+  Tree { nodes: [top], vacant: [], names: Names.new(), directories, block_lists: Pool.new() }
 }
 
-pub fn Tree.node(self, number: u32) -> edit Node {
-  @nodes[number] else panic("the inode is in use")
+pub inline fn Tree.kind(self, number: u32) -> Kind {
+  if @nodes[number].contents is :children(_) { :directory } else { :file }
 }
 
-pub fn Tree.children(self, number: u32) -> edit Map<Text, u32> {
-  if edit @node(number).contents is :directory(children) { children } else { panic("a directory") }
+// A directory's size is 0. All of a file's blocks but the last are of one size.
+pub inline fn Tree.size(self, number: u32) -> Size {
+  contents = @nodes[number].contents
+  if contents.only_extent() is some(extent) { return extent.size() }
+  :many_blocks(index) = contents else return 0
+  extents = @block_lists.at(index)
+  (extents.size - 1) * extents[0].size() + extents[extents.size - 1].size()
 }
 
-pub fn Tree.extents(self, number: u32) -> edit List<Extent> {
-  if edit @node(number).contents is :file(extents) { extents } else { panic("a file") }
+pub inline fn Tree.block_count(self, number: u32) -> Size {
+  match @nodes[number].contents {
+    :one_block(_, _, _, _, _) => 1
+    :many_blocks(index) => @block_lists.at(index).size
+    else => 0
+  }
+}
+
+pub inline fn Tree.extent(self, number: u32, index: Size) -> Extent {
+  contents = @nodes[number].contents
+  if index == 0 and contents.only_extent() is some(extent) { return extent }
+  :many_blocks(list) = contents else panic("the file has that block")
+  @block_lists.at(list)[index]
+}
+
+pub inline fn Tree.has_children(self, number: u32) -> Bool {
+  @nodes[number].contents is :children(index) and @directories.at(index).size > 0
+}
+
+// Returns the names in a directory, sorted by their bytes.
+pub fn Tree.list(self, number: u32) -> List<Text> {
+  children = @directories.at(@table_of(number))
+  var names = List<Text>()
+  names.reserve_exact(children.size)
+  children.for_each(child => names.push(@names.text(@nodes[child].name)))
+  names.sorted()
+}
+
+inline fn Tree.table_of(self, directory: u32) -> u32 {
+  :children(index) = @nodes[directory].contents else panic("a directory")
+  index
+}
+
+inline fn Tree.child(self, table: u32, key: Key, name: Str) -> u32? {
+  @directories.at(table).find(key.hash(), number => @names.matches(@nodes[number].name, key, name))
 }
 
 // Follows a path from the root. Only its last name may be missing.
 pub fn Tree.locate(self, path: Str) -> Location fails Error {
   from path
 
-  var found = Location { parent: root, name: "", number: root }
+  var found = Location { parent: root, name: "", key: no_name, number: root }
   for name in path.split('/') {
     if name.is_empty() { continue }
     if name == "." or name == ".." or name.size > max_name_size { fail :invalid_path(path) }
     parent = found.number else fail :not_found(path)
-    :directory(children) = @node(parent).contents else fail :not_a_directory(path)
-    found = Location { parent, name, number: children.get(name) }
+    :children(table) = @nodes[parent].contents else fail :not_a_directory(path)
+    key = Key.of(name)
+    found = Location { parent, name, key, number: @child(table, key, name) }
   }
 
   found
@@ -60,39 +133,76 @@ pub fn Tree.locate(self, path: Str) -> Location fails Error {
 // Says whether a directory is the given inode, or is somewhere below it.
 pub fn Tree.is_within(self, directory: u32, ancestor: u32) -> Bool {
   var number = directory
-  while number != ancestor and number != root { number = @node(number).parent }
+  while number != ancestor and number != root { number = @nodes[number].parent }
   number == ancestor
 }
 
-pub fn Tree.unused_number(edit self) -> u32 {
+pub inline fn Tree.unused_number(edit self) -> u32 {
   while @vacant.last() is some(number) {
-    if @nodes[number] is none { return number }
+    if @nodes[number].contents is :unused { return number }
     _ = @vacant.pop()
   }
 
   u32(@nodes.size)
 }
 
-// Adds an inode, or updates the one with its number. Any other that has its name is removed.
+// Adds an inode, or updates the one with its number. Any other that has its name is removed. Its
+// size is left to `put_blocks`.
 pub fn Tree.put_inode(edit self, inode: Inode, place: Place, edit usage: Usage) {
+  require inode.number != root
+
   usage.mark_live(place)
   @make_slot(inode.number)
-  if edit @nodes[inode.number] is some(node) {
-    usage.mark_dead(node.place else panic("the root isn't logged"))
-    node.place = place
-    node.size = inode.size
-    if node.parent == inode.parent and node.name == inode.name { return }
-
-    old_parent = replace(edit node.parent, inode.parent)
-    old_name = replace(edit node.name, inode.name)
-    _ = @children(old_parent).swap_remove(old_name)
+  key = Key.of(inode.name)
+  node = @nodes[inode.number]
+  var contents = node.contents
+  if contents is :unused {
+    contents = @empty_contents(inode.kind)
   } else {
-    @nodes[inode.number] = new_node(inode, place)
+    usage.mark_dead(node.place())
+    if node.parent == inode.parent and @names.matches(node.name, key, inode.name) {
+      @nodes[inode.number] = Node { ..node, segment: place.segment, slot: place.slot }
+      return
+    }
+
+    @unlink(inode.number)
   }
 
-  if @children(inode.parent).put(inode.name, inode.number) is some(replaced) {
-    @discard(replaced, edit usage)
+  if @child(@table_of(inode.parent), key, inode.name) is some(replaced) {
+    @remove(replaced, edit usage)
   }
+
+  @set_node(inode, key, place, contents)
+  @link(inode.number)
+}
+
+fn Tree.empty_contents(edit self, kind: Kind) -> Contents {
+  if kind == :file { :no_blocks } else { :children(@directories.add(Directory.new())) }
+}
+
+inline fn Tree.set_node(edit self, inode: Inode, key: Key, place: Place, contents: Contents) {
+  name = @names.add(key, inode.name)
+  @nodes[inode.number] = Node {
+    name,
+    parent: inode.parent,
+    segment: place.segment,
+    slot: place.slot,
+    contents,
+  }
+}
+
+// Lists a node in its directory.
+inline fn Tree.link(edit self, number: u32) {
+  node = @nodes[number]
+  edit children = @directories.at(@table_of(node.parent))
+  children.add(node.name.hash(), number, other => @nodes[other].name.hash())
+}
+
+// Takes a node out of its directory, and gives up its name.
+inline fn Tree.unlink(edit self, number: u32) {
+  node = @nodes[number]
+  @directories.at(@table_of(node.parent)).remove(node.name.hash(), number)
+  @names.remove(node.name)
 }
 
 // Replaces or adds a file's blocks from index `first` on, and drops any past the first `count`.
@@ -104,88 +214,143 @@ pub fn Tree.put_blocks(
   count: Size,
   edit usage: Usage,
 ) {
-  edit extents = @extents(number)
-  for i, extent in written {
-    usage.mark_live(extent.place)
-    if first + i == extents.size {
-      extents.push(extent)
-    } else {
-      usage.mark_dead(replace(edit extents[first + i], extent).place)
-    }
-  }
-
-  for extent in extents[count..] { usage.mark_dead(extent.place) }
-  extents.truncate(count)
+  for i, extent in written { @put_block(number, first + i, extent, edit usage) }
+  if count < @block_count(number) { @truncate(number, count, edit usage) }
 }
 
-// Points a file at a new copy of one of its blocks.
-pub fn Tree.move_block(edit self, block: Block, to: Extent, edit usage: Usage) {
+// Replaces one of a file's blocks, or adds one at its end.
+pub inline fn Tree.put_block(edit self, number: u32, index: Size, to: Extent, edit usage: Usage) {
   usage.mark_live(to.place)
-  usage.mark_dead(replace(edit @extents(block.inode)[block.index], to).place)
+  contents = @nodes[number].contents
+  if index == 0 and contents.only_extent() is some(replaced) {
+    usage.mark_dead(replaced.place)
+    @nodes[number].contents = one_block(to)
+  } else if contents is :many_blocks(list) and index < @block_lists.at(list).size {
+    usage.mark_dead(replace(edit @block_lists.at(list)[index], to).place)
+  } else {
+    @push_block(number, index, to)
+  }
+}
+
+fn Tree.push_block(edit self, number: u32, index: Size, extent: Extent) {
+  require index == @block_count(number)
+
+  edit contents = @nodes[number].contents
+  if contents is :no_blocks {
+    contents = one_block(extent)
+  } else if contents.only_extent() is some(first) {
+    contents = :many_blocks(@block_lists.add([first, extent]))
+  } else {
+    :many_blocks(list) = contents else panic("a file")
+    @block_lists.at(list).push(extent)
+  }
+}
+
+// Keeps only a file's first `count` blocks.
+fn Tree.truncate(edit self, number: u32, count: Size, edit usage: Usage) {
+  for index in count..@block_count(number) { usage.mark_dead(@extent(number, index).place) }
+  if @nodes[number].contents is :many_blocks(list) {
+    if count > 1 {
+      @block_lists.at(list).truncate(count)
+      return
+    }
+
+    @nodes[number].contents = one_block(@block_lists.remove(list)[0])
+  }
+
+  if count == 0 { @nodes[number].contents = :no_blocks }
 }
 
 // Removes a file or an empty directory.
-pub fn Tree.remove(edit self, number: u32, edit usage: Usage) {
-  node = @node(number)
-  _ = @children(node.parent).swap_remove(node.name)
-  @discard(number, edit usage)
-}
+pub inline fn Tree.remove(edit self, number: u32, edit usage: Usage) {
+  require number != root
 
-// Forgets a node that no directory lists any more.
-fn Tree.discard(edit self, number: u32, edit usage: Usage) {
-  node = @nodes[number].take() else panic("the inode is in use")
-  usage.mark_dead(node.place else panic("the root isn't removed"))
-  if node.contents is :file(extents) {
-    for extent in extents { usage.mark_dead(extent.place) }
+  @unlink(number)
+  node = @nodes[number]
+  usage.mark_dead(node.place())
+  if node.contents.only_extent() is some(extent) {
+    usage.mark_dead(extent.place)
+  } else {
+    @discard_contents(number, edit usage)
   }
 
+  @nodes[number].contents = :unused
   @vacant.push(number)
 }
 
-// Adds an inode that a checkpoint has, whose parent may not have been seen yet.
-pub fn Tree.restore_inode(edit self, inode: Inode, place: Place) fails Error {
-  @make_slot(inode.number)
-  if @nodes[inode.number] is not none { fail :damaged("two inodes have the same number") }
-  @nodes[inode.number] = new_node(inode, place)
+fn Tree.discard_contents(edit self, number: u32, edit usage: Usage) {
+  match @nodes[number].contents {
+    :unused => panic("the inode is in use")
+    :children(table) => _ = @directories.remove(table)
+    else => @truncate(number, 0, edit usage)
+  }
 }
 
-// Once every inode is restored, lists each in its directory and gives each file its blocks.
-pub fn Tree.finish_restoring(edit self, take blocks: List<(Block, Extent)>) fails Error {
-  for number in 1..@nodes.size {
-    node = @nodes[number] else continue
-    if @kind_of(node.parent) != :directory { fail :damaged("an inode has no directory") }
-    if @children(node.parent).put(node.name, u32(number)) is not none {
-      fail :damaged("two inodes have the same name")
+inline fn Tree.make_slot(edit self, number: u32) {
+  while @nodes.size <= number {
+    @vacant.push(u32(@nodes.size))
+    @nodes.push(Node {})
+  }
+}
+
+// Builds a tree from a checkpoint's live entries, which come in any order.
+pub type Restorer { tree: Tree, sizes: List<Size> = [0], blocks: List<LooseBlock> = [] }
+
+type LooseBlock { inode: u32, index: u32, extent: Extent }
+
+pub fn Restorer.new() -> Restorer { Restorer { tree: Tree.new() } }
+
+pub fn Restorer.add_inode(edit self, inode: Inode, place: Place) fails Error {
+  @tree.make_slot(inode.number)
+  if @tree.kind_of(inode.number) is not none { fail :damaged("two inodes have the same number") }
+  @tree.set_node(inode, Key.of(inode.name), place, @tree.empty_contents(inode.kind))
+  @sizes.grow_to(@tree.nodes.size, 0)
+  @sizes[inode.number] = inode.size
+}
+
+pub fn Restorer.add_block(edit self, block: Block, extent: Extent) {
+  @blocks.push(LooseBlock { inode: block.inode, index: block.index, extent })
+}
+
+// Lists each inode in its directory, and gives each file its blocks.
+pub fn Restorer.finish(take self) -> Tree fails Error {
+  var tree = take @tree, blocks = take @blocks
+  for number in 1..tree.nodes.size {
+    node = tree.nodes[number]
+    if node.contents is :unused { continue }
+    if tree.kind_of(node.parent) != :directory { fail :damaged("an inode has no directory") }
+    if tree.has_namesake(node) { fail :damaged("two inodes have the same name") }
+    tree.link(u32(number))
+  }
+
+  if not blocks.is_sorted_by(block => block.index) { blocks.sort_by_int(block => block.index) }
+  for block in blocks {
+    if tree.kind_of(block.inode) != :file { fail :damaged("a block has no file") }
+    if tree.block_count(block.inode) != block.index { fail :damaged("a file's blocks have a gap") }
+    tree.push_block(block.inode, block.index, block.extent)
+  }
+
+  for number, size in @sizes {
+    if tree.kind_of(u32(number)) == :file and not tree.has_size(u32(number), size) {
+      fail :damaged("a file's size is wrong")
     }
   }
 
-  blocks.sort_by_int(((block, _)) => block.index)
-  for (block, extent) in blocks {
-    if @kind_of(block.inode) != :file { fail :damaged("a block has no file") }
-    edit extents = @extents(block.inode)
-    if extents.size != block.index { fail :damaged("a file's blocks have a gap") }
-    extents.push(extent)
-  }
+  tree
+}
 
-  for slot in @nodes {
-    if slot is some(node) and node.contents is :file(extents) {
-      if extents.sum(Extent.size) != node.size { fail :damaged("a file's size is wrong") }
-    }
-  }
+fn Tree.has_namesake(self, node: Node) -> Bool {
+  children = @directories.at(@table_of(node.parent))
+  children.find(node.name.hash(), other => @names.are_same(@nodes[other].name, node.name))
+    is not none
+}
+
+fn Tree.has_size(self, number: u32, size: Size) -> Bool {
+  var total = 0
+  for index in 0..@block_count(number) { total += @extent(number, index).size() }
+  total == size and @size(number) == size
 }
 
 fn Tree.kind_of(self, number: u32) -> Kind? {
-  if @nodes.get(number) is some(some(node)) { node.kind() } else { none }
-}
-
-fn Tree.make_slot(edit self, number: u32) {
-  while @nodes.size <= number {
-    @vacant.push(u32(@nodes.size))
-    @nodes.push(none)
-  }
-}
-
-fn new_node(inode: Inode, place: Place) -> Node {
-  contents: Contents = if inode.kind == :file { :file([]) } else { :directory(Map()) }
-  Node { parent: inode.parent, name: inode.name, size: inode.size, place, contents }
+  if (try @nodes.get(number)).contents is :unused { none } else { @kind(number) }
 }

@@ -28,12 +28,13 @@ pub fn Volume.new(layout: Layout) -> Volume { Volume { log: Log.new(layout), tre
 
 // Returns a file's bytes from `start` up to `end`, and reads only the blocks that hold them.
 pub fn Volume.read(self, number: u32, start: Size, end: Size) -> List<u8> {
-  require start <= end <= @tree.node(number).size
+  require start <= end <= @tree.size(number)
 
   if start == end { return [] }
   block_size = @log.layout.block_size()
   first = start / block_size
-  var bytes = @log.read(@tree.extents(number)[first..end.ceil_div(block_size)])
+  count = end.ceil_div(block_size) - first
+  var bytes = @log.read(List.filled_by(count, i => @tree.extent(number, first + i)))
   bytes.truncate(end - first * block_size)
   bytes.remove_range(0, start - first * block_size)
   bytes

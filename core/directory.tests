@@ -1,0 +1,23 @@
+import random
+
+// With few hashes, groups overflow and wrap around the end of the table.
+test "it holds what a set would, however many children share a hash" (seed: u32, spread: u8) {
+  var rng = random.new(seed), directory = Directory.new(), expected = Set<u32>()
+  hashes = List.filled_by(1 + Int(spread), _ => rng.next())
+  for _ in 0..600 {
+    number = u32(rng.below(300))
+    hash = hashes[number % hashes.size]
+    expect (directory.find(hash, other => other == number) == number) == expected.has(number)
+    if expected.has(number) {
+      directory.remove(hash, number)
+      _ = expected.swap_remove(number)
+    } else {
+      directory.add(hash, number, other => hashes[other % hashes.size])
+      expected.add(number)
+    }
+  }
+
+  var listed = List<u32>()
+  directory.for_each(number => listed.push(number))
+  expect listed.sorted() == expected.keys().sorted() and directory.size == expected.size
+}

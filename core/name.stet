@@ -1,0 +1,90 @@
+// Names as two words, so that a short one is stored, hashed and compared with no loop or pointer.
+
+import xxh
+import ./chunk { max_name_size }
+import ./pool { Pool }
+
+const max_short_size = 15
+
+// The first byte is the name's size. A short name is in the last bytes, after zeros. A long one has
+// its hash in `high`, and once it's stored, the index of its text in the upper half of `low`.
+pub type Key { low: u64, high: u64 }
+
+// The key of the root, and of a node that's not in use.
+pub const no_name = Key { low: 0, high: 0 }
+
+pub fn Key.of(name: Str) -> Key {
+  require name.size <= max_name_size
+
+  if name.size > max_short_size { return Key { low: u64(name.size), high: xxh.xxh64(name) } }
+  (low, high) = last_words(name)
+  Key { low: low | u64(name.size), high }
+}
+
+// Returns the last 16 bytes, with zeros before them if there are fewer.
+inline fn last_words(bytes: [u8]) -> (u64, u64) {
+  size = bytes.size
+  if size >= 16 {
+    return (bytes.load_le64(size - 16), bytes.load_le64(size - 8))
+  }
+
+  if size > 8 {
+    return (bytes.load_le64(0) <<% (8 * (16 - size)), bytes.load_le64(size - 8))
+  }
+
+  if size > 0 { (0, bytes.load_le64_padded() <<% (8 * (8 - size))) } else { (0, 0) }
+}
+
+pub inline fn Key.size(self) -> Size { Int(@low & 255) }
+
+inline fn Key.is_long(self) -> Bool { @size() > max_short_size }
+
+inline fn Key.index(self) -> u32 { u32(@low >> 32) }
+
+pub inline fn Key.hash(self) -> u64 {
+  if @is_long() { @high } else { mix(@low, @high) }
+}
+
+// A factor of zero would give many names one hash. Both constants have bytes that text never does.
+inline fn mix(low: u64, high: u64) -> u64 {
+  fold(fold(low ^ 0xa076_1dff_78bd_642f, high ^ 0xfe03_7ed1_a0b4_28db), 0x9e37_79b9_7f4a_7c15)
+}
+
+inline fn fold(a: u64, b: u64) -> u64 { (a *% b) ^ a.mul_high(b) }
+
+// The text of each long name that's in use.
+pub type Names { long: Pool<Text> }
+
+pub fn Names.new() -> Names { Names { long: Pool.new() } }
+
+// Takes a name with its key, and returns the key to store.
+pub inline fn Names.add(edit self, key: Key, name: Str) -> Key {
+  if key.is_long() { Key { ..key, low: key.low | (u64(@long.add(name)) << 32) } } else { key }
+}
+
+pub inline fn Names.remove(edit self, stored: Key) {
+  if stored.is_long() { _ = @long.remove(stored.index()) }
+}
+
+// Says whether a stored key stands for this name, whose own key is `key`.
+pub inline fn Names.matches(self, stored: Key, key: Key, name: Str) -> Bool {
+  if stored.high != key.high { return false }
+  if key.is_long() {
+    stored.is_long() and @long.at(stored.index()) == name
+  } else {
+    stored.low == key.low
+  }
+}
+
+// Says whether two stored keys stand for one name.
+pub fn Names.are_same(self, a: Key, b: Key) -> Bool {
+  if b.is_long() { @matches(a, b, @long.at(b.index())) } else { a == b }
+}
+
+pub fn Names.text(self, stored: Key) -> Text {
+  if stored.is_long() { return @long.at(stored.index()) }
+  var bytes = [u8(0); 16]
+  bytes.store_le64(0, stored.low)
+  bytes.store_le64(8, stored.high)
+  bytes[16 - stored.size()..].utf8() else panic("the key was made from text")
+}

@@ -1,0 +1,23 @@
+type Name = Text where it.size <= max_name_size
+
+test "a stored name reads back, and matches only itself" (name: Name, other: Name) {
+  var names = Names.new()
+  stored = names.add(Key.of(name), name)
+  expect names.text(stored) == name and stored.size() == name.size
+  expect stored.hash() == Key.of(name).hash() and names.matches(stored, Key.of(name), name)
+  expect names.matches(stored, Key.of(other), other) == (name == other)
+  expect names.are_same(stored, names.add(Key.of(other), other)) == (name == other)
+}
+
+test "a name isn't taken for one with a zero byte before it" {
+  var names = Names.new()
+  name = "n".repeat(each(0..20))
+  padded = "\u{0}{name}"
+  expect not names.matches(names.add(Key.of(name), name), Key.of(padded), padded)
+}
+
+test "long names with one hash are told apart" {
+  var names = Names.new()
+  key = Key.of("a long name for a loaf")
+  expect not names.matches(names.add(key, "a long name for a loaf"), key, "a long name for a roll")
+}
