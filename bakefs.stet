@@ -51,7 +51,7 @@ pub fn FileSystem.mount() -> FileSystem fails Error | PowerCut uses Drive {
 
 // Makes a file, or replaces its contents. The new ones need room beside the old.
 pub fn FileSystem.write(edit self, path: Str, contents: [u8]) fails Error | PowerCut uses Drive {
-  Location { parent, name, number: existing, .. } = @locate(path)
+  Location { parent, name, number: existing, .. } = @visit(path)
   if existing is some(found) { @check_kind(found, :file, path) }
   number = existing else @volume.tree.unused_number()
   @put(Inode { number, parent, kind: :file, size: contents.size, name }, 0, contents)
@@ -100,7 +100,7 @@ pub fn FileSystem.read_at(self, path: Str, offset: Size, count: Size) -> List<u8
 
 // Makes a directory in one that exists.
 pub fn FileSystem.make_directory(edit self, path: Str) fails Error | PowerCut uses Drive {
-  Location { parent, name, number: existing, .. } = @locate(path)
+  Location { parent, name, number: existing, .. } = @visit(path)
   if existing is not none { fail Error.already_exists(path) }
   number = @volume.tree.unused_number()
   @put(Inode { number, parent, kind: :directory, size: 0, name }, 0, [])
@@ -108,7 +108,7 @@ pub fn FileSystem.make_directory(edit self, path: Str) fails Error | PowerCut us
 
 // Removes a file or an empty directory. This works however full the disk is.
 pub fn FileSystem.remove(edit self, path: Str) fails Error | PowerCut uses Drive {
-  number = @find(path)
+  number = @visit(path).number else fail Error.not_found(path)
   @check_removable(number, path)
   @change((edit volume) => {
     cleaner.make_room(edit volume, Entry.removal(number).weight())
@@ -120,7 +120,7 @@ pub fn FileSystem.remove(edit self, path: Str) fails Error | PowerCut uses Drive
 // directory with a directory.
 pub fn FileSystem.rename(edit self, path: Str, new_path: Str) fails Error | PowerCut uses Drive {
   number = @find(path)
-  Location { parent, name, number: existing, .. } = @locate(new_path)
+  Location { parent, name, number: existing, .. } = @visit(new_path)
   if number == root { fail Error.is_the_root }
   if existing == number { return }
   if @volume.tree.is_within(parent, number) { fail Error.inside_itself(path) }
@@ -168,11 +168,18 @@ pub fn FileSystem.space(self) -> Space {
 
 pub fn FileSystem.stats(self) -> Stats { @volume.stats }
 
-fn FileSystem.locate(self, path: Str) -> Location {
+inline fn FileSystem.locate(self, path: Str) -> Location {
   from path
 
   if @is_halted { fail Error.halted }
   @volume.tree.locate(path)
+}
+
+inline fn FileSystem.visit(edit self, path: Str) -> Location {
+  from path
+
+  if @is_halted { fail Error.halted }
+  @volume.tree.visit(path)
 }
 
 fn FileSystem.find(self, path: Str) -> u32 { @locate(path).number else fail Error.not_found(path) }

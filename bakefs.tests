@@ -379,3 +379,16 @@ test "a power cut while mounting can't tear the only good checkpoint" {
   Drive.restart(:at_random(each(0..40)))
   expect_stock(FileSystem.mount())
 }
+
+test "a path that was just used stops working when a directory on it moves or goes" {
+  var fs = small()
+  for path in ["/oven", "/oven/rack"] { fs.make_directory(path) }
+  fs.write("/oven/rack/rye", "crust")
+  fs.rename("/oven", "/shelf")
+  expect fs.read("/oven/rack/rye") fails Error.not_found(_)
+
+  fs.remove("/shelf/rack/rye")
+  fs.remove("/shelf/rack")
+  fs.make_directory("/tray")  // This gets the number that the rack had.
+  expect fs.write("/shelf/rack/rye", "") fails Error.not_found(_)
+}

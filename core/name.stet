@@ -21,8 +21,35 @@ pub fn Key.of(name: Str) -> Key {
   Key { low: low | u64(name.size), high }
 }
 
+// Returns the key of what follows a path's last slash, unless that's a long name.
+pub inline fn Key.of_short_last_name(path: Str) -> Key? {
+  (low, high) = last_words(path)
+  in_high = slashes_in(high)
+  if in_high != 0 {
+    size = in_high.leading_zeros() / 8
+    return Key { low: u64(size), high: last_bytes(high, size) }
+  }
+
+  in_low = slashes_in(low)
+  if in_low != 0 {
+    size = in_low.leading_zeros() / 8
+    return Key { low: last_bytes(low, size) | u64(8 + size), high }
+  }
+
+  if path.size <= max_short_size { Key { low: low | u64(path.size), high } } else { none }
+}
+
+// Returns the top bit of each byte that's a slash.
+inline fn slashes_in(word: u64) -> u64 {
+  low_bits: u64 = 0x7f7f_7f7f_7f7f_7f7f
+  differences = word ^ 0x2f2f_2f2f_2f2f_2f2f
+  ~(((differences & low_bits) + low_bits) | differences | low_bits)
+}
+
+inline fn last_bytes(word: u64, count: Size) -> u64 { word & ~(u64.max_value() >> (8 * count)) }
+
 // Returns the last 16 bytes, with zeros before them if there are fewer.
-inline fn last_words(bytes: [u8]) -> (u64, u64) {
+pub inline fn last_words(bytes: [u8]) -> (u64, u64) {
   size = bytes.size
   if size >= 16 {
     return (bytes.load_le64(size - 16), bytes.load_le64(size - 8))
@@ -46,7 +73,7 @@ pub inline fn Key.hash(self) -> u64 {
 }
 
 // A factor of zero would give many names one hash. Both constants have bytes that text never does.
-inline fn mix(low: u64, high: u64) -> u64 {
+pub inline fn mix(low: u64, high: u64) -> u64 {
   fold(fold(low ^ 0xa076_1dff_78bd_642f, high ^ 0xfe03_7ed1_a0b4_28db), 0x9e37_79b9_7f4a_7c15)
 }
 

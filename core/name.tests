@@ -21,3 +21,9 @@ test "long names with one hash are told apart" {
   key = Key.of("a long name for a loaf")
   expect not names.matches(names.add(key, "a long name for a loaf"), key, "a long name for a roll")
 }
+
+test "a short last name is found wherever the slash is" {
+  name = each("n", "¯", "\u{0}", ".").repeat(each(0..18))
+  path = "{each("", "/", "a/", "/a/b//", "/a directory with a long name/")}{name}"
+  expect Key.of_short_last_name(path) == if name.size <= 15 { Key.of(name) } else { none }
+}

@@ -8,6 +8,7 @@ import ./error { Error }
 import ./log { Extent }
 import ./name { Key, Names, no_name }
 import ./pool { Pool }
+import ./shortcuts { Shortcuts, Target }
 import ./usage { Place, Usage }
 
 pub const root: u32 = 0
@@ -52,6 +53,7 @@ pub type Tree {
   names: Names,
   directories: Pool<Directory>,
   block_lists: Pool<List<Extent>>,
+  shortcuts: Shortcuts,
 }
 
 // A name in a directory that exists, and the inode that has that name, if one does.
@@ -60,7 +62,14 @@ pub data Location { parent: u32, name: Str, key: Key, number: u32? }
 pub fn Tree.new() -> Tree {
   var directories = Pool<Directory>.new()
   top = Node { contents: :children(directories.add(Directory.new())) }
-  Tree { nodes: [top], vacant: [], names: Names.new(), directories, block_lists: Pool.new() }
+  Tree {
+    nodes: [top],
+    vacant: [],
+    names: Names.new(),
+    directories,
+    block_lists: Pool.new(),
+    shortcuts: Shortcuts.new(),
+  }
 }
 
 pub inline fn Tree.kind(self, number: u32) -> Kind {
@@ -114,13 +123,63 @@ inline fn Tree.child(self, table: u32, key: Key, name: Str) -> u32? {
 }
 
 // Follows a path from the root. Only its last name may be missing.
-pub fn Tree.locate(self, path: Str) -> Location fails Error {
+pub inline fn Tree.locate(self, path: Str) -> Location fails Error {
+  from path
+
+  @take_shortcut(path) else @walk(path)
+}
+
+// Does the same, and leaves a shortcut to the path's directory.
+pub inline fn Tree.visit(edit self, path: Str) -> Location fails Error {
+  from path
+
+  @take_shortcut(path) else @walk_and_remember(path)
+}
+
+// Returns none if there's no shortcut, and leaves a last name that's empty or invalid to `walk`.
+inline fn Tree.take_shortcut(self, path: Str) -> Location? {
+  from path
+
+  key = Key.of_short_last_name(path) else try key_of_long_last_name(path)
+  name = path[path.size - key.size()..]
+  if name.size <= 2 and (name.is_empty() or is_invalid(name)) { return none }
+  target = try @shortcuts.get(directory_part(path, name))
+  Location { parent: target.number, name, key, number: @child(target.table, key, name) }
+}
+
+fn key_of_long_last_name(path: Str) -> Key? {
+  name = path.cut_last('/').1 else path
+  if is_invalid(name) { none } else { Key.of(name) }
+}
+
+// Returns what comes before the name that ends a path, and before its slash if it has one.
+inline fn directory_part(path: Str, name: Str) -> [u8] {
+  from path
+
+  path.bytes[..max(path.size - name.size - 1, 0)]
+}
+
+fn is_invalid(name: Str) -> Bool { name == "." or name == ".." or name.size > max_name_size }
+
+fn Tree.walk_and_remember(edit self, path: Str) -> Location fails Error {
+  from path
+
+  found = @walk(path)
+  if not path.is_empty() and not path.ends_with("/") {
+    target = Target { number: found.parent, table: @table_of(found.parent) }
+    @shortcuts.put(directory_part(path, found.name), target)
+  }
+
+  found
+}
+
+fn Tree.walk(self, path: Str) -> Location fails Error {
   from path
 
   var found = Location { parent: root, name: "", key: no_name, number: root }
   for name in path.split('/') {
     if name.is_empty() { continue }
-    if name == "." or name == ".." or name.size > max_name_size { fail :invalid_path(path) }
+    if is_invalid(name) { fail :invalid_path(path) }
     parent = found.number else fail :not_found(path)
     :children(table) = @nodes[parent].contents else fail :not_a_directory(path)
     key = Key.of(name)
@@ -203,6 +262,7 @@ inline fn Tree.unlink(edit self, number: u32) {
   node = @nodes[number]
   @directories.at(@table_of(node.parent)).remove(node.name.hash(), number)
   @names.remove(node.name)
+  if node.contents is :children(_) { @shortcuts.forget_all() }
 }
 
 // Replaces or adds a file's blocks from index `first` on, and drops any past the first `count`.
