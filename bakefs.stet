@@ -51,7 +51,10 @@ pub fn FileSystem.mount() -> FileSystem fails Error | PowerCut uses Drive {
 
 // Makes a file, or replaces its contents. The new ones need room beside the old.
 pub fn FileSystem.write(edit self, path: Str, contents: [u8]) fails Error | PowerCut uses Drive {
-  Location { parent, name, number: existing, .. } = @visit(path)
+  location = @visit(path)
+  if @volume.try_write(location, contents) { return }
+
+  Location { parent, name, number: existing, .. } = location
   if existing is some(found) { @check_kind(found, :file, path) }
   number = existing else @volume.tree.unused_number()
   @put(Inode { number, parent, kind: :file, size: contents.size, name }, 0, contents)
@@ -163,7 +166,7 @@ pub fn FileSystem.checkpoint(edit self) fails Error | PowerCut uses Drive {
 }
 
 pub fn FileSystem.space(self) -> Space {
-  Space { used: @volume.log.usage.live_bytes, capacity: @volume.log.layout.capacity() }
+  Space { used: @volume.log.usage.live_bytes, capacity: @volume.log.capacity }
 }
 
 pub fn FileSystem.stats(self) -> Stats { @volume.stats }

@@ -38,7 +38,7 @@ pub type Entry = block(Block) | inode(Inode) | removal(u32)
 pub fn block_checksum(contents: [u8]) -> u32 { crc.crc32c(0, contents) }
 
 // Returns how many bytes of a segment this takes, along with its block if it has one.
-pub fn Entry.weight(self) -> Size {
+pub inline fn Entry.weight(self) -> Size {
   match self {
     :block(block) => block_entry_size + Int(block.size)
     :inode(inode) => inode_entry_size + inode.name.size
@@ -46,63 +46,93 @@ pub fn Entry.weight(self) -> Size {
   }
 }
 
-// A chunk that's being gathered in memory. Its bytes start with room for the header.
+// Gathers a segment's chunks in memory, each at the offset that it has in the segment. So once a
+// chunk has been written, its blocks are still here.
 pub type Builder {
-  pub readonly bytes: List<u8> = List.filled(header_size, u8(0)),
-  summary: List<u8> = [],
+  pub readonly bytes: List<u8>,
+  pub readonly start: Size,  // Where the current chunk starts.
+  pub readonly end: Size,    // Where its next block goes.
+  summary: List<u8>,
+  summary_size: Size = 0,
 }
 
-pub fn Builder.new() -> Builder { Builder {} }
-
-pub fn Builder.is_empty(self) -> Bool { @summary.is_empty() }
-
-// Returns the size so far, without the padding.
-pub fn Builder.size(self) -> Size { @bytes.size + @summary.size }
-
-// Adds an entry. Only a block has contents.
-pub fn Builder.add(edit self, entry: Entry, contents: [u8]) {
-  require contents.size == if entry is :block(block) { block.size } else { 0 }
-
-  @bytes.extend(contents)
-  match entry {
-    :block(block) => {
-      @summary.push(block_tag)
-      @summary.put_le32(block.inode)
-      @summary.put_le32(block.index)
-      @summary.put_le16(block.size)
-      @summary.put_le32(block.checksum)
-    }
-    :inode(inode) => {
-      @summary.push(if inode.kind == :file { file_tag } else { directory_tag })
-      @summary.put_le32(inode.number)
-      @summary.put_le32(inode.parent)
-      @summary.put_le64(u64(inode.size))
-      @summary.push(u8(inode.name.size))
-      @summary.extend(inode.name)
-    }
-    :removal(number) => {
-      @summary.push(removal_tag)
-      @summary.put_le32(number)
-    }
+pub fn Builder.new(segment_size: Size, start: Size) -> Builder {
+  Builder {
+    bytes: List.filled(segment_size, u8(0)),
+    start,
+    end: start + header_size,
+    summary: List.filled(segment_size, u8(0)),
   }
 }
 
-// Turns `bytes` into the finished chunk, and returns its checksum.
+pub fn Builder.is_empty(self) -> Bool { @summary_size == 0 }
+
+// Says whether entries of this weight fit in what's left of the segment.
+pub inline fn Builder.has_room(self, weight: Size) -> Bool {
+  @end + @summary_size + weight <= @bytes.size
+}
+
+// Adds a block's contents, which `add_block` then has to describe.
+pub inline fn Builder.add_contents(edit self, contents: [u8]) {
+  at = @end
+  @end = at + contents.size
+  @bytes[at..at + contents.size].copy_from(contents)
+}
+
+pub inline fn Builder.add_block(edit self, block: Block) {
+  edit entry = @next_entry(block_entry_size)
+  entry[0] = block_tag
+  entry.store_le32(1, block.inode)
+  entry.store_le32(5, block.index)
+  entry.store_le16(9, block.size)
+  entry.store_le32(11, block.checksum)
+}
+
+pub inline fn Builder.add_inode(edit self, inode: Inode) {
+  edit entry = @next_entry(inode_entry_size + inode.name.size)
+  entry[0] = if inode.kind == :file { file_tag } else { directory_tag }
+  entry.store_le32(1, inode.number)
+  entry.store_le32(5, inode.parent)
+  entry.store_le64(9, u64(inode.size))
+  entry[17] = u8(inode.name.size)
+  entry[inode_entry_size..].copy_from(inode.name)
+}
+
+pub inline fn Builder.add_removal(edit self, number: u32) {
+  edit entry = @next_entry(removal_entry_size)
+  entry[0] = removal_tag
+  entry.store_le32(1, number)
+}
+
+inline fn Builder.next_entry(edit self, size: Size) -> edit [u8] {
+  at = @summary_size
+  @summary_size = at + size
+  @summary[at..at + size]
+}
+
+// Finishes the current chunk, and returns its checksum.
 pub fn Builder.seal(edit self, link: u64) -> u64 {
-  @bytes.store_le64(8, link)
-  @bytes.store_le32(16, u32(@bytes.size - header_size))
-  @bytes.store_le32(20, u32(@summary.size))
-  checksum = xxh.xxh64(@summary, seed: seed_of(@bytes))
-  @bytes.store_le64(0, checksum)
-  @bytes.extend(@summary)
-  @bytes.grow_to(@bytes.size.round_up(sector_size), 0)
+  summary = @summary[..@summary_size]
+  blocks_end = @end - @start
+  edit out = @bytes[@start..@start + (blocks_end + summary.size).round_up(sector_size)]
+  out.store_le64(8, link)
+  out.store_le32(16, u32(blocks_end - header_size))
+  out.store_le32(20, u32(summary.size))
+  checksum = xxh.xxh64(summary, seed: seed_of(out))
+  out.store_le64(0, checksum)
+  out[blocks_end..blocks_end + summary.size].copy_from(summary)
+  out[blocks_end + summary.size..].fill(0)
   checksum
 }
 
-// Starts the next chunk, in the same memory.
-pub fn Builder.clear(edit self) {
-  @bytes.truncate(header_size)
-  @summary.clear()
+// Returns the chunk that was just sealed.
+pub fn Builder.sealed(self) -> [u8] { @bytes[@start..(@end + @summary_size).round_up(sector_size)] }
+
+// Starts an empty chunk at an offset.
+pub fn Builder.start_at(edit self, start: Size) {
+  @start = start
+  @end = start + header_size
+  @summary_size = 0
 }
 
 // A header as it was read, which may be garbage until `summary_in` accepts it. The link is the

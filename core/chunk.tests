@@ -14,36 +14,48 @@ fn contents_of(sample: Sample) -> List<u8> {
   if sample is :block(_, _, contents) { contents } else { [] }
 }
 
+fn Builder.add(edit self, entry: Entry, contents: [u8]) {
+  @add_contents(contents)
+  match entry {
+    :block(block) => @add_block(block)
+    :inode(inode) => @add_inode(inode)
+    :removal(number) => @add_removal(number)
+  }
+}
+
 test "a chunk reads back as it was built" (samples: List<Sample>, link: u64) {
-  var builder = Builder.new()
+  size = header_size + samples.sum(sample => entry_of(sample).weight())
+  padded = size.round_up(sector_size)
+  var builder = Builder.new(sector_size + padded, sector_size)
   for sample in samples { builder.add(entry_of(sample), contents_of(sample)) }
-  expect builder.size() == header_size + samples.sum(sample => entry_of(sample).weight())
+  expect builder.has_room(padded - size) and not builder.has_room(padded - size + 1)
   checksum = builder.seal(link)
 
-  header = Header.read(builder.bytes)
-  summary = header.summary_in(builder.bytes) else panic("the chunk is sound")
+  bytes = builder.sealed()
+  header = Header.read(bytes)
+  summary = header.summary_in(bytes) else panic("the chunk is sound")
   expect header.checksum == checksum and header.link == link
-  expect header.chunk_size() == builder.bytes.size and builder.bytes.size % sector_size == 0
+  expect header.chunk_size() == bytes.size and bytes.size == padded
 
   entries = read_entries(summary)
   expect entries.size == samples.size
   for i, (entry, offset) in entries {
     expect entry == entry_of(samples[i])
-    expect builder.bytes[offset..].starts_with(contents_of(samples[i]))
+    expect bytes[offset..].starts_with(contents_of(samples[i]))
   }
 }
 
 fn is_sound(bytes: [u8]) -> Bool { Header.read(bytes).summary_in(bytes) is not none }
 
 test "a changed bit in a header or a summary is noticed" {
-  var builder = Builder.new()
+  var builder = Builder.new(sector_size, 0)
   builder.add(:inode(Inode { number: 1, parent: 0, kind: :file, size: 0, name: "loaf" }), [])
-  size = builder.size()
+  size = header_size + inode_entry_size + "loaf".size
   _ = builder.seal(7)
-  expect is_sound(builder.bytes)
+  expect is_sound(builder.sealed())
 
   for bit in 0..8 * size {
-    var bytes = copy builder.bytes
+    var bytes = copy builder.sealed()
     bytes[bit / 8] ^= u8(1) << (bit % 8)
     expect not is_sound(bytes)
   }

@@ -13,7 +13,7 @@ pub type Stream = hot | cold
 // Where a block's contents are. The offset counts from the start of its segment.
 pub data Extent { place: Place, offset: u32, checksum: u32 }
 
-pub fn Extent.size(self) -> Size { Int(@place.weight) - chunk.block_entry_size }
+pub inline fn Extent.size(self) -> Size { Int(@place.weight) - chunk.block_entry_size }
 
 fn Extent.end(self) -> Size { Int(@offset) + @size() }
 
@@ -22,6 +22,7 @@ type Head { segment: Size, chunk: Builder }
 
 pub type Log {
   pub readonly layout: Layout,
+  pub readonly capacity: Int,  // This is the layout's, which every change asks for.
   pub usage: Usage,
   pub link: u64 = 0,  // The checksum of the last hot chunk or checkpoint.
   heads: [Head; 2],
@@ -30,10 +31,10 @@ pub type Log {
 // Carries on at the ends of two open segments.
 pub fn Log.resume(layout: Layout, take usage: Usage, hot: Size, cold: Size) -> Log {
   heads = [
-    Head { segment: hot, chunk: Builder.new() },
-    Head { segment: cold, chunk: Builder.new() },
+    Head { segment: hot, chunk: Builder.new(layout.segment_size, usage.segments[hot].end) },
+    Head { segment: cold, chunk: Builder.new(layout.segment_size, usage.segments[cold].end) },
   ]
-  Log { layout, usage, heads }
+  Log { layout, capacity: layout.capacity(), usage, heads }
 }
 
 pub fn Log.new(layout: Layout) -> Log {
@@ -44,12 +45,11 @@ pub fn Log.new(layout: Layout) -> Log {
   Log.resume(layout, usage, 0, cold)
 }
 
-pub fn Log.segment_of(self, stream: Stream) -> Size { @heads[Int(stream)].segment }
+pub inline fn Log.segment_of(self, stream: Stream) -> Size { @heads[Int(stream)].segment }
 
 // Says whether entries of this weight fit in the stream's open segment.
-pub fn Log.has_room(self, stream: Stream, weight: Size) -> Bool {
-  head = @heads[Int(stream)]
-  @usage.segments[head.segment].end + head.chunk.size() + weight <= @layout.segment_size
+pub inline fn Log.has_room(self, stream: Stream, weight: Size) -> Bool {
+  @heads[Int(stream)].chunk.has_room(weight)
 }
 
 pub fn Log.add_block(
@@ -61,31 +61,63 @@ pub fn Log.add_block(
 ) -> Extent {
   require contents.size == block.size, 0 < contents.size <= @layout.block_size()
 
-  offset = @append(stream, :block(block), contents)
-  place = @usage.add_slot(@segment_of(stream), Entry.block(block).weight(), written_at)
-  Extent { place, offset: u32(offset), checksum: block.checksum }
+  weight = Entry.block(block).weight()
+  if not @has_room(stream, weight) { @move_on(stream) }
+  edit head = @heads[Int(stream)]
+  offset = u32(head.chunk.end)
+  head.chunk.add_contents(contents)
+  head.chunk.add_block(block)
+  Extent {
+    place: @usage.add_slot(head.segment, weight, written_at),
+    offset,
+    checksum: block.checksum,
+  }
 }
 
 pub fn Log.add_inode(edit self, stream: Stream, inode: Inode, written_at: Size) -> Place {
-  _ = @append(stream, :inode(inode), [])
-  @usage.add_slot(@segment_of(stream), Entry.inode(inode).weight(), written_at)
+  weight = Entry.inode(inode).weight()
+  if not @has_room(stream, weight) { @move_on(stream) }
+  @heads[Int(stream)].chunk.add_inode(inode)
+  @usage.add_slot(@segment_of(stream), weight, written_at)
 }
 
 // A removal has no slot. Only rolling forward reads it, so it's never live.
-pub fn Log.add_removal(edit self, number: u32) { _ = @append(:hot, :removal(number), []) }
+pub inline fn Log.add_removal(edit self, number: u32) {
+  if not @has_room(:hot, chunk.removal_entry_size) { @move_on(:hot) }
+  @heads[Int(Stream.hot)].chunk.add_removal(number)
+}
 
-// Returns the offset in the stream's segment at which the contents will be.
-fn Log.append(edit self, stream: Stream, entry: Entry, contents: [u8]) -> Size {
-  if not @has_room(stream, entry.weight()) {
-    @write_chunk(stream)
-    next = @usage.next_free(@segment_of(stream)) else panic("room is made before it's used")
-    @move_to(stream, next)
-  }
+// Adds to the contents of a block that `add_small_change` will finish. There has to be room.
+pub inline fn Log.add_contents(edit self, contents: [u8]) {
+  @heads[Int(Stream.hot)].chunk.add_contents(contents)
+}
 
-  edit head = @heads[Int(stream)]
-  offset = @usage.segments[head.segment].end + head.chunk.bytes.size
-  head.chunk.add(entry, contents)
-  offset
+// Logs a change to one block, whose contents were just added. There has to be room, so it can't be
+// cut off partway, and the block and the inode are live at once.
+pub inline fn Log.add_small_change(
+  edit self,
+  block: Block,
+  inode: Inode,
+  written_at: Size,
+) -> (Extent, Place) {
+  edit head = @heads[Int(Stream.hot)]
+  offset = u32(head.chunk.end - block.size)
+  head.chunk.add_block(block)
+  head.chunk.add_inode(inode)
+  (place, inode_place) = @usage.add_live_pair(
+    head.segment,
+    Entry.block(block).weight(),
+    Entry.inode(inode).weight(),
+    written_at,
+  )
+  (Extent { place, offset, checksum: block.checksum }, inode_place)
+}
+
+// Writes what the stream has gathered, and goes on in a free segment.
+fn Log.move_on(edit self, stream: Stream) {
+  @write_chunk(stream)
+  next = @usage.next_free(@segment_of(stream)) else panic("room is made before it's used")
+  @move_to(stream, next)
 }
 
 // Closes the stream's segment, and opens a free one in its place.
@@ -95,6 +127,19 @@ pub fn Log.move_to(edit self, stream: Stream, segment: Size) {
   @usage.close(@segment_of(stream))
   @usage.open(segment)
   @heads[Int(stream)].segment = segment
+  @heads[Int(stream)].chunk.start_at(0)
+}
+
+// Moves past a hot chunk that rolling forward found on the drive.
+pub fn Log.pass_chunk(edit self, size: Size, checksum: u64) {
+  @advance(:hot, size)
+  @link = checksum
+}
+
+fn Log.advance(edit self, stream: Stream, size: Size) {
+  edit head = @heads[Int(stream)]
+  @usage.advance(head.segment, size)
+  head.chunk.start_at(head.chunk.start + size)
 }
 
 // A chunk starts on a sector of its own, so a torn write can't harm an earlier one.
@@ -103,9 +148,9 @@ fn Log.write_chunk(edit self, stream: Stream) {
   if head.chunk.is_empty() { return }
   if stream == :hot { @link = head.chunk.seal(@link) } else { _ = head.chunk.seal(0) }
 
-  Drive.write(@layout.sector_of(head.segment, @usage.segments[head.segment].end), head.chunk.bytes)
-  @usage.advance(head.segment, head.chunk.bytes.size)
-  head.chunk.clear()
+  size = head.chunk.sealed().size
+  Drive.write(@layout.sector_of(head.segment, head.chunk.start), head.chunk.sealed())
+  @advance(stream, size)
 }
 
 // Makes all that has been added survive a power cut.
@@ -146,10 +191,9 @@ fn check_blocks(extents: [Extent], contents: [u8]) fails Error {
 
 // Appends bytes that are all in one chunk, which may not have been written yet.
 fn Log.read_range(self, segment: Size, start: Size, end: Size, edit out: List<u8>) {
-  written = @usage.segments[segment].end
-  if start >= written {
+  if start >= @usage.segments[segment].end {
     head = @heads.first_where(head => head.segment == segment) else panic("the segment is open")
-    out.extend(head.chunk.bytes[start - written..end - written])
+    out.extend(head.chunk.bytes[start..end])
     return
   }
 

@@ -83,8 +83,7 @@ fn roll_forward(edit volume: Volume) {
       }
     }
 
-    volume.log.usage.advance(segment, bytes.size)
-    volume.log.link = header.checksum
+    volume.log.pass_chunk(bytes.size, header.checksum)
   }
 }
 

@@ -235,6 +235,35 @@ pub fn Tree.put_inode(edit self, inode: Inode, place: Place, edit usage: Usage) 
   @link(inode.number)
 }
 
+// Adds a file of one block, under a name that's free. Its inode and block are already live.
+pub inline fn Tree.add_small_file(edit self, inode: Inode, key: Key, place: Place, extent: Extent) {
+  @make_slot(inode.number)
+  @set_node(inode, key, place, one_block(extent))
+  @link(inode.number)
+}
+
+// Gives a file a new inode and a new last block, which are already live.
+pub inline fn Tree.replace_last_block(
+  edit self,
+  number: u32,
+  place: Place,
+  extent: Extent,
+  edit usage: Usage,
+) {
+  edit node = @nodes[number]
+  usage.mark_dead(node.place())
+  node.segment = place.segment
+  node.slot = place.slot
+  if node.contents.only_extent() is some(replaced) {
+    usage.mark_dead(replaced.place)
+    node.contents = one_block(extent)
+  } else {
+    :many_blocks(list) = node.contents else panic("the file has a block")
+    edit extents = @block_lists.at(list)
+    usage.mark_dead(replace(edit extents[extents.size - 1], extent).place)
+  }
+}
+
 fn Tree.empty_contents(edit self, kind: Kind) -> Contents {
   if kind == :file { :no_blocks } else { :children(@directories.add(Directory.new())) }
 }

@@ -92,6 +92,34 @@ pub fn Usage.add_slot(edit self, number: Size, weight: Size, written_at: Size) -
   Place { segment: u32(number), slot: u32(slot), weight: u16(weight) }
 }
 
+// Gives places to two entries that are live from the start.
+pub inline fn Usage.add_live_pair(
+  edit self,
+  number: Size,
+  first_weight: Size,
+  second_weight: Size,
+  written_at: Size,
+) -> (Place, Place) {
+  require @segments[number].state == :open
+
+  edit segment = @segments[number]
+  slot = segment.slot_count
+  bits = u16(3) << (slot % 8)
+  if slot % 8 == 0 {
+    segment.live_slots.push(3)
+  } else {
+    segment.live_slots[slot / 8] |= u8.wrap(bits)
+    if slot % 8 == 7 { segment.live_slots.push(1) }
+  }
+
+  segment.slot_count = slot + 2
+  segment.written_at = max(segment.written_at, written_at)
+  segment.live_bytes += first_weight + second_weight
+  @live_bytes += first_weight + second_weight
+  first = Place { segment: u32(number), slot: u32(slot), weight: u16(first_weight) }
+  (first, Place { ..first, slot: u32(slot + 1), weight: u16(second_weight) })
+}
+
 pub fn has_slot(bitmap: [u8], slot: Size) -> Bool { (bitmap[slot / 8] & bit_of(slot)) != 0 }
 
 fn bit_of(slot: Size) -> u8 { u8(1) << (slot % 8) }
@@ -109,7 +137,7 @@ pub fn Usage.mark_live(edit self, place: Place) {
   @live_bytes += place.weight
 }
 
-pub fn Usage.mark_dead(edit self, place: Place) {
+pub inline fn Usage.mark_dead(edit self, place: Place) {
   require @is_live(place.segment, place.slot)
 
   edit segment = @segments[place.segment]

@@ -35,3 +35,14 @@ test "a segment is as young as the youngest thing in it" {
   for written_at in [5, 9, 2] { _ = usage.add_slot(0, 20, written_at) }
   expect usage.segments[0].written_at == 9
 }
+
+test "a live pair is the same as two slots that are marked live" {
+  var usage = Usage.new(1)
+  usage.open(0)
+  for _ in 0..each(0..18) { _ = usage.add_slot(0, 20, 5) }
+  var expected = copy usage
+  places = (expected.add_slot(0, 30, 7), expected.add_slot(0, 40, 7))
+  for place in [places.0, places.1] { expected.mark_live(place) }
+  expect usage.add_live_pair(0, 30, 40, 7) == places
+  expect usage == expected
+}

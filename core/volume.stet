@@ -4,7 +4,7 @@
 import ./chunk { Block, Entry, Inode }
 import ./layout { CopyNumber, Layout }
 import ./log { Extent, Log }
-import ./tree { Tree }
+import ./tree { Location, Tree }
 import ./usage { Place }
 
 // What's been done since mounting. Both counts of bytes include inodes and summaries' entries.
@@ -65,7 +65,42 @@ pub fn Volume.put(edit self, inode: Inode, first: Size, contents: [u8]) {
   @stats.logged_bytes += @weight_of(inode, contents)
 }
 
-pub fn Volume.remove(edit self, number: u32) {
+// Most changes are to one block, and fit in the open segment with no cleaning. The `try_` methods
+// do just what `put` would with such a change, and return false for any other.
+pub inline fn Volume.try_write(edit self, at: Location, contents: [u8]) -> Bool {
+  if contents.is_empty() or not @fits_at_once(at, contents.size) { return false }
+  if at.number is some(existing) and @tree.block_count(existing) != 1 { return false }
+
+  number = at.number else @tree.unused_number()
+  inode = Inode { number, parent: at.parent, kind: :file, size: contents.size, name: at.name }
+  checksum = chunk.block_checksum(contents)
+  @log.add_contents(contents)
+  (extent, place) =
+    @log_small_change(Block { inode: number, index: 0, size: u16(contents.size), checksum }, inode)
+  if at.number is none {
+    @tree.add_small_file(inode, at.key, place, extent)
+  } else {
+    @tree.replace_last_block(number, place, extent, edit @log.usage)
+  }
+
+  true
+}
+
+inline fn Volume.fits_at_once(self, at: Location, size: Size) -> Bool {
+  weight = chunk.block_entry_size + size + chunk.inode_entry_size + at.name.size
+  size <= @log.layout.block_size()
+    and @log.has_room(:hot, weight)
+    and @log.usage.live_bytes + weight <= @log.capacity
+}
+
+inline fn Volume.log_small_change(edit self, block: Block, inode: Inode) -> (Extent, Place) {
+  logged = @log.add_small_change(block, inode, @clock)
+  @clock += 1
+  @stats.logged_bytes += Entry.block(block).weight() + Entry.inode(inode).weight()
+  logged
+}
+
+pub inline fn Volume.remove(edit self, number: u32) {
   @log.add_removal(number)
   @apply_removal(number)
   @stats.logged_bytes += Entry.removal(number).weight()
@@ -81,7 +116,7 @@ pub fn Volume.apply_put(edit self, inode: Inode, place: Place, first: Size, exte
   @clock += 1
 }
 
-pub fn Volume.apply_removal(edit self, number: u32) {
+pub inline fn Volume.apply_removal(edit self, number: u32) {
   @tree.remove(number, edit @log.usage)
   @clock += 1
 }
