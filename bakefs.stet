@@ -84,12 +84,14 @@ pub fn FileSystem.write_at(edit self, path: Str, offset: Size, bytes: [u8]) fail
 
 // Adds to the end of a file, and makes the file if there's none.
 pub fn FileSystem.append(edit self, path: Str, bytes: [u8]) fails Error | PowerCut uses Drive {
-  if @info(path) is some(info) { @write_at(path, info.size, bytes) } else { @write(path, bytes) }
+  location = @visit(path)
+  if @volume.try_append(location, bytes) { return }
+  number = location.number else return @write(path, bytes)
+  @write_at(path, @volume.tree.size(number), bytes)
 }
 
 pub fn FileSystem.read(self, path: Str) -> List<u8> fails Error | PowerCut uses Drive {
-  number = @find_file(path)
-  @volume.read(number, 0, @volume.tree.size(number))
+  @volume.read_whole(@find_file(path))
 }
 
 // Reads `count` bytes, or fewer if the file ends first.
@@ -185,20 +187,22 @@ inline fn FileSystem.visit(edit self, path: Str) -> Location {
   @volume.tree.visit(path)
 }
 
-fn FileSystem.find(self, path: Str) -> u32 { @locate(path).number else fail Error.not_found(path) }
+inline fn FileSystem.find(self, path: Str) -> u32 {
+  @locate(path).number else fail Error.not_found(path)
+}
 
-fn FileSystem.find_file(self, path: Str) -> u32 {
+inline fn FileSystem.find_file(self, path: Str) -> u32 {
   number = @find(path)
   @check_kind(number, :file, path)
   number
 }
 
-fn FileSystem.check_kind(self, number: u32, kind: Kind, path: Str) {
+inline fn FileSystem.check_kind(self, number: u32, kind: Kind, path: Str) {
   if @volume.tree.kind(number) == kind { return }
   fail if kind == :file { Error.is_a_directory(path) } else { Error.not_a_directory(path) }
 }
 
-fn FileSystem.check_removable(self, number: u32, path: Str) {
+inline fn FileSystem.check_removable(self, number: u32, path: Str) {
   if number == root { fail Error.is_the_root }
   if @volume.tree.has_children(number) { fail Error.not_empty(path) }
 }

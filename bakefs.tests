@@ -392,3 +392,34 @@ test "a path that was just used stops working when a directory on it moves or go
   fs.make_directory("/tray")  // This gets the number that the rack had.
   expect fs.write("/shelf/rack/rye", "") fails Error.not_found(_)
 }
+
+test "adding to a young file reads nothing, and adding to one from before mounting reads it" {
+  var fs = small()
+  fs.write("/rye", "cr")
+  fs.write("/filler", noise(each(0, 9000)))
+  fs.sync()
+  fs.append("/rye", "u")
+  expect Drive.traffic.reads == 0
+
+  if each(true, false) { fs.checkpoint() } else { fs.sync() }
+  var mounted = FileSystem.mount()
+  mounted.write("/filler", noise(each(0, 9000)))
+  mounted.append("/rye", "st")
+  expect mounted.read("/rye") == "crust".bytes
+}
+
+test "adding to a damaged block is refused, unless a good copy is still in memory" {
+  var fs = small()
+  fs.write("/rye", "crust")
+  fs.write("/bun", "crumb")
+  fs.sync()
+  spoil_sector(fs.volume.log.layout.sector_of(0, 0))
+  expect fs.read("/rye") fails Error.damaged(_)
+  fs.append("/rye", "y")
+  expect fs.read("/rye") == "crusty".bytes
+
+  fs.write("/filler", noise(20_000))
+  used = fs.space().used
+  expect fs.append("/bun", "y") fails Error.damaged(_)
+  expect fs.space().used == used and fs.read("/filler") == noise(20_000)
+}

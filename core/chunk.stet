@@ -35,7 +35,10 @@ pub data Block { inode: u32, index: u32, size: u16, checksum: u32 }
 // Every change is logged as its blocks and then one inode or removal, which commits it.
 pub type Entry = block(Block) | inode(Inode) | removal(u32)
 
-pub fn block_checksum(contents: [u8]) -> u32 { crc.crc32c(0, contents) }
+pub inline fn block_checksum(contents: [u8]) -> u32 { crc.crc32c(0, contents) }
+
+// Returns the checksum of a block once more bytes are added to it.
+pub inline fn extended_checksum(checksum: u32, more: [u8]) -> u32 { crc.crc32c(checksum, more) }
 
 // Returns how many bytes of a segment this takes, along with its block if it has one.
 pub inline fn Entry.weight(self) -> Size {
@@ -77,6 +80,13 @@ pub inline fn Builder.add_contents(edit self, contents: [u8]) {
   at = @end
   @end = at + contents.size
   @bytes[at..at + contents.size].copy_from(contents)
+}
+
+// Does the same with contents from earlier in the segment.
+pub inline fn Builder.repeat_contents(edit self, offset: Size, size: Size) {
+  at = @end
+  @end = at + size
+  @bytes.copy_items(offset, at, size)
 }
 
 pub inline fn Builder.add_block(edit self, block: Block) {
@@ -127,6 +137,13 @@ pub fn Builder.seal(edit self, link: u64) -> u64 {
 
 // Returns the chunk that was just sealed.
 pub fn Builder.sealed(self) -> [u8] { @bytes[@start..(@end + @summary_size).round_up(sector_size)] }
+
+// Gives up the segment's bytes, in exchange for memory of the same size.
+pub fn Builder.swap_bytes(edit self, edit other: List<u8>) {
+  require other.size == @bytes.size
+
+  swap(edit @bytes, edit other)
+}
 
 // Starts an empty chunk at an offset.
 pub fn Builder.start_at(edit self, start: Size) {

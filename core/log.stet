@@ -15,10 +15,19 @@ pub data Extent { place: Place, offset: u32, checksum: u32 }
 
 pub inline fn Extent.size(self) -> Size { Int(@place.weight) - chunk.block_entry_size }
 
-fn Extent.end(self) -> Size { Int(@offset) + @size() }
+inline fn Extent.end(self) -> Size { Int(@offset) + @size() }
 
 // The open segment of a stream, and the chunk that will be written next at its end.
-type Head { segment: Size, chunk: Builder }
+// Its bytes before `first_kept` were written before mounting, and are only on the drive.
+type Head { segment: Size, chunk: Builder, first_kept: Size }
+
+fn Head.resume(layout: Layout, usage: Usage, segment: Size) -> Head {
+  end = usage.segments[segment].end
+  Head { segment, chunk: Builder.new(layout.segment_size, end), first_kept: end }
+}
+
+// The hot segment before the open one, which is kept until it's opened again.
+type Previous { segment: Size?, bytes: List<u8>, first_kept: Size = 0 }
 
 pub type Log {
   pub readonly layout: Layout,
@@ -26,15 +35,14 @@ pub type Log {
   pub usage: Usage,
   pub link: u64 = 0,  // The checksum of the last hot chunk or checkpoint.
   heads: [Head; 2],
+  previous: Previous,
 }
 
 // Carries on at the ends of two open segments.
 pub fn Log.resume(layout: Layout, take usage: Usage, hot: Size, cold: Size) -> Log {
-  heads = [
-    Head { segment: hot, chunk: Builder.new(layout.segment_size, usage.segments[hot].end) },
-    Head { segment: cold, chunk: Builder.new(layout.segment_size, usage.segments[cold].end) },
-  ]
-  Log { layout, capacity: layout.capacity(), usage, heads }
+  heads = [Head.resume(layout, usage, hot), Head.resume(layout, usage, cold)]
+  previous = Previous { segment: none, bytes: List.filled(layout.segment_size, u8(0)) }
+  Log { layout, capacity: layout.capacity(), usage, heads, previous }
 }
 
 pub fn Log.new(layout: Layout) -> Log {
@@ -92,6 +100,20 @@ pub inline fn Log.add_contents(edit self, contents: [u8]) {
   @heads[Int(Stream.hot)].chunk.add_contents(contents)
 }
 
+// Does the same with the contents of a block that's in the log. One in the last two hot segments
+// is still in memory, so adding to a young file takes no seek.
+pub inline fn Log.repeat_contents(edit self, extent: Extent) {
+  edit head = @heads[Int(Stream.hot)]
+  if extent.place.segment == head.segment and extent.offset >= head.first_kept {
+    head.chunk.repeat_contents(extent.offset, extent.size())
+  } else if @previous.segment == Int(extent.place.segment)
+      and extent.offset >= @previous.first_kept {
+    head.chunk.add_contents(@previous.bytes[extent.offset..extent.end()])
+  } else {
+    @add_contents(@read_block(extent))
+  }
+}
+
 // Logs a change to one block, whose contents were just added. There has to be room, so it can't be
 // cut off partway, and the block and the inode are live at once.
 pub inline fn Log.add_small_change(
@@ -126,14 +148,26 @@ pub fn Log.move_to(edit self, stream: Stream, segment: Size) {
 
   @usage.close(@segment_of(stream))
   @usage.open(segment)
-  @heads[Int(stream)].segment = segment
-  @heads[Int(stream)].chunk.start_at(0)
+  if @previous.segment == segment { @previous.segment = none }
+
+  edit head = @heads[Int(stream)]
+  if stream == :hot {
+    head.chunk.swap_bytes(edit @previous.bytes)
+    @previous.segment = head.segment
+    @previous.first_kept = head.first_kept
+  }
+
+  head.segment = segment
+  head.first_kept = 0
+  head.chunk.start_at(0)
 }
 
 // Moves past a hot chunk that rolling forward found on the drive.
 pub fn Log.pass_chunk(edit self, size: Size, checksum: u64) {
   @advance(:hot, size)
   @link = checksum
+  edit head = @heads[Int(Stream.hot)]
+  head.first_kept = head.chunk.start
 }
 
 fn Log.advance(edit self, stream: Stream, size: Size) {
@@ -160,6 +194,23 @@ pub fn Log.flush(edit self) {
   Drive.flush()
 }
 
+// Returns the contents of one block. A tiny one's sectors are read onto the stack.
+pub fn Log.read_block(self, extent: Extent) -> List<u8> {
+  skipped = Int(extent.offset) % sector_size
+  end = skipped + extent.size()
+  if end > 2 * sector_size or extent.offset >= @usage.segments[extent.place.segment].end {
+    return @read([extent])
+  }
+
+  var sectors = [u8(0); 2 * sector_size]
+  Drive.read(
+    @layout.sector_of(extent.place.segment, extent.offset),
+    edit sectors[..end.round_up(sector_size)],
+  )
+  check_block(extent, sectors[skipped..end])
+  sectors[skipped..end]
+}
+
 // Returns the contents of some blocks, joined. Neighbors on the disk are fetched in one read.
 pub fn Log.read(self, extents: [Extent]) -> List<u8> {
   var out = List<u8>(), first = 0
@@ -181,11 +232,14 @@ fn is_followed_by(extent: Extent, next: Extent) -> Bool {
 fn check_blocks(extents: [Extent], contents: [u8]) fails Error {
   var at = 0
   for extent in extents {
-    if chunk.block_checksum(contents[at..at + extent.size()]) != extent.checksum {
-      fail :damaged("a block doesn't match its checksum")
-    }
-
+    check_block(extent, contents[at..at + extent.size()])
     at += extent.size()
+  }
+}
+
+inline fn check_block(extent: Extent, contents: [u8]) fails Error {
+  if chunk.block_checksum(contents) != extent.checksum {
+    fail :damaged("a block doesn't match its checksum")
   }
 }
 

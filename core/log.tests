@@ -54,3 +54,16 @@ test "a damaged block is reported, and not returned" {
   Drive.write(log.layout.sector_of(0, 0), [u8(0); sector_size])
   expect log.read([extent]) fails Error.damaged(_)
 }
+
+test "a segment that's opened again isn't answered from what it held before" {
+  var log = new_log()
+  while log.segment_of(:hot) == 0 { _ = log.add_bytes(:hot, [u8(7); 100]) }
+  log.flush()
+  log.usage.free_dead()
+  log.move_to(:cold, 0)
+  extent = log.add_bytes(:cold, "crust")
+
+  at = log.heads[0].chunk.end
+  log.repeat_contents(extent)
+  expect log.heads[0].chunk.bytes[at..].starts_with("crust")
+}

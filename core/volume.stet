@@ -40,6 +40,11 @@ pub fn Volume.read(self, number: u32, start: Size, end: Size) -> List<u8> {
   bytes
 }
 
+pub inline fn Volume.read_whole(self, number: u32) -> List<u8> {
+  if @tree.block_count(number) == 1 { return @log.read_block(@tree.extent(number, 0)) }
+  @read(number, 0, @tree.size(number))
+}
+
 // Returns how many bytes of the log `put` would take.
 pub fn Volume.weight_of(self, inode: Inode, contents: [u8]) -> Size {
   blocks = contents.size.ceil_div(@log.layout.block_size())
@@ -83,6 +88,25 @@ pub inline fn Volume.try_write(edit self, at: Location, contents: [u8]) -> Bool 
     @tree.replace_last_block(number, place, extent, edit @log.usage)
   }
 
+  true
+}
+
+pub inline fn Volume.try_append(edit self, at: Location, bytes: [u8]) -> Bool {
+  number = at.number else return false
+  count = @tree.block_count(number)
+  if count == 0 or bytes.is_empty() { return false }
+  last = @tree.extent(number, count - 1)
+  size = last.size() + bytes.size
+  if not @fits_at_once(at, size) { return false }
+
+  @log.repeat_contents(last)
+  @log.add_contents(bytes)
+  checksum = chunk.extended_checksum(last.checksum, bytes)
+  block = Block { inode: number, index: u32(count - 1), size: u16(size), checksum }
+  file_size = (count - 1) * @log.layout.block_size() + size
+  inode = Inode { number, parent: at.parent, kind: :file, size: file_size, name: at.name }
+  (extent, place) = @log_small_change(block, inode)
+  @tree.replace_last_block(number, place, extent, edit @log.usage)
   true
 }
 
