@@ -8,7 +8,6 @@
 // each block's checksum, so a block can be checked without reading the rest of its chunk.
 
 import crc
-import cursor { Cursor }
 import xxh
 import ../drive { sector_size }
 import ./error { Error }
@@ -187,38 +186,67 @@ pub fn Header.summary_in(self, bytes: [u8]) -> [u8]? {
 // The summary's checksum starts from this, so that it covers the header's other fields too.
 fn seed_of(header: [u8]) -> u64 { xxh.xxh64(header[8..header_size]) }
 
+// Goes through a summary's entries in order.
+pub type Reader {
+  rest: [u8],
+  pub readonly offset: Size = header_size,  // Where in the chunk the next block's contents start.
+}
+
+pub fn Reader.new(summary: [u8]) -> Reader { Reader { rest: summary } }
+
+pub inline fn Reader.is_at_end(self) -> Bool { @rest.is_empty() }
+
+pub inline fn Reader.is_at_removal(self) -> Bool { @rest[0] == removal_tag }
+
+// Passes over an entry, and returns its bytes.
+pub inline fn Reader.skip(edit self) -> ignorable [u8] fails Error {
+  rest = @rest
+  tag = rest[0]
+  var size = removal_entry_size
+  if tag == block_tag {
+    size = block_entry_size
+    if rest.size >= size { @offset += rest.load_le16(9) }
+  } else if tag == file_tag or tag == directory_tag {
+    size = inode_entry_size
+    if rest.size >= size { size += rest[17] }
+  } else if tag != removal_tag {
+    fail :damaged("an entry has an unknown tag")
+  }
+
+  if rest.size < size { fail :damaged("a summary is cut short") }
+  @rest = rest[size..]
+  rest[..size]
+}
+
+pub inline fn Reader.next(edit self) -> Entry fails Error { decode(@skip()) }
+
+fn decode(entry: [u8]) -> Entry fails Error {
+  tag = entry[0]
+  number = entry.load_le32(1)
+  if tag == removal_tag { return :removal(number) }
+  if tag == block_tag {
+    size = entry.load_le16(9)
+    return :block(Block {
+      inode: number,
+      index: entry.load_le32(5),
+      size,
+      checksum: entry.load_le32(11),
+    })
+  }
+
+  size = Size.of(entry.load_le64(9)) else fail :damaged("a file's size is out of range")
+  name = entry[inode_entry_size..].utf8() else fail :damaged("a name isn't text")
+  kind: Kind = if tag == file_tag { :file } else { :directory }
+  :inode(Inode { number, parent: entry.load_le32(5), kind, size, name })
+}
+
 // Returns a summary's entries, each with the offset in the chunk at which its contents would start.
 pub fn read_entries(summary: [u8]) -> List<(Entry, Size)> fails Error {
-  var entries = List<(Entry, Size)>(), input = cursor.new(summary), offset = header_size
-  while not input.is_at_end() {
-    entry = read_entry(edit input) catch cursor.Error(_) { fail :damaged("a summary is cut short") }
-    entries.push((entry, offset))
-    if entry is :block(block) { offset += block.size }
+  var entries = List<(Entry, Size)>(), reader = Reader.new(summary)
+  while not reader.is_at_end() {
+    offset = reader.offset
+    entries.push((reader.next(), offset))
   }
 
   entries
-}
-
-fn read_entry(edit input: Cursor) -> Entry {
-  tag = input.u8()
-  number = input.le32()
-  if tag == removal_tag { return :removal(number) }
-  if tag == block_tag {
-    index = input.le32()
-    size = input.le16()
-    return :block(Block { inode: number, index, size, checksum: input.le32() })
-  }
-
-  if tag != file_tag and tag != directory_tag { fail Error.damaged("an entry has an unknown tag") }
-  parent = input.le32()
-  size = Size.of(input.le64()) else fail Error.damaged("a file's size is out of range")
-  name_size = input.u8()
-  name = input.bytes(name_size).utf8() else fail Error.damaged("a name isn't text")
-  :inode(Inode {
-    number,
-    parent,
-    kind: if tag == file_tag { :file } else { :directory },
-    size,
-    name,
-  })
 }

@@ -28,17 +28,19 @@ fn clean_round(edit volume: Volume) {
 
   // Data of about the same age ends up together.
   victims.sort_by(number => usage.segments[number].written_at)
-  for number in victims { evacuate(edit volume, number) }
+  var buffer = List<u8>()
+  for number in victims { evacuate(edit volume, number, edit buffer) }
   checkpoint.save(edit volume)
 }
 
 // A block keeps its checksum, so that one that was damaged isn't passed off as good.
-fn evacuate(edit volume: Volume, number: Size) {
+fn evacuate(edit volume: Volume, number: Size, edit buffer: List<u8>) {
   if volume.log.usage.segments[number].is_dead() { return }
   written_at = volume.log.usage.segments[number].written_at
-  bytes = log.read_segment(volume.log.layout, number, volume.log.usage.segments[number].end)
-  for slot, (entry, offset) in log.slots_in(bytes) {
-    if not volume.log.usage.is_live(number, slot) { continue }
+  end = volume.log.usage.segments[number].end
+  log.read_segment(volume.log.layout, number, end, edit buffer)
+  bytes = buffer[..end]
+  for (entry, offset) in log.live_slots_in(bytes, volume.log.usage.segments[number].live_slots) {
     match entry {
       :block(block) => {
         extent = volume.log.add_block(:cold, block, bytes[offset..offset + block.size], written_at)

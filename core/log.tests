@@ -39,12 +39,16 @@ test "a segment's summaries say who owns each slot" {
   place = log.add_inode(:hot, inode, 0)
   log.flush()
 
-  bytes = read_segment(log.layout, 0, log.usage.segments[0].end)
+  var bytes = List<u8>()
+  read_segment(log.layout, 0, log.usage.segments[0].end, edit bytes)
   slots = slots_in(bytes)
   expect slots.size == 2 and slots[place.slot].0 == :inode(inode)
   expect slots[extent.place.slot] is (:block(block), offset)
     and block.inode == 1
     and bytes[offset..].starts_with("crust")
+
+  log.usage.mark_live(place)
+  expect live_slots_in(bytes, log.usage.segments[0].live_slots) == slots[1..]
 }
 
 test "a damaged block is reported, and not returned" {

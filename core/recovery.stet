@@ -22,11 +22,11 @@ pub fn recover(layout: Layout) -> Volume {
 
 // Reads the summaries of the checkpoint's segments, and builds the tree from their live entries.
 fn restore(layout: Layout, saved: Checkpoint) -> Volume {
-  var usage = Usage.new(layout.segment_count), restorer = Restorer.new()
+  var usage = Usage.new(layout.segment_count), restorer = Restorer.new(), buffer = List<u8>()
   for number, record in saved.segments {
     segment = record else continue
-    bytes = log.read_segment(layout, number, segment.end)
-    slots = log.slots_in(bytes)
+    log.read_segment(layout, number, segment.end, edit buffer)
+    slots = log.slots_in(buffer[..segment.end])
     if slots.size != segment.slot_count { fail Error.damaged("a segment isn't the checkpoint's") }
 
     usage.open(number)

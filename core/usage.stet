@@ -120,7 +120,7 @@ pub inline fn Usage.add_live_pair(
   (first, Place { ..first, slot: u32(slot + 1), weight: u16(second_weight) })
 }
 
-pub fn has_slot(bitmap: [u8], slot: Size) -> Bool { (bitmap[slot / 8] & bit_of(slot)) != 0 }
+pub inline fn has_slot(bitmap: [u8], slot: Size) -> Bool { (bitmap[slot / 8] & bit_of(slot)) != 0 }
 
 fn bit_of(slot: Size) -> u8 { u8(1) << (slot % 8) }
 
