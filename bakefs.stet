@@ -50,7 +50,8 @@ pub fn FileSystem.mount() -> FileSystem fails Error | PowerCut uses Drive {
 }
 
 // Makes a file, or replaces its contents. The new ones need room beside the old.
-pub fn FileSystem.write(edit self, path: Str, contents: [u8]) fails Error | PowerCut uses Drive {
+pub simd fn FileSystem.write(edit self, path: Str, contents: [u8]) fails Error | PowerCut
+    uses Drive {
   location = @visit(path)
   if @volume.try_write(location, contents) { return }
 
@@ -83,14 +84,14 @@ pub fn FileSystem.write_at(edit self, path: Str, offset: Size, bytes: [u8]) fail
 }
 
 // Adds to the end of a file, and makes the file if there's none.
-pub fn FileSystem.append(edit self, path: Str, bytes: [u8]) fails Error | PowerCut uses Drive {
+pub simd fn FileSystem.append(edit self, path: Str, bytes: [u8]) fails Error | PowerCut uses Drive {
   location = @visit(path)
   if @volume.try_append(location, bytes) { return }
   number = location.number else return @write(path, bytes)
   @write_at(path, @volume.tree.size(number), bytes)
 }
 
-pub fn FileSystem.read(self, path: Str) -> List<u8> fails Error | PowerCut uses Drive {
+pub simd fn FileSystem.read(self, path: Str) -> List<u8> fails Error | PowerCut uses Drive {
   @volume.read_whole(@find_file(path))
 }
 
@@ -112,7 +113,7 @@ pub fn FileSystem.make_directory(edit self, path: Str) fails Error | PowerCut us
 }
 
 // Removes a file or an empty directory. This works however full the disk is.
-pub fn FileSystem.remove(edit self, path: Str) fails Error | PowerCut uses Drive {
+pub simd fn FileSystem.remove(edit self, path: Str) fails Error | PowerCut uses Drive {
   number = @visit(path).number else fail Error.not_found(path)
   @check_removable(number, path)
   @change((edit volume) => {

@@ -10,6 +10,7 @@
 import crc
 import xxh
 import ../drive { sector_size }
+import ./copying { copy_at_least, copy_short }
 import ./error { Error }
 
 pub const header_size = 24
@@ -74,22 +75,42 @@ pub inline fn Builder.has_room(self, weight: Size) -> Bool {
   @end + @summary_size + weight <= @bytes.size
 }
 
-// Adds a block's contents, which `add_block` then has to describe.
+// Adds to a block's contents, which `add_block` then has to describe.
 pub inline fn Builder.add_contents(edit self, contents: [u8]) {
   at = @end
   @end = at + contents.size
-  @bytes[at..at + contents.size].copy_from(contents)
+  copy_short(edit @bytes[at..at + contents.size], contents)
+}
+
+// Does the same with the first `size` bytes of the source.
+pub inline fn Builder.copy_contents(edit self, source: [u8], size: Size) {
+  at = @end
+  @end = at + size
+  copy_at_least(edit @bytes[at..], source, size)
 }
 
 // Does the same with contents from earlier in the segment.
 pub inline fn Builder.repeat_contents(edit self, offset: Size, size: Size) {
   at = @end
   @end = at + size
-  @bytes.copy_items(offset, at, size)
+  copy_at_least(edit @bytes[at..], @bytes[offset..at], size)
 }
 
-pub inline fn Builder.add_block(edit self, block: Block) {
-  edit entry = @next_entry(block_entry_size)
+pub fn Builder.add_block(edit self, block: Block) {
+  encode_block(edit @next_entry(block_entry_size), block)
+}
+
+pub fn Builder.add_inode(edit self, inode: Inode) {
+  encode_inode(edit @next_entry(inode_entry_size + inode.name.size), inode)
+}
+
+pub inline fn Builder.add_block_and_inode(edit self, block: Block, inode: Inode) {
+  edit entries = @next_entry(block_entry_size + inode_entry_size + inode.name.size)
+  encode_block(edit entries, block)
+  encode_inode(edit entries[block_entry_size..], inode)
+}
+
+inline fn encode_block(edit entry: [u8], block: Block) {
   entry[0] = block_tag
   entry.store_le32(1, block.inode)
   entry.store_le32(5, block.index)
@@ -97,14 +118,13 @@ pub inline fn Builder.add_block(edit self, block: Block) {
   entry.store_le32(11, block.checksum)
 }
 
-pub inline fn Builder.add_inode(edit self, inode: Inode) {
-  edit entry = @next_entry(inode_entry_size + inode.name.size)
+inline fn encode_inode(edit entry: [u8], inode: Inode) {
   entry[0] = if inode.kind == :file { file_tag } else { directory_tag }
   entry.store_le32(1, inode.number)
   entry.store_le32(5, inode.parent)
   entry.store_le64(9, u64(inode.size))
   entry[17] = u8(inode.name.size)
-  entry[inode_entry_size..].copy_from(inode.name)
+  copy_short(edit entry[inode_entry_size..], inode.name)
 }
 
 pub inline fn Builder.add_removal(edit self, number: u32) {

@@ -108,7 +108,7 @@ pub inline fn Log.repeat_contents(edit self, extent: Extent) {
     head.chunk.repeat_contents(extent.offset, extent.size())
   } else if @previous.segment == Int(extent.place.segment)
       and extent.offset >= @previous.first_kept {
-    head.chunk.add_contents(@previous.bytes[extent.offset..extent.end()])
+    head.chunk.copy_contents(@previous.bytes[extent.offset..], extent.size())
   } else {
     @add_contents(@read_block(extent))
   }
@@ -124,8 +124,7 @@ pub inline fn Log.add_small_change(
 ) -> (Extent, Place) {
   edit head = @heads[Int(Stream.hot)]
   offset = u32(head.chunk.end - block.size)
-  head.chunk.add_block(block)
-  head.chunk.add_inode(inode)
+  head.chunk.add_block_and_inode(block, inode)
   (place, inode_place) = @usage.add_live_pair(
     head.segment,
     Entry.block(block).weight(),

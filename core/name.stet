@@ -1,5 +1,7 @@
 // Names as two words, so that a short one is stored, hashed and compared with no loop or pointer.
 
+import arrays
+import masks
 import xxh
 import ./chunk { max_name_size }
 import ./pool { Pool }
@@ -21,32 +23,25 @@ pub fn Key.of(name: Str) -> Key {
   Key { low: low | u64(name.size), high }
 }
 
-// Returns the key of what follows a path's last slash, unless that's a long name.
-pub inline fn Key.of_short_last_name(path: Str) -> Key? {
-  (low, high) = last_words(path)
-  in_high = slashes_in(high)
-  if in_high != 0 {
-    size = in_high.leading_zeros() / 8
-    return Key { low: u64(size), high: last_bytes(high, size) }
-  }
+// For each size of a short name, the bits of the last 16 bytes that it takes up.
+const name_masks: [Key; 16] = arrays.filled_by(size => mask_of(size))
 
-  in_low = slashes_in(low)
-  if in_low != 0 {
-    size = in_low.leading_zeros() / 8
-    return Key { low: last_bytes(low, size) | u64(8 + size), high }
-  }
-
-  if path.size <= max_short_size { Key { low: low | u64(path.size), high } } else { none }
+fn mask_of(size: Size) -> Key {
+  (low, high) = last_words(List.filled(size, u8(255)))
+  Key { low, high }
 }
 
-// Returns the top bit of each byte that's a slash.
-inline fn slashes_in(word: u64) -> u64 {
-  low_bits: u64 = 0x7f7f_7f7f_7f7f_7f7f
-  differences = word ^ 0x2f2f_2f2f_2f2f_2f2f
-  ~(((differences & low_bits) + low_bits) | differences | low_bits)
-}
+// Returns the key of what follows a path's last slash, if that's among its last 16 bytes.
+pub inline fn Key.after_last_slash(path: Str) -> Key? {
+  if path.size < 16 { return Key.of(path.cut_last('/').1 else path) }
 
-inline fn last_bytes(word: u64, count: Size) -> u64 { word & ~(u64.max_value() >> (8 * count)) }
+  end = path.bytes[path.size - 16..]
+  slashes = masks.bitmask_x16(k => end[k] == '/')
+  if slashes == 0 { return none }
+  size = slashes.leading_zeros()
+  mask = name_masks[size]
+  Key { low: (end.load_le64(0) & mask.low) | u64(size), high: end.load_le64(8) & mask.high }
+}
 
 // Returns the last 16 bytes, with zeros before them if there are fewer.
 pub inline fn last_words(bytes: [u8]) -> (u64, u64) {
@@ -73,7 +68,7 @@ pub inline fn Key.hash(self) -> u64 {
 }
 
 // A factor of zero would give many names one hash. Both constants have bytes that text never does.
-pub inline fn mix(low: u64, high: u64) -> u64 {
+inline fn mix(low: u64, high: u64) -> u64 {
   fold(fold(low ^ 0xa076_1dff_78bd_642f, high ^ 0xfe03_7ed1_a0b4_28db), 0x9e37_79b9_7f4a_7c15)
 }
 

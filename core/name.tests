@@ -25,5 +25,5 @@ test "long names with one hash are told apart" {
 test "a short last name is found wherever the slash is" {
   name = each("n", "¯", "\u{0}", ".").repeat(each(0..18))
   path = "{each("", "/", "a/", "/a/b//", "/a directory with a long name/")}{name}"
-  expect Key.of_short_last_name(path) == if name.size <= 15 { Key.of(name) } else { none }
+  expect Key.after_last_slash(path) == if name.size <= 15 { Key.of(name) } else { none }
 }

@@ -1,6 +1,6 @@
 // Remembers which directory a path led to, so that a call needs to look up only the last name.
 
-import ./name { last_words, mix }
+import ./name { last_words }
 
 const shortcut_bits = 8
 
@@ -25,7 +25,7 @@ pub fn Shortcuts.new() -> Shortcuts {
 }
 
 inline fn place_of(size: Size, low: u64, high: u64) -> Size {
-  Int(mix(low ^ u64(size), high) >> (64 - shortcut_bits))
+  Int((((low ^ u64(size)).rotate_left(29) ^ high) *% 0x9e37_79b9_7f4a_7c15) >> (64 - shortcut_bits))
 }
 
 pub inline fn Shortcuts.get(self, path: [u8]) -> Target? {

@@ -140,7 +140,7 @@ pub inline fn Tree.visit(edit self, path: Str) -> Location fails Error {
 inline fn Tree.take_shortcut(self, path: Str) -> Location? {
   from path
 
-  key = Key.of_short_last_name(path) else try key_of_long_last_name(path)
+  key = Key.after_last_slash(path) else try key_of_long_last_name(path)
   name = path[path.size - key.size()..]
   if name.size <= 2 and (name.is_empty() or is_invalid(name)) { return none }
   target = try @shortcuts.get(directory_part(path, name))
