@@ -31,7 +31,8 @@ type Previous { segment: Size?, bytes: List<u8>, first_kept: Size = 0 }
 
 pub type Log {
   pub readonly layout: Layout,
-  pub readonly capacity: Int,  // This is the layout's, which every change asks for.
+  pub readonly capacity: Int,  // These two are the layout's, which every change asks for.
+  pub readonly block_size: u16,
   pub usage: Usage,
   pub link: u64 = 0,  // The checksum of the last hot chunk or checkpoint.
   heads: [Head; 2],
@@ -42,7 +43,14 @@ pub type Log {
 pub fn Log.resume(layout: Layout, take usage: Usage, hot: Size, cold: Size) -> Log {
   heads = [Head.resume(layout, usage, hot), Head.resume(layout, usage, cold)]
   previous = Previous { segment: none, bytes: List.filled(layout.segment_size, u8(0)) }
-  Log { layout, capacity: layout.capacity(), usage, heads, previous }
+  Log {
+    layout,
+    capacity: layout.capacity(),
+    block_size: u16(layout.block_size()),
+    usage,
+    heads,
+    previous,
+  }
 }
 
 pub fn Log.new(layout: Layout) -> Log {
@@ -194,7 +202,7 @@ pub fn Log.flush(edit self) {
 }
 
 // Returns the contents of one block. A tiny one's sectors are read onto the stack.
-pub fn Log.read_block(self, extent: Extent) -> List<u8> {
+pub simd fn Log.read_block(self, extent: Extent) -> List<u8> {
   skipped = Int(extent.offset) % sector_size
   end = skipped + extent.size()
   if end > 2 * sector_size or extent.offset >= @usage.segments[extent.place.segment].end {

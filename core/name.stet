@@ -69,7 +69,7 @@ pub inline fn Key.hash(self) -> u64 {
 
 // A factor of zero would give many names one hash. Both constants have bytes that text never does.
 inline fn mix(low: u64, high: u64) -> u64 {
-  fold(fold(low ^ 0xa076_1dff_78bd_642f, high ^ 0xfe03_7ed1_a0b4_28db), 0x9e37_79b9_7f4a_7c15)
+  fold(low ^ 0xa076_1dff_78bd_642f, high ^ 0xfe03_7ed1_a0b4_28db)
 }
 
 inline fn fold(a: u64, b: u64) -> u64 { (a *% b) ^ a.mul_high(b) }

@@ -93,6 +93,11 @@ pub inline fn Tree.block_count(self, number: u32) -> Size {
   }
 }
 
+// Returns a file's block if it has exactly one.
+pub inline fn Tree.only_extent(self, number: u32) -> Extent? {
+  @nodes[number].contents.only_extent()
+}
+
 pub inline fn Tree.extent(self, number: u32, index: Size) -> Extent {
   contents = @nodes[number].contents
   if index == 0 and contents.only_extent() is some(extent) { return extent }
@@ -251,17 +256,17 @@ pub inline fn Tree.replace_last_block(
   edit usage: Usage,
 ) {
   edit node = @nodes[number]
-  usage.mark_dead(node.place())
-  node.segment = place.segment
-  node.slot = place.slot
   if node.contents.only_extent() is some(replaced) {
-    usage.mark_dead(replaced.place)
+    usage.mark_pair_dead(replaced.place, node.place())
     node.contents = one_block(extent)
   } else {
     :many_blocks(list) = node.contents else panic("the file has a block")
     edit extents = @block_lists.at(list)
-    usage.mark_dead(replace(edit extents[extents.size - 1], extent).place)
+    usage.mark_pair_dead(replace(edit extents[extents.size - 1], extent).place, node.place())
   }
+
+  node.segment = place.segment
+  node.slot = place.slot
 }
 
 fn Tree.empty_contents(edit self, kind: Kind) -> Contents {
@@ -356,10 +361,10 @@ pub inline fn Tree.remove(edit self, number: u32, edit usage: Usage) {
 
   @unlink(number)
   node = @nodes[number]
-  usage.mark_dead(node.place())
   if node.contents.only_extent() is some(extent) {
-    usage.mark_dead(extent.place)
+    usage.mark_pair_dead(extent.place, node.place())
   } else {
+    usage.mark_dead(node.place())
     @discard_contents(number, edit usage)
   }
 

@@ -4,12 +4,15 @@
 // a recovery may need it, until a checkpoint that doesn't is on the disk.
 pub type State = free | open | closed
 
+// A count of a segment's bytes or slots. The range makes adding to one cheap to check.
+pub type Count = Int where 0 <= it <= 1 << 30
+
 pub data Segment {
   state: State = :free,
   end: Size = 0,         // How many bytes have been written to the drive.
   written_at: Size = 0,  // The age of its youngest data, on a clock that counts changes.
-  live_bytes: Size = 0,
-  slot_count: Size = 0,
+  live_bytes: Count = 0,
+  slot_count: Count = 0,
   live_slots: List<u8> = [],  // One bit for each slot.
 }
 
@@ -19,7 +22,7 @@ pub data Place { segment: u32, slot: u32, weight: u16 }
 pub type Usage {
   pub readonly segments: List<Segment>,
   pub readonly free_count: Size,
-  pub readonly live_bytes: Size,
+  pub readonly live_bytes: Int,
 }
   claim @free_count == @segments.count(segment => segment.state == :free)
   claim @live_bytes == @segments.sum(segment => segment.live_bytes)
@@ -120,7 +123,9 @@ pub inline fn Usage.add_live_pair(
   (first, Place { ..first, slot: u32(slot + 1), weight: u16(second_weight) })
 }
 
-pub inline fn has_slot(bitmap: [u8], slot: Size) -> Bool { (bitmap[slot / 8] & bit_of(slot)) != 0 }
+pub inline fn has_slot(bitmap: [u8], slot: Size) -> Bool {
+  ((u32(bitmap[slot >> 3]) >> (slot & 7)) & 1) != 0
+}
 
 fn bit_of(slot: Size) -> u8 { u8(1) << (slot % 8) }
 
@@ -144,6 +149,28 @@ pub inline fn Usage.mark_dead(edit self, place: Place) {
   segment.live_slots[place.slot / 8] &= ~bit_of(place.slot)
   segment.live_bytes -= place.weight
   @live_bytes -= place.weight
+}
+
+// Marks a file's block and its inode dead. Most were logged together, and have neighboring bits.
+pub inline fn Usage.mark_pair_dead(edit self, first: Place, second: Place) {
+  if first.segment != second.segment or Int(first.slot) + 1 != second.slot or first.slot % 8 == 7 {
+    @mark_each_dead(first, second)
+    return
+  }
+
+  edit segment = @segments[first.segment]
+  bits = u8(3) << (first.slot % 8)
+  edit byte = segment.live_slots[first.slot / 8]
+  if (byte & bits) != bits { panic("both are live") }
+  byte ^= bits
+  weight = Int(first.weight) + second.weight
+  segment.live_bytes -= weight
+  @live_bytes -= weight
+}
+
+inline fn Usage.mark_each_dead(edit self, first: Place, second: Place) {
+  @mark_dead(first)
+  @mark_dead(second)
 }
 
 pub fn Segment.is_dead(self) -> Bool { @state == :closed and @live_bytes == 0 }

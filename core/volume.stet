@@ -41,7 +41,7 @@ pub fn Volume.read(self, number: u32, start: Size, end: Size) -> List<u8> {
 }
 
 pub inline fn Volume.read_whole(self, number: u32) -> List<u8> {
-  if @tree.block_count(number) == 1 { return @log.read_block(@tree.extent(number, 0)) }
+  if @tree.only_extent(number) is some(only) { return @log.read_block(only) }
   @read(number, 0, @tree.size(number))
 }
 
@@ -93,17 +93,32 @@ pub inline fn Volume.try_write(edit self, at: Location, contents: [u8]) -> Bool 
 
 pub inline fn Volume.try_append(edit self, at: Location, bytes: [u8]) -> Bool {
   number = at.number else return false
-  count = @tree.block_count(number)
-  if count == 0 or bytes.is_empty() { return false }
-  last = @tree.extent(number, count - 1)
-  size = last.size() + bytes.size
-  if not @fits_at_once(at, size) { return false }
+  if @tree.only_extent(number) is some(only) { return @try_extend(at, number, 0, only, bytes) }
+  @try_append_to_many(at, number, bytes)
+}
 
+fn Volume.try_append_to_many(edit self, at: Location, number: u32, bytes: [u8]) -> Bool {
+  count = @tree.block_count(number)
+  count > 0 and @try_extend(at, number, u32(count - 1), @tree.extent(number, count - 1), bytes)
+}
+
+// Adds bytes to a file's last block, which has the given index.
+inline fn Volume.try_extend(
+  edit self,
+  at: Location,
+  number: u32,
+  index: u32,
+  last: Extent,
+  bytes: [u8],
+) -> Bool {
+  size = last.size() + bytes.size
+  if bytes.is_empty() or not @fits_at_once(at, size) { return false }
+
+  checksum = chunk.extended_checksum(last.checksum, bytes)
   @log.repeat_contents(last)
   @log.add_contents(bytes)
-  checksum = chunk.extended_checksum(last.checksum, bytes)
-  block = Block { inode: number, index: u32(count - 1), size: u16(size), checksum }
-  file_size = (count - 1) * @log.layout.block_size() + size
+  block = Block { inode: number, index, size: u16(size), checksum }
+  file_size = Int(index) * @log.block_size + size
   inode = Inode { number, parent: at.parent, kind: :file, size: file_size, name: at.name }
   (extent, place) = @log_small_change(block, inode)
   @tree.replace_last_block(number, place, extent, edit @log.usage)
@@ -112,7 +127,7 @@ pub inline fn Volume.try_append(edit self, at: Location, bytes: [u8]) -> Bool {
 
 inline fn Volume.fits_at_once(self, at: Location, size: Size) -> Bool {
   weight = chunk.block_entry_size + size + chunk.inode_entry_size + at.name.size
-  size <= @log.layout.block_size()
+  size <= @log.block_size
     and @log.has_room(:hot, weight)
     and @log.usage.live_bytes + weight <= @log.capacity
 }
