@@ -22,7 +22,9 @@ pub fn recover(layout: Layout) -> Volume {
 
 // Reads the summaries of the checkpoint's segments, and builds the tree from their live entries.
 fn restore(layout: Layout, saved: Checkpoint) -> Volume {
-  var usage = Usage.new(layout.segment_count), restorer = Restorer.new(), buffer = List<u8>()
+  var usage = Usage.new(layout.segment_count)
+  var restorer = Restorer.new(layout.capacity())
+  var buffer = List<u8>()
   for number, record in saved.segments {
     segment = record else continue
     log.read_segment(layout, number, segment.end, edit buffer)

@@ -216,7 +216,7 @@ pub fn Tree.put_inode(edit self, inode: Inode, place: Place, edit usage: Usage) 
   require inode.number != root
 
   usage.mark_live(place)
-  @make_slot(inode.number)
+  @take_number(inode.number)
   key = Key.of(inode.name)
   node = @nodes[inode.number]
   var contents = node.contents
@@ -242,7 +242,7 @@ pub fn Tree.put_inode(edit self, inode: Inode, place: Place, edit usage: Usage) 
 
 // Adds a file of one block, under a name that's free. Its inode and block are already live.
 pub inline fn Tree.add_small_file(edit self, inode: Inode, key: Key, place: Place, extent: Extent) {
-  @make_slot(inode.number)
+  @take_number(inode.number)
   @set_node(inode, key, place, one_block(extent))
   @link(inode.number)
 }
@@ -380,45 +380,86 @@ fn Tree.discard_contents(edit self, number: u32, edit usage: Usage) {
   }
 }
 
-inline fn Tree.make_slot(edit self, number: u32) {
+// Makes a node for a number that's about to be used.
+inline fn Tree.take_number(edit self, number: u32) {
+  if @nodes.size <= number { @grow(number) }
+  if @vacant.last() == number { _ = @vacant.pop() }
+}
+
+// Capacity that isn't used takes no memory, while each list that's outgrown leaves a hole in the
+// heap. So it grows in large steps, until it's large enough to be remapped instead of copied.
+fn Tree.grow(edit self, number: u32) {
   while @nodes.size <= number {
+    if @nodes.size is 512 | 4096 | 32_768 { @nodes.reserve_exact(7 * @nodes.size) }
     @vacant.push(u32(@nodes.size))
     @nodes.push(Node {})
   }
 }
 
 // Builds a tree from a checkpoint's live entries, which come in any order.
-pub type Restorer { tree: Tree, sizes: List<Size> = [0], blocks: List<LooseBlock> = [] }
+pub type Restorer {
+  tree: Tree,
+  max_number: Int,
+  sizes: List<Int> = [0],  // What each inode says, or `not_seen`.
+  loose: List<LooseBlock> = [],
+}
+
+const not_seen = -1
 
 type LooseBlock { inode: u32, index: u32, extent: Extent }
 
-pub fn Restorer.new() -> Restorer { Restorer { tree: Tree.new() } }
+// A number is only new when all lower ones are in use, so the disk's capacity bounds them.
+pub fn Restorer.new(capacity: Int) -> Restorer {
+  Restorer { tree: Tree.new(), max_number: capacity / inode_entry_size }
+}
+
+fn Restorer.contents_of(edit self, number: u32) -> Contents {
+  if @tree.nodes.size <= number {
+    @tree.grow(number)
+    @sizes.grow_to(@tree.nodes.size, not_seen)
+  }
+
+  @tree.nodes[number].contents
+}
 
 pub fn Restorer.add_inode(edit self, inode: Inode, place: Place) fails Error {
-  @tree.make_slot(inode.number)
-  if @tree.kind_of(inode.number) is not none { fail :damaged("two inodes have the same number") }
-  @tree.set_node(inode, Key.of(inode.name), place, @tree.empty_contents(inode.kind))
-  @sizes.grow_to(@tree.nodes.size, 0)
+  var contents = @contents_of(inode.number)
+  if @sizes[inode.number] != not_seen { fail :damaged("two inodes have the same number") }
+  if contents is :unused {
+    contents = @tree.empty_contents(inode.kind)
+  } else if inode.kind != :file {
+    fail :damaged("a block has no file")
+  }
+
+  @tree.set_node(inode, Key.of(inode.name), place, contents)
   @sizes[inode.number] = inode.size
 }
 
+// A file's first block goes straight to its node, even if its inode is still to come.
 pub fn Restorer.add_block(edit self, block: Block, extent: Extent) {
-  @blocks.push(LooseBlock { inode: block.inode, index: block.index, extent })
+  if block.index == 0
+      and block.inode <= @max_number
+      and @contents_of(block.inode) is :unused | :no_blocks {
+    @tree.nodes[block.inode].contents = one_block(extent)
+  } else {
+    @loose.push(LooseBlock { inode: block.inode, index: block.index, extent })
+  }
 }
 
-// Lists each inode in its directory, and gives each file its blocks.
+// Lists each inode in its directory, and gives each file the rest of its blocks.
 pub fn Restorer.finish(take self) -> Tree fails Error {
-  var tree = take @tree, blocks = take @blocks
+  var tree = take @tree, loose = take @loose
   for number in 1..tree.nodes.size {
     node = tree.nodes[number]
     if node.contents is :unused { continue }
+    if @sizes[number] == not_seen { fail :damaged("a block has no file") }
     if tree.kind_of(node.parent) != :directory { fail :damaged("an inode has no directory") }
     if tree.has_namesake(node) { fail :damaged("two inodes have the same name") }
     tree.link(u32(number))
   }
 
-  if not blocks.is_sorted_by(block => block.index) { blocks.sort_by_int(block => block.index) }
-  for block in blocks {
+  loose.sort_by_int(block => block.index)
+  for block in loose {
     if tree.kind_of(block.inode) != :file { fail :damaged("a block has no file") }
     if tree.block_count(block.inode) != block.index { fail :damaged("a file's blocks have a gap") }
     tree.push_block(block.inode, block.index, block.extent)
@@ -430,6 +471,7 @@ pub fn Restorer.finish(take self) -> Tree fails Error {
     }
   }
 
+  tree.vacant = tree.vacant.filter(number => tree.nodes[number].contents is :unused)
   tree
 }
 
