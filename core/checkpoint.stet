@@ -27,6 +27,14 @@ pub data Checkpoint {
   segments: List<SavedSegment?>,  // A free segment has none.
 }
 
+pub fn Checkpoint.live_slot_count(self) -> Size {
+  @segments.sum(record => if record is some(segment) {
+    segment.live_slots.sum(byte => byte.count_ones())
+  } else {
+    0
+  })
+}
+
 // Writes a checkpoint, and then frees the segments that it doesn't need.
 pub fn save(edit volume: Volume) {
   claim before write_copy(_, _, _) { Log.flush returned _ }

@@ -103,10 +103,30 @@ pub fn Names.are_same(self, a: Key, b: Key) -> Bool {
   if b.is_long() { @matches(a, b, @long.at(b.index())) } else { a == b }
 }
 
+// Orders stored names by their bytes.
+pub inline fn Names.is_before(self, a: Key, b: Key) -> Bool {
+  if a.size() == b.size() and not a.is_long() {
+    return (a.low.swap_bytes(), a.high.swap_bytes()) < (b.low.swap_bytes(), b.high.swap_bytes())
+  }
+
+  @is_spelled_before(a, b)
+}
+
+fn Names.is_spelled_before(self, a: Key, b: Key) -> Bool {
+  (a_bytes, b_bytes) = (a.bytes(), b.bytes())
+  first = if a.is_long() { @long.at(a.index()).bytes } else { a_bytes[16 - a.size()..] }
+  first.less(if b.is_long() { @long.at(b.index()).bytes } else { b_bytes[16 - b.size()..] })
+}
+
+inline fn Key.bytes(self) -> [u8; 16] {
+  var bytes = [u8(0); 16]
+  bytes.store_le64(0, @low)
+  bytes.store_le64(8, @high)
+  bytes
+}
+
 pub fn Names.text(self, stored: Key) -> Text {
   if stored.is_long() { return @long.at(stored.index()) }
-  var bytes = [u8(0); 16]
-  bytes.store_le64(0, stored.low)
-  bytes.store_le64(8, stored.high)
+  bytes = stored.bytes()
   bytes[16 - stored.size()..].utf8() else panic("the key was made from text")
 }

@@ -23,7 +23,7 @@ pub fn recover(layout: Layout) -> Volume {
 // Reads the summaries of the checkpoint's segments, and builds the tree from their live entries.
 fn restore(layout: Layout, saved: Checkpoint) -> Volume {
   var usage = Usage.new(layout.segment_count)
-  var restorer = Restorer.new(layout.capacity())
+  var restorer = Restorer.new(layout.capacity(), saved.live_slot_count())
   var buffer = List<u8>()
   for number, record in saved.segments {
     segment = record else continue

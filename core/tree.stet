@@ -112,10 +112,11 @@ pub inline fn Tree.has_children(self, number: u32) -> Bool {
 // Returns the names in a directory, sorted by their bytes.
 pub fn Tree.list(self, number: u32) -> List<Text> {
   children = @directories.at(@table_of(number))
-  var names = List<Text>()
-  names.reserve_exact(children.size)
-  children.for_each(child => names.push(@names.text(@nodes[child].name)))
-  names.sorted()
+  var numbers = List<u32>()
+  numbers.reserve_exact(children.size)
+  children.for_each(child => numbers.push(child))
+  numbers.sort_with((a, b) => @names.is_before(@nodes[a].name, @nodes[b].name))
+  numbers.map(child => @names.text(@nodes[child].name))
 }
 
 inline fn Tree.table_of(self, directory: u32) -> u32 {
@@ -409,13 +410,17 @@ const not_seen = -1
 type LooseBlock { inode: u32, index: u32, extent: Extent }
 
 // A number is only new when all lower ones are in use, so the disk's capacity bounds them.
-pub fn Restorer.new(capacity: Int) -> Restorer {
-  Restorer { tree: Tree.new(), max_number: capacity / inode_entry_size }
+pub fn Restorer.new(capacity: Int, live_slots: Size) -> Restorer {
+  expected_inodes = live_slots * 9 / 16  // A tiny file has two slots, and some numbers are unused.
+  var restorer = Restorer { tree: Tree.new(), max_number: capacity / inode_entry_size }
+  restorer.tree.nodes.reserve_exact(expected_inodes)
+  restorer.sizes.reserve_exact(expected_inodes)
+  restorer
 }
 
 fn Restorer.contents_of(edit self, number: u32) -> Contents {
   if @tree.nodes.size <= number {
-    @tree.grow(number)
+    @tree.nodes.grow_to(Int(number) + 1, Node {})
     @sizes.grow_to(@tree.nodes.size, not_seen)
   }
 
@@ -451,7 +456,11 @@ pub fn Restorer.finish(take self) -> Tree fails Error {
   var tree = take @tree, loose = take @loose
   for number in 1..tree.nodes.size {
     node = tree.nodes[number]
-    if node.contents is :unused { continue }
+    if node.contents is :unused {
+      tree.vacant.push(u32(number))
+      continue
+    }
+
     if @sizes[number] == not_seen { fail :damaged("a block has no file") }
     if tree.kind_of(node.parent) != :directory { fail :damaged("an inode has no directory") }
     if tree.has_namesake(node) { fail :damaged("two inodes have the same name") }
@@ -471,7 +480,6 @@ pub fn Restorer.finish(take self) -> Tree fails Error {
     }
   }
 
-  tree.vacant = tree.vacant.filter(number => tree.nodes[number].contents is :unused)
   tree
 }
 

@@ -87,7 +87,7 @@ type Found = file(u32, u32, Text, Size) | directory(u32, Text) | block(u32, u32)
 
 // Restores a tree from entries whose blocks each hold 10 bytes.
 fn restore(entries: [Found]) -> Tree {
-  var restorer = Restorer.new(1000)
+  var restorer = Restorer.new(1000, entries.size)
   place = Place { segment: 0, slot: 0, weight: 25 }
   for entry in entries {
     match entry {
