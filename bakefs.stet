@@ -64,7 +64,13 @@ pub simd fn FileSystem.write(edit self, path: Str, contents: [u8]) fails Error |
 // Writes over part of a file, which grows if that goes past its end. A gap isn't allowed.
 pub fn FileSystem.write_at(edit self, path: Str, offset: Size, bytes: [u8]) fails Error | PowerCut
     uses Drive {
-  number = @find_file(path)
+  @write_located(path, @visit(path), offset, bytes)
+}
+
+fn FileSystem.write_located(edit self, path: Str, location: Location, offset: Size, bytes: [u8]) {
+  Location { parent, name, number: existing, .. } = location
+  number = existing else fail Error.not_found(path)
+  @check_kind(number, :file, path)
   size = @volume.tree.size(number)
   if offset > size { fail Error.past_the_end(path) }
   if bytes.is_empty() { return }
@@ -78,7 +84,6 @@ pub fn FileSystem.write_at(edit self, path: Str, offset: Size, bytes: [u8]) fail
     blocks.append(@volume.read(number, end, min(end.round_up(block_size), size)))
   }
 
-  Location { parent, name, .. } = @locate(path)
   inode = Inode { number, parent, kind: :file, size: max(size, end), name }
   @put(inode, offset / block_size, blocks)
 }
@@ -88,7 +93,7 @@ pub simd fn FileSystem.append(edit self, path: Str, bytes: [u8]) fails Error | P
   location = @visit(path)
   if @volume.try_append(location, bytes) { return }
   number = location.number else return @write(path, bytes)
-  @write_at(path, @volume.tree.size(number), bytes)
+  @write_located(path, location, @volume.tree.size(number), bytes)
 }
 
 pub simd fn FileSystem.read(self, path: Str) -> List<u8> fails Error | PowerCut uses Drive {

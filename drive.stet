@@ -6,9 +6,6 @@ import random
 
 pub const sector_size = 512
 
-// A flush keeps up to this much memory for undoing the next writes, and gives back any more.
-const max_spare_size = 1 << 20
-
 // The drive has lost power. A write that fails with this may be on the disk, in whole or in part.
 pub data PowerCut {}
 
@@ -42,15 +39,12 @@ pub type Loss = nothing | everything | at_random(Int)
 // A disk in memory, with a write cache that a power cut empties.
 pub type SimDisk {
   bytes: List<u8>,  // This is what a read sees, so it includes the writes that aren't flushed.
-  unflushed: List<Span> = [],  // Where each of those writes went, oldest first.
-  overwritten: List<u8> = [],  // What they replaced, end to end.
+  overwritten: List<Patch> = [],  // What each of those writes replaced, oldest first.
   arm: Size = 0,
   steps_until_cut: Size? = none,
   pub readonly has_power: Bool = true,
   pub readonly traffic: Traffic = Traffic {},
 }
-
-type Span { at: Size, size: Size }
 
 type Patch { at: Size, bytes: List<u8> }
 
@@ -66,7 +60,7 @@ pub fn SimDisk.cut_power_after(edit self, steps: Size) { @steps_until_cut = step
 // so drop it and mount again.
 pub fn SimDisk.restart(edit self, loss: Loss) {
   match loss {
-    :nothing => @keep_unflushed()
+    :nothing => @overwritten.clear()
     :everything => _ = @undo_unflushed()
     :at_random(seed) => {
       var rng = random.new(seed)
@@ -95,8 +89,7 @@ pub SimDisk is Drive {
 
   fn write(edit self, sector: Size, bytes: [u8]) fails PowerCut {
     at = @move_arm(sector, bytes.size)
-    @unflushed.push(Span { at, size: bytes.size })
-    @overwritten.extend(@bytes[at..at + bytes.size])
+    @overwritten.push(Patch { at, bytes: copy @bytes[at..at + bytes.size] })
     @bytes[at..at + bytes.size].copy_from(bytes)
     @traffic.writes += 1
     @traffic.bytes_written += bytes.size
@@ -107,7 +100,7 @@ pub SimDisk is Drive {
     if not @has_power { fail PowerCut {} }
     @traffic.flushes += 1
     @count_down()
-    @keep_unflushed()
+    @overwritten.clear()
   }
 }
 
@@ -131,18 +124,13 @@ fn SimDisk.count_down(edit self) fails PowerCut {
   @steps_until_cut = steps - 1
 }
 
-fn SimDisk.keep_unflushed(edit self) {
-  @unflushed.clear()
-  if @overwritten.size > max_spare_size { @overwritten = [] } else { @overwritten.clear() }
-}
-
 // Puts the disk back as it was at the last flush, and returns the writes since then, oldest first.
 fn SimDisk.undo_unflushed(edit self) -> List<Patch> {
   var writes = List<Patch>()
-  while @unflushed.pop() is some(Span { at, size }) {
-    writes.push(Patch { at, bytes: copy @bytes[at..at + size] })
-    @bytes[at..at + size].copy_from(@overwritten.last_items(size))
-    @overwritten.truncate(@overwritten.size - size)
+  while @overwritten.pop() is some(patch) {
+    end = patch.at + patch.bytes.size
+    writes.push(Patch { at: patch.at, bytes: copy @bytes[patch.at..end] })
+    @bytes[patch.at..end].copy_from(patch.bytes)
   }
 
   writes.reverse()
