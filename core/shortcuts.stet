@@ -1,15 +1,17 @@
-// Remembers which directory a path led to, so that a call needs to look up only the last name.
+// Remembers which directories a few paths led to, so that a call needs to look up only the last
+// name. They're searched in order and not hashed, since the processor can then guess the answer
+// and get on with that name.
 
+import arrays
 import ./name { last_words }
 
-const shortcut_bits = 8
+const max_shortcuts = 8
 
 // A directory's inode number, and the index of its table of children.
 pub data Target { number: u32, table: u32 }
 
 // The path's last 16 bytes are in `low` and `high`, and any before those are in `head`.
 type Shortcut {
-  era: Int = 0,
   size: Size = 0,
   low: u64 = 0,
   high: u64 = 0,
@@ -17,38 +19,35 @@ type Shortcut {
   target: Target = Target { number: 0, table: 0 },
 }
 
-// Each path has one place where it can be. Only the shortcuts from the current era count.
-pub type Shortcuts { era: Int, all: List<Shortcut> }
+// Only the first `count` are in use. The others keep their memory for later.
+pub type Shortcuts { all: [Shortcut; max_shortcuts], count: Size } where count <= max_shortcuts
 
 pub fn Shortcuts.new() -> Shortcuts {
-  Shortcuts { era: 1, all: List.filled(1 << shortcut_bits, Shortcut {}) }
-}
-
-inline fn place_of(size: Size, low: u64, high: u64) -> Size {
-  Int((((low ^ u64(size)).rotate_left(29) ^ high) *% 0x9e37_79b9_7f4a_7c15) >> (64 - shortcut_bits))
+  Shortcuts { all: arrays.filled_by(_ => Shortcut {}), count: 0 }
 }
 
 pub inline fn Shortcuts.get(self, path: [u8]) -> Target? {
   (low, high) = last_words(path)
-  found = @all[place_of(path.size, low, high)]
-  if found.era != @era or found.size != path.size or found.low != low or found.high != high {
-    return none
+  for found in @all[..@count] {
+    if found.high != high or found.low != low or found.size != path.size { continue }
+    if path.size <= 16 or found.head == path[..path.size - 16] { return found.target }
   }
 
-  if path.size <= 16 or found.head == path[..path.size - 16] { found.target } else { none }
+  none
 }
 
-pub fn Shortcuts.put(edit self, path: [u8], target: Target) {
+pub fn Shortcuts.add(edit self, path: [u8], target: Target) {
+  if @count == max_shortcuts { @forget_all() }
   (low, high) = last_words(path)
-  edit shortcut = @all[place_of(path.size, low, high)]
-  shortcut.era = @era
+  edit shortcut = @all[@count]
   shortcut.size = path.size
   shortcut.low = low
   shortcut.high = high
   shortcut.target = target
   shortcut.head.clear()
   if path.size > 16 { shortcut.head.extend(path[..path.size - 16]) }
+  @count += 1
 }
 
 // Call this whenever a directory moves or is removed.
-pub fn Shortcuts.forget_all(edit self) { @era += 1 }
+pub fn Shortcuts.forget_all(edit self) { @count = 0 }

@@ -173,7 +173,7 @@ fn Tree.walk_and_remember(edit self, path: Str) -> Location fails Error {
   found = @walk(path)
   if not path.is_empty() and not path.ends_with("/") {
     target = Target { number: found.parent, table: @table_of(found.parent) }
-    @shortcuts.put(directory_part(path, found.name), target)
+    @shortcuts.add(directory_part(path, found.name), target)
   }
 
   found
