@@ -17,8 +17,8 @@ pub inline fn Extent.size(self) -> Size { Int(@place.weight) - chunk.block_entry
 
 inline fn Extent.end(self) -> Size { Int(@offset) + @size() }
 
-// The open segment of a stream, and the chunk that will be written next at its end.
-// Its bytes before `first_kept` were written before mounting, and are only on the drive.
+// The open segment of a stream, and the chunk that will be written next at its end. The segment's
+// bytes up to `first_kept` were written before mounting, and are only on the drive.
 type Head { segment: Size, chunk: Builder, first_kept: Size }
 
 fn Head.resume(layout: Layout, usage: Usage, segment: Size) -> Head {

@@ -31,7 +31,7 @@ fn mask_of(size: Size) -> Key {
   Key { low, high }
 }
 
-// Returns the key of what follows a path's last slash, if that's among its last 16 bytes.
+// Returns the key of what follows a path's last slash, or none if that's a long name.
 pub inline fn Key.after_last_slash(path: Str) -> Key? {
   if path.size < 16 { return Key.of(path.cut_last('/').1 else path) }
 
@@ -69,10 +69,9 @@ pub inline fn Key.hash(self) -> u64 {
 
 // A factor of zero would give many names one hash. Both constants have bytes that text never does.
 inline fn mix(low: u64, high: u64) -> u64 {
-  fold(low ^ 0xa076_1dff_78bd_642f, high ^ 0xfe03_7ed1_a0b4_28db)
+  (a, b) = (low ^ 0xa076_1dff_78bd_642f, high ^ 0xfe03_7ed1_a0b4_28db)
+  (a *% b) ^ a.mul_high(b)
 }
-
-inline fn fold(a: u64, b: u64) -> u64 { (a *% b) ^ a.mul_high(b) }
 
 // The text of each long name that's in use.
 pub type Names { long: Pool<Text> }

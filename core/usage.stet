@@ -154,7 +154,8 @@ pub inline fn Usage.mark_dead(edit self, place: Place) {
 // Marks a file's block and its inode dead. Most were logged together, and have neighboring bits.
 pub inline fn Usage.mark_pair_dead(edit self, first: Place, second: Place) {
   if first.segment != second.segment or Int(first.slot) + 1 != second.slot or first.slot % 8 == 7 {
-    @mark_each_dead(first, second)
+    @mark_dead(first)
+    @mark_dead(second)
     return
   }
 
@@ -166,11 +167,6 @@ pub inline fn Usage.mark_pair_dead(edit self, first: Place, second: Place) {
   weight = Int(first.weight) + second.weight
   segment.live_bytes -= weight
   @live_bytes -= weight
-}
-
-inline fn Usage.mark_each_dead(edit self, first: Place, second: Place) {
-  @mark_dead(first)
-  @mark_dead(second)
 }
 
 pub fn Segment.is_dead(self) -> Bool { @state == :closed and @live_bytes == 0 }
