@@ -101,7 +101,11 @@ fn Pair.cut_power_after(edit self, steps: Size) {
 fn Pair.restart(edit self, loss: Loss) {
   expect "{@fs.stats()}" == "{@plain_fs.stats()}"
   expect writing_in(@disk.traffic) == writing_in(@plain_disk.traffic)
-  expect @disk.traffic.seeks <= @plain_disk.traffic.seeks
+
+  // It makes the same transfers, but for some reads. Leaving one out usually saves seeks, but costs
+  // one if that read happened to carry the arm from one write to the next.
+  reads_saved = @plain_disk.traffic.reads - @disk.traffic.reads
+  expect reads_saved >= 0 and @disk.traffic.seeks <= @plain_disk.traffic.seeks + reads_saved
   @disk.restart(loss)
   @plain_disk.restart(loss)
 
