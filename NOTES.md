@@ -17,4 +17,5 @@
 - A change needs room for what it writes beside what it replaces. So a full disk can refuse a rename, or a write that would make a file smaller.
 - Once a change has failed partway, every call on files fails with `halted` until the disk is mounted again.
 - Mounting writes a checkpoint, and starts the counts in `stats` from zero.
-- A damaged block fails only the calls that read it. A damaged summary in a segment that's in use fails the mount, or halts the file system when the cleaner reaches it. There's no repair tool.
+- A damaged block fails only the calls that read it. An `append` may have a good copy of a young file's last block in memory, and then it succeeds and replaces the damaged one.
+- A damaged summary in a segment that's in use fails the mount, or halts the file system when the cleaner reaches it. There's no repair tool.
