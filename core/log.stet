@@ -289,6 +289,8 @@ fn summaries_in(segment: [u8]) -> List<([u8], Size)> fails Error {
 
 // Returns the entries that have slots, in the order of those, each with its offset in the segment.
 pub fn slots_in(segment: [u8]) -> List<(Entry, Size)> fails Error {
+  require segment.size % sector_size == 0
+
   var slots = List<(Entry, Size)>()
   for (summary, at) in summaries_in(segment) {
     var reader = Reader.new(summary)
@@ -306,6 +308,7 @@ pub fn slots_in(segment: [u8]) -> List<(Entry, Size)> fails Error {
 // written or checked in full since mounting, and still matches its checksum.
 pub fn live_slots_in(segment: [u8], live_slots: [u8]) -> List<(Entry, Size)> fails Error {
   from segment
+  require segment.size % sector_size == 0
 
   var slots = List<(Entry, Size)>(), slot = 0
   for (summary, at) in summaries_in(segment) {
@@ -316,6 +319,7 @@ pub fn live_slots_in(segment: [u8], live_slots: [u8]) -> List<(Entry, Size)> fai
         continue
       }
 
+      if slot / 8 >= live_slots.size { fail :damaged("a segment has too many entries") }
       offset = at + reader.offset
       if has_slot(live_slots, slot) { slots.push((reader.next(), offset)) } else { reader.skip() }
       slot += 1

@@ -49,6 +49,7 @@ test "a segment's summaries say who owns each slot" {
 
   log.usage.mark_live(place)
   expect live_slots_in(bytes, log.usage.segments[0].live_slots) == slots[1..]
+  expect live_slots_in(bytes, []) fails Error.damaged(_)
 }
 
 test "a damaged block is reported, and not returned" {

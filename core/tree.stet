@@ -214,7 +214,7 @@ pub inline fn Tree.unused_number(edit self) -> u32 {
 // Adds an inode, or updates the one with its number. Any other that has its name is removed. Its
 // size is left to `put_blocks`.
 pub fn Tree.put_inode(edit self, inode: Inode, place: Place, edit usage: Usage) {
-  require inode.number != root
+  require inode.number != root, inode.name.size <= max_name_size
 
   usage.mark_live(place)
   @take_number(inode.number)
@@ -428,6 +428,8 @@ fn Restorer.contents_of(edit self, number: u32) -> Contents {
 }
 
 pub fn Restorer.add_inode(edit self, inode: Inode, place: Place) fails Error {
+  require inode.name.size <= max_name_size
+
   var contents = @contents_of(inode.number)
   if @sizes[inode.number] != not_seen { fail :damaged("two inodes have the same number") }
   if contents is :unused {
