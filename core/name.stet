@@ -1,6 +1,5 @@
 // Names as two words, so that a short one is stored, hashed and compared with no loop or pointer.
 
-import arrays
 import masks
 import xxh
 import ./chunk { max_name_size }
@@ -24,11 +23,16 @@ pub fn Key.of(name: Str) -> Key {
 }
 
 // For each size of a short name, the bits of the last 16 bytes that it takes up.
-const name_masks: [Key; 16] = arrays.filled_by(size => mask_of(size))
+const name_masks: [Key; 16] = make_masks()
 
-fn mask_of(size: Size) -> Key {
-  (low, high) = last_words(List.filled(size, u8(255)))
-  Key { low, high }
+fn make_masks() -> [Key; 16] {
+  var all = [no_name; 16]
+  for size in 0..16 {
+    (low, high) = last_words(List.filled(size, u8(255)))
+    all[size] = Key { low, high }
+  }
+
+  all
 }
 
 // Returns the key of what follows a path's last slash, or none if that's a long name.

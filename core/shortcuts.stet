@@ -2,7 +2,6 @@
 // name. They're searched in order and not hashed, since the processor can then guess the answer
 // and get on with that name.
 
-import arrays
 import ./name { last_words }
 
 const max_shortcuts = 8
@@ -22,9 +21,7 @@ type Shortcut {
 // Only the first `count` are in use. The others keep their memory for later.
 pub type Shortcuts { all: [Shortcut; max_shortcuts], count: Size } where count <= max_shortcuts
 
-pub fn Shortcuts.new() -> Shortcuts {
-  Shortcuts { all: arrays.filled_by(_ => Shortcut {}), count: 0 }
-}
+pub fn Shortcuts.new() -> Shortcuts { Shortcuts { all: [Shortcut {}; max_shortcuts], count: 0 } }
 
 pub inline fn Shortcuts.get(self, path: [u8]) -> Target? {
   (low, high) = last_words(path)
