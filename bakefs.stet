@@ -1,7 +1,8 @@
 // A log-structured file system for floods of tiny files, on whatever provides the Drive port.
 //
 // A path is names with `/` between them, and always starts from the root. A call that's refused
-// changes nothing. If the drive fails during a change, every later call fails with `halted`.
+// changes nothing. If the drive fails during a change, every later call fails with `halted`. So
+// does each call that uses the drive, once that has restarted or been mounted or formatted again.
 
 pub module
 
@@ -31,22 +32,24 @@ pub data Info { kind: Kind, size: Size }
 pub data Space { used: Size, capacity: Size }
 
 // It's unique because a copy would write over the original's log.
-pub unique type FileSystem { volume: Volume, is_halted: Bool = false }
+pub unique type FileSystem { volume: Volume, session: Int, is_halted: Bool = false }
 
 // Erases the drive, and makes an empty file system on it.
 pub fn FileSystem.format(segment_size: SegmentSize = 256 << 10) -> FileSystem fails Error | PowerCut
     uses Drive {
   plan = Layout.plan(Drive.sector_count(), segment_size)
+  session = Drive.begin_session()
   plan.erase_drive()
   var volume = Volume.new(plan)
   checkpoint.save(edit volume)
   plan.save()  // This comes last, so a drive that's half formatted doesn't mount.
-  FileSystem { volume }
+  FileSystem { volume, session }
 }
 
-// Opens the file system that's on the drive. Stop using any other that's open on it.
+// Opens the file system that's on the drive. That halts any other that's open on it.
 pub fn FileSystem.mount() -> FileSystem fails Error | PowerCut uses Drive {
-  FileSystem { volume: recovery.recover(Layout.load()) }
+  session = Drive.begin_session()
+  FileSystem { volume: recovery.recover(Layout.load()), session }
 }
 
 // Makes a file, or replaces its contents. The new ones need room beside the old.
@@ -130,6 +133,7 @@ pub simd fn FileSystem.remove(edit self, path: Str) fails Error | PowerCut uses 
 // Moves a file or a directory. In the same step it replaces a file with a file, or an empty
 // directory with a directory.
 pub fn FileSystem.rename(edit self, path: Str, new_path: Str) fails Error | PowerCut uses Drive {
+  @check_running()
   number = @find(path)
   Location { parent, name, number: existing, .. } = @visit(new_path)
   if number == root { fail Error.is_the_root }
@@ -165,6 +169,12 @@ pub fn FileSystem.sync(edit self) fails Error | PowerCut uses Drive {
     Drive.flush returned _ and after Drive.write(_, _) returned _ { Drive.flush returned _ }
   }
 
+  // The drive was in this file system's session before it was written to, and after the flush.
+  claim before Drive.write(_, _) { Drive.is_in_session(old @session) returned true }
+  claim if succeeds {
+    after Drive.flush returned _ { Drive.is_in_session(@session) returned true }
+  }
+
   @change((edit volume) => volume.log.flush())
 }
 
@@ -179,6 +189,13 @@ pub fn FileSystem.space(self) -> Space {
 
 pub fn FileSystem.stats(self) -> Stats { @volume.stats }
 
+// After a restart, writes that weren't flushed may be gone, and after another mount the log goes on
+// from a checkpoint that this file system doesn't know. A recovery would find nothing that it
+// added.
+inline fn FileSystem.check_running(self) {
+  if @is_halted or not Drive.is_in_session(@session) { fail Error.halted }
+}
+
 inline fn FileSystem.locate(self, path: Str) -> Location {
   from path
 
@@ -189,7 +206,7 @@ inline fn FileSystem.locate(self, path: Str) -> Location {
 inline fn FileSystem.visit(edit self, path: Str) -> Location {
   from path
 
-  if @is_halted { fail Error.halted }
+  @check_running()
   @volume.tree.visit(path)
 }
 
@@ -198,6 +215,7 @@ inline fn FileSystem.find(self, path: Str) -> u32 {
 }
 
 inline fn FileSystem.find_file(self, path: Str) -> u32 {
+  @check_running()
   number = @find(path)
   @check_kind(number, :file, path)
   number
@@ -226,8 +244,11 @@ fn FileSystem.put(edit self, inode: Inode, first: Size, contents: [u8]) {
 // Runs work that writes to the drive. If that fails partway, what's in memory may no longer match
 // the disk, and only mounting again can tell what's there.
 fn FileSystem.change<E>(edit self, work: fn(edit Volume) fails E) {
-  if @is_halted { fail Error.halted }
+  @check_running()
   @is_halted = true
   work(edit @volume)
+
+  // A drive that restarted between a write and its flush may have failed neither.
+  if not Drive.is_in_session(@session) { fail Error.halted }
   @is_halted = false
 }

@@ -1,5 +1,5 @@
 import random
-import ./drive { PowerCut, SimDisk, sector_size }
+import ./drive { PowerCut, SimDisk, Traffic, sector_size }
 
 with Drive = SimDisk.new(128 << 10)
 
@@ -422,4 +422,84 @@ test "adding to a damaged block is refused, unless a good copy is still in memor
   used = fs.space().used
   expect fs.append("/bun", "y") fails Error.damaged(_)
   expect fs.space().used == used and fs.read("/filler") == noise(20_000)
+}
+
+test "a file system that's kept through a restart can't acknowledge a sync"
+    with Drive = SimDisk.new(8 << 20) {
+  var fs = FileSystem.format()
+  fs.write("/big", noise(300_000))
+  Drive.restart(:everything)
+  expect fs.write("/a", "crust") fails Error.halted
+  expect fs.sync() fails Error.halted
+  expect FileSystem.mount().list("/").is_empty()
+}
+
+test "once the drive restarts or is opened again, the old file system leaves it alone" {
+  var fs = stocked()
+  fs.sync()
+  fs.write("/gathered", "crumb")
+  match each(0..3) {
+    0 => Drive.restart(each(:nothing, :everything))
+    1 => _ = FileSystem.mount()
+    else => _ = small()
+  }
+
+  Drive.reset_traffic()
+  match each(0..10) {
+    0 => expect fs.write("/rye", noise(each(5, 9000))) fails Error.halted
+    1 => expect fs.write_at("/oven/rye", 1, "x") fails Error.halted
+    2 => expect fs.append("/gathered", "s") fails Error.halted
+    3 => expect fs.make_directory("/shelf") fails Error.halted
+    4 => expect fs.remove("/empty") fails Error.halted
+    5 => expect fs.rename("/empty", "/bun") fails Error.halted
+    6 => expect fs.read("/oven/rye") fails Error.halted
+    7 => expect fs.read_at("/oven/rye", 0, 1) fails Error.halted
+    8 => expect fs.sync() fails Error.halted
+    else => expect fs.checkpoint() fails Error.halted
+  }
+
+  expect Drive.traffic == Traffic {}
+}
+
+test "a format that's refused leaves the open file system working" {
+  var fs = stocked()
+  expect FileSystem.format() fails Error.drive_too_small
+  fs.sync()
+  expect_stock(FileSystem.mount())
+}
+
+// Loses its cache just before each flush, which then succeeds.
+type Flickering { disk: SimDisk }
+
+Flickering is Drive {
+  fn sector_count(edit self) -> Size {
+    with Drive = edit @disk { Drive.sector_count() }
+  }
+
+  fn begin_session(edit self) -> Int {
+    with Drive = edit @disk { Drive.begin_session() }
+  }
+
+  fn is_in_session(edit self, session: Int) -> Bool {
+    with Drive = edit @disk { Drive.is_in_session(session) }
+  }
+
+  fn read(edit self, sector: Size, edit into: [u8]) fails PowerCut {
+    with Drive = edit @disk { Drive.read(sector, edit into) }
+  }
+
+  fn write(edit self, sector: Size, bytes: [u8]) fails PowerCut {
+    with Drive = edit @disk { Drive.write(sector, bytes) }
+  }
+
+  fn flush(edit self) fails PowerCut { @disk.restart(:everything) }
+}
+
+test "a restart in the middle of a sync fails it, even if no write or flush fails" {
+  var disk = SimDisk.new(64 << 10)
+  var fs = with Drive = edit disk { small() }
+  with Drive = Flickering { disk } {
+    fs.write("/rye", "crust")
+    expect fs.sync() fails Error.halted
+  }
 }

@@ -15,8 +15,18 @@ PowerCut is Shown {
 
 // Reads and writes are of whole sectors. Until a flush returns, a power cut may lose or garble any
 // sector that was written since the last one, but it leaves all other sectors alone.
+//
+// A file system works within one session, which is how it learns that writes which it thought were
+// in the cache may be gone, or that another has taken its place.
 pub port Drive {
   sector_count() readonly -> Size
+
+  // Begins a session, and returns a number that no earlier one had.
+  begin_session() -> Int
+
+  // Says whether the drive has neither restarted nor begun another session since this one began.
+  is_in_session(session: Int) readonly -> Bool
+
   read(sector: Size, edit into: [u8]) fails PowerCut
   write(sector: Size, bytes: [u8]) fails PowerCut
   flush() fails PowerCut
@@ -41,6 +51,7 @@ pub type SimDisk {
   bytes: List<u8>,  // This is what a read sees, so it includes the writes that aren't flushed.
   overwritten: List<Patch> = [],  // What each of those writes replaced, oldest first.
   arm: Size = 0,
+  session: Int = 0,
   steps_until_cut: Size? = none,
   pub readonly has_power: Bool = true,
   pub readonly traffic: Traffic = Traffic {},
@@ -56,8 +67,7 @@ pub fn SimDisk.new(size: Size) -> SimDisk {
 // Lets this many more writes and flushes succeed, and cuts the power during the next.
 pub fn SimDisk.cut_power_after(edit self, steps: Size) { @steps_until_cut = steps }
 
-// Cuts the power, if it's still on, and turns it on again. A file system that was open can't tell,
-// so drop it and mount again.
+// Cuts the power, if it's still on, and turns it on again. That halts a file system that was open.
 pub fn SimDisk.restart(edit self, loss: Loss) {
   match loss {
     :nothing => @overwritten.clear()
@@ -72,6 +82,7 @@ pub fn SimDisk.restart(edit self, loss: Loss) {
 
   @steps_until_cut = none
   @has_power = true
+  @session += 1
 }
 
 // Starts the counts again from zero, such as to leave formatting out of them.
@@ -79,6 +90,13 @@ pub fn SimDisk.reset_traffic(edit self) { @traffic = Traffic {} }
 
 pub SimDisk is Drive {
   fn sector_count(self) -> Size { @bytes.size / sector_size }
+
+  fn begin_session(edit self) -> Int {
+    @session += 1
+    @session
+  }
+
+  fn is_in_session(self, session: Int) -> Bool { session == @session }
 
   fn read(edit self, sector: Size, edit into: [u8]) fails PowerCut {
     at = @move_arm(sector, into.size)
