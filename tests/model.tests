@@ -1,7 +1,7 @@
 // A plain model of the file system, written from its documentation, and random steps to try on
 // both.
 
-import bakefs { Error, FileSystem }
+import bakefs { Error, FileSystem, Info }
 import random
 
 pub const segment_size = 8192
@@ -16,6 +16,16 @@ pub type Step =
   | rename(Text, Text)
   | sync
   | checkpoint
+
+pub type Call = change(Step) | read(Text) | read_at(Text, Size, Size) | list(Text) | info(Text)
+
+pub type Answer =
+  | done
+  | bytes(List<u8>)
+  | names(List<Text>)
+  | words(Text)
+  | refused(Error)
+  | power_cut
 
 pub type Item = file(List<u8>) | directory
 
@@ -38,91 +48,172 @@ pub fn Model.used(self) -> Int {
   total
 }
 
-// Says whether the path's directory exists, and there's room to write this many bytes of blocks.
-fn Model.can_put(self, path: Str, size: Int) -> Bool {
-  has_parent = parent_of(path) == "" or @items.get(parent_of(path)) is some(:directory)
-  has_parent and @used() + space_for(path, size) <= @capacity
+// The root is "", and is always there.
+fn Model.at(self, plain_path: Str) -> Item? {
+  if plain_path == "" { :directory } else { @items.get(plain_path) }
 }
 
-fn Model.has_children(self, path: Str) -> Bool {
-  @items.any((other, _) => parent_of(other) == path)
+fn Model.has_children(self, plain_path: Str) -> Bool {
+  @items.any((other, _) => parent_of(other) == plain_path)
 }
 
-// Takes a step, or returns false if it should be refused.
-pub fn Model.apply(edit self, step: Step) -> Bool {
-  match step {
-    :write(path, bytes) => {
-      if @items.get(path) is some(:directory) or not @can_put(path, bytes.size) { return false }
-      @items[path] = :file(bytes)
-    }
-    :write_at(path, offset, bytes) => return @write_at(path, offset, bytes)
-    :append(path, bytes) => {
-      some(:file(before)) = @items.get(path) else return @apply(:write(path, bytes))
-      return @write_at(path, before.size, bytes)
-    }
-    :make_directory(path) => {
-      if @items.has(path) or not @can_put(path, 0) { return false }
-      @items[path] = :directory
-    }
-    :remove(path) => return not @has_children(path) and @items.swap_remove(path) is not none
-    :rename(path, new_path) => return @rename(path, new_path)
-    :sync | :checkpoint => {}
+// Returns the path as `items` would have it. Its first fault, from the left, is the one reported.
+fn Model.resolve(self, path: Str) -> Text fails Error {
+  var plain_path = ""
+  for name in path.split('/') {
+    if name == "" { continue }
+    if name == "." or name == ".." or name.size > 255 { fail :invalid_path(path) }
+    parent = @at(plain_path) else fail :not_found(path)
+    if parent is :file(_) { fail :not_a_directory(path) }
+    plain_path.add("/{name}")
   }
 
-  true
+  plain_path
 }
 
-fn Model.write_at(edit self, path: Str, offset: Size, bytes: [u8]) -> Bool {
-  some(:file(before)) = @items.get(path) else return false
-  if offset > before.size { return false }
-  if bytes.is_empty() { return true }
+fn Model.item(self, path: Str) -> Item fails Error {
+  @at(@resolve(path)) else fail :not_found(path)
+}
+
+fn Model.contents(self, path: Str) -> List<u8> fails Error {
+  :file(bytes) = @item(path) else fail :is_a_directory(path)
+  bytes
+}
+
+// There has to be room for the name, and for this many bytes of blocks, beside all that's there.
+fn Model.check_room(self, plain_path: Str, size: Int) fails Error {
+  if @used() + space_for(plain_path, size) > @capacity { fail :no_space }
+}
+
+fn Model.check_removable(self, path: Str) fails Error {
+  if @resolve(path) == "" { fail :is_the_root }
+  if @has_children(@resolve(path)) { fail :not_empty(path) }
+}
+
+fn Model.write(edit self, path: Str, bytes: [u8]) fails Error {
+  target = @resolve(path)
+  if @at(target) is some(:directory) { fail :is_a_directory(path) }
+  @check_room(target, bytes.size)
+  @items[target] = :file(bytes)
+}
+
+fn Model.write_at(edit self, path: Str, offset: Size, bytes: [u8]) fails Error {
+  before = @contents(path)
+  if offset > before.size { fail :past_the_end(path) }
+  if bytes.is_empty() { return }
 
   end = offset + bytes.size
   after = before[..offset] + bytes + before[min(end, before.size)..]
   rewritten = min(end.round_up(block_size), after.size) - offset / block_size * block_size
-  if not @can_put(path, rewritten) { return false }
-  @items[path] = :file(after)
-  true
+  target = @resolve(path)
+  @check_room(target, rewritten)
+  @items[target] = :file(after)
 }
 
-fn Model.rename(edit self, path: Str, new_path: Str) -> Bool {
-  item = @items.get(path) else return false
-  if path == new_path { return true }
-  if new_path.starts_with("{path}/") or @has_children(new_path) { return false }
-  if @items.get(new_path) is some(other) and (other is :directory) != (item is :directory) {
-    return false
+fn Model.rename(edit self, path: Str, new_path: Str) fails Error {
+  item = @item(path)
+  (source, target) = (@resolve(path), @resolve(new_path))
+  if source == "" { fail :is_the_root }
+  if source == target { return }
+  if target.starts_with("{source}/") { fail :inside_itself(path) }
+  if @at(target) is some(other) {
+    if item is :file(_) and other is :directory { fail :is_a_directory(new_path) }
+    if item is :directory and other is :file(_) { fail :not_a_directory(new_path) }
+    @check_removable(new_path)
   }
 
-  if not @can_put(new_path, 0) { return false }
+  @check_room(target, 0)
   for each_path in @items.keys() {
-    if each_path == path or each_path.starts_with("{path}/") {
+    if each_path == source or each_path.starts_with("{source}/") {
       moved = @items.swap_remove(each_path) else panic("it was listed")
-      @items["{new_path}{each_path[path.size..]}"] = moved
+      @items["{target}{each_path[source.size..]}"] = moved
     }
   }
-
-  true
 }
 
-// Takes a step on the real thing, and returns false if it's refused.
-pub fn perform(edit fs: FileSystem, step: Step) -> Bool {
-  {
-    match step {
-      :write(path, bytes) => fs.write(path, bytes)
-      :write_at(path, offset, bytes) => fs.write_at(path, offset, bytes)
-      :append(path, bytes) => fs.append(path, bytes)
-      :make_directory(path) => fs.make_directory(path)
-      :remove(path) => fs.remove(path)
-      :rename(path, new_path) => fs.rename(path, new_path)
-      :sync => fs.sync()
-      :checkpoint => fs.checkpoint()
+fn Model.change(edit self, step: Step) fails Error {
+  match step {
+    :write(path, bytes) => @write(path, bytes)
+    :write_at(path, offset, bytes) => @write_at(path, offset, bytes)
+    :append(path, bytes) => if @at(@resolve(path)) is some(:file(before)) {
+      @write_at(path, before.size, bytes)
+    } else {
+      @write(path, bytes)
     }
-  } catch Error(e) {
-    expect e is not (:damaged(_) | :halted)
-    return false
+    :make_directory(path) => {
+      target = @resolve(path)
+      if @at(target) is not none { fail :already_exists(path) }
+      @check_room(target, 0)
+      @items[target] = :directory
+    }
+    :remove(path) => {
+      _ = @item(path)
+      @check_removable(path)
+      _ = @items.swap_remove(@resolve(path))
+    }
+    :rename(path, new_path) => @rename(path, new_path)
+    :sync | :checkpoint => {}
+  }
+}
+
+fn Model.list(self, path: Str) -> List<Text> fails Error {
+  if @item(path) is :file(_) { fail :not_a_directory(path) }
+  directory = @resolve(path)
+  children = @items.keys().filter(other => parent_of(other) == directory)
+  children.map(child => copy child[directory.size + 1..]).sorted()
+}
+
+fn Model.info(self, path: Str) -> Info? fails Error {
+  item = @item(path) catch Error.not_found(_) | Error.not_a_directory(_) { return none }
+  match item {
+    :file(bytes) => Info { kind: :file, size: bytes.size }
+    :directory => Info { kind: :directory, size: 0 }
+  }
+}
+
+// Makes a call on the model.
+pub fn Model.ask(edit self, call: Call) -> Answer {
+  {
+    match call {
+      :change(step) => @change(step)
+      :read(path) => return :bytes(@contents(path))
+      :read_at(path, offset, count) => {
+        bytes = @contents(path)
+        if offset > bytes.size { fail Error.past_the_end(path) }
+        return :bytes(bytes[offset..].first_items(count))
+      }
+      :list(path) => return :names(@list(path))
+      :info(path) => return :words(@info(path).map(info => "{info}") else "none")
+    }
+  } catch error {
+    return :refused(error)
   }
 
-  true
+  :done
+}
+
+// Makes a call on the real thing.
+pub fn ask(edit fs: FileSystem, call: Call) -> Answer {
+  {
+    match call {
+      :change(:write(path, bytes)) => fs.write(path, bytes)
+      :change(:write_at(path, offset, bytes)) => fs.write_at(path, offset, bytes)
+      :change(:append(path, bytes)) => fs.append(path, bytes)
+      :change(:make_directory(path)) => fs.make_directory(path)
+      :change(:remove(path)) => fs.remove(path)
+      :change(:rename(path, new_path)) => fs.rename(path, new_path)
+      :change(:sync) => fs.sync()
+      :change(:checkpoint) => fs.checkpoint()
+      :read(path) => return :bytes(fs.read(path))
+      :read_at(path, offset, count) => return :bytes(fs.read_at(path, offset, count))
+      :list(path) => return :names(fs.list(path))
+      :info(path) => return :words(fs.info(path).map(info => "{info}") else "none")
+    }
+  } catch e {
+    return if e is Error(error) { :refused(error) } else { :power_cut }
+  }
+
+  :done
 }
 
 pub fn everything_in(fs: FileSystem) -> Map<Text, Item> {
@@ -171,5 +262,39 @@ pub fn random_step(edit rng: random.Rng) -> Step {
     77..=86 => :rename(path, random_path(edit rng))
     87..=98 => :sync
     else => :checkpoint
+  }
+}
+
+// Names of every size around a word's and around the limit, and some that are refused.
+fn odd_name(edit rng: random.Rng) -> Text {
+  odd: List<Text> = ["", ".", "..", "...", "\u{0}", "\u{0}a", "a\u{0}", "é", "¯0", "épi de blé 12"]
+  match rng.below(10) {
+    0 => odd[rng.below(odd.size)]
+    1 => "x".repeat(254 + rng.below(3))
+    2..=4 => "{rng.below(2)}{"n".repeat(rng.below(18))}"
+    else => "{rng.below(3)}"
+  }
+}
+
+fn odd_path(edit rng: random.Rng) -> Text {
+  names = List.filled_by(1 + rng.below(2) + rng.below(2) * rng.below(2), _ => odd_name(edit rng))
+  if rng.chance(0.8) { "/{names.join("/")}" } else { names.join("/") }
+}
+
+pub fn odd_call(edit rng: random.Rng) -> Call {
+  path = odd_path(edit rng)
+  size = if rng.chance(0.8) { rng.below(300) } else { 256 * rng.below(20) + rng.below(2) }
+  match rng.below(20) {
+    0..=2 => :change(:write(path, rng.bytes(size)))
+    3..=6 => :change(:append(path, rng.bytes(size)))
+    7 => :change(:write_at(path, rng.below(600), rng.bytes(size)))
+    8..=10 => :change(:make_directory(path))
+    11..=12 => :change(:remove(path))
+    13..=14 => :change(:rename(path, odd_path(edit rng)))
+    15 => :change(:sync)
+    16 => :read(path)
+    17 => :read_at(path, rng.below(600), size)
+    18 => :list(path)
+    else => :info(path)
   }
 }

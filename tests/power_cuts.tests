@@ -1,7 +1,7 @@
 import bakefs { Error, FileSystem }
 import random
 import ../drive { Drive, Loss, PowerCut, SimDisk }
-import ./model { Model, Step, everything_in, perform, random_step, segment_size }
+import ./model { Model, Step, ask, everything_in, random_step, segment_size }
 
 // What the caller was told is safe, and the steps that were begun after that.
 type Promise { synced: Model, later: List<Step> = [] }
@@ -14,11 +14,14 @@ fn new_disk(size: Size) -> (SimDisk, Promise) {
 }
 
 fn Promise.work(edit self, edit fs: FileSystem, steps: [Step]) {
+  var current = copy @synced
   for step in steps {
     @later.push(step)
-    _ = perform(edit fs, step)
+    answer = ask(edit fs, :change(step))
+    if answer == :power_cut { fail PowerCut {} }
+    expect answer == current.ask(:change(step))
     if step is :sync | :checkpoint {
-      for done in @later.take() { _ = @synced.apply(done) }
+      for done in @later.take() { _ = @synced.ask(:change(done)) }
     }
   }
 }
@@ -29,7 +32,7 @@ fn Promise.check(edit self, fs: FileSystem) {
   found = everything_in(fs)
   for step in @later.take() {
     if @synced.items == found { break }
-    _ = @synced.apply(step)
+    _ = @synced.ask(:change(step))
   }
 
   expect found == @synced.items
@@ -62,7 +65,7 @@ test "what was synced survives a power cut at every write and flush" {
   var uncut = copy blank
   with Drive = edit uncut {
     var fs = FileSystem.mount()
-    for step in steps { _ = perform(edit fs, step) }
+    for step in steps { _ = ask(edit fs, :change(step)) }
     expect fs.stats().segments_copied >= 10
   }
 

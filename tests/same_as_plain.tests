@@ -3,36 +3,9 @@
 import bakefs { Error, FileSystem }
 import random
 import ../drive { Drive, Loss, PowerCut, SimDisk, Traffic, sector_size }
-import ./model { Step, random_step }
+import ./model { Answer, Call, Step, ask, odd_call, random_step }
 import ./plain/disk as plain_disk
 import ./plain/file_system as plain
-
-type Call = change(Step) | read(Text) | read_at(Text, Size, Size) | list(Text) | info(Text)
-
-type Answer = done | bytes(List<u8>) | names(List<Text>) | words(Text) | refused(Error) | power_cut
-
-fn ask(edit fs: FileSystem, call: Call) -> Answer {
-  {
-    match call {
-      :change(:write(path, bytes)) => fs.write(path, bytes)
-      :change(:write_at(path, offset, bytes)) => fs.write_at(path, offset, bytes)
-      :change(:append(path, bytes)) => fs.append(path, bytes)
-      :change(:make_directory(path)) => fs.make_directory(path)
-      :change(:remove(path)) => fs.remove(path)
-      :change(:rename(path, new_path)) => fs.rename(path, new_path)
-      :change(:sync) => fs.sync()
-      :change(:checkpoint) => fs.checkpoint()
-      :read(path) => return :bytes(fs.read(path))
-      :read_at(path, offset, count) => return :bytes(fs.read_at(path, offset, count))
-      :list(path) => return :names(fs.list(path))
-      :info(path) => return :words(fs.info(path).map(info => "{info}") else "none")
-    }
-  } catch e {
-    return if e is Error(error) { :refused(error) } else { :power_cut }
-  }
-
-  :done
-}
 
 fn ask_plain(edit fs: plain.FileSystem, call: Call) -> Answer {
   {
@@ -138,40 +111,6 @@ test "it does what the plain version does with the model's steps" (seed: u32) {
   set_time_limit(120s)
   var rng = random.new(seed), pair = Pair((44 << 10) + rng.below(80 << 10), 8192)
   pair.run(edit rng, (edit source) => :change(random_step(edit source)))
-}
-
-// Names of every size around a word's and around the limit, and some that are refused.
-fn odd_name(edit rng: random.Rng) -> Text {
-  odd: List<Text> = ["", ".", "..", "...", "\u{0}", "\u{0}a", "a\u{0}", "é", "¯0", "épi de blé 12"]
-  match rng.below(10) {
-    0 => odd[rng.below(odd.size)]
-    1 => "x".repeat(254 + rng.below(3))
-    2..=4 => "{rng.below(2)}{"n".repeat(rng.below(18))}"
-    else => "{rng.below(3)}"
-  }
-}
-
-fn odd_path(edit rng: random.Rng) -> Text {
-  names = List.filled_by(1 + rng.below(2) + rng.below(2) * rng.below(2), _ => odd_name(edit rng))
-  if rng.chance(0.8) { "/{names.join("/")}" } else { names.join("/") }
-}
-
-fn odd_call(edit rng: random.Rng) -> Call {
-  path = odd_path(edit rng)
-  size = if rng.chance(0.8) { rng.below(300) } else { 256 * rng.below(20) + rng.below(2) }
-  match rng.below(20) {
-    0..=2 => :change(:write(path, rng.bytes(size)))
-    3..=6 => :change(:append(path, rng.bytes(size)))
-    7 => :change(:write_at(path, rng.below(600), rng.bytes(size)))
-    8..=10 => :change(:make_directory(path))
-    11..=12 => :change(:remove(path))
-    13..=14 => :change(:rename(path, odd_path(edit rng)))
-    15 => :change(:sync)
-    16 => :read(path)
-    17 => :read_at(path, rng.below(600), size)
-    18 => :list(path)
-    else => :info(path)
-  }
 }
 
 test "it does what the plain version does with odd paths and segment sizes" (seed: u32) {
