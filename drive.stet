@@ -28,7 +28,11 @@ pub port Drive {
   is_in_session(session: Int) readonly -> Bool
 
   read(sector: Size, edit into: [u8]) fails PowerCut
+    require into.size % sector_size == 0
+
   write(sector: Size, bytes: [u8]) fails PowerCut
+    require bytes.size % sector_size == 0
+
   flush() fails PowerCut
 }
 

@@ -4,8 +4,10 @@
 import bakefs { Error, FileSystem, Info }
 import random
 
-pub const segment_size = 8192
-const block_size = 512
+pub const small_segments = 8192
+pub const default_segments = 256 << 10
+
+fn block_size_for(segment_size: Size) -> Size { min(segment_size / 16, 4096) }
 
 pub type Step =
   | write(Text, List<u8>)
@@ -30,19 +32,19 @@ pub type Answer =
 pub type Item = file(List<u8>) | directory
 
 // Has everything but the root, by its whole path.
-pub data Model { capacity: Int, items: Map<Text, Item> = Map() }
+pub data Model { capacity: Int, segment_size: Size, items: Map<Text, Item> = Map() }
 
 fn parent_of(path: Str) -> Str { path.cut_last('/').0 }
 
-fn space_for(path: Str, size: Int) -> Int {
+fn Model.space_for(self, path: Str, size: Int) -> Int {
   name_size = path.size - parent_of(path).size - 1
-  18 + name_size + size + 15 * size.ceil_div(block_size)
+  18 + name_size + size + 15 * size.ceil_div(block_size_for(@segment_size))
 }
 
 pub fn Model.used(self) -> Int {
   var total = 0
   for path, item in @items {
-    total += space_for(path, if item is :file(old) { old.size } else { 0 })
+    total += @space_for(path, if item is :file(old) { old.size } else { 0 })
   }
 
   total
@@ -82,7 +84,7 @@ fn Model.contents(self, path: Str) -> List<u8> fails Error {
 
 // There has to be room for the name, and for this many bytes of blocks, beside all that's there.
 fn Model.check_room(self, plain_path: Str, size: Int) fails Error {
-  if @used() + space_for(plain_path, size) > @capacity { fail :no_space }
+  if @used() + @space_for(plain_path, size) > @capacity { fail :no_space }
 }
 
 fn Model.check_removable(self, path: Str) fails Error {
@@ -102,6 +104,7 @@ fn Model.write_at(edit self, path: Str, offset: Size, bytes: [u8]) fails Error {
   if offset > before.size { fail :past_the_end(path) }
   if bytes.is_empty() { return }
 
+  block_size = block_size_for(@segment_size)
   end = offset + bytes.size
   after = before[..offset] + bytes + before[min(end, before.size)..]
   rewritten = min(end.round_up(block_size), after.size) - offset / block_size * block_size
@@ -241,22 +244,32 @@ fn random_path(edit rng: random.Rng) -> Text {
   List.filled_by(1 + rng.below(2) * rng.below(3), _ => "/{names[rng.below(3)]}").join("")
 }
 
-fn random_bytes(edit rng: random.Rng) -> List<u8> {
+// With larger segments, some sizes are still tiny, and the others grow so as to fill them.
+fn random_size(edit rng: random.Rng, limit: Size, segment_size: Size) -> Size {
+  is_scaled = segment_size > small_segments and rng.chance(0.6)
+  rng.below(if is_scaled { limit * segment_size / small_segments } else { limit })
+}
+
+fn random_bytes(edit rng: random.Rng, segment_size: Size) -> List<u8> {
   size = match rng.below(40) {
     0 => rng.below(3 * segment_size)
-    1..=6 => block_size * rng.below(3)
-    else => rng.below(1500)
+    1..=6 => block_size_for(segment_size) * rng.below(3)
+    else => random_size(edit rng, 1500, segment_size)
   }
 
   rng.bytes(size)
 }
 
-pub fn random_step(edit rng: random.Rng) -> Step {
+pub fn random_step(edit rng: random.Rng, segment_size: Size = small_segments) -> Step {
   path = random_path(edit rng)
   match rng.below(100) {
-    0..=39 => :write(path, random_bytes(edit rng))
-    40..=47 => :write_at(path, rng.below(1200), random_bytes(edit rng))
-    48..=53 => :append(path, random_bytes(edit rng))
+    0..=39 => :write(path, random_bytes(edit rng, segment_size))
+    40..=47 => :write_at(
+      path,
+      random_size(edit rng, 1200, segment_size),
+      random_bytes(edit rng, segment_size),
+    )
+    48..=53 => :append(path, random_bytes(edit rng, segment_size))
     54..=60 => :make_directory(if path.starts_with("/loaf") { "/a" } else { path })
     61..=76 => :remove(path)
     77..=86 => :rename(path, random_path(edit rng))

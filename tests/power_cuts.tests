@@ -1,16 +1,16 @@
-import bakefs { Error, FileSystem }
+import bakefs { Error, FileSystem, SegmentSize }
 import random
 import ../drive { Drive, Loss, PowerCut, SimDisk }
-import ./model { Model, Step, ask, everything_in, random_step, segment_size }
+import ./model { Model, Step, ask, default_segments, everything_in, random_step, small_segments }
 
 // What the caller was told is safe, and the steps that were begun after that.
 type Promise { synced: Model, later: List<Step> = [] }
 
-fn new_disk(size: Size) -> (SimDisk, Promise) {
+fn new_disk(size: Size, segment_size: SegmentSize) -> (SimDisk, Promise) {
   var disk = SimDisk.new(size)
   capacity = with Drive = edit disk { FileSystem.format(segment_size).space().capacity }
   disk.reset_traffic()
-  (disk, Promise { synced: Model { capacity } })
+  (disk, Promise { synced: Model { capacity, segment_size } })
 }
 
 fn Promise.work(edit self, edit fs: FileSystem, steps: [Step]) {
@@ -52,15 +52,13 @@ fn Promise.run_shift(edit self, edit disk: SimDisk, steps: [Step]) -> Bool {
   false
 }
 
-fn random_steps(count: Size, edit rng: random.Rng) -> List<Step> {
-  List.filled_by(count, _ => random_step(edit rng))
+fn random_steps(count: Size, segment_size: Size, edit rng: random.Rng) -> List<Step> {
+  List.filled_by(count, _ => random_step(edit rng, segment_size))
 }
 
-test "what was synced survives a power cut at every write and flush" {
-  set_time_limit(120s)
-  var rng = random.new(each(1, 2))
-  steps = random_steps(600, edit rng)
-  (blank, nothing_yet) = new_disk(each(64 << 10, 100 << 10))
+// Cuts the power at each write and flush of a run in turn, and loses the cache in several ways.
+fn cut_everywhere(disk_size: Size, segment_size: SegmentSize, steps: [Step]) {
+  (blank, nothing_yet) = new_disk(disk_size, segment_size)
 
   var uncut = copy blank
   with Drive = edit uncut {
@@ -84,16 +82,32 @@ test "what was synced survives a power cut at every write and flush" {
   }
 }
 
+test "what was synced survives a power cut at every write and flush" {
+  set_time_limit(120s)
+  var rng = random.new(each(1, 2))
+  cut_everywhere(
+    each(64 << 10, 100 << 10),
+    small_segments,
+    random_steps(600, small_segments, edit rng),
+  )
+}
+
+test "it survives a cut at every write and flush with segments of the default size" {
+  set_time_limit(120s)
+  var rng = random.new(1)
+  cut_everywhere(1900 << 10, default_segments, random_steps(900, default_segments, edit rng))
+}
+
 // Half of the cuts come within the few writes that mounting makes. Sometimes only the program
 // stops, which leaves writes in the cache for the next cut to lose.
-test "one disk survives cut after cut" (seed: u32) {
-  set_time_limit(120s)
+fn cut_again_and_again(segment_size: SegmentSize, seed: u32) {
   var rng = random.new(seed)
-  (blank, nothing_yet) = new_disk((44 << 10) + rng.below(80 << 10))
+  (blank, nothing_yet) =
+    new_disk(segment_size * 11 / 2 + rng.below(10 * segment_size), segment_size)
   var disk = blank, promise = nothing_yet
   for _ in 0..25 {
     disk.cut_power_after(rng.below(if rng.chance(0.5) { 7 } else { 80 }))
-    was_cut = promise.run_shift(edit disk, random_steps(rng.below(80), edit rng))
+    was_cut = promise.run_shift(edit disk, random_steps(rng.below(80), segment_size, edit rng))
     if was_cut or rng.chance(0.5) { disk.restart(:at_random(rng.below(1 << 30))) }
   }
 
@@ -101,8 +115,18 @@ test "one disk survives cut after cut" (seed: u32) {
   expect not promise.run_shift(edit disk, [])
 }
 
+test "one disk survives cut after cut" (seed: u32) {
+  set_time_limit(120s)
+  cut_again_and_again(small_segments, seed)
+}
+
+test "one disk survives cut after cut with segments of the default size" (seed: u32) {
+  set_time_limit(120s)
+  cut_again_and_again(default_segments, seed)
+}
+
 test "a format that's cut off leaves the old file system, an empty one or none" {
-  (blank, _) = new_disk(64 << 10)
+  (blank, _) = new_disk(64 << 10, small_segments)
   var disk = blank
   with Drive = edit disk {
     var fs = FileSystem.mount()
@@ -111,7 +135,7 @@ test "a format that's cut off leaves the old file system, an empty one or none" 
   }
 
   disk.cut_power_after(each(0..25))
-  with Drive = edit disk { expect FileSystem.format(segment_size) fails PowerCut {} }
+  with Drive = edit disk { expect FileSystem.format(small_segments) fails PowerCut {} }
   disk.restart(:at_random(each(0..8)))
   with Drive = edit disk {
     fs = FileSystem.mount() catch Error.not_formatted { return }
