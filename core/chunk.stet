@@ -68,6 +68,16 @@ pub fn Builder.new(segment_size: Size, start: Size) -> Builder {
   }
 }
 
+// Says that these bytes were added to the chunk's blocks, and that all before them is as it was.
+pub spec fn Builder.has_added(self, before: Builder, contents: [u8]) -> Bool {
+  @start == before.start
+    and @end == before.end + contents.size
+    and @end <= @bytes.size
+    and @bytes.size == before.bytes.size
+    and @bytes[..before.end] == before.bytes[..before.end]
+    and @bytes[before.end..@end] == contents
+}
+
 pub fn Builder.is_empty(self) -> Bool { @summary_size == 0 }
 
 // Says whether entries of this weight fit in what's left of the segment.
@@ -77,6 +87,8 @@ pub inline fn Builder.has_room(self, weight: Size) -> Bool {
 
 // Adds to a block's contents, which `add_block` then has to describe.
 pub inline fn Builder.add_contents(edit self, contents: [u8]) {
+  claim @has_added(old self, contents)
+
   at = @end
   @end = at + contents.size
   copy_short(edit @bytes[at..at + contents.size], contents)
@@ -84,6 +96,8 @@ pub inline fn Builder.add_contents(edit self, contents: [u8]) {
 
 // Does the same with the first `size` bytes of the source.
 pub inline fn Builder.copy_contents(edit self, source: [u8], size: Size) {
+  claim size <= source.size and @has_added(old self, source[..size])
+
   at = @end
   @end = at + size
   copy_at_least(edit @bytes[at..], source, size)
@@ -91,6 +105,9 @@ pub inline fn Builder.copy_contents(edit self, source: [u8], size: Size) {
 
 // Does the same with contents from earlier in the segment.
 pub inline fn Builder.repeat_contents(edit self, offset: Size, size: Size) {
+  claim offset + size <= old @end <= old @bytes.size
+  claim @has_added(old self, (old @bytes)[offset..offset + size])
+
   at = @end
   @end = at + size
   copy_at_least(edit @bytes[at..], @bytes[offset..at], size)
