@@ -503,3 +503,25 @@ test "a restart in the middle of a sync fails it, even if no write or flush fail
     expect fs.sync() fails Error.halted
   }
 }
+
+test "a disk that holds more than its capacity doesn't mount" {
+  var fs = small()
+  contents = noise(fs.space().capacity)
+  fs.volume.put(
+    Inode { number: 1, parent: root, kind: :file, size: contents.size, name: "a" },
+    0,
+    contents,
+  )
+  fs.checkpoint()
+  expect FileSystem.mount() fails Error.damaged("it has no room to be cleaned")
+}
+
+test "the cleaner doesn't copy a segment whose summaries disagree with its count" {
+  var fs = small()
+  scatter_audit_files(edit fs)
+  place = fs.volume.tree.extent(fs.find("/audit0"), 0).place
+  fs.volume.log.usage.mark_dead(usage.Place { ..place, weight: place.weight - 1 })
+  expect squeeze(edit fs) fails Error.damaged(
+    "a segment's summaries don't add up to its live bytes"
+  )
+}

@@ -37,6 +37,9 @@ pub fn Checkpoint.live_slot_count(self) -> Size {
 
 // Writes a checkpoint, and then frees the segments that it doesn't need.
 pub fn save(edit volume: Volume) {
+  claim if succeeds and (old volume).is_sound() { volume.is_sound() }
+  claim volume.log.layout == old volume.log.layout
+  claim volume.log.usage.live_bytes == old volume.log.usage.live_bytes
   claim before write_copy(_, _, _) { Log.flush returned _ }
   claim before Usage.free_dead(_) {
     write_copy(copy_number: 0) returned _ and write_copy(copy_number: 1) returned _

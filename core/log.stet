@@ -17,6 +17,8 @@ pub inline fn Extent.size(self) -> Size { Int(@place.weight) - chunk.block_entry
 
 inline fn Extent.end(self) -> Size { Int(@offset) + @size() }
 
+pub spec fn total_weight(extents: [Extent]) -> Int { extents.sum(extent => extent.place.weight) }
+
 // The open segment of a stream, and the chunk that will be written next at its end. The segment's
 // bytes up to `first_kept` were written before mounting, and are only on the drive.
 type Head { segment: Size, chunk: Builder, first_kept: Size }
@@ -38,6 +40,18 @@ pub type Log {
   heads: [Head; 2],
   previous: Previous,
 }
+  claim @capacity == @layout.capacity()
+
+// Says that the disk's segments are all accounted for, and that the open ones are the two streams'.
+pub fn Log.has_two_heads(self) -> Bool {
+  (hot, cold) = (@segment_of(:hot), @segment_of(:cold))
+  @usage.segments.size == @layout.segment_count
+    and hot != cold
+    and max(hot, cold) < @usage.segments.size
+    and every number, segment in @usage.segments {
+      (segment.state == :open) == (number == hot or number == cold)
+    }
+}
 
 // Carries on at the ends of two open segments.
 pub fn Log.resume(layout: Layout, take usage: Usage, hot: Size, cold: Size) -> Log {
@@ -54,6 +68,9 @@ pub fn Log.resume(layout: Layout, take usage: Usage, hot: Size, cold: Size) -> L
 }
 
 pub fn Log.new(layout: Layout) -> Log {
+  claim result.layout == layout and result.has_two_heads()
+  claim result.usage.live_bytes == 0 and result.usage.free_count == layout.segment_count - 2
+
   var usage = Usage.new(layout.segment_count)
   cold = layout.segment_count - 1
   usage.open(0)
@@ -68,6 +85,14 @@ pub inline fn Log.has_room(self, stream: Stream, weight: Size) -> Bool {
   @heads[Int(stream)].chunk.has_room(weight)
 }
 
+// Says that it has kept its two heads, and that what it added isn't live yet.
+pub spec fn Log.has_logged(self, before: Log) -> Bool {
+  @layout == before.layout
+    and @usage.live_bytes == before.usage.live_bytes
+    and @usage.has_drained(before.usage, 0)
+    and if before.has_two_heads() { @has_two_heads() }
+}
+
 pub fn Log.add_block(
   edit self,
   stream: Stream,
@@ -76,6 +101,11 @@ pub fn Log.add_block(
   written_at: Size,
 ) -> Extent {
   require contents.size == block.size, 0 < contents.size <= @layout.block_size()
+  claim if succeeds {
+    @has_logged(old self) and result.place.weight == chunk.block_entry_size + contents.size
+  }
+
+  claim if succeeds { @usage.is_open(result.place.segment) }
 
   weight = Entry.block(block).weight()
   if not @has_room(stream, weight) { @move_on(stream) }
@@ -91,6 +121,12 @@ pub fn Log.add_block(
 }
 
 pub fn Log.add_inode(edit self, stream: Stream, inode: Inode, written_at: Size) -> Place {
+  claim if succeeds {
+    @has_logged(old self) and result.weight == Entry.inode(inode).weight()
+  }
+
+  claim if succeeds { @usage.is_open(result.segment) }
+
   weight = Entry.inode(inode).weight()
   if not @has_room(stream, weight) { @move_on(stream) }
   @heads[Int(stream)].chunk.add_inode(inode)
@@ -99,6 +135,8 @@ pub fn Log.add_inode(edit self, stream: Stream, inode: Inode, written_at: Size) 
 
 // A removal has no slot. Only rolling forward reads it, so it's never live.
 pub inline fn Log.add_removal(edit self, number: u32) {
+  claim if succeeds { @has_logged(old self) }
+
   if not @has_room(:hot, chunk.removal_entry_size) { @move_on(:hot) }
   @heads[Int(Stream.hot)].chunk.add_removal(number)
 }
@@ -144,6 +182,8 @@ pub inline fn Log.add_small_change(
 
 // Writes what the stream has gathered, and goes on in a free segment.
 fn Log.move_on(edit self, stream: Stream) {
+  claim if succeeds { @has_logged(old self) }
+
   @write_chunk(stream)
   next = @usage.next_free(@segment_of(stream)) else panic("room is made before it's used")
   @move_to(stream, next)
@@ -152,6 +192,7 @@ fn Log.move_on(edit self, stream: Stream) {
 // Closes the stream's segment, and opens a free one in its place.
 pub fn Log.move_to(edit self, stream: Stream, segment: Size) {
   require @heads[Int(stream)].chunk.is_empty()
+  claim @has_logged(old self)
 
   @usage.close(@segment_of(stream))
   @usage.open(segment)
@@ -185,6 +226,8 @@ fn Log.advance(edit self, stream: Stream, size: Size) {
 
 // A chunk starts on a sector of its own, so a torn write can't harm an earlier one.
 fn Log.write_chunk(edit self, stream: Stream) {
+  claim @has_logged(old self)
+
   edit head = @heads[Int(stream)]
   if head.chunk.is_empty() { return }
   if stream == :hot { @link = head.chunk.seal(@link) } else { _ = head.chunk.seal(0) }
@@ -196,6 +239,8 @@ fn Log.write_chunk(edit self, stream: Stream) {
 
 // Makes all that has been added survive a power cut.
 pub fn Log.flush(edit self) {
+  claim @has_logged(old self)
+
   @write_chunk(:cold)
   @write_chunk(:hot)
   Drive.flush()

@@ -11,8 +11,11 @@ import ./usage { Usage, has_slot }
 import ./volume { Volume }
 
 pub fn recover(layout: Layout) -> Volume {
+  claim if succeeds { result.is_sound() }
+
   var volume = restore(layout, checkpoint.load(layout))
   roll_forward(edit volume)
+  if not volume.is_sound() { fail Error.damaged("it has no room to be cleaned") }
 
   // New chunks will link to this checkpoint. Without it, one of them could turn out the same as a
   // chunk that was torn, and bring the discarded ones after that back into the log.

@@ -5,7 +5,7 @@
 import ./chunk { Block, Inode, Kind, inode_entry_size, max_name_size }
 import ./directory { Directory }
 import ./error { Error }
-import ./log { Extent }
+import ./log { Extent, total_weight }
 import ./name { Key, Names, no_name }
 import ./pool { Pool }
 import ./shortcuts { Shortcuts, Target }
@@ -215,6 +215,8 @@ pub inline fn Tree.unused_number(edit self) -> u32 {
 // size is left to `put_blocks`.
 pub fn Tree.put_inode(edit self, inode: Inode, place: Place, edit usage: Usage) {
   require inode.number != root, inode.name.size <= max_name_size
+  claim usage.has_only_marked(old usage, place.weight)
+  claim if usage.is_open(place.segment) { usage.has_drained(old usage, place.weight) }
 
   usage.mark_live(place)
   @take_number(inode.number)
@@ -256,6 +258,8 @@ pub inline fn Tree.replace_last_block(
   extent: Extent,
   edit usage: Usage,
 ) {
+  claim usage.has_only_marked(old usage, 0)
+
   edit node = @nodes[number]
   if node.contents.only_extent() is some(replaced) {
     usage.mark_pair_dead(replaced.place, node.place())
@@ -309,12 +313,22 @@ pub fn Tree.put_blocks(
   count: Size,
   edit usage: Usage,
 ) {
-  for i, extent in written { @put_block(number, first + i, extent, edit usage) }
+  claim usage.has_only_marked(old usage, total_weight(written))
+
+  for i, extent in written {
+    invariant usage.has_only_marked(old usage, total_weight(written[..i]))
+
+    @put_block(number, first + i, extent, edit usage)
+  }
+
   if count < @block_count(number) { @truncate(number, count, edit usage) }
 }
 
 // Replaces one of a file's blocks, or adds one at its end.
 pub inline fn Tree.put_block(edit self, number: u32, index: Size, to: Extent, edit usage: Usage) {
+  claim usage.has_only_marked(old usage, to.place.weight)
+  claim if usage.is_open(to.place.segment) { usage.has_drained(old usage, to.place.weight) }
+
   usage.mark_live(to.place)
   contents = @nodes[number].contents
   if index == 0 and contents.only_extent() is some(replaced) {
@@ -343,7 +357,14 @@ fn Tree.push_block(edit self, number: u32, index: Size, extent: Extent) {
 
 // Keeps only a file's first `count` blocks.
 fn Tree.truncate(edit self, number: u32, count: Size, edit usage: Usage) {
-  for index in count..@block_count(number) { usage.mark_dead(@extent(number, index).place) }
+  claim usage.has_only_marked(old usage, 0) and usage.has_drained(old usage, 0)
+
+  for index in count..@block_count(number) {
+    invariant usage.has_only_marked(old usage, 0) and usage.has_drained(old usage, 0)
+
+    usage.mark_dead(@extent(number, index).place)
+  }
+
   if @nodes[number].contents is :many_blocks(list) {
     if count > 1 {
       @block_lists.at(list).truncate(count)
@@ -359,6 +380,7 @@ fn Tree.truncate(edit self, number: u32, count: Size, edit usage: Usage) {
 // Removes a file or an empty directory.
 pub inline fn Tree.remove(edit self, number: u32, edit usage: Usage) {
   require number != root
+  claim usage.has_only_marked(old usage, 0) and usage.has_drained(old usage, 0)
 
   @unlink(number)
   node = @nodes[number]

@@ -43,6 +43,34 @@ pub fn Usage.new(segment_count: Size) -> Usage {
   }
 }
 
+// Says that no segment was opened, closed, freed or written to, and that the live bytes grew by at
+// most `added`.
+pub spec fn Usage.has_only_marked(self, before: Usage, added: Int) -> Bool {
+  @segments.size == before.segments.size
+    and @free_count == before.free_count
+    and @live_bytes <= before.live_bytes + added
+    and every number, segment in @segments {
+      segment.state == before.segments[number].state and segment.end == before.segments[number].end
+    }
+}
+
+// Says that each closed segment is still closed and has only lost live bytes, and that the rest of
+// the disk has gained at most `added`.
+pub spec fn Usage.has_drained(self, before: Usage, added: Int) -> Bool {
+  @segments.size == before.segments.size and every number, segment in @segments {
+    was = before.segments[number]
+    if was.state == :closed {
+      segment.state == :closed
+        and segment.live_bytes <= was.live_bytes
+        and @live_bytes - segment.live_bytes <= before.live_bytes - was.live_bytes + added
+    }
+  }
+}
+
+pub spec fn Usage.is_open(self, number: Size) -> Bool {
+  number < @segments.size and @segments[number].state == :open
+}
+
 // Returns the nearest free segment after the given one, going around at the end of the disk.
 // Rolling forward finds the log's next segment by asking the same question.
 pub fn Usage.next_free(self, after: Size) -> Size? {
@@ -104,6 +132,7 @@ pub inline fn Usage.add_live_pair(
   written_at: Size,
 ) -> (Place, Place) {
   require @segments[number].state == :open
+  claim @has_only_marked(old self, first_weight + second_weight)
 
   edit segment = @segments[number]
   slot = segment.slot_count
@@ -135,6 +164,8 @@ pub fn Usage.is_live(self, segment: Size, slot: Size) -> Bool {
 
 pub fn Usage.mark_live(edit self, place: Place) {
   require @segments[place.segment].state != :free, not @is_live(place.segment, place.slot)
+  claim @has_only_marked(old self, place.weight)
+  claim if @is_open(place.segment) { @has_drained(old self, place.weight) }
 
   edit segment = @segments[place.segment]
   segment.live_slots[place.slot / 8] |= bit_of(place.slot)
@@ -144,6 +175,7 @@ pub fn Usage.mark_live(edit self, place: Place) {
 
 pub inline fn Usage.mark_dead(edit self, place: Place) {
   require @is_live(place.segment, place.slot)
+  claim @has_only_marked(old self, 0) and @has_drained(old self, 0)
 
   edit segment = @segments[place.segment]
   segment.live_slots[place.slot / 8] &= ~bit_of(place.slot)
@@ -153,6 +185,8 @@ pub inline fn Usage.mark_dead(edit self, place: Place) {
 
 // Marks a file's block and its inode dead. Most were logged together, and have neighboring bits.
 pub inline fn Usage.mark_pair_dead(edit self, first: Place, second: Place) {
+  claim @has_only_marked(old self, 0) and @has_drained(old self, 0)
+
   if first.segment != second.segment or Int(first.slot) + 1 != second.slot or first.slot % 8 == 7 {
     @mark_dead(first)
     @mark_dead(second)
@@ -174,7 +208,7 @@ pub fn Segment.is_dead(self) -> Bool { @state == :closed and @live_bytes == 0 }
 // Frees the segments that hold nothing live. Only call this once a checkpoint that leaves them out
 // is safely on the disk.
 pub fn Usage.free_dead(edit self) {
-  claim @segments.size == old @segments.size
+  claim @segments.size == old @segments.size and @live_bytes == old @live_bytes
   claim every number, before in old @segments {
     if before.state == :closed and before.live_bytes == 0 {
       @segments[number].state == :free

@@ -3,7 +3,7 @@
 
 import ./chunk { Block, Entry, Inode }
 import ./layout { CopyNumber, Layout }
-import ./log { Extent, Log }
+import ./log { Extent, Log, total_weight }
 import ./tree { Location, Tree }
 import ./usage { Place }
 
@@ -25,6 +25,11 @@ pub data Volume {
 }
 
 pub fn Volume.new(layout: Layout) -> Volume { Volume { log: Log.new(layout), tree: Tree.new() } }
+
+// This is what the cleaner relies on. It holds between any two changes.
+pub fn Volume.is_sound(self) -> Bool {
+  @log.has_two_heads() and @log.usage.live_bytes <= @log.capacity
+}
 
 // Returns a file's bytes from `start` up to `end`, and reads only the blocks that hold them.
 pub fn Volume.read(self, number: u32, start: Size, end: Size) -> List<u8> {
@@ -53,11 +58,21 @@ pub fn Volume.weight_of(self, inode: Inode, contents: [u8]) -> Size {
 
 // Saves an inode, and `contents` as its blocks from index `first` on.
 pub fn Volume.put(edit self, inode: Inode, first: Size, contents: [u8]) {
+  proved require @is_sound()
+  proved require @log.usage.live_bytes + @weight_of(inode, contents) <= @log.capacity
+  claim if succeeds { @is_sound() }
+
   var extents = List<Extent>()
-  for bytes in contents.chunks(@log.layout.block_size()) {
+  block_size = @log.layout.block_size()
+  for index in 0..contents.size.ceil_div(block_size) {
+    invariant @log.has_logged(old @log) and extents.size == index
+    invariant total_weight(extents)
+      == index * chunk.block_entry_size + min(index * block_size, contents.size)
+
+    bytes = contents[index * block_size..min((index + 1) * block_size, contents.size)]
     block = Block {
       inode: inode.number,
-      index: u32(first + extents.size),
+      index: u32(first + index),
       size: u16(bytes.size),
       checksum: chunk.block_checksum(bytes),
     }
@@ -73,6 +88,8 @@ pub fn Volume.put(edit self, inode: Inode, first: Size, contents: [u8]) {
 // Most changes are to one block, and fit in the open segment with no cleaning. The `try_` methods
 // do just what `put` would with such a change, and return false for any other.
 pub inline fn Volume.try_write(edit self, at: Location, contents: [u8]) -> Bool {
+  claim if (old self).is_sound() { @is_sound() }
+
   if contents.is_empty() or not @fits_at_once(at, contents.size) { return false }
   if at.number is some(existing) and @tree.block_count(existing) != 1 { return false }
 
@@ -92,6 +109,8 @@ pub inline fn Volume.try_write(edit self, at: Location, contents: [u8]) -> Bool 
 }
 
 pub inline fn Volume.try_append(edit self, at: Location, bytes: [u8]) -> Bool {
+  claim if (old self).is_sound() { @is_sound() }
+
   number = at.number else return false
   if @tree.only_extent(number) is some(only) { return @try_extend(at, number, 0, only, bytes) }
   @try_append_to_many(at, number, bytes)
@@ -111,6 +130,8 @@ inline fn Volume.try_extend(
   last: Extent,
   bytes: [u8],
 ) -> Bool {
+  claim if (old self).is_sound() { @is_sound() }
+
   size = last.size() + bytes.size
   if bytes.is_empty() or not @fits_at_once(at, size) { return false }
 
@@ -140,6 +161,9 @@ inline fn Volume.log_small_change(edit self, block: Block, inode: Inode) -> (Ext
 }
 
 pub inline fn Volume.remove(edit self, number: u32) {
+  proved require @is_sound()
+  claim if succeeds { @is_sound() }
+
   @log.add_removal(number)
   @apply_removal(number)
   @stats.logged_bytes += Entry.removal(number).weight()
