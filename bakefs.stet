@@ -123,6 +123,8 @@ pub fn FileSystem.make_directory(edit self, path: Str) fails Error | PowerCut us
 
 // Removes a file or an empty directory. This works however full the disk is.
 pub simd fn FileSystem.remove(edit self, path: Str) fails Error | PowerCut uses Drive {
+  claim never fails Error.no_space
+
   number = @visit(path).number else fail Error.not_found(path)
   @check_removable(number, path)
   @change((edit volume) => {
@@ -233,6 +235,11 @@ inline fn FileSystem.check_removable(self, number: u32, path: Str) {
 }
 
 fn FileSystem.put(edit self, inode: Inode, first: Size, contents: [u8]) {
+  spec space_before = (old self).space()
+  spec fits = space_before.used + (old @volume).weight_of(inode, contents) <= space_before.capacity
+  claim (fails Error.no_space) == not fits
+  claim if not fits { identical(self, old self) and Drive.write never called }
+
   weight = @volume.weight_of(inode, contents)
   space = @space()
   if weight > space.capacity - space.used { fail Error.no_space }

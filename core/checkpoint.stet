@@ -11,8 +11,8 @@ import xxh
 import ../drive { Drive, sector_size }
 import ./error { Error }
 import ./layout { CopyNumber, Layout, checkpoint_header_size }
-import ./log { Log }
-import ./usage { Usage }
+import ./log { Log, flush_overhead }
+import ./usage { Usage, dead_count, more_are_dead }
 import ./volume { Volume }
 
 pub data SavedSegment { end: Size, written_at: Size, slot_count: Size, live_slots: List<u8> }
@@ -37,15 +37,22 @@ pub fn Checkpoint.live_slot_count(self) -> Size {
 
 // Writes a checkpoint, and then frees the segments that it doesn't need.
 pub fn save(edit volume: Volume) {
-  claim if succeeds and (old volume).is_sound() { volume.is_sound() }
+  claim if (old volume.log).has_two_heads() { volume.log.has_two_heads() }
   claim volume.log.layout == old volume.log.layout
   claim volume.log.usage.live_bytes == old volume.log.usage.live_bytes
+  claim if succeeds {
+    volume.log.usage.free_count
+      >= old volume.log.usage.free_count + dead_count(old volume.log.usage.segments)
+  }
+
+  claim volume.log.room(:cold) > (old volume.log).room(:cold) - flush_overhead
   claim before write_copy(_, _, _) { Log.flush returned _ }
   claim before Usage.free_dead(_) {
     write_copy(copy_number: 0) returned _ and write_copy(copy_number: 1) returned _
   }
 
   volume.log.flush()
+  proof more_are_dead(old volume.log.usage.segments, volume.log.usage.segments, 0)
   volume.serial += 1
   bytes = encode(volume)
 

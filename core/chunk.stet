@@ -58,6 +58,7 @@ pub type Builder {
   summary: List<u8>,
   summary_size: Size = 0,
 }
+  claim @start + header_size <= @end
 
 pub fn Builder.new(segment_size: Size, start: Size) -> Builder {
   Builder {
@@ -79,6 +80,9 @@ pub spec fn Builder.has_added(self, before: Builder, contents: [u8]) -> Bool {
 }
 
 pub fn Builder.is_empty(self) -> Bool { @summary_size == 0 }
+
+// What's left of the segment for blocks and their entries.
+pub spec fn Builder.room(self) -> Int { max(0, @bytes.size - @end - @summary_size) }
 
 // Says whether entries of this weight fit in what's left of the segment.
 pub inline fn Builder.has_room(self, weight: Size) -> Bool {

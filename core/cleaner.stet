@@ -2,10 +2,11 @@
 // lived long enough to be copied will probably go on living, so this keeps it apart from new data.
 
 import ./checkpoint
-import ./chunk { Entry }
+import ./chunk { Entry, removal_entry_size }
 import ./error { Error }
-import ./log
-import ./policy
+import ./log { Log, flush_overhead }
+import ./policy { copying_cost, is_worth_cleaning }
+import ./usage { dead_count, more_are_dead, two_are_open }
 import ./volume { Volume }
 
 spec fn has_cleaned(before: Volume, after: Volume) -> Bool {
@@ -14,28 +15,50 @@ spec fn has_cleaned(before: Volume, after: Volume) -> Bool {
     and after.log.usage.live_bytes <= before.log.usage.live_bytes
 }
 
-spec fn is_closed(volume: Volume, number: Size) -> Bool {
-  number < volume.log.usage.segments.size and volume.log.usage.segments[number].state == :closed
+// Says that the live bytes haven't grown, in all or in any closed segment.
+spec fn has_drained(before: Log, after: Log) -> Bool {
+  after.has_two_heads()
+    and after.layout == before.layout
+    and after.usage.live_bytes <= before.usage.live_bytes
+    and after.usage.segments.size == before.usage.segments.size
+    and every number, was in before.usage.segments {
+      now = after.usage.segments[number]
+      if was.state == :closed { now.state == :closed and now.live_bytes <= was.live_bytes }
+    }
 }
 
 spec fn total_weight(slots: [(Entry, Size)]) -> Int { slots.sum(slot => slot.0.weight()) }
 
+// A change has to fit the capacity, except that a removal needn't.
+spec fn is_admitted(volume: Volume, weight: Int) -> Bool {
+  volume.log.usage.live_bytes + weight <= volume.log.capacity or weight == removal_entry_size
+}
+
 // Cleans until a change of this weight can be logged.
 pub inline fn make_room(edit volume: Volume, weight: Size) {
-  proved require volume.is_sound()
-  claim if succeeds { has_cleaned(old volume, volume) }
+  proved require volume.is_sound() and is_admitted(volume, weight)
+  claim if succeeds { has_cleaned(old volume, volume) and volume.can_log(weight) }
+  claim never fails Error.no_space
 
   if not volume.log.has_room(:hot, weight) { free_segments(edit volume, weight) }
 }
 
 fn free_segments(edit volume: Volume, weight: Size) {
-  proved require volume.is_sound()
-  claim if succeeds { has_cleaned(old volume, volume) }
+  proved require volume.is_sound() and is_admitted(volume, weight)
+  claim if succeeds { has_cleaned(old volume, volume) and volume.can_log(weight) }
+  claim never fails Error.no_space
 
   needed = policy.free_segments_needed(volume.log.layout, weight)
   while volume.log.usage.free_count < needed {
     invariant has_cleaned(old volume, volume)
+    decreases needed * volume.log.layout.segment_size - volume.log.free_bytes()
 
+    proof two_are_open(
+      volume.log.usage.segments,
+      volume.log.segment_of(:hot),
+      volume.log.segment_of(:cold),
+    )
+    proof policy.some_segment_is_worth_cleaning(volume.log.layout, volume.log.usage, weight)
     clean_round(edit volume)
   }
 }
@@ -44,21 +67,33 @@ fn free_segments(edit volume: Volume, weight: Size) {
 // everything where it was.
 fn clean_round(edit volume: Volume) {
   proved require volume.is_sound()
+  proved require volume.log.usage.segments.any(
+    segment => is_worth_cleaning(volume.log.layout, segment)
+  )
   claim if succeeds { has_cleaned(old volume, volume) }
+  claim never fails Error.no_space
+
+  // Every round gains space.
+  claim if succeeds { volume.log.free_bytes() > (old volume.log).free_bytes() }
 
   usage = volume.log.usage
   var victims =
     policy.choose_victims(volume.log.layout, usage.segments, usage.free_count, volume.clock)
-  if victims.is_empty() {
-    panic("the space that's spared leaves a segment worth cleaning")
-  }
 
   // Data of about the same age ends up together.
   victims.sort_by(number => usage.segments[number].written_at)
   var buffer = List<u8>()
-  for number in victims {
-    invariant has_cleaned(old volume, volume)
-    invariant every victim in victims { is_closed(volume, victim) }
+  spec layout = volume.log.layout
+  spec chosen_from = volume.log.usage.segments
+  for done, number in victims {
+    spec dead = dead_count(volume.log.usage.segments)
+
+    invariant has_drained(old volume.log, volume.log)
+    invariant volume.log.free_bytes()
+      >= victims[done..].sum(victim => copying_cost(layout, chosen_from[victim]))
+    invariant volume.log.free_bytes() + dead * layout.segment_size
+      >= (old volume.log).free_bytes() + dead * flush_overhead
+    invariant done == 0 or dead > 0
 
     evacuate(edit volume, number, edit buffer)
   }
@@ -68,17 +103,21 @@ fn clean_round(edit volume: Volume) {
 
 // A block keeps its checksum, so that one that was damaged isn't passed off as good.
 fn evacuate(edit volume: Volume, number: Size, edit buffer: List<u8>) {
-  proved require volume.is_sound() and is_closed(volume, number)
+  spec victim = (old volume.log.usage.segments)[number]
+  spec cost = victim.live_bytes + policy.waste_per_segment(old volume.log.layout)
+  spec dead_before = dead_count(old volume.log.usage.segments)
+
+  proved require volume.log.has_two_heads() and number < volume.log.usage.segments.size
+  proved require is_worth_cleaning(volume.log.layout, victim) and cost <= volume.log.free_bytes()
   claim if succeeds {
-    has_cleaned(old volume, volume) and volume.log.usage.segments[number].is_dead()
+    has_drained(old volume.log, volume.log) and volume.log.usage.segments[number].is_dead()
   }
 
-  claim if succeeds {
-    every other, was in old volume.log.usage.segments {
-      if was.state == :closed {
-        is_closed(volume, other) and volume.log.usage.segments[other].live_bytes <= was.live_bytes
-      }
-    }
+  claim never fails Error.no_space
+  claim if victim.is_dead() { identical(volume.log, old volume.log) }
+  claim if succeeds and not victim.is_dead() {
+    volume.log.free_bytes() >= (old volume.log).free_bytes() - cost
+      and dead_count(volume.log.usage.segments) > dead_before
   }
 
   if volume.log.usage.segments[number].is_dead() { return }
@@ -94,6 +133,13 @@ fn evacuate(edit volume: Volume, number: Size, edit buffer: List<u8>) {
   for done, (entry, offset) in slots {
     invariant volume.log.has_two_heads() and volume.log.layout == old volume.log.layout
     invariant volume.log.usage.has_drained(old volume.log.usage, total_weight(slots[..done]))
+
+    // It moves to a new segment at most once, since all that's left then fits.
+    spec taken = (old volume.log).free_bytes() - volume.log.free_bytes()
+
+    invariant taken == total_weight(slots[..done])
+      or (taken <= total_weight(slots[..done]) + policy.waste_per_segment(volume.log.layout)
+        and volume.log.room(:cold) >= victim.live_bytes - total_weight(slots[..done]))
 
     match entry {
       :block(block) => {
@@ -111,5 +157,6 @@ fn evacuate(edit volume: Volume, number: Size, edit buffer: List<u8>) {
   }
 
   if not volume.log.usage.segments[number].is_dead() { panic("the summaries list every live slot") }
+  proof more_are_dead(old volume.log.usage.segments, volume.log.usage.segments, number)
   volume.stats.segments_copied += 1
 }

@@ -10,6 +10,9 @@ import ./usage { Place, Usage, has_slot }
 // cleaner's copies go to the cold one, and don't count until a checkpoint says so.
 pub type Stream = hot | cold
 
+// A flush takes less than this from a segment, for its padding and the next chunk's header.
+pub const flush_overhead = chunk.header_size + sector_size
+
 // Where a block's contents are. The offset counts from the start of its segment.
 pub data Extent { place: Place, offset: u32, checksum: u32 }
 
@@ -41,6 +44,9 @@ pub type Log {
   previous: Previous,
 }
   claim @capacity == @layout.capacity()
+  claim @heads[0].chunk.bytes.size == @layout.segment_size
+  claim @heads[1].chunk.bytes.size == @layout.segment_size
+  claim @previous.bytes.size == @layout.segment_size
 
 // Says that the disk's segments are all accounted for, and that the open ones are the two streams'.
 pub fn Log.has_two_heads(self) -> Bool {
@@ -93,6 +99,26 @@ pub spec fn Log.has_logged(self, before: Log) -> Bool {
     and if before.has_two_heads() { @has_two_heads() }
 }
 
+pub spec fn Log.room(self, stream: Stream) -> Int { @heads[Int(stream)].chunk.room() }
+
+// The bytes that the cleaner has to copy into.
+pub spec fn Log.free_bytes(self) -> Int { @usage.free_count * @layout.segment_size + @room(:cold) }
+
+// Says that an entry of this weight has somewhere to go.
+spec fn Log.can_take(self, stream: Stream, weight: Int) -> Bool {
+  weight <= @room(stream) or @usage.free_count > 0
+}
+
+// Says that an entry went in the open segment if it fit there, and otherwise began a free one.
+pub spec fn Log.has_taken(self, before: Log, stream: Stream, weight: Int) -> Bool {
+  if weight <= before.room(stream) {
+    @usage.free_count == before.usage.free_count and @room(stream) == before.room(stream) - weight
+  } else {
+    @usage.free_count == before.usage.free_count - 1
+      and @room(stream) == @layout.segment_size - chunk.header_size - weight
+  }
+}
+
 pub fn Log.add_block(
   edit self,
   stream: Stream,
@@ -101,6 +127,8 @@ pub fn Log.add_block(
   written_at: Size,
 ) -> Extent {
   require contents.size == block.size, 0 < contents.size <= @layout.block_size()
+  proved require @can_take(stream, Entry.block(block).weight())
+  claim if succeeds { @has_taken(old self, stream, result.place.weight) }
   claim if succeeds {
     @has_logged(old self) and result.place.weight == chunk.block_entry_size + contents.size
   }
@@ -121,6 +149,9 @@ pub fn Log.add_block(
 }
 
 pub fn Log.add_inode(edit self, stream: Stream, inode: Inode, written_at: Size) -> Place {
+  require inode.name.size <= chunk.max_name_size
+  proved require @can_take(stream, Entry.inode(inode).weight())
+  claim if succeeds { @has_taken(old self, stream, result.weight) }
   claim if succeeds {
     @has_logged(old self) and result.weight == Entry.inode(inode).weight()
   }
@@ -135,6 +166,8 @@ pub fn Log.add_inode(edit self, stream: Stream, inode: Inode, written_at: Size) 
 
 // A removal has no slot. Only rolling forward reads it, so it's never live.
 pub inline fn Log.add_removal(edit self, number: u32) {
+  proved require @can_take(:hot, chunk.removal_entry_size)
+  claim if succeeds { @has_taken(old self, :hot, chunk.removal_entry_size) }
   claim if succeeds { @has_logged(old self) }
 
   if not @has_room(:hot, chunk.removal_entry_size) { @move_on(:hot) }
@@ -182,6 +215,9 @@ pub inline fn Log.add_small_change(
 
 // Writes what the stream has gathered, and goes on in a free segment.
 fn Log.move_on(edit self, stream: Stream) {
+  proved require @usage.free_count > 0
+  claim if succeeds { @usage.free_count == old @usage.free_count - 1 }
+  claim if succeeds { @room(stream) == @layout.segment_size - chunk.header_size }
   claim if succeeds { @has_logged(old self) }
 
   @write_chunk(stream)
@@ -226,6 +262,8 @@ fn Log.advance(edit self, stream: Stream, size: Size) {
 
 // A chunk starts on a sector of its own, so a torn write can't harm an earlier one.
 fn Log.write_chunk(edit self, stream: Stream) {
+  claim @usage.free_count == old @usage.free_count
+  claim @room(:cold) > (old self).room(:cold) - if stream == :cold { flush_overhead } else { 1 }
   claim @has_logged(old self)
 
   edit head = @heads[Int(stream)]
@@ -239,6 +277,8 @@ fn Log.write_chunk(edit self, stream: Stream) {
 
 // Makes all that has been added survive a power cut.
 pub fn Log.flush(edit self) {
+  claim @usage.free_count == old @usage.free_count
+  claim @room(:cold) > (old self).room(:cold) - flush_overhead
   claim @has_logged(old self)
 
   @write_chunk(:cold)
@@ -319,6 +359,7 @@ pub fn read_segment(layout: Layout, segment: Size, end: Size, edit buffer: List<
 // Returns the summary of each chunk in a segment, with the offset of the chunk.
 fn summaries_in(segment: [u8]) -> List<([u8], Size)> fails Error {
   require segment.size % sector_size == 0
+  claim if fails { fails :damaged(_) }
 
   var summaries = List<([u8], Size)>(), at = 0
   while at < segment.size {
@@ -354,6 +395,7 @@ pub fn slots_in(segment: [u8]) -> List<(Entry, Size)> fails Error {
 pub fn live_slots_in(segment: [u8], live_slots: [u8]) -> List<(Entry, Size)> fails Error {
   from segment
   require segment.size % sector_size == 0
+  claim if fails { fails :damaged(_) }
 
   var slots = List<(Entry, Size)>(), slot = 0
   for (summary, at) in summaries_in(segment) {

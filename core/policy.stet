@@ -1,24 +1,40 @@
 // Decides when to clean, and which segments.
 
-import ../drive { sector_size }
 import ./chunk { block_entry_size, header_size, removal_entry_size }
 import ./layout { Layout }
+import ./log { flush_overhead }
 import ./usage { Segment, Usage }
 
 // The most that moving on to a new segment wastes: a header, and a gap too small for a block.
-fn waste_per_segment(layout: Layout) -> Size {
+pub fn waste_per_segment(layout: Layout) -> Size {
   header_size + block_entry_size + layout.block_size()
 }
 
 // The most that copying one segment's live entries takes beyond their own size. That's one move to
 // a new segment, and the header and padding of the chunk that the checkpoint ends.
-fn copying_overhead(layout: Layout) -> Size {
-  waste_per_segment(layout) + header_size + sector_size
+fn copying_overhead(layout: Layout) -> Size { waste_per_segment(layout) + flush_overhead }
+
+// The most that cleaning a segment takes.
+pub spec fn copying_cost(layout: Layout, segment: Segment) -> Int {
+  segment.live_bytes + copying_overhead(layout)
+}
+
+// Says that entries of this weight can be logged without touching the reserve, however they're cut
+// up. `room` is what's left of the open segment.
+pub spec fn can_log(layout: Layout, free_count: Int, room: Int, weight: Int) -> Bool {
+  spare = free_count - layout.reserve()
+  largest_entry = block_entry_size + layout.block_size()
+  in_each = layout.segment_size - waste_per_segment(layout)
+  spare >= 0 and (weight <= room or weight <= spare * in_each + max(0, room - largest_entry))
 }
 
 // Returns how many free segments there have to be before a change of this weight is logged. Nothing
 // is cleaned in the middle of a change, and the reserve has to be left over.
 pub fn free_segments_needed(layout: Layout, weight: Size) -> Size {
+  claim every free_count: Size {
+    if free_count >= result { can_log(layout, free_count, 0, weight) }
+  }
+
   weight.ceil_div(layout.segment_size - waste_per_segment(layout)) + layout.reserve()
 }
 
@@ -57,6 +73,9 @@ pub fn choose_victims(
     result.size > 0
   }
 
+  claim result.sum(number => copying_cost(layout, segments[number]))
+    <= free_count * layout.segment_size
+
   var victims = List<Size>()
   for number, segment in segments {
     if is_worth_cleaning(layout, segment) { victims.push(number) }
@@ -67,6 +86,10 @@ pub fn choose_victims(
 
   var room = free_count * layout.segment_size
   for count, number in victims {
+    invariant room >= 0
+    invariant room + victims[..count].sum(other => copying_cost(layout, segments[other]))
+      == free_count * layout.segment_size
+
     room -= segments[number].live_bytes + copying_overhead(layout)
     if room < 0 { return victims[..count] }
   }

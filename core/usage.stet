@@ -205,10 +205,30 @@ pub inline fn Usage.mark_pair_dead(edit self, first: Place, second: Place) {
 
 pub fn Segment.is_dead(self) -> Bool { @state == :closed and @live_bytes == 0 }
 
+pub spec fn dead_count(segments: [Segment]) -> Int { segments.count(segment => segment.is_dead()) }
+
+// If the dead stay dead then there are as many, and more if another has joined them.
+pub proof fn more_are_dead(before: [Segment], after: [Segment], joined: Int) {
+  require before.size == after.size
+  require every number in 0..before.size {
+    if before[number].is_dead() { after[number].is_dead() }
+  }
+
+  claim dead_count(after) >= dead_count(before)
+  claim if 0 <= joined < before.size and after[joined].is_dead() and not before[joined].is_dead() {
+    dead_count(after) > dead_count(before)
+  }
+
+  if before.size > 0 {
+    more_are_dead(before[..before.size - 1], after[..after.size - 1], joined)
+  }
+}
+
 // Frees the segments that hold nothing live. Only call this once a checkpoint that leaves them out
 // is safely on the disk.
 pub fn Usage.free_dead(edit self) {
   claim @segments.size == old @segments.size and @live_bytes == old @live_bytes
+  claim @free_count == old @free_count + dead_count(old @segments)
   claim every number, before in old @segments {
     if before.state == :closed and before.live_bytes == 0 {
       @segments[number].state == :free
@@ -218,9 +238,23 @@ pub fn Usage.free_dead(edit self) {
   }
 
   for number in 0..@segments.size {
+    invariant @free_count == old @free_count + dead_count((old @segments)[..number])
+
     if @segments[number].is_dead() {
       @segments[number] = Segment {}
       @free_count += 1
     }
   }
+}
+
+pub proof fn two_are_open(segments: [Segment], first: Size, second: Size) {
+  require first != second
+  require every number, segment in segments {
+    (segment.state == :open) == (number == first or number == second)
+  }
+
+  claim segments.count(segment => segment.state == :open)
+    == Int(first < segments.size) + Int(second < segments.size)
+
+  if segments.size > 0 { two_are_open(segments[..segments.size - 1], first, second) }
 }

@@ -4,6 +4,7 @@
 import ./chunk { Block, Entry, Inode }
 import ./layout { CopyNumber, Layout }
 import ./log { Extent, Log, total_weight }
+import ./policy
 import ./tree { Location, Tree }
 import ./usage { Place }
 
@@ -28,7 +29,13 @@ pub fn Volume.new(layout: Layout) -> Volume { Volume { log: Log.new(layout), tre
 
 // This is what the cleaner relies on. It holds between any two changes.
 pub fn Volume.is_sound(self) -> Bool {
-  @log.has_two_heads() and @log.usage.live_bytes <= @log.capacity
+  @log.has_two_heads()
+    and @log.usage.live_bytes <= @log.capacity
+    and @log.usage.free_count >= @log.layout.reserve()
+}
+
+pub spec fn Volume.can_log(self, weight: Int) -> Bool {
+  policy.can_log(@log.layout, @log.usage.free_count, @log.room(:hot), weight)
 }
 
 // Returns a file's bytes from `start` up to `end`, and reads only the blocks that hold them.
@@ -60,6 +67,7 @@ pub fn Volume.weight_of(self, inode: Inode, contents: [u8]) -> Size {
 pub fn Volume.put(edit self, inode: Inode, first: Size, contents: [u8]) {
   proved require @is_sound()
   proved require @log.usage.live_bytes + @weight_of(inode, contents) <= @log.capacity
+  proved require @can_log(@weight_of(inode, contents))
   claim if succeeds { @is_sound() }
 
   var extents = List<Extent>()
@@ -68,6 +76,7 @@ pub fn Volume.put(edit self, inode: Inode, first: Size, contents: [u8]) {
     invariant @log.has_logged(old @log) and extents.size == index
     invariant total_weight(extents)
       == index * chunk.block_entry_size + min(index * block_size, contents.size)
+    invariant @can_log(@weight_of(inode, contents) - total_weight(extents))
 
     bytes = contents[index * block_size..min((index + 1) * block_size, contents.size)]
     block = Block {
@@ -161,7 +170,7 @@ inline fn Volume.log_small_change(edit self, block: Block, inode: Inode) -> (Ext
 }
 
 pub inline fn Volume.remove(edit self, number: u32) {
-  proved require @is_sound()
+  proved require @is_sound() and @can_log(chunk.removal_entry_size)
   claim if succeeds { @is_sound() }
 
   @log.add_removal(number)
