@@ -168,6 +168,7 @@ pub fn FileSystem.info(self, path: Str) -> Info? fails Error {
 
 // Once this returns, every change so far survives a power cut.
 pub fn FileSystem.sync(edit self) fails Error | PowerCut uses Drive {
+  claim if succeeds { (old @volume.log).was_sent() and @volume.log.is_empty(:hot) }
   claim if succeeds {
     Drive.flush returned _ and after Drive.write(_, _) returned _ { Drive.flush returned _ }
   }

@@ -59,7 +59,7 @@ pub fn save(edit volume: Volume) {
   // After a power cut, the trusted copy may be the only good one, so it's replaced last.
   write_copy(volume.log.layout, 1 - volume.trusted_copy, bytes)
   write_copy(volume.log.layout, volume.trusted_copy, bytes)
-  volume.log.link = bytes.load_le64(0)
+  volume.log.follow(bytes.load_le64(0))
   volume.log.usage.free_dead()
   volume.stats.checkpoints += 1
 }

@@ -59,6 +59,7 @@ pub type Builder {
   summary_size: Size = 0,
 }
   claim @start + header_size <= @end
+  claim @summary_size <= @summary.size
 
 pub fn Builder.new(segment_size: Size, start: Size) -> Builder {
   Builder {
@@ -67,6 +68,32 @@ pub fn Builder.new(segment_size: Size, start: Size) -> Builder {
     end: start + header_size,
     summary: List.filled(segment_size, u8(0)),
   }
+}
+
+pub spec fn Builder.entries(self) -> [u8] { @summary[..@summary_size] }
+
+// Says that the chunk has all that it had, in the same places.
+pub spec fn Builder.has_kept(self, before: Builder) -> Bool {
+  @start == before.start
+    and before.end <= @end
+    and @bytes.size == before.bytes.size
+    and before.entries().is_prefix_of(@entries())
+    and every at in @start + header_size..min(before.end, @bytes.size) {
+      @bytes[at] == before.bytes[at]
+    }
+}
+
+// Says that these bytes are the whole chunk, as it should be on the drive.
+pub spec fn Builder.is_sealed_in(self, chunk: [u8], link: u64) -> Bool {
+  blocks_end = @end - @start
+  @end <= @bytes.size
+    and chunk.size >= blocks_end + @summary_size
+    and chunk.load_le64(8) == link
+    and chunk.load_le32(16) == blocks_end - header_size
+    and chunk.load_le32(20) == @summary_size
+    and chunk[header_size..blocks_end] == @bytes[@start + header_size..@end]
+    and chunk[blocks_end..blocks_end + @summary_size] == @entries()
+    and chunk.load_le64(0) == xxh.xxh64(@entries(), seed: seed_of(chunk))
 }
 
 // Says that these bytes were added to the chunk's blocks, and that all before them is as it was.
@@ -118,14 +145,20 @@ pub inline fn Builder.repeat_contents(edit self, offset: Size, size: Size) {
 }
 
 pub fn Builder.add_block(edit self, block: Block) {
+  claim @has_kept(old self) and not @is_empty()
+
   encode_block(edit @next_entry(block_entry_size), block)
 }
 
 pub fn Builder.add_inode(edit self, inode: Inode) {
+  claim @has_kept(old self) and not @is_empty()
+
   encode_inode(edit @next_entry(inode_entry_size + inode.name.size), inode)
 }
 
 pub inline fn Builder.add_block_and_inode(edit self, block: Block, inode: Inode) {
+  claim @has_kept(old self) and not @is_empty()
+
   edit entries = @next_entry(block_entry_size + inode_entry_size + inode.name.size)
   encode_block(edit entries, block)
   encode_inode(edit entries[block_entry_size..], inode)
@@ -149,6 +182,8 @@ inline fn encode_inode(edit entry: [u8], inode: Inode) {
 }
 
 pub inline fn Builder.add_removal(edit self, number: u32) {
+  claim @has_kept(old self) and not @is_empty()
+
   edit entry = @next_entry(removal_entry_size)
   entry[0] = removal_tag
   entry.store_le32(1, number)
@@ -162,6 +197,10 @@ inline fn Builder.next_entry(edit self, size: Size) -> edit [u8] {
 
 // Finishes the current chunk, and returns its checksum.
 pub fn Builder.seal(edit self, link: u64) -> u64 {
+  require @start % sector_size == 0
+  claim @has_kept(old self) and @end == old @end and @summary_size == old @summary_size
+  claim (old self).is_sealed_in(@sealed(), link) and result == @sealed().load_le64(0)
+
   summary = @summary[..@summary_size]
   blocks_end = @end - @start
   edit out = @bytes[@start..@start + (blocks_end + summary.size).round_up(sector_size)]
@@ -222,6 +261,13 @@ pub fn Header.chunk_size(self) -> Size { @summary_end.round_up(sector_size) }
 pub fn Header.summary_in(self, bytes: [u8]) -> [u8]? {
   summary = try bytes.slice(@summary_start, @summary_end)
   if xxh.xxh64(summary, seed: @seed) == @checksum { summary } else { none }
+}
+
+// A recovery accepts a sealed chunk, and finds the link and the entries that it was given.
+pub proof fn sealed_chunk_reads_back(builder: Builder, chunk: [u8], link: u64) {
+  require builder.is_sealed_in(chunk, link)
+  claim Header.read(chunk).link == link
+    and Header.read(chunk).summary_in(chunk) == builder.entries()
 }
 
 // The summary's checksum starts from this, so that it covers the header's other fields too.

@@ -39,7 +39,7 @@ pub type Log {
   pub readonly capacity: Int,  // These two are the layout's, which every change asks for.
   pub readonly block_size: u16,
   pub usage: Usage,
-  pub link: u64 = 0,  // The checksum of the last hot chunk or checkpoint.
+  pub readonly link: u64 = 0,  // The checksum of the last hot chunk or checkpoint.
   heads: [Head; 2],
   previous: Previous,
 }
@@ -47,6 +47,31 @@ pub type Log {
   claim @heads[0].chunk.bytes.size == @layout.segment_size
   claim @heads[1].chunk.bytes.size == @layout.segment_size
   claim @previous.bytes.size == @layout.segment_size
+
+  // A change that's been gathered is never dropped. It either waits, or has gone to the drive.
+  claim every pub method {
+    before = (old @heads)[0]
+    if succeeds {
+      (@heads[0].has_kept(before) and @link == old @link) or before.was_sent(@layout, old @link)
+    }
+  }
+
+spec fn Head.has_kept(self, before: Head) -> Bool {
+  @segment == before.segment and @chunk.has_kept(before.chunk)
+}
+
+// Says that what this had gathered, if anything, has since been written: whole, at the end of its
+// segment, and linked to what came before.
+spec fn Head.was_sent(self, layout: Layout, link: u64) -> Bool {
+  @chunk.is_empty()
+    or any Drive.write(sector, bytes) returned _ {
+      sector == layout.sector_of(@segment, @chunk.start) and @chunk.is_sealed_in(bytes, link)
+    }
+}
+
+pub spec fn Log.was_sent(self) -> Bool { @heads[Int(Stream.hot)].was_sent(@layout, @link) }
+
+pub spec fn Log.is_empty(self, stream: Stream) -> Bool { @heads[Int(stream)].chunk.is_empty() }
 
 // Says that the disk's segments are all accounted for, and that the open ones are the two streams'.
 pub fn Log.has_two_heads(self) -> Bool {
@@ -216,6 +241,12 @@ pub inline fn Log.add_small_change(
 // Writes what the stream has gathered, and goes on in a free segment.
 fn Log.move_on(edit self, stream: Stream) {
   proved require @usage.free_count > 0
+  claim if stream == :hot {
+    fails or (old self).was_sent()
+  } else {
+    identical(@heads[0], old @heads[0]) and @link == old @link
+  }
+
   claim if succeeds { @usage.free_count == old @usage.free_count - 1 }
   claim if succeeds { @room(stream) == @layout.segment_size - chunk.header_size }
   claim if succeeds { @has_logged(old self) }
@@ -246,8 +277,17 @@ pub fn Log.move_to(edit self, stream: Stream, segment: Size) {
   head.chunk.start_at(0)
 }
 
+// Has the next hot chunk follow a checkpoint, which has to cover every change so far.
+pub fn Log.follow(edit self, checksum: u64) {
+  require @heads[Int(Stream.hot)].chunk.is_empty()
+
+  @link = checksum
+}
+
 // Moves past a hot chunk that rolling forward found on the drive.
 pub fn Log.pass_chunk(edit self, size: Size, checksum: u64) {
+  require @heads[Int(Stream.hot)].chunk.is_empty()
+
   @advance(:hot, size)
   @link = checksum
   edit head = @heads[Int(Stream.hot)]
@@ -262,6 +302,13 @@ fn Log.advance(edit self, stream: Stream, size: Size) {
 
 // A chunk starts on a sector of its own, so a torn write can't harm an earlier one.
 fn Log.write_chunk(edit self, stream: Stream) {
+  claim if succeeds { @is_empty(stream) }
+  claim if stream == :hot {
+    identical(@heads[1], old @heads[1]) and if succeeds { (old self).was_sent() }
+  } else {
+    identical(@heads[0], old @heads[0]) and @link == old @link
+  }
+
   claim @usage.free_count == old @usage.free_count
   claim @room(:cold) > (old self).room(:cold) - if stream == :cold { flush_overhead } else { 1 }
   claim @has_logged(old self)
@@ -277,6 +324,10 @@ fn Log.write_chunk(edit self, stream: Stream) {
 
 // Makes all that has been added survive a power cut.
 pub fn Log.flush(edit self) {
+  claim if succeeds {
+    (old self).was_sent() and @is_empty(:hot) and @is_empty(:cold)
+  }
+
   claim @usage.free_count == old @usage.free_count
   claim @room(:cold) > (old self).room(:cold) - flush_overhead
   claim @has_logged(old self)

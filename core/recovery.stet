@@ -59,7 +59,7 @@ fn restore(layout: Layout, saved: Checkpoint) -> Volume {
     trusted_copy: saved.copy_number,
   }
 
-  volume.log.link = saved.checksum
+  volume.log.follow(saved.checksum)
   volume
 }
 
