@@ -49,6 +49,28 @@ pub inline fn Entry.weight(self) -> Size {
   }
 }
 
+// Says that these bytes are how a summary has this entry.
+pub spec fn spells(bytes: [u8], entry: Entry) -> Bool {
+  bytes.size == size_in_summary(entry) and match entry {
+    :block(block) => bytes[0] == block_tag
+      and bytes.load_le32(1) == block.inode
+      and bytes.load_le32(5) == block.index
+      and bytes.load_le16(9) == block.size
+      and bytes.load_le32(11) == block.checksum
+    :inode(inode) => bytes[0] == (if inode.kind == :file { file_tag } else { directory_tag })
+      and bytes.load_le32(1) == inode.number
+      and bytes.load_le32(5) == inode.parent
+      and bytes.load_le64(9) == inode.size
+      and bytes[17] == inode.name.size
+      and bytes[inode_entry_size..] == inode.name.bytes
+    :removal(number) => bytes[0] == removal_tag and bytes.load_le32(1) == number
+  }
+}
+
+spec fn size_in_summary(entry: Entry) -> Int {
+  if entry is :block(_) { block_entry_size } else { entry.weight() }
+}
+
 // Gathers a segment's chunks in memory, each at the offset that it has in the segment. So once a
 // chunk has been written, its blocks are still here.
 pub type Builder {
@@ -71,6 +93,15 @@ pub fn Builder.new(segment_size: Size, start: Size) -> Builder {
 }
 
 pub spec fn Builder.entries(self) -> [u8] { @summary[..@summary_size] }
+
+pub spec fn Builder.ends_with(self, entry: Entry) -> Bool {
+  @has_entry_before(@summary_size, entry)
+}
+
+spec fn Builder.has_entry_before(self, end: Int, entry: Entry) -> Bool {
+  start = end - size_in_summary(entry)
+  0 <= start and end <= @summary_size and spells(@summary[start..end], entry)
+}
 
 // Says that the chunk has all that it had, in the same places.
 pub spec fn Builder.has_kept(self, before: Builder) -> Bool {
@@ -145,19 +176,20 @@ pub inline fn Builder.repeat_contents(edit self, offset: Size, size: Size) {
 }
 
 pub fn Builder.add_block(edit self, block: Block) {
-  claim @has_kept(old self) and not @is_empty()
+  claim @has_kept(old self) and @ends_with(:block(block))
 
   encode_block(edit @next_entry(block_entry_size), block)
 }
 
 pub fn Builder.add_inode(edit self, inode: Inode) {
-  claim @has_kept(old self) and not @is_empty()
+  claim @has_kept(old self) and @ends_with(:inode(inode))
 
   encode_inode(edit @next_entry(inode_entry_size + inode.name.size), inode)
 }
 
 pub inline fn Builder.add_block_and_inode(edit self, block: Block, inode: Inode) {
-  claim @has_kept(old self) and not @is_empty()
+  claim @has_kept(old self) and @ends_with(:inode(inode))
+  claim @has_entry_before(old @summary_size + block_entry_size, :block(block))
 
   edit entries = @next_entry(block_entry_size + inode_entry_size + inode.name.size)
   encode_block(edit entries, block)
@@ -182,7 +214,7 @@ inline fn encode_inode(edit entry: [u8], inode: Inode) {
 }
 
 pub inline fn Builder.add_removal(edit self, number: u32) {
-  claim @has_kept(old self) and not @is_empty()
+  claim @has_kept(old self) and @ends_with(:removal(number))
 
   edit entry = @next_entry(removal_entry_size)
   entry[0] = removal_tag
@@ -306,6 +338,12 @@ pub inline fn Reader.skip(edit self) -> ignorable [u8] fails Error {
 }
 
 pub inline fn Reader.next(edit self) -> Entry fails Error { decode(@skip()) }
+
+// An entry reads back as it was written.
+pub proof fn entry_reads_back(bytes: [u8], entry: Entry) {
+  require spells(bytes, entry)
+  claim decode(bytes) == entry
+}
 
 fn decode(entry: [u8]) -> Entry fails Error {
   tag = entry[0]

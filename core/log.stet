@@ -71,6 +71,10 @@ spec fn Head.was_sent(self, layout: Layout, link: u64) -> Bool {
 
 pub spec fn Log.was_sent(self) -> Bool { @heads[Int(Stream.hot)].was_sent(@layout, @link) }
 
+pub spec fn Log.ends_with(self, stream: Stream, entry: Entry) -> Bool {
+  @heads[Int(stream)].chunk.ends_with(entry)
+}
+
 pub spec fn Log.is_empty(self, stream: Stream) -> Bool { @heads[Int(stream)].chunk.is_empty() }
 
 // Says that the disk's segments are all accounted for, and that the open ones are the two streams'.
@@ -181,7 +185,9 @@ pub fn Log.add_inode(edit self, stream: Stream, inode: Inode, written_at: Size) 
     @has_logged(old self) and result.weight == Entry.inode(inode).weight()
   }
 
-  claim if succeeds { @usage.is_open(result.segment) }
+  claim if succeeds {
+    @usage.is_open(result.segment) and @ends_with(stream, :inode(inode))
+  }
 
   weight = Entry.inode(inode).weight()
   if not @has_room(stream, weight) { @move_on(stream) }
@@ -193,6 +199,7 @@ pub fn Log.add_inode(edit self, stream: Stream, inode: Inode, written_at: Size) 
 pub inline fn Log.add_removal(edit self, number: u32) {
   proved require @can_take(:hot, chunk.removal_entry_size)
   claim if succeeds { @has_taken(old self, :hot, chunk.removal_entry_size) }
+  claim if succeeds { @ends_with(:hot, :removal(number)) }
   claim if succeeds { @has_logged(old self) }
 
   if not @has_room(:hot, chunk.removal_entry_size) { @move_on(:hot) }
@@ -226,6 +233,8 @@ pub inline fn Log.add_small_change(
   inode: Inode,
   written_at: Size,
 ) -> (Extent, Place) {
+  claim @ends_with(:hot, :inode(inode))
+
   edit head = @heads[Int(Stream.hot)]
   offset = u32(head.chunk.end - block.size)
   head.chunk.add_block_and_inode(block, inode)

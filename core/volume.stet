@@ -68,7 +68,7 @@ pub fn Volume.put(edit self, inode: Inode, first: Size, contents: [u8]) {
   proved require @is_sound()
   proved require @log.usage.live_bytes + @weight_of(inode, contents) <= @log.capacity
   proved require @can_log(@weight_of(inode, contents))
-  claim if succeeds { @is_sound() }
+  claim if succeeds { @is_sound() and @log.ends_with(:hot, :inode(inode)) }
 
   var extents = List<Extent>()
   block_size = @log.layout.block_size()
@@ -94,9 +94,23 @@ pub fn Volume.put(edit self, inode: Inode, first: Size, contents: [u8]) {
   @stats.logged_bytes += @weight_of(inode, contents)
 }
 
+// Says that the log ends with an inode for a file of this size, with this name.
+spec fn Volume.has_logged_file(self, at: Location, size: Int) -> Bool {
+  0 <= size <= 1 << 56 and any number: u32 {
+    @log.ends_with(:hot, :inode(Inode {
+      number,
+      parent: at.parent,
+      kind: :file,
+      size,
+      name: at.name,
+    }))
+  }
+}
+
 // Most changes are to one block, and fit in the open segment with no cleaning. The `try_` methods
 // do just what `put` would with such a change, and return false for any other.
 pub inline fn Volume.try_write(edit self, at: Location, contents: [u8]) -> Bool {
+  claim if result { @has_logged_file(at, contents.size) } else { identical(self, old self) }
   claim if (old self).is_sound() { @is_sound() }
 
   if contents.is_empty() or not @fits_at_once(at, contents.size) { return false }
@@ -108,6 +122,7 @@ pub inline fn Volume.try_write(edit self, at: Location, contents: [u8]) -> Bool 
   @log.add_contents(contents)
   (extent, place) =
     @log_small_change(Block { inode: number, index: 0, size: u16(contents.size), checksum }, inode)
+  prove @has_logged_file(at, contents.size)
   if at.number is none {
     @tree.add_small_file(inode, at.key, place, extent)
   } else {
@@ -140,6 +155,11 @@ inline fn Volume.try_extend(
   bytes: [u8],
 ) -> Bool {
   claim if (old self).is_sound() { @is_sound() }
+  claim if succeeds and result {
+    @has_logged_file(at, index * @log.block_size + last.size() + bytes.size)
+  } else {
+    identical(self, old self)
+  }
 
   size = last.size() + bytes.size
   if bytes.is_empty() or not @fits_at_once(at, size) { return false }
@@ -171,7 +191,7 @@ inline fn Volume.log_small_change(edit self, block: Block, inode: Inode) -> (Ext
 
 pub inline fn Volume.remove(edit self, number: u32) {
   proved require @is_sound() and @can_log(chunk.removal_entry_size)
-  claim if succeeds { @is_sound() }
+  claim if succeeds { @is_sound() and @log.ends_with(:hot, :removal(number)) }
 
   @log.add_removal(number)
   @apply_removal(number)
