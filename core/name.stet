@@ -14,8 +14,23 @@ pub type Key { low: u64, high: u64 }
 // The key of the root, and of a node that's not in use.
 pub const no_name = Key { low: 0, high: 0 }
 
+spec fn byte_of(low: u64, high: u64, k: Int) -> u8 {
+  require 0 <= k < 16
+
+  if k < 8 { u8.wrap(low >> (8 * k)) } else { u8.wrap(high >> (8 * (k - 8))) }
+}
+
+// One of the last 16 bytes, with zeros before them if there are fewer.
+spec fn padded_byte(bytes: [u8], k: Int) -> u8 { bytes.get(bytes.size - 16 + k) else 0 }
+
 pub fn Key.of(name: Str) -> Key {
   require name.size <= max_name_size
+  claim result.size() == name.size
+  claim if name.size > max_short_size {
+    result.low == name.size and result.high == xxh.xxh64(name)
+  } else {
+    every k in 1..16 { byte_of(result.low, result.high, k) == padded_byte(name, k) }
+  }
 
   if name.size > max_short_size { return Key { low: u64(name.size), high: xxh.xxh64(name) } }
   (low, high) = last_words(name)
@@ -37,18 +52,58 @@ fn make_masks() -> [Key; 16] {
 
 // Returns the key of what follows a path's last slash, or none if that's a long name.
 pub inline fn Key.after_last_slash(path: Str) -> Key? {
+  claim if result is some(key) {
+    start = path.size - key.size()
+    start >= 0
+      and (start == 0 or path[start - 1] == '/')
+      and (every i in start..path.size { path[i] != '/' })
+      and key == Key.of(path[start..])
+  }
+
   if path.size < 16 { return Key.of(path.cut_last('/').1 else path) }
 
   end = path.bytes[path.size - 16..]
+  size = try size_after_slash(end)
+  key = Key.of_last(end, size)
+  proof same_bytes_make_one_key(key, Key.of(path[path.size - size..]))
+  key
+}
+
+proof fn same_bytes_make_one_key(a: Key, b: Key) {
+  require a.size() == b.size()
+  require every k in 1..16 { byte_of(a.low, a.high, k) == byte_of(b.low, b.high, k) }
+  claim a == b
+}
+
+// Counts the bytes that follow the last slash among these 16, if there is one.
+inline fn size_after_slash(end: [u8]) -> Size? {
+  require end.size == 16
+  claim if result is some(size) {
+    size < 16 and end[15 - size] == '/' and every i in 16 - size..16 { end[i] != '/' }
+  }
+
   slashes = masks.bitmask_x16(k => end[k] == '/')
-  if slashes == 0 { return none }
-  size = slashes.leading_zeros()
+  if slashes == 0 { none } else { slashes.leading_zeros() }
+}
+
+// Returns the key of the name that takes up the last `size` of these 16 bytes.
+inline fn Key.of_last(end: [u8], size: Size) -> Key {
+  require end.size == 16, size < 16
+  claim result.size() == size
+  claim every k in 1..16 {
+    byte_of(result.low, result.high, k) == if k < 16 - size { 0 } else { end[k] }
+  } by {
+    cases size
+  }
+
   mask = name_masks[size]
   Key { low: (end.load_le64(0) & mask.low) | u64(size), high: end.load_le64(8) & mask.high }
 }
 
 // Returns the last 16 bytes, with zeros before them if there are fewer.
 pub inline fn last_words(bytes: [u8]) -> (u64, u64) {
+  claim every k in 0..16 { byte_of(result.0, result.1, k) == padded_byte(bytes, k) }
+
   size = bytes.size
   if size >= 16 {
     return (bytes.load_le64(size - 16), bytes.load_le64(size - 8))
@@ -59,6 +114,16 @@ pub inline fn last_words(bytes: [u8]) -> (u64, u64) {
   }
 
   if size > 0 { (0, bytes.load_le64_padded() <<% (8 * (8 - size))) } else { (0, 0) }
+}
+
+// Two runs of bytes that have one size and the same last words can only differ before those.
+pub proof fn last_words_tell_apart(a: [u8], b: [u8]) {
+  require a.size == b.size, last_words(a) == last_words(b)
+  claim a[max(0, a.size - 16)..] == b[max(0, a.size - 16)..]
+
+  prove every i in max(0, a.size - 16)..a.size { a[i] == b[i] } by {
+    prove padded_byte(a, i + 16 - a.size) == padded_byte(b, i + 16 - a.size)
+  }
 }
 
 pub inline fn Key.size(self) -> Size { Int(@low & 255) }
@@ -82,8 +147,43 @@ pub type Names { long: Pool<Text> }
 
 pub fn Names.new() -> Names { Names { long: Pool.new() } }
 
+pub spec fn Names.stands_for(self, stored: Key, name: Str) -> Bool {
+  name.size <= max_name_size
+    and if name.size > max_short_size {
+      stored.size() == name.size
+        and stored.high == xxh.xxh64(name)
+        and @long.get(stored.index()) is some(text)
+        and text == name
+    } else {
+      stored == Key.of(name)
+    }
+}
+
+// No two names are ever taken for each other.
+pub proof fn stands_for_one_name(names: Names, stored: Key, a: Str, b: Str) {
+  require names.stands_for(stored, a), names.stands_for(stored, b)
+  claim a == b
+
+  if a.size <= max_short_size {
+    prove every i in 0..a.size { a[i] == b[i] } by {
+      prove padded_byte(a, i + 16 - a.size) == padded_byte(b, i + 16 - a.size)
+    }
+  }
+}
+
 // Takes a name with its key, and returns the key to store.
 pub inline fn Names.add(edit self, key: Key, name: Str) -> Key {
+  claim result.size() == key.size()
+  claim if name.size <= max_name_size and key == Key.of(name) {
+    @stands_for(result, name) and result.hash() == key.hash()
+  }
+
+  claim every stored: Key {
+    every other: Text {
+      if (old self).stands_for(stored, other) { @stands_for(stored, other) }
+    }
+  }
+
   if key.is_long() { Key { ..key, low: key.low | (u64(@long.add(name)) << 32) } } else { key }
 }
 
@@ -93,9 +193,14 @@ pub inline fn Names.remove(edit self, stored: Key) {
 
 // Says whether a stored key stands for this name, whose own key is `key`.
 pub inline fn Names.matches(self, stored: Key, key: Key, name: Str) -> Bool {
+  claim if result { stored.size() == key.size() }
+  claim if name.size <= max_name_size and key == Key.of(name) {
+    result == @stands_for(stored, name)
+  }
+
   if stored.high != key.high { return false }
   if key.is_long() {
-    stored.is_long() and @long.at(stored.index()) == name
+    stored.size() == key.size() and @long.at(stored.index()) == name
   } else {
     stored.low == key.low
   }
@@ -122,6 +227,8 @@ fn Names.is_spelled_before(self, a: Key, b: Key) -> Bool {
 }
 
 inline fn Key.bytes(self) -> [u8; 16] {
+  claim every k in 0..16 { result[k] == byte_of(@low, @high, k) }
+
   var bytes = [u8(0); 16]
   bytes.store_le64(0, @low)
   bytes.store_le64(8, @high)
@@ -129,6 +236,10 @@ inline fn Key.bytes(self) -> [u8; 16] {
 }
 
 pub fn Names.text(self, stored: Key) -> Text {
+  claim every name: Text {
+    if @stands_for(stored, name) { result == name }
+  }
+
   if stored.is_long() { return @long.at(stored.index()) }
   bytes = stored.bytes()
   bytes[16 - stored.size()..].utf8() else panic("the key was made from text")
