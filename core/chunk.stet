@@ -109,10 +109,13 @@ pub spec fn Builder.has_kept(self, before: Builder) -> Bool {
     and before.end <= @end
     and @bytes.size == before.bytes.size
     and before.entries().is_prefix_of(@entries())
-    and every at in @start + header_size..min(before.end, @bytes.size) {
-      @bytes[at] == before.bytes[at]
+    and every at in 0..min(before.end, @bytes.size) {
+      @is_in_header(at) or @bytes[at] == before.bytes[at]
     }
 }
+
+// The current chunk's header isn't filled in until it's sealed.
+pub spec fn Builder.is_in_header(self, at: Int) -> Bool { @start <= at < @start + header_size }
 
 // Says that these bytes are the whole chunk, as it should be on the drive.
 pub spec fn Builder.is_sealed_in(self, chunk: [u8], link: u64) -> Bool {

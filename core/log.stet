@@ -47,6 +47,7 @@ pub type Log {
   claim @heads[0].chunk.bytes.size == @layout.segment_size
   claim @heads[1].chunk.bytes.size == @layout.segment_size
   claim @previous.bytes.size == @layout.segment_size
+  claim @heads[0].first_kept <= @heads[0].chunk.start
 
   // A change that's been gathered is never dropped. It either waits, or has gone to the drive.
   claim every pub method {
@@ -55,6 +56,41 @@ pub type Log {
       (@heads[0].has_kept(before) and @link == old @link) or before.was_sent(@layout, old @link)
     }
   }
+
+  // What's kept of the last hot segment is dropped when either stream opens that again.
+  claim @heads[0].segment != @heads[1].segment
+  claim @previous.segment != @heads[0].segment and @previous.segment != @heads[1].segment
+
+  // A byte in memory never changes, unless its segment has just been opened again.
+  claim every pub method {
+    every segment: u32 {
+      every at: u32 {
+        is_reopened = segment == @heads[0].segment and segment != (old @heads)[0].segment
+        was = kept_byte((old @heads)[0], old @previous, segment, at)
+        now = kept_byte(@heads[0], @previous, segment, at)
+        was is none or now is none or now == was or is_reopened
+      }
+    }
+  }
+
+// Returns a byte of a segment, if it's in memory.
+spec fn kept_byte(hot: Head, previous: Previous, segment: Int, at: Int) -> u8? {
+  if segment == hot.segment {
+    is_kept = hot.first_kept <= at < hot.chunk.end and not hot.chunk.is_in_header(at)
+    if is_kept { hot.chunk.bytes.get(at) } else { none }
+  } else if previous.segment is some(number) and number == segment and at >= previous.first_kept {
+    previous.bytes.get(at)
+  } else {
+    none
+  }
+}
+
+// Says that memory has these contents where the block is.
+spec fn Log.keeps(self, extent: Extent, contents: [u8]) -> Bool {
+  contents.size == extent.size() and contents.size > 0 and every i, byte in contents {
+    kept_byte(@heads[0], @previous, extent.place.segment, extent.offset + i) == byte
+  }
+}
 
 spec fn Head.has_kept(self, before: Head) -> Bool {
   @segment == before.segment and @chunk.has_kept(before.chunk)
@@ -90,6 +126,13 @@ pub fn Log.has_two_heads(self) -> Bool {
 
 // Carries on at the ends of two open segments.
 pub fn Log.resume(layout: Layout, take usage: Usage, hot: Size, cold: Size) -> Log {
+  require hot != cold
+  claim every segment: u32 {
+    every at: u32 {
+      kept_byte(result.heads[0], result.previous, segment, at) is none
+    }
+  }
+
   heads = [Head.resume(layout, usage, hot), Head.resume(layout, usage, cold)]
   previous = Previous { segment: none, bytes: List.filled(layout.segment_size, u8(0)) }
   Log {
@@ -163,6 +206,7 @@ pub fn Log.add_block(
   }
 
   claim if succeeds { @usage.is_open(result.place.segment) }
+  claim if succeeds and stream == :hot { @keeps(result, contents) }
 
   weight = Entry.block(block).weight()
   if not @has_room(stream, weight) { @move_on(stream) }
@@ -214,6 +258,12 @@ pub inline fn Log.add_contents(edit self, contents: [u8]) {
 // Does the same with the contents of a block that's in the log. One in the last two hot segments
 // is still in memory, so adding to a young file takes no seek.
 pub inline fn Log.repeat_contents(edit self, extent: Extent) {
+  claim every contents: List<u8> {
+    if (old self).keeps(extent, contents) {
+      succeeds and @heads[0].chunk.has_added((old @heads)[0].chunk, contents)
+    }
+  }
+
   edit head = @heads[Int(Stream.hot)]
   if extent.place.segment == head.segment and extent.offset >= head.first_kept {
     head.chunk.repeat_contents(extent.offset, extent.size())
@@ -233,7 +283,12 @@ pub inline fn Log.add_small_change(
   inode: Inode,
   written_at: Size,
 ) -> (Extent, Place) {
+  spec before = (old @heads)[0].chunk
   claim @ends_with(:hot, :inode(inode))
+  claim if 0 < block.size <= before.end - before.start - chunk.header_size
+      and before.end <= before.bytes.size {
+    @keeps(result.0, before.bytes[before.end - block.size..before.end])
+  }
 
   edit head = @heads[Int(Stream.hot)]
   offset = u32(head.chunk.end - block.size)
@@ -268,6 +323,7 @@ fn Log.move_on(edit self, stream: Stream) {
 // Closes the stream's segment, and opens a free one in its place.
 pub fn Log.move_to(edit self, stream: Stream, segment: Size) {
   require @heads[Int(stream)].chunk.is_empty()
+  require segment != @segment_of(:hot), segment != @segment_of(:cold)
   claim @has_logged(old self)
 
   @usage.close(@segment_of(stream))
@@ -296,6 +352,9 @@ pub fn Log.follow(edit self, checksum: u64) {
 // Moves past a hot chunk that rolling forward found on the drive.
 pub fn Log.pass_chunk(edit self, size: Size, checksum: u64) {
   require @heads[Int(Stream.hot)].chunk.is_empty()
+  claim every at: u32 {
+    kept_byte(@heads[0], @previous, @segment_of(:hot), at) is none
+  }
 
   @advance(:hot, size)
   @link = checksum

@@ -202,8 +202,23 @@ pub fn Tree.is_within(self, directory: u32, ancestor: u32) -> Bool {
   number == ancestor
 }
 
+// The number that a new inode will get, which is the one that was given up last.
+pub spec fn Tree.next_number(self) -> u32 {
+  u32.wrap(@vacant.last_where(number => not @is_used(number)) else @nodes.size)
+}
+
+pub spec fn Tree.is_used(self, number: Int) -> Bool {
+  @nodes.get(number) is some(node) and node.contents is not :unused
+}
+
 pub inline fn Tree.unused_number(edit self) -> u32 {
+  claim result == (old self).next_number() and not @is_used(result)
+  claim identical(self, Tree { ..old self, vacant: @vacant })
+
   while @vacant.last() is some(number) {
+    invariant @vacant.is_prefix_of(old @vacant)
+    invariant every i in @vacant.size..old @vacant.size { @is_used((old @vacant)[i]) }
+
     if @nodes[number].contents is :unused { return number }
     _ = @vacant.pop()
   }

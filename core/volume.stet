@@ -94,23 +94,26 @@ pub fn Volume.put(edit self, inode: Inode, first: Size, contents: [u8]) {
   @stats.logged_bytes += @weight_of(inode, contents)
 }
 
-// Says that the log ends with an inode for a file of this size, with this name.
-spec fn Volume.has_logged_file(self, at: Location, size: Int) -> Bool {
-  0 <= size <= 1 << 56 and any number: u32 {
-    @log.ends_with(:hot, :inode(Inode {
-      number,
-      parent: at.parent,
-      kind: :file,
-      size,
-      name: at.name,
-    }))
-  }
+// Says that the log ends with the inode of a file that has this name and size.
+spec fn Volume.has_logged_file(self, at: Location, number: u32, size: Int) -> Bool {
+  0 <= size <= 1 << 56 and @log.ends_with(:hot, :inode(Inode {
+    number,
+    parent: at.parent,
+    kind: :file,
+    size,
+    name: at.name,
+  }))
 }
 
 // Most changes are to one block, and fit in the open segment with no cleaning. The `try_` methods
 // do just what `put` would with such a change, and return false for any other.
 pub inline fn Volume.try_write(edit self, at: Location, contents: [u8]) -> Bool {
-  claim if result { @has_logged_file(at, contents.size) } else { identical(self, old self) }
+  claim if result {
+    @has_logged_file(at, at.number else (old @tree).next_number(), contents.size)
+  } else {
+    identical(self, old self)
+  }
+
   claim if (old self).is_sound() { @is_sound() }
 
   if contents.is_empty() or not @fits_at_once(at, contents.size) { return false }
@@ -122,7 +125,6 @@ pub inline fn Volume.try_write(edit self, at: Location, contents: [u8]) -> Bool 
   @log.add_contents(contents)
   (extent, place) =
     @log_small_change(Block { inode: number, index: 0, size: u16(contents.size), checksum }, inode)
-  prove @has_logged_file(at, contents.size)
   if at.number is none {
     @tree.add_small_file(inode, at.key, place, extent)
   } else {
@@ -156,7 +158,7 @@ inline fn Volume.try_extend(
 ) -> Bool {
   claim if (old self).is_sound() { @is_sound() }
   claim if succeeds and result {
-    @has_logged_file(at, index * @log.block_size + last.size() + bytes.size)
+    @has_logged_file(at, number, index * @log.block_size + last.size() + bytes.size)
   } else {
     identical(self, old self)
   }
