@@ -34,6 +34,7 @@ pub data Space { used: Size, capacity: Size }
 // It's unique because a copy would write over the original's log.
 pub unique type FileSystem { volume: Volume, session: Int, is_halted: Bool = false }
   claim @is_halted or @volume.is_sound()
+  claim @is_halted or @volume.is_all_live()
 
 // Erases the drive, and makes an empty file system on it.
 pub fn FileSystem.format(segment_size: SegmentSize = 256 << 10) -> FileSystem fails Error | PowerCut

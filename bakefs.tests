@@ -101,7 +101,7 @@ test "mounting restores a checkpoint" {
   mounted = FileSystem.mount()
   expect_stock(mounted)
   expect mounted.space() == fs.space()
-  expect mounted.volume.log.usage == fs.volume.log.usage
+  expect mounted.volume.log.usage.segments == fs.volume.log.usage.segments
 }
 
 test "either copy of the checkpoint is enough, and mounting mends the other" {

@@ -39,6 +39,7 @@ pub fn Checkpoint.live_slot_count(self) -> Size {
 pub fn save(edit volume: Volume) {
   claim if (old volume.log).has_two_heads() { volume.log.has_two_heads() }
   claim volume.log.layout == old volume.log.layout
+  claim if (old volume).is_all_live() { volume.is_all_live() }
   claim volume.log.usage.live_bytes == old volume.log.usage.live_bytes
   claim if succeeds {
     volume.log.usage.free_count

@@ -11,6 +11,7 @@ import ./volume { Volume }
 
 spec fn has_cleaned(before: Volume, after: Volume) -> Bool {
   after.is_sound()
+    and after.is_all_live()
     and after.log.layout == before.log.layout
     and after.log.usage.live_bytes <= before.log.usage.live_bytes
 }
@@ -36,7 +37,7 @@ spec fn is_admitted(volume: Volume, weight: Int) -> Bool {
 
 // Cleans until a change of this weight can be logged.
 pub inline fn make_room(edit volume: Volume, weight: Size) {
-  proved require volume.is_sound() and is_admitted(volume, weight)
+  proved require volume.is_sound() and volume.is_all_live() and is_admitted(volume, weight)
   claim if succeeds { has_cleaned(old volume, volume) and volume.can_log(weight) }
   claim never fails Error.no_space
 
@@ -44,7 +45,7 @@ pub inline fn make_room(edit volume: Volume, weight: Size) {
 }
 
 fn free_segments(edit volume: Volume, weight: Size) {
-  proved require volume.is_sound() and is_admitted(volume, weight)
+  proved require volume.is_sound() and volume.is_all_live() and is_admitted(volume, weight)
   claim if succeeds { has_cleaned(old volume, volume) and volume.can_log(weight) }
   claim never fails Error.no_space
 
@@ -66,7 +67,7 @@ fn free_segments(edit volume: Volume, weight: Size) {
 // The victims keep their contents until the checkpoint is safe, so a power cut before then finds
 // everything where it was.
 fn clean_round(edit volume: Volume) {
-  proved require volume.is_sound()
+  proved require volume.is_sound() and volume.is_all_live()
   proved require volume.log.usage.segments.any(
     segment => is_worth_cleaning(volume.log.layout, segment)
   )
@@ -88,7 +89,7 @@ fn clean_round(edit volume: Volume) {
   for done, number in victims {
     spec dead = dead_count(volume.log.usage.segments)
 
-    invariant has_drained(old volume.log, volume.log)
+    invariant has_drained(old volume.log, volume.log) and volume.is_all_live()
     invariant volume.log.free_bytes()
       >= victims[done..].sum(victim => copying_cost(layout, chosen_from[victim]))
     invariant volume.log.free_bytes() + dead * layout.segment_size
@@ -114,6 +115,8 @@ fn evacuate(edit volume: Volume, number: Size, edit buffer: List<u8>) {
   }
 
   claim never fails Error.no_space
+  proved require volume.is_all_live()
+  claim if succeeds { volume.is_all_live() }
   claim if victim.is_dead() { identical(volume.log, old volume.log) }
   claim if succeeds and not victim.is_dead() {
     volume.log.free_bytes() >= (old volume.log).free_bytes() - cost
@@ -131,6 +134,7 @@ fn evacuate(edit volume: Volume, number: Size, edit buffer: List<u8>) {
   }
 
   for done, (entry, offset) in slots {
+    invariant volume.is_all_live()
     invariant volume.log.has_two_heads() and volume.log.layout == old volume.log.layout
     invariant volume.log.usage.has_drained(old volume.log.usage, total_weight(slots[..done]))
 

@@ -127,6 +127,7 @@ pub fn Log.has_two_heads(self) -> Bool {
 // Carries on at the ends of two open segments.
 pub fn Log.resume(layout: Layout, take usage: Usage, hot: Size, cold: Size) -> Log {
   require hot != cold
+  claim identical(result.usage, old usage)
   claim every segment: u32 {
     every at: u32 {
       kept_byte(result.heads[0], result.previous, segment, at) is none
@@ -168,6 +169,7 @@ pub spec fn Log.has_logged(self, before: Log) -> Bool {
   @layout == before.layout
     and @usage.live_bytes == before.usage.live_bytes
     and @usage.has_drained(before.usage, 0)
+    and identical(@usage.owners, before.usage.owners)
     and if before.has_two_heads() { @has_two_heads() }
 }
 
@@ -258,6 +260,10 @@ pub inline fn Log.add_contents(edit self, contents: [u8]) {
 // Does the same with the contents of a block that's in the log. One in the last two hot segments
 // is still in memory, so adding to a young file takes no seek.
 pub inline fn Log.repeat_contents(edit self, extent: Extent) {
+  claim identical(self, Log { ..old self, heads: @heads })
+    and @segment_of(:hot) == (old self).segment_of(:hot)
+    and identical(@heads[1], old @heads[1])
+  claim if fails { identical(self, old self) }
   claim every contents: List<u8> {
     if (old self).keeps(extent, contents) {
       succeeds and @heads[0].chunk.has_added((old @heads)[0].chunk, contents)
@@ -284,7 +290,20 @@ pub inline fn Log.add_small_change(
   written_at: Size,
 ) -> (Extent, Place) {
   spec before = (old @heads)[0].chunk
+  claim @layout == old @layout and if (old self).has_two_heads() { @has_two_heads() }
+  claim @usage.has_only_marked(
+    old @usage,
+    Entry.block(block).weight() + Entry.inode(inode).weight(),
+  )
   claim @ends_with(:hot, :inode(inode))
+  claim result.1.weight == Entry.inode(inode).weight() and result.0.place != result.1
+  claim not (old @usage.owners).has(result.0.place) and not (old @usage.owners).has(result.1)
+  claim identical(
+    @usage.owners,
+    (old @usage.owners)
+      .with_entry(result.0.place, :block(block.inode, block.index))
+      .with_entry(result.1, :inode(inode.number)),
+  )
   claim if 0 < block.size <= before.end - before.start - chunk.header_size
       and before.end <= before.bytes.size {
     @keeps(result.0, before.bytes[before.end - block.size..before.end])
@@ -298,6 +317,7 @@ pub inline fn Log.add_small_change(
     Entry.block(block).weight(),
     Entry.inode(inode).weight(),
     written_at,
+    proof_only((:block(block.inode, block.index), :inode(inode.number))),
   )
   (Extent { place, offset, checksum: block.checksum }, inode_place)
 }

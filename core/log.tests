@@ -47,7 +47,7 @@ test "a segment's summaries say who owns each slot" {
     and block.inode == 1
     and bytes[offset..].starts_with("crust")
 
-  log.usage.mark_live(place)
+  log.usage.mark_live(place, proof_only(:inode(1)))
   expect live_slots_in(bytes, log.usage.segments[0].live_slots) == slots[1..]
   expect live_slots_in(bytes, []) fails Error.damaged(_)
 }

@@ -11,7 +11,7 @@ import ./usage { Usage, has_slot }
 import ./volume { Volume }
 
 pub fn recover(layout: Layout) -> Volume {
-  claim if succeeds { result.is_sound() }
+  claim if succeeds { result.is_sound() and result.is_all_live() }
 
   var volume = restore(layout, checkpoint.load(layout))
   roll_forward(edit volume)
@@ -25,10 +25,14 @@ pub fn recover(layout: Layout) -> Volume {
 
 // Reads the summaries of the checkpoint's segments, and builds the tree from their live entries.
 fn restore(layout: Layout, saved: Checkpoint) -> Volume {
+  claim if succeeds { result.is_all_live() }
+
   var usage = Usage.new(layout.segment_count)
   var restorer = Restorer.new(layout.capacity(), saved.live_slot_count())
   var buffer = List<u8>()
   for number, record in saved.segments {
+    invariant identical(restorer.given, usage.owners)
+
     segment = record else continue
     log.read_segment(layout, number, segment.end, edit buffer)
     slots = log.slots_in(buffer[..segment.end])
@@ -36,13 +40,19 @@ fn restore(layout: Layout, saved: Checkpoint) -> Volume {
 
     usage.open(number)
     for slot, (entry, offset) in slots {
+      invariant identical(restorer.given, usage.owners)
+
       place = usage.add_slot(number, entry.weight(), segment.written_at)
       if not has_slot(segment.live_slots, slot) { continue }
-      usage.mark_live(place)
       match entry {
-        :block(block) =>
+        :block(block) => {
+          usage.mark_live(place, proof_only(:block(block.inode, block.index)))
           restorer.add_block(block, Extent { place, offset: u32(offset), checksum: block.checksum })
-        :inode(inode) => restorer.add_inode(inode, place)
+        }
+        :inode(inode) => {
+          usage.mark_live(place, proof_only(:inode(inode.number)))
+          restorer.add_inode(inode, place)
+        }
         :removal(_) => panic("a removal has no slot")
       }
     }
@@ -66,13 +76,20 @@ fn restore(layout: Layout, saved: Checkpoint) -> Volume {
 // Applies the changes in each chunk that follows the checkpoint, up to the first that's torn. A
 // change's blocks wait for its inode, so one that was cut off leaves only dead blocks.
 fn roll_forward(edit volume: Volume) {
+  proved require volume.is_all_live()
+  claim if succeeds { volume.is_all_live() }
+
   var waiting = List<Extent>(), first = 0
   while find_next_chunk(edit volume.log) is some(bytes) {
+    invariant volume.is_all_live()
+
     header = Header.read(bytes)
     segment = volume.log.segment_of(:hot)
     start = volume.log.usage.segments[segment].end
     summary = header.summary_in(bytes) else panic("the chunk is whole")
     for (entry, offset) in chunk.read_entries(summary) {
+      invariant volume.is_all_live()
+
       match entry {
         :block(block) => {
           if waiting.is_empty() { first = block.index }
@@ -95,6 +112,8 @@ fn roll_forward(edit volume: Volume) {
 // The log goes on either where it ended or in the next free segment. Segments are only freed by a
 // checkpoint, and the cleaner only takes them just before one, so that's the one the writer chose.
 fn find_next_chunk(edit so_far: Log) -> List<u8>? {
+  claim identical(so_far.usage.owners, old so_far.usage.owners)
+
   current = so_far.segment_of(:hot)
   end = so_far.usage.segments[current].end
   if read_whole_chunk(so_far.layout, current, end, so_far.link) is some(bytes) { return bytes }

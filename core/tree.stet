@@ -9,7 +9,7 @@ import ./log { Extent, total_weight }
 import ./name { Key, Names, no_name }
 import ./pool { Pool }
 import ./shortcuts { Shortcuts, Target }
-import ./usage { Place, Usage }
+import ./usage { Owner, Owners, Place, Usage, live_entry_is_kept }
 
 pub const root: u32 = 0
 
@@ -56,10 +56,58 @@ pub type Tree {
   shortcuts: Shortcuts,
 }
 
+// Says that every inode and block that the tree refers to is live, and is owned by just that one.
+pub spec fn Tree.is_live_in(self, owners: Owners) -> Bool {
+  every number, node in @nodes {
+    has_live_blocks(number, node.contents, @block_lists, owners)
+      and (number == root or node.contents is :unused or owners.get(node.place()) == :inode(number))
+  }
+}
+
+// No segment is free, or left out of a checkpoint, while it has a file's inode or one of its
+// blocks.
+pub proof fn files_keep_their_segments(tree: Tree, usage: Usage, number: u32, index: Size) {
+  require tree.is_live_in(usage.owners), tree.is_used(number), number != root
+  claim usage.keeps(tree.nodes[number].place())
+  claim if index < tree.block_count(number) { usage.keeps(tree.extent(number, index).place) }
+
+  live_entry_is_kept(usage, tree.nodes[number].place())
+  if index < tree.block_count(number) {
+    live_entry_is_kept(usage, tree.extent(number, index).place)
+  }
+}
+
+spec fn has_live_blocks(
+  number: Int,
+  contents: Contents,
+  lists: Pool<List<Extent>>,
+  owners: Owners,
+) -> Bool {
+  if contents is :many_blocks(list) {
+    lists.get(list) is some(extents)
+      and extents.size > 0
+      and owners.get(extents[0].place) == :block(number, 0)
+      and every index, extent in extents { owners.get(extent.place) == :block(number, index) }
+  } else if contents.only_extent() is some(extent) {
+    owners.get(extent.place) == :block(number, 0)
+  } else {
+    true
+  }
+}
+
 // A name in a directory that exists, and the inode that has that name, if one does.
 pub data Location { parent: u32, name: Str, key: Key, number: u32? }
 
+pub spec fn Tree.leads_to(self, at: Location) -> Bool {
+  at.key.size() == at.name.size
+    and if at.number is some(number) {
+      number == root or (@nodes.get(number) is some(node) and node.name.size() == at.name.size)
+    }
+}
+
 pub fn Tree.new() -> Tree {
+  claim result.nodes.size == 1 and result.nodes[0].contents is :children(_)
+
   var directories = Pool<Directory>.new()
   top = Node { contents: :children(directories.add(Directory.new())) }
   Tree {
@@ -125,6 +173,10 @@ inline fn Tree.table_of(self, directory: u32) -> u32 {
 }
 
 inline fn Tree.child(self, table: u32, key: Key, name: Str) -> u32? {
+  claim if result is some(number) {
+    number < @nodes.size and @nodes[number].name.size() == key.size()
+  }
+
   @directories.at(table).find(key.hash(), number => @names.matches(@nodes[number].name, key, name))
 }
 
@@ -138,6 +190,8 @@ pub inline fn Tree.locate(self, path: Str) -> Location fails Error {
 // Does the same, and leaves a shortcut to the path's directory.
 pub inline fn Tree.visit(edit self, path: Str) -> Location fails Error {
   from path
+  claim identical(self, Tree { ..old self, shortcuts: @shortcuts })
+  claim if succeeds { @leads_to(result) }
 
   @take_shortcut(path) else @walk_and_remember(path)
 }
@@ -181,9 +235,12 @@ fn Tree.walk_and_remember(edit self, path: Str) -> Location fails Error {
 
 fn Tree.walk(self, path: Str) -> Location fails Error {
   from path
+  claim if succeeds { @leads_to(result) }
 
   var found = Location { parent: root, name: "", key: no_name, number: root }
   for name in path.split('/') {
+    invariant @leads_to(found)
+
     if name.is_empty() { continue }
     if is_invalid(name) { fail :invalid_path(path) }
     parent = found.number else fail :not_found(path)
@@ -230,10 +287,13 @@ pub inline fn Tree.unused_number(edit self) -> u32 {
 // size is left to `put_blocks`.
 pub fn Tree.put_inode(edit self, inode: Inode, place: Place, edit usage: Usage) {
   require inode.number != root, inode.name.size <= max_name_size
+  proved require place.weight == inode_entry_size + inode.name.size
+  proved require @is_live_in(usage.owners)
+  claim @is_live_in(usage.owners)
   claim usage.has_only_marked(old usage, place.weight)
   claim if usage.is_open(place.segment) { usage.has_drained(old usage, place.weight) }
 
-  usage.mark_live(place)
+  usage.mark_live(place, proof_only(:inode(inode.number)))
   @take_number(inode.number)
   key = Key.of(inode.name)
   node = @nodes[inode.number]
@@ -250,19 +310,60 @@ pub fn Tree.put_inode(edit self, inode: Inode, place: Place, edit usage: Usage) 
     @unlink(inode.number)
   }
 
+  @set_node(inode, key, place, contents)
   if @child(@table_of(inode.parent), key, inode.name) is some(replaced) {
     @remove(replaced, edit usage)
   }
 
-  @set_node(inode, key, place, contents)
   @link(inode.number)
 }
 
+spec fn are_owned_by(owners: Owners, number: Int, index: Int, inode: Place, block: Extent) -> Bool {
+  owners.get(inode) == :inode(number) and owners.get(block.place) == :block(number, index)
+}
+
 // Adds a file of one block, under a name that's free. Its inode and block are already live.
-pub inline fn Tree.add_small_file(edit self, inode: Inode, key: Key, place: Place, extent: Extent) {
+pub inline fn Tree.add_small_file(
+  edit self,
+  inode: Inode,
+  key: Key,
+  place: Place,
+  extent: Extent,
+  owners: ProofOnly<Owners>,
+) {
+  proved require place.weight == inode_entry_size + key.size()
+  proved require @is_live_in(owners) and are_owned_by(owners, inode.number, 0, place, extent)
+  claim @is_live_in(owners)
+
   @take_number(inode.number)
   @set_node(inode, key, place, one_block(extent))
   @link(inode.number)
+}
+
+// Says that these two are new, and are the file's inode under the same name, and its last block.
+pub spec fn Tree.can_replace(
+  self,
+  number: u32,
+  place: Place,
+  extent: Extent,
+  owners: Owners,
+) -> Bool {
+  @nodes.get(number) is some(node)
+    and place.weight == node.place().weight
+    and place != node.place()
+    and @last_block(number) is some((index, last))
+    and extent.place != last.place
+    and are_owned_by(owners, number, index, place, extent)
+}
+
+pub spec fn Tree.last_block(self, number: u32) -> (Int, Extent)? {
+  contents = (try @nodes.get(number)).contents
+  if contents is :many_blocks(list) {
+    extents = try @block_lists.get(list)
+    (extents.size - 1, try extents.last())
+  } else {
+    (0, try contents.only_extent())
+  }
 }
 
 // Gives a file a new inode and a new last block, which are already live.
@@ -273,6 +374,10 @@ pub inline fn Tree.replace_last_block(
   extent: Extent,
   edit usage: Usage,
 ) {
+  require number != root
+  proved require number == root or @can_replace(number, place, extent, usage.owners)
+  proved require @is_live_in(usage.owners)
+  claim @is_live_in(usage.owners)
   claim usage.has_only_marked(old usage, 0)
 
   edit node = @nodes[number]
@@ -328,10 +433,13 @@ pub fn Tree.put_blocks(
   count: Size,
   edit usage: Usage,
 ) {
+  proved require @is_live_in(usage.owners)
+  claim @is_live_in(usage.owners)
   claim usage.has_only_marked(old usage, total_weight(written))
 
   for i, extent in written {
     invariant usage.has_only_marked(old usage, total_weight(written[..i]))
+    invariant @is_live_in(usage.owners)
 
     @put_block(number, first + i, extent, edit usage)
   }
@@ -341,10 +449,12 @@ pub fn Tree.put_blocks(
 
 // Replaces one of a file's blocks, or adds one at its end.
 pub inline fn Tree.put_block(edit self, number: u32, index: Size, to: Extent, edit usage: Usage) {
+  proved require @is_live_in(usage.owners)
+  claim @is_live_in(usage.owners)
   claim usage.has_only_marked(old usage, to.place.weight)
   claim if usage.is_open(to.place.segment) { usage.has_drained(old usage, to.place.weight) }
 
-  usage.mark_live(to.place)
+  usage.mark_live(to.place, proof_only(:block(number, index)))
   contents = @nodes[number].contents
   if index == 0 and contents.only_extent() is some(replaced) {
     usage.mark_dead(replaced.place)
@@ -352,12 +462,14 @@ pub inline fn Tree.put_block(edit self, number: u32, index: Size, to: Extent, ed
   } else if contents is :many_blocks(list) and index < @block_lists.at(list).size {
     usage.mark_dead(replace(edit @block_lists.at(list)[index], to).place)
   } else {
-    @push_block(number, index, to)
+    @push_block(number, index, to, usage.owners)
   }
 }
 
-fn Tree.push_block(edit self, number: u32, index: Size, extent: Extent) {
+fn Tree.push_block(edit self, number: u32, index: Size, extent: Extent, owners: ProofOnly<Owners>) {
   require index == @block_count(number)
+  proved require @is_live_in(owners) and owners.get(extent.place) == :block(number, index)
+  claim @is_live_in(owners)
 
   edit contents = @nodes[number].contents
   if contents is :no_blocks {
@@ -372,10 +484,18 @@ fn Tree.push_block(edit self, number: u32, index: Size, extent: Extent) {
 
 // Keeps only a file's first `count` blocks.
 fn Tree.truncate(edit self, number: u32, count: Size, edit usage: Usage) {
+  proved require @is_used(number)
+  proved require @is_live_in(usage.owners)
+  claim @is_live_in(usage.owners)
+  claim @is_used(number) and @nodes[number].place() == (old @nodes)[number].place()
   claim usage.has_only_marked(old usage, 0) and usage.has_drained(old usage, 0)
 
   for index in count..@block_count(number) {
     invariant usage.has_only_marked(old usage, 0) and usage.has_drained(old usage, 0)
+    invariant every place, owner in old usage.owners {
+      usage.owners.get(place) == owner
+        or (owner is :block(file, dropped) and file == number and count <= dropped < index)
+    }
 
     usage.mark_dead(@extent(number, index).place)
   }
@@ -394,7 +514,9 @@ fn Tree.truncate(edit self, number: u32, count: Size, edit usage: Usage) {
 
 // Removes a file or an empty directory.
 pub inline fn Tree.remove(edit self, number: u32, edit usage: Usage) {
-  require number != root
+  require number != root, @nodes[number].contents is not :unused
+  proved require @is_live_in(usage.owners)
+  claim @is_live_in(usage.owners)
   claim usage.has_only_marked(old usage, 0) and usage.has_drained(old usage, 0)
 
   @unlink(number)
@@ -402,8 +524,9 @@ pub inline fn Tree.remove(edit self, number: u32, edit usage: Usage) {
   if node.contents.only_extent() is some(extent) {
     usage.mark_pair_dead(extent.place, node.place())
   } else {
-    usage.mark_dead(node.place())
+    place = node.place()
     @discard_contents(number, edit usage)
+    usage.mark_dead(place)
   }
 
   @nodes[number].contents = :unused
@@ -411,10 +534,16 @@ pub inline fn Tree.remove(edit self, number: u32, edit usage: Usage) {
 }
 
 fn Tree.discard_contents(edit self, number: u32, edit usage: Usage) {
-  match @nodes[number].contents {
-    :unused => panic("the inode is in use")
-    :children(table) => _ = @directories.remove(table)
-    else => @truncate(number, 0, edit usage)
+  proved require @is_used(number)
+  proved require @is_live_in(usage.owners)
+  claim @is_live_in(usage.owners)
+  claim @is_used(number) and @nodes[number].place() == (old @nodes)[number].place()
+  claim usage.has_only_marked(old usage, 0) and usage.has_drained(old usage, 0)
+
+  if @nodes[number].contents is :children(table) {
+    _ = @directories.remove(table)
+  } else {
+    @truncate(number, 0, edit usage)
   }
 }
 
@@ -424,10 +553,20 @@ inline fn Tree.take_number(edit self, number: u32) {
   if @vacant.last() == number { _ = @vacant.pop() }
 }
 
+spec fn Tree.has_only_grown(self, before: Tree) -> Bool {
+  identical(self, Tree { ..before, nodes: @nodes, vacant: @vacant })
+    and before.nodes.is_prefix_of(@nodes)
+    and every number in before.nodes.size..@nodes.size { @nodes[number].contents is :unused }
+}
+
 // Capacity that isn't used takes no memory, while each list that's outgrown leaves a hole in the
 // heap. So it grows in large steps, until it's large enough to be remapped instead of copied.
 fn Tree.grow(edit self, number: u32) {
+  claim @has_only_grown(old self)
+
   while @nodes.size <= number {
+    invariant @has_only_grown(old self)
+
     if @nodes.size is 512 | 4096 | 32_768 { @nodes.reserve_exact(7 * @nodes.size) }
     @vacant.push(u32(@nodes.size))
     @nodes.push(Node {})
@@ -440,6 +579,22 @@ pub type Restorer {
   max_number: Int,
   sizes: List<Int> = [0],  // What each inode says, or `not_seen`.
   loose: List<LooseBlock> = [],
+  pub readonly given: ProofOnly<Owners> = proof_only(SpecMap<Place, Owner>()),
+}
+  claim @sizes.size == @tree.nodes.size
+  claim every number, node in @tree.nodes {
+    has_live_blocks(number, node.contents, @tree.block_lists, @given)
+      and node.contents is not :many_blocks(_)
+      and (number == root
+        or @sizes[number] == not_seen
+        or @given.get(node.place()) == :inode(number))
+  }
+  claim are_live(@loose, @given)
+
+spec fn are_live(blocks: [LooseBlock], owners: Owners) -> Bool {
+  every block in blocks {
+    owners.get(block.extent.place) == :block(block.inode, block.index)
+  }
 }
 
 const not_seen = -1
@@ -448,6 +603,8 @@ type LooseBlock { inode: u32, index: u32, extent: Extent }
 
 // A number is only new when all lower ones are in use, so the disk's capacity bounds them.
 pub fn Restorer.new(capacity: Int, live_slots: Size) -> Restorer {
+  claim identical(result.given, SpecMap<Place, Owner>())
+
   expected_inodes = live_slots * 9 / 16  // A tiny file has two slots, and some numbers are unused.
   var restorer = Restorer { tree: Tree.new(), max_number: capacity / inode_entry_size }
   restorer.tree.nodes.reserve_exact(expected_inodes)
@@ -456,6 +613,10 @@ pub fn Restorer.new(capacity: Int, live_slots: Size) -> Restorer {
 }
 
 fn Restorer.contents_of(edit self, number: u32) -> Contents {
+  claim identical(@given, old @given)
+    and number < @tree.nodes.size
+    and result == @tree.nodes[number].contents
+
   if @tree.nodes.size <= number {
     @tree.nodes.grow_to(Int(number) + 1, Node {})
     @sizes.grow_to(@tree.nodes.size, not_seen)
@@ -466,6 +627,10 @@ fn Restorer.contents_of(edit self, number: u32) -> Contents {
 
 pub fn Restorer.add_inode(edit self, inode: Inode, place: Place) fails Error {
   require inode.name.size <= max_name_size
+  proved require not @given.has(place) and place.weight == inode_entry_size + inode.name.size
+  claim if succeeds {
+    identical(@given, (old @given).with_entry(place, :inode(inode.number)))
+  }
 
   var contents = @contents_of(inode.number)
   if @sizes[inode.number] != not_seen { fail :damaged("two inodes have the same number") }
@@ -477,10 +642,16 @@ pub fn Restorer.add_inode(edit self, inode: Inode, place: Place) fails Error {
 
   @tree.set_node(inode, Key.of(inode.name), place, contents)
   @sizes[inode.number] = inode.size
+  @given = proof_only(@given.with_entry(place, :inode(inode.number)))
 }
 
 // A file's first block goes straight to its node, even if its inode is still to come.
 pub fn Restorer.add_block(edit self, block: Block, extent: Extent) {
+  spec owner = Owner.block(block.inode, block.index)
+  proved require not @given.has(extent.place)
+  claim identical(@given, (old @given).with_entry(extent.place, owner))
+
+  @given = proof_only(@given.with_entry(extent.place, owner))
   if block.index == 0
       and block.inode <= @max_number
       and @contents_of(block.inode) is :unused | :no_blocks {
@@ -492,8 +663,18 @@ pub fn Restorer.add_block(edit self, block: Block, extent: Extent) {
 
 // Lists each inode in its directory, and gives each file the rest of its blocks.
 pub fn Restorer.finish(take self) -> Tree fails Error {
+  claim if succeeds { result.is_live_in(old @given) }
+
+  spec given = @given
+  spec sizes = @sizes
   var tree = take @tree, loose = take @loose
   for number in 1..tree.nodes.size {
+    invariant identical(tree.nodes, old @tree.nodes)
+      and identical(tree.block_lists, old @tree.block_lists)
+    invariant every earlier in 1..number {
+      tree.nodes[earlier].contents is :unused or sizes[earlier] != not_seen
+    }
+
     node = tree.nodes[number]
     if node.contents is :unused {
       tree.vacant.push(u32(number))
@@ -508,9 +689,11 @@ pub fn Restorer.finish(take self) -> Tree fails Error {
 
   loose.sort_by_int(block => block.index)
   for block in loose {
+    invariant tree.is_live_in(given)
+
     if tree.kind_of(block.inode) != :file { fail :damaged("a block has no file") }
     if tree.block_count(block.inode) != block.index { fail :damaged("a file's blocks have a gap") }
-    tree.push_block(block.inode, block.index, block.extent)
+    tree.push_block(block.inode, block.index, block.extent, proof_only(given))
   }
 
   for number, size in @sizes {

@@ -16,18 +16,51 @@ pub data Segment {
   live_slots: List<u8> = [],  // One bit for each slot.
 }
 
+// Says that the count of live bytes is the weight of just the slots whose bits are set.
+pub spec fn Segment.adds_up(self, weights: [u16]) -> Bool {
+  weights.size == @slot_count
+    and @live_slots.size == (@slot_count + 7) / 8
+    and @live_bytes == weights.sum()
+    and every slot in 0..8 * @live_slots.size {
+      is_set(@live_slots, slot) == (slot < @slot_count and weights[slot] > 0)
+    }
+}
+
+pub spec fn is_set(bitmap: [u8], slot: Int) -> Bool {
+  0 <= slot < 8 * bitmap.size and has_bit_at(bitmap[slot / 8], slot % 8)
+}
+
+spec fn has_bit_at(byte: u8, k: Int) -> Bool { k >= 0 and (byte >> k) & 1 == 1 }
+
 // Where a block or an inode is. A segment's slots number those in the order of its summaries.
 pub data Place { segment: u32, slot: u32, weight: u16 }
+
+// What a live entry is: an inode, or a file's block with its index.
+pub spec type Owner = inode(Int) | block(Int, Int)
+
+pub type Owners = SpecMap<Place, Owner>
 
 pub type Usage {
   pub readonly segments: List<Segment>,
   pub readonly free_count: Size,
   pub readonly live_bytes: Int,
+  weights: ProofOnly<List<List<u16>>>,     // For each slot of each segment, or 0 if it's dead.
+  pub readonly owners: ProofOnly<Owners>,  // Has each entry that was marked live, and hasn't died.
 }
+  claim @weights.size == @segments.size
+  claim every number, segment in @segments { segment.adds_up(@weights[number]) }
+  claim every place, _ in @owners {
+    place.weight > 0
+      and @weights.get(place.segment) is some(weights)
+      and weights.get(place.slot) == place.weight
+  }
   claim @free_count == @segments.count(segment => segment.state == :free)
   claim @live_bytes == @segments.sum(segment => segment.live_bytes)
   claim every segment in @segments {
     if segment.state == :free { segment.live_bytes == 0 }
+  }
+  claim every method except [add_live_pair, mark_live, mark_dead, mark_pair_dead] {
+    identical(@owners, old @owners)
   }
   claim every method except [free_dead] {
     @segments.size == old @segments.size and every number, segment in @segments {
@@ -35,11 +68,21 @@ pub type Usage {
     }
   }
 
+spec fn with_weight(weights: [List<u16>], place: Place, weight: u16) -> [List<u16>] {
+  require place.segment < weights.size, place.slot < weights[place.segment].size
+
+  weights.with_item_at(place.segment, weights[place.segment].with_item_at(place.slot, weight))
+}
+
 pub fn Usage.new(segment_count: Size) -> Usage {
+  claim identical(result.owners, SpecMap<Place, Owner>())
+
   Usage {
     segments: List.filled(segment_count, Segment {}),
     free_count: segment_count,
     live_bytes: 0,
+    weights: proof_only(range_list(0, segment_count).map(_ => List<u16>())),
+    owners: proof_only(SpecMap<Place, Owner>()),
   }
 }
 
@@ -71,6 +114,13 @@ pub spec fn Usage.is_open(self, number: Size) -> Bool {
   number < @segments.size and @segments[number].state == :open
 }
 
+pub spec fn Usage.keeps(self, place: Place) -> Bool {
+  @segments.get(place.segment) is some(segment)
+    and segment.state != :free
+    and not segment.is_dead()
+    and is_set(segment.live_slots, place.slot)
+}
+
 // Returns the nearest free segment after the given one, going around at the end of the disk.
 // Rolling forward finds the log's next segment by asking the same question.
 pub fn Usage.next_free(self, after: Size) -> Size? {
@@ -96,6 +146,7 @@ pub fn Usage.open(edit self, number: Size) {
 
   @segments[number] = Segment { state: :open }
   @free_count -= 1
+  @weights = proof_only(@weights.with_item_at(number, []))
 }
 
 pub fn Usage.close(edit self, number: Size) {
@@ -114,11 +165,13 @@ pub fn Usage.advance(edit self, number: Size, size: Size) {
 // Gives a new entry its place. It's dead until it's marked live.
 pub fn Usage.add_slot(edit self, number: Size, weight: Size, written_at: Size) -> Place {
   require @segments[number].state == :open
+  claim result.weight == weight
 
   edit segment = @segments[number]
   slot = segment.slot_count
   if slot % 8 == 0 { segment.live_slots.push(0) }
   segment.slot_count += 1
+  @weights = proof_only(@weights.with_item_at(number, @weights[number] + [0]))
   segment.written_at = max(segment.written_at, written_at)
   Place { segment: u32(number), slot: u32(slot), weight: u16(weight) }
 }
@@ -130,8 +183,15 @@ pub inline fn Usage.add_live_pair(
   first_weight: Size,
   second_weight: Size,
   written_at: Size,
+  owners: ProofOnly<(Owner, Owner)>,
 ) -> (Place, Place) {
-  require @segments[number].state == :open
+  require @segments[number].state == :open, first_weight > 0, second_weight > 0
+  claim result.0.weight == first_weight and result.1.weight == second_weight
+  claim result.0 != result.1 and not (old @owners).has(result.0) and not (old @owners).has(result.1)
+  claim identical(
+    @owners,
+    (old @owners).with_entry(result.0, owners.0).with_entry(result.1, owners.1),
+  )
   claim @has_only_marked(old self, first_weight + second_weight)
 
   edit segment = @segments[number]
@@ -149,10 +209,16 @@ pub inline fn Usage.add_live_pair(
   segment.live_bytes += first_weight + second_weight
   @live_bytes += first_weight + second_weight
   first = Place { segment: u32(number), slot: u32(slot), weight: u16(first_weight) }
-  (first, Place { ..first, slot: u32(slot + 1), weight: u16(second_weight) })
+  second = Place { ..first, slot: u32(slot + 1), weight: u16(second_weight) }
+  @weights =
+    proof_only(@weights.with_item_at(number, @weights[number] + [first.weight, second.weight]))
+  @owners = proof_only(@owners.with_entry(first, owners.0).with_entry(second, owners.1))
+  (first, second)
 }
 
 pub inline fn has_slot(bitmap: [u8], slot: Size) -> Bool {
+  claim result == is_set(bitmap, slot)
+
   ((u32(bitmap[slot >> 3]) >> (slot & 7)) & 1) != 0
 }
 
@@ -162,8 +228,10 @@ pub fn Usage.is_live(self, segment: Size, slot: Size) -> Bool {
   has_slot(@segments[segment].live_slots, slot)
 }
 
-pub fn Usage.mark_live(edit self, place: Place) {
+pub fn Usage.mark_live(edit self, place: Place, owner: ProofOnly<Owner>) {
   require @segments[place.segment].state != :free, not @is_live(place.segment, place.slot)
+  require place.slot < @segments[place.segment].slot_count, place.weight > 0
+  claim not (old @owners).has(place) and identical(@owners, (old @owners).with_entry(place, owner))
   claim @has_only_marked(old self, place.weight)
   claim if @is_open(place.segment) { @has_drained(old self, place.weight) }
 
@@ -171,20 +239,28 @@ pub fn Usage.mark_live(edit self, place: Place) {
   segment.live_slots[place.slot / 8] |= bit_of(place.slot)
   segment.live_bytes += place.weight
   @live_bytes += place.weight
+  @weights = proof_only(with_weight(@weights, place, place.weight))
+  @owners = proof_only(@owners.with_entry(place, owner))
 }
 
 pub inline fn Usage.mark_dead(edit self, place: Place) {
   require @is_live(place.segment, place.slot)
+  proved require @owners.has(place)
+  claim identical(@owners, (old @owners).without(place))
   claim @has_only_marked(old self, 0) and @has_drained(old self, 0)
 
   edit segment = @segments[place.segment]
   segment.live_slots[place.slot / 8] &= ~bit_of(place.slot)
   segment.live_bytes -= place.weight
   @live_bytes -= place.weight
+  @weights = proof_only(with_weight(@weights, place, 0))
+  @owners = proof_only(@owners.without(place))
 }
 
 // Marks a file's block and its inode dead. Most were logged together, and have neighboring bits.
 pub inline fn Usage.mark_pair_dead(edit self, first: Place, second: Place) {
+  proved require @owners.has(first) and @owners.has(second) and first != second
+  claim identical(@owners, (old @owners).without(first).without(second))
   claim @has_only_marked(old self, 0) and @has_drained(old self, 0)
 
   if first.segment != second.segment or Int(first.slot) + 1 != second.slot or first.slot % 8 == 7 {
@@ -201,6 +277,8 @@ pub inline fn Usage.mark_pair_dead(edit self, first: Place, second: Place) {
   weight = Int(first.weight) + second.weight
   segment.live_bytes -= weight
   @live_bytes -= weight
+  @weights = proof_only(with_weight(with_weight(@weights, first, 0), second, 0))
+  @owners = proof_only(@owners.without(first).without(second))
 }
 
 pub fn Segment.is_dead(self) -> Bool { @state == :closed and @live_bytes == 0 }
@@ -243,6 +321,7 @@ pub fn Usage.free_dead(edit self) {
     if @segments[number].is_dead() {
       @segments[number] = Segment {}
       @free_count += 1
+      @weights = proof_only(@weights.with_item_at(number, []))
     }
   }
 }
@@ -257,4 +336,11 @@ pub proof fn two_are_open(segments: [Segment], first: Size, second: Size) {
     == Int(first < segments.size) + Int(second < segments.size)
 
   if segments.size > 0 { two_are_open(segments[..segments.size - 1], first, second) }
+}
+
+// A segment with a live entry is neither free nor about to be, and a checkpoint has the entry's
+// bit.
+pub proof fn live_entry_is_kept(usage: Usage, place: Place) {
+  require usage.owners.has(place)
+  claim usage.keeps(place)
 }

@@ -5,7 +5,7 @@ test "a segment is freed only once it's closed and all that it holds is dead" {
   expect usage.segments[1].state == :open
 
   places = List.filled_by(9, _ => usage.add_slot(1, 100, 0))
-  for place in places { usage.mark_live(place) }
+  for place in places { usage.mark_live(place, proof_only(:inode(1))) }
   usage.close(1)
   for place in places[..8] { usage.mark_dead(place) }
   usage.free_dead()
@@ -42,7 +42,7 @@ test "a live pair is the same as two slots that are marked live" {
   for _ in 0..each(0..18) { _ = usage.add_slot(0, 20, 5) }
   var expected = copy usage
   places = (expected.add_slot(0, 30, 7), expected.add_slot(0, 40, 7))
-  for place in [places.0, places.1] { expected.mark_live(place) }
-  expect usage.add_live_pair(0, 30, 40, 7) == places
-  expect usage == expected
+  for place in [places.0, places.1] { expected.mark_live(place, proof_only(:inode(1))) }
+  expect usage.add_live_pair(0, 30, 40, 7, proof_only((:block(1, 0), :inode(1)))) == places
+  expect usage.segments == expected.segments and usage.live_bytes == expected.live_bytes
 }

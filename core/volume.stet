@@ -34,6 +34,9 @@ pub fn Volume.is_sound(self) -> Bool {
     and @log.usage.free_count >= @log.layout.reserve()
 }
 
+// Says that all the tree refers to is live, so that no segment with any of it can be freed.
+pub spec fn Volume.is_all_live(self) -> Bool { @tree.is_live_in(@log.usage.owners) }
+
 pub spec fn Volume.can_log(self, weight: Int) -> Bool {
   policy.can_log(@log.layout, @log.usage.free_count, @log.room(:hot), weight)
 }
@@ -65,7 +68,8 @@ pub fn Volume.weight_of(self, inode: Inode, contents: [u8]) -> Size {
 
 // Saves an inode, and `contents` as its blocks from index `first` on.
 pub fn Volume.put(edit self, inode: Inode, first: Size, contents: [u8]) {
-  proved require @is_sound()
+  proved require @is_sound() and @is_all_live()
+  claim if succeeds { @is_all_live() }
   proved require @log.usage.live_bytes + @weight_of(inode, contents) <= @log.capacity
   proved require @can_log(@weight_of(inode, contents))
   claim if succeeds { @is_sound() and @log.ends_with(:hot, :inode(inode)) }
@@ -108,6 +112,8 @@ spec fn Volume.has_logged_file(self, at: Location, number: u32, size: Int) -> Bo
 // Most changes are to one block, and fit in the open segment with no cleaning. The `try_` methods
 // do just what `put` would with such a change, and return false for any other.
 pub inline fn Volume.try_write(edit self, at: Location, contents: [u8]) -> Bool {
+  proved require @is_all_live() and @tree.leads_to(at)
+  claim @is_all_live()
   claim if result {
     @has_logged_file(at, at.number else (old @tree).next_number(), contents.size)
   } else {
@@ -126,7 +132,7 @@ pub inline fn Volume.try_write(edit self, at: Location, contents: [u8]) -> Bool 
   (extent, place) =
     @log_small_change(Block { inode: number, index: 0, size: u16(contents.size), checksum }, inode)
   if at.number is none {
-    @tree.add_small_file(inode, at.key, place, extent)
+    @tree.add_small_file(inode, at.key, place, extent, @log.usage.owners)
   } else {
     @tree.replace_last_block(number, place, extent, edit @log.usage)
   }
@@ -135,6 +141,8 @@ pub inline fn Volume.try_write(edit self, at: Location, contents: [u8]) -> Bool 
 }
 
 pub inline fn Volume.try_append(edit self, at: Location, bytes: [u8]) -> Bool {
+  proved require @is_all_live() and @tree.leads_to(at)
+  claim @is_all_live()
   claim if (old self).is_sound() { @is_sound() }
 
   number = at.number else return false
@@ -143,6 +151,9 @@ pub inline fn Volume.try_append(edit self, at: Location, bytes: [u8]) -> Bool {
 }
 
 fn Volume.try_append_to_many(edit self, at: Location, number: u32, bytes: [u8]) -> Bool {
+  proved require @is_all_live() and @tree.leads_to(at) and at.number == number
+  claim @is_all_live()
+
   count = @tree.block_count(number)
   count > 0 and @try_extend(at, number, u32(count - 1), @tree.extent(number, count - 1), bytes)
 }
@@ -156,6 +167,9 @@ inline fn Volume.try_extend(
   last: Extent,
   bytes: [u8],
 ) -> Bool {
+  proved require @is_all_live() and @tree.leads_to(at) and at.number == number
+  proved require @tree.last_block(number) == (index, last)
+  claim @is_all_live()
   claim if (old self).is_sound() { @is_sound() }
   claim if succeeds and result {
     @has_logged_file(at, number, index * @log.block_size + last.size() + bytes.size)
@@ -192,7 +206,8 @@ inline fn Volume.log_small_change(edit self, block: Block, inode: Inode) -> (Ext
 }
 
 pub inline fn Volume.remove(edit self, number: u32) {
-  proved require @is_sound() and @can_log(chunk.removal_entry_size)
+  proved require @is_sound() and @is_all_live() and @can_log(chunk.removal_entry_size)
+  claim if succeeds { @is_all_live() }
   claim if succeeds { @is_sound() and @log.ends_with(:hot, :removal(number)) }
 
   @log.add_removal(number)
@@ -201,6 +216,9 @@ pub inline fn Volume.remove(edit self, number: u32) {
 }
 
 pub fn Volume.apply_put(edit self, inode: Inode, place: Place, first: Size, extents: [Extent]) {
+  proved require @is_all_live() and place.weight == Entry.inode(inode).weight()
+  claim @is_all_live()
+
   @tree.put_inode(inode, place, edit @log.usage)
   if inode.kind == :file {
     count = inode.size.ceil_div(@log.layout.block_size())
@@ -211,6 +229,9 @@ pub fn Volume.apply_put(edit self, inode: Inode, place: Place, first: Size, exte
 }
 
 pub inline fn Volume.apply_removal(edit self, number: u32) {
+  proved require @is_all_live()
+  claim @is_all_live()
+
   @tree.remove(number, edit @log.usage)
   @clock += 1
 }
