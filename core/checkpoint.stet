@@ -12,7 +12,7 @@ import ../drive { Drive, sector_size }
 import ./error { Error }
 import ./layout { CopyNumber, Layout, checkpoint_header_size }
 import ./log { Log, flush_overhead }
-import ./usage { Usage, dead_count, more_are_dead }
+import ./usage { Segment, Usage, dead_count, more_are_dead }
 import ./volume { Volume }
 
 pub data SavedSegment { end: Size, written_at: Size, slot_count: Size, live_slots: List<u8> }
@@ -35,6 +35,14 @@ pub fn Checkpoint.live_slot_count(self) -> Size {
   })
 }
 
+spec fn was_saved(volume: Volume, copy_number: CopyNumber) -> Bool {
+  any Drive.write(sector, bytes) returned _ {
+    sector == volume.log.layout.checkpoint_sector(copy_number)
+      and is_checkpoint_of(bytes, volume)
+      and bytes.load_le64(0) == volume.log.link
+  }
+}
+
 // Writes a checkpoint, and then frees the segments that it doesn't need.
 pub fn save(edit volume: Volume) {
   claim if (old volume.log).has_two_heads() { volume.log.has_two_heads() }
@@ -48,6 +56,9 @@ pub fn save(edit volume: Volume) {
 
   claim volume.log.room(:cold) > (old volume.log).room(:cold) - flush_overhead
   claim before write_copy(_, _, _) { Log.flush returned _ }
+
+  // Each copy is in its own place, and reads back as the volume now is. The log goes on from it.
+  claim if succeeds { was_saved(volume, 0) and was_saved(volume, 1) }
   claim before Usage.free_dead(_) {
     write_copy(copy_number: 0) returned _ and write_copy(copy_number: 1) returned _
   }
@@ -61,12 +72,20 @@ pub fn save(edit volume: Volume) {
   write_copy(volume.log.layout, 1 - volume.trusted_copy, bytes)
   write_copy(volume.log.layout, volume.trusted_copy, bytes)
   volume.log.follow(bytes.load_le64(0))
+  spec saved = volume.log.usage.segments
   volume.log.usage.free_dead()
+  proof same_records(saved, volume.log.usage.segments)
   volume.stats.checkpoints += 1
 }
 
 fn write_copy(layout: Layout, copy_number: CopyNumber, bytes: [u8]) {
   require bytes.size <= layout.checkpoint_sectors * sector_size
+  claim if succeeds {
+    any Drive.write(sector, sent) returned _ {
+      sector == layout.checkpoint_sector(copy_number) and sent == bytes
+    }
+  }
+
   claim if succeeds {
     Drive.write returned _ and after Drive.write(_, _) returned _ { Drive.flush returned _ }
   }
@@ -75,27 +94,130 @@ fn write_copy(layout: Layout, copy_number: CopyNumber, bytes: [u8]) {
   Drive.flush()
 }
 
+// Says that a checkpoint has the volume as it is. It leaves out just the segments that are free, or
+// are closed with nothing live in them.
+spec fn Checkpoint.describes(self, volume: Volume) -> Bool {
+  @serial == volume.serial
+    and @clock == volume.clock
+    and @hot == volume.log.segment_of(:hot)
+    and @cold == volume.log.segment_of(:cold)
+    and are_records_of(@segments, volume.log.usage.segments)
+}
+
+spec fn are_records_of(records: [SavedSegment?], segments: [Segment]) -> Bool {
+  records.size == segments.size
+    and every number, record in records { is_record_of(record, segments[number]) }
+}
+
+spec fn is_record_of(record: SavedSegment?, segment: Segment) -> Bool {
+  if record is some(saved) {
+    is_needed(segment)
+      and saved.end == segment.end
+      and saved.written_at == segment.written_at
+      and saved.slot_count == segment.slot_count
+      and saved.live_slots == segment.live_slots
+  } else {
+    not is_needed(segment)
+  }
+}
+
+spec fn is_needed(segment: Segment) -> Bool {
+  segment.state == :open or (segment.state == :closed and segment.live_bytes > 0)
+}
+
+// A checkpoint reads back as it was saved, whatever follows it in its sectors.
+pub proof fn reads_back(volume: Volume, bytes: [u8], sectors: [u8], copy_number: CopyNumber) {
+  require is_checkpoint_of(bytes, volume), bytes.is_prefix_of(sectors)
+  claim decode(sectors, volume.log.usage.segments.size, copy_number) is some(found)
+    and found.describes(volume)
+}
+
+spec fn fits_a_record(segment: Segment) -> Bool {
+  not is_needed(segment)
+    or (segment.end < 1 << 32 and segment.live_slots.size == (segment.slot_count + 7) / 8)
+}
+
+spec fn record_bytes(segment: Segment) -> List<u8> {
+  if not is_needed(segment) { return [0] }
+  [1]
+    + le32_bytes(u32.wrap(segment.end))
+    + le64_bytes(u64.wrap(segment.written_at))
+    + le32_bytes(u32.wrap(segment.slot_count))
+    + segment.live_slots
+}
+
+spec fn le32_bytes(n: u32) -> List<u8> {
+  [u8.wrap(n), u8.wrap(n >> 8), u8.wrap(n >> 16), u8.wrap(n >> 24)]
+}
+
+spec fn le64_bytes(n: u64) -> List<u8> { le32_bytes(u32.wrap(n)) + le32_bytes(u32.wrap(n >> 32)) }
+
+// Says that these bytes begin with a whole checkpoint of these segments.
+spec fn has_records(bytes: [u8], segments: [Segment]) -> Bool {
+  size = checkpoint_header_size + segments.flat_map(record_bytes).size
+  size <= bytes.size
+    and bytes.load_le64(0) == xxh.xxh64(bytes[8..size])
+    and bytes.load_le64(8) == size
+    and bytes.load_le64(16) <= 1 << 56
+    and bytes.load_le64(24) <= 1 << 56
+    and bytes[checkpoint_header_size..size] == segments.flat_map(record_bytes)
+    and every segment in segments { fits_a_record(segment) }
+}
+
+spec fn is_checkpoint_of(bytes: [u8], volume: Volume) -> Bool {
+  has_records(bytes, volume.log.usage.segments)
+    and bytes.load_le64(16) == volume.serial
+    and bytes.load_le64(24) == volume.clock
+    and bytes.load_le32(32) == volume.log.segment_of(:hot)
+    and bytes.load_le32(36) == volume.log.segment_of(:cold)
+}
+
+proof fn same_records(before: [Segment], after: [Segment]) {
+  require before.size == after.size
+  require every number in 0..before.size {
+    record_bytes(before[number]) == record_bytes(after[number])
+  }
+
+  claim before.flat_map(record_bytes) == after.flat_map(record_bytes)
+
+  if before.size > 0 {
+    same_records(before[..before.size - 1], after[..after.size - 1])
+  }
+}
+
 fn encode(volume: Volume) -> List<u8> {
-  var bytes = List.filled(16, u8(0))
-  bytes.put_le64(u64(volume.serial))
-  bytes.put_le64(u64(volume.clock))
-  bytes.put_le32(u32(volume.log.segment_of(:hot)))
-  bytes.put_le32(u32(volume.log.segment_of(:cold)))
-  for segment in volume.log.usage.segments {
-    is_needed = segment.state != :free and not segment.is_dead()
-    bytes.push(if is_needed { 1 } else { 0 })
-    if is_needed {
-      bytes.put_le32(u32(segment.end))
-      bytes.put_le64(u64(segment.written_at))
-      bytes.put_le32(u32(segment.slot_count))
-      bytes.extend(segment.live_slots)
-    }
+  claim is_checkpoint_of(result, volume)
+
+  var bytes = List.filled(checkpoint_header_size, u8(0))
+  segments = volume.log.usage.segments
+  for done, segment in segments {
+    invariant bytes.size >= checkpoint_header_size
+      and bytes[checkpoint_header_size..] == segments[..done].flat_map(record_bytes)
+    invariant every earlier in segments[..done] { fits_a_record(earlier) }
+
+    put_segment(edit bytes, segment)
   }
 
   bytes.store_le64(8, u64(bytes.size))
+  bytes.store_le64(16, u64(volume.serial))
+  bytes.store_le64(24, u64(volume.clock))
+  bytes.store_le32(32, u32(volume.log.segment_of(:hot)))
+  bytes.store_le32(36, u32(volume.log.segment_of(:cold)))
   bytes.store_le64(0, xxh.xxh64(bytes[8..]))
   bytes.grow_to(bytes.size.round_up(sector_size), 0)
   bytes
+}
+
+fn put_segment(edit bytes: List<u8>, segment: Segment) {
+  claim bytes == old bytes + record_bytes(segment)
+  claim if is_needed(segment) { segment.end < 1 << 32 }
+
+  if segment.state == :free or segment.is_dead() { return bytes.push(0) }
+  bytes.push(1)
+  bytes.put_le32(u32(segment.end))
+  bytes.put_le64(u64(segment.written_at))
+  bytes.put_le32(u32(segment.slot_count))
+  bytes.extend(segment.live_slots)
 }
 
 // Returns the newest checkpoint that's whole.
@@ -107,28 +229,93 @@ pub fn load(layout: Layout) -> Checkpoint {
 fn load_copy(layout: Layout, copy_number: CopyNumber) -> Checkpoint? {
   var bytes = List.filled(layout.checkpoint_sectors * sector_size, u8(0))
   Drive.read(layout.checkpoint_sector(copy_number), edit bytes)
+  decode(bytes, layout.segment_count, copy_number)
+}
+
+// Returns none if the checkpoint is torn.
+fn decode(bytes: [u8], segment_count: Size, copy_number: CopyNumber) -> Checkpoint? fails Error {
+  require bytes.size >= checkpoint_header_size
+  claim never panics
+  claim every segments: List<Segment> {
+    if segments.size == segment_count and has_records(bytes, segments) {
+      succeeds and result is some(found) and are_records_of(found.segments, segments)
+    }
+  }
+
+  claim if succeeds and result is some(found) {
+    found.checksum == bytes.load_le64(0)
+      and found.serial == bytes.load_le64(16)
+      and found.clock == bytes.load_le64(24)
+      and found.hot == bytes.load_le32(32)
+      and found.cold == bytes.load_le32(36)
+  }
+
   checksum = bytes.load_le64(0)
   size = try Size.of(bytes.load_le64(8))
   if not checkpoint_header_size <= size <= bytes.size { return none }
   if xxh.xxh64(bytes[8..size]) != checksum { return none }
 
-  var input = cursor.new(bytes[16..size])
-  {
-    serial = Int(input.le64())
-    clock = Int(input.le64())
-    hot = input.le32()
-    cold = input.le32()
-    segments = List.filled_by(layout.segment_count, _ => read_segment(edit input))
-    Checkpoint { copy_number, checksum, serial, clock, hot, cold, segments }
-  } catch _ {
+  segments = read_segments(
+    bytes[checkpoint_header_size..size],
+    segment_count,
+  ) catch cursor.Error(_) {
     fail Error.damaged("a checkpoint is cut short")
+  }
+
+  Checkpoint {
+    copy_number,
+    checksum,
+    serial: count_of(bytes.load_le64(16)),
+    clock: count_of(bytes.load_le64(24)),
+    hot: bytes.load_le32(32),
+    cold: bytes.load_le32(36),
+    segments,
   }
 }
 
+fn count_of(saved: u64) -> Size fails Error {
+  Size.of(saved) else fail :damaged("a checkpoint's count is out of range")
+}
+
+// Says that these are the records of that many segments.
+spec fn spells(bytes: [u8], count: Int, segments: [Segment]) -> Bool {
+  segments.size == count
+    and bytes == segments.flat_map(record_bytes)
+    and every segment in segments { fits_a_record(segment) }
+}
+
+fn read_segments(bytes: [u8], count: Size) -> List<SavedSegment?> {
+  claim every segments: List<Segment> {
+    if spells(bytes, count, segments) { succeeds and are_records_of(result, segments) }
+  }
+
+  var input = cursor.new(bytes), records = List<SavedSegment?>()
+  for done in 0..count {
+    invariant every segments: List<Segment> {
+      if spells(bytes, count, segments) {
+        are_records_of(records, segments[..done])
+          and input.rest == segments[done..].flat_map(record_bytes)
+      }
+    }
+
+    records.push(read_segment(edit input))
+  }
+
+  records
+}
+
 fn read_segment(edit input: Cursor) -> SavedSegment? {
+  claim every segment: Segment {
+    if fits_a_record(segment) and (old input.rest).starts_with(record_bytes(segment)) {
+      succeeds
+        and is_record_of(result, segment)
+        and old input.rest == record_bytes(segment) + input.rest
+    }
+  }
+
   if input.u8() == 0 { return none }
   end = input.le32()
-  written_at = Int(input.le64())
+  written_at = count_of(input.le64())
   slot_count = Int(input.le32())
   SavedSegment { end, written_at, slot_count, live_slots: input.bytes(slot_count.ceil_div(8)) }
 }

@@ -35,6 +35,9 @@ pub type Layout {
 
 // Fits as many segments as it can on a drive.
 pub fn Layout.plan(sector_count: Size, segment_size: SegmentSize) -> Layout fails Error {
+  // The superblock, both checkpoints and all of the segments fit on the drive.
+  claim if succeeds { result.sector_of(result.segment_count, 0) <= sector_count }
+
   per_segment = segment_record_size + segment_size / bytes_per_bitmap_byte
   fixed = sector_size + 2 * (checkpoint_header_size + sector_size)
   segment_count = (sector_count * sector_size - fixed) / (segment_size + 2 * per_segment)

@@ -413,6 +413,10 @@ fn Log.write_chunk(edit self, stream: Stream) {
 // Makes all that has been added survive a power cut.
 pub fn Log.flush(edit self) {
   claim if succeeds {
+    Drive.flush returned _ and after Drive.write(_, _) returned _ { Drive.flush returned _ }
+  }
+
+  claim if succeeds {
     (old self).was_sent() and @is_empty(:hot) and @is_empty(:cold)
   }
 
