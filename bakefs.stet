@@ -11,6 +11,7 @@ import ./core/chunk { Entry, Inode }
 import ./core/cleaner
 import ./core/error
 import ./core/layout { Layout }
+import ./core/log { Log }
 import ./core/recovery
 import ./core/tree { Location, root }
 import ./core/usage { Usage }
@@ -170,9 +171,11 @@ pub fn FileSystem.info(self, path: Str) -> Info? fails Error {
 // Once this returns, every change so far survives a power cut.
 pub fn FileSystem.sync(edit self) fails Error | PowerCut uses Drive {
   claim if succeeds { (old @volume.log).was_sent() and @volume.log.is_empty(:hot) }
-  claim if succeeds {
-    Drive.flush returned _ and after Drive.write(_, _) returned _ { Drive.flush returned _ }
-  }
+  claim if succeeds { Drive.flush returned _ }
+
+  // It only writes through the log's flush, which claims to flush the drive after every write.
+  claim never uses Drive.write except [Log.flush]
+  claim if succeeds { Log.flush never failed }
 
   // The drive was in this file system's session before it was written to, and after the flush.
   claim before Drive.write(_, _) { Drive.is_in_session(old @session) returned true }
