@@ -55,6 +55,21 @@ pub type Tree {
   block_lists: Pool<List<Extent>>,
   shortcuts: Shortcuts,
 }
+  // Every path is forgotten when a directory is moved, renamed or removed.
+  claim every pub method {
+    @shortcuts.is_empty() or has_kept_directories(old @nodes, @nodes)
+  }
+
+spec fn has_kept_directories(before: [Node], after: [Node]) -> Bool {
+  every number, was in before {
+    if was.contents is :children(_) {
+      after.get(number) is some(node)
+        and node.contents == was.contents
+        and node.parent == was.parent
+        and node.name == was.name
+    }
+  }
+}
 
 // Says that every inode and block that the tree refers to is live, and is owned by just that one.
 pub spec fn Tree.is_live_in(self, owners: Owners) -> Bool {
@@ -200,6 +215,20 @@ pub inline fn Tree.visit(edit self, path: Str) -> Location fails Error {
 inline fn Tree.take_shortcut(self, path: Str) -> Location? {
   from path
 
+  // It only splits the path at its last slash, and uses a shortcut for all that's before that.
+  claim if result is some(found) {
+    start = path.size - found.name.size
+    found.name.size <= max_name_size
+      and found.key == Key.of(found.name)
+      and start >= 0
+      and path.bytes[start..] == found.name.bytes
+      and (start == 0 or path[start - 1] == '/')
+      and (every byte in found.name.bytes { byte != '/' })
+      and any table: u32 {
+        @shortcuts.has(path.bytes[..max(0, start - 1)], Target { number: found.parent, table })
+      }
+  }
+
   key = Key.after_last_slash(path) else try key_of_long_last_name(path)
   name = path[path.size - key.size()..]
   if name.size <= 2 and (name.is_empty() or is_invalid(name)) { return none }
@@ -331,7 +360,7 @@ pub inline fn Tree.add_small_file(
   extent: Extent,
   owners: ProofOnly<Owners>,
 ) {
-  proved require place.weight == inode_entry_size + key.size()
+  proved require place.weight == inode_entry_size + key.size() and not @is_used(inode.number)
   proved require @is_live_in(owners) and are_owned_by(owners, inode.number, 0, place, extent)
   claim @is_live_in(owners)
 
@@ -439,7 +468,7 @@ pub fn Tree.put_blocks(
 
   for i, extent in written {
     invariant usage.has_only_marked(old usage, total_weight(written[..i]))
-    invariant @is_live_in(usage.owners)
+    invariant @is_live_in(usage.owners) and has_kept_directories(old @nodes, @nodes)
 
     @put_block(number, first + i, extent, edit usage)
   }
@@ -451,6 +480,7 @@ pub fn Tree.put_blocks(
 pub inline fn Tree.put_block(edit self, number: u32, index: Size, to: Extent, edit usage: Usage) {
   proved require @is_live_in(usage.owners)
   claim @is_live_in(usage.owners)
+  claim has_kept_directories(old @nodes, @nodes)
   claim usage.has_only_marked(old usage, to.place.weight)
   claim if usage.is_open(to.place.segment) { usage.has_drained(old usage, to.place.weight) }
 
@@ -469,7 +499,7 @@ pub inline fn Tree.put_block(edit self, number: u32, index: Size, to: Extent, ed
 fn Tree.push_block(edit self, number: u32, index: Size, extent: Extent, owners: ProofOnly<Owners>) {
   require index == @block_count(number)
   proved require @is_live_in(owners) and owners.get(extent.place) == :block(number, index)
-  claim @is_live_in(owners)
+  claim @is_live_in(owners) and has_kept_directories(old @nodes, @nodes)
 
   edit contents = @nodes[number].contents
   if contents is :no_blocks {
@@ -484,7 +514,8 @@ fn Tree.push_block(edit self, number: u32, index: Size, extent: Extent, owners: 
 
 // Keeps only a file's first `count` blocks.
 fn Tree.truncate(edit self, number: u32, count: Size, edit usage: Usage) {
-  proved require @is_used(number)
+  proved require @is_used(number) and @kind(number) == :file
+  claim has_kept_directories(old @nodes, @nodes) and identical(@shortcuts, old @shortcuts)
   proved require @is_live_in(usage.owners)
   claim @is_live_in(usage.owners)
   claim @is_used(number) and @nodes[number].place() == (old @nodes)[number].place()
@@ -515,6 +546,7 @@ fn Tree.truncate(edit self, number: u32, count: Size, edit usage: Usage) {
 // Removes a file or an empty directory.
 pub inline fn Tree.remove(edit self, number: u32, edit usage: Usage) {
   require number != root, @nodes[number].contents is not :unused
+  claim if (old @shortcuts).is_empty() { @shortcuts.is_empty() }
   proved require @is_live_in(usage.owners)
   claim @is_live_in(usage.owners)
   claim usage.has_only_marked(old usage, 0) and usage.has_drained(old usage, 0)
@@ -535,6 +567,7 @@ pub inline fn Tree.remove(edit self, number: u32, edit usage: Usage) {
 
 fn Tree.discard_contents(edit self, number: u32, edit usage: Usage) {
   proved require @is_used(number)
+  claim has_kept_directories(old @nodes, @nodes) and identical(@shortcuts, old @shortcuts)
   proved require @is_live_in(usage.owners)
   claim @is_live_in(usage.owners)
   claim @is_used(number) and @nodes[number].place() == (old @nodes)[number].place()
