@@ -21,6 +21,9 @@ import ./drive { Drive, PowerCut }
 // Only a checkpoint frees segments.
 claim never uses Usage.free_dead except [checkpoint.save]
 
+// Apart from formatting, the drive only gets chunks and checkpoints.
+claim never uses Drive.write except [Log.write_chunk, checkpoint.write_copy, FileSystem.format]
+
 pub type Error = error.Error
 pub type Kind = chunk.Kind
 pub type SegmentSize = layout.SegmentSize
@@ -36,6 +39,13 @@ pub data Space { used: Size, capacity: Size }
 pub unique type FileSystem { volume: Volume, session: Int, is_halted: Bool = false }
   claim @is_halted or @volume.is_sound()
   claim @is_halted or @volume.is_all_live()
+
+  // A call that fails, and leaves it running, has changed no file and written nothing.
+  claim every method except [change] {
+    if fails and not @is_halted {
+      @volume.is_unchanged_from(old @volume) and Drive.write never called
+    }
+  }
 
 // Erases the drive, and makes an empty file system on it.
 pub fn FileSystem.format(segment_size: SegmentSize = 256 << 10) -> FileSystem fails Error | PowerCut

@@ -64,6 +64,17 @@ pub fn Layout.sector_of(self, segment: Size, offset: Size) -> Size {
   1 + 2 * @checkpoint_sectors + (segment * @segment_size + offset) / sector_size
 }
 
+// No two segments overlap, and nor do the superblock and the checkpoints.
+pub proof fn parts_are_apart(layout: Layout, segment: Size, offset: Size) {
+  require segment < layout.segment_count, offset <= layout.segment_size
+  require layout.sector_of(layout.segment_count, 0) <= layout.sector_count
+  claim layout.checkpoint_sector(0) == 1
+  claim layout.checkpoint_sector(1) == layout.checkpoint_sector(0) + layout.checkpoint_sectors
+  claim layout.sector_of(0, 0) == layout.checkpoint_sector(1) + layout.checkpoint_sectors
+  claim layout.sector_of(segment, offset) == layout.sector_of(segment, 0) + offset / sector_size
+  claim layout.sector_of(segment + 1, 0) == layout.sector_of(segment, layout.segment_size)
+}
+
 // The free segments that only the cleaner may use.
 pub fn Layout.reserve(self) -> Size { reserve_of(@segment_count) }
 

@@ -114,11 +114,14 @@ pub spec fn Log.ends_with(self, stream: Stream, entry: Entry) -> Bool {
 pub spec fn Log.is_empty(self, stream: Stream) -> Bool { @heads[Int(stream)].chunk.is_empty() }
 
 // Says that the disk's segments are all accounted for, and that the open ones are the two streams'.
+// Each will be written next where it now ends.
 pub fn Log.has_two_heads(self) -> Bool {
   (hot, cold) = (@segment_of(:hot), @segment_of(:cold))
   @usage.segments.size == @layout.segment_count
     and hot != cold
     and max(hot, cold) < @usage.segments.size
+    and @usage.segments[hot].end == @heads[Int(Stream.hot)].chunk.start
+    and @usage.segments[cold].end == @heads[Int(Stream.cold)].chunk.start
     and every number, segment in @usage.segments {
       (segment.state == :open) == (number == hot or number == cold)
     }
@@ -390,6 +393,17 @@ fn Log.advance(edit self, stream: Stream, size: Size) {
 
 // A chunk starts on a sector of its own, so a torn write can't harm an earlier one.
 fn Log.write_chunk(edit self, stream: Stream) {
+  // It writes inside an open segment, and after all that's there.
+  claim before Drive.write(sector, bytes) {
+    number = (old self).segment_of(stream)
+    if (old self).has_two_heads() {
+      segment = (old @usage.segments)[number]
+      segment.state == :open
+        and sector == (old @layout).sector_of(number, segment.end)
+        and segment.end + bytes.size <= old @layout.segment_size
+    }
+  }
+
   claim if succeeds { @is_empty(stream) }
   claim if stream == :hot {
     identical(@heads[1], old @heads[1]) and if succeeds { (old self).was_sent() }

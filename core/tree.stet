@@ -120,6 +120,11 @@ pub spec fn Tree.leads_to(self, at: Location) -> Bool {
     }
 }
 
+// Only the shortcuts and the list of unused numbers may differ.
+pub spec fn Tree.has_same_files(self, before: Tree) -> Bool {
+  identical(self, Tree { ..before, shortcuts: @shortcuts, vacant: @vacant })
+}
+
 pub fn Tree.new() -> Tree {
   claim result.nodes.size == 1 and result.nodes[0].contents is :children(_)
 

@@ -37,6 +37,10 @@ pub fn Volume.is_sound(self) -> Bool {
 // Says that all the tree refers to is live, so that no segment with any of it can be freed.
 pub spec fn Volume.is_all_live(self) -> Bool { @tree.is_live_in(@log.usage.owners) }
 
+pub spec fn Volume.is_unchanged_from(self, before: Volume) -> Bool {
+  identical(self, Volume { ..before, tree: @tree }) and @tree.has_same_files(before.tree)
+}
+
 pub spec fn Volume.can_log(self, weight: Int) -> Bool {
   policy.can_log(@log.layout, @log.usage.free_count, @log.room(:hot), weight)
 }
@@ -141,6 +145,7 @@ pub inline fn Volume.try_write(edit self, at: Location, contents: [u8]) -> Bool 
 }
 
 pub inline fn Volume.try_append(edit self, at: Location, bytes: [u8]) -> Bool {
+  claim (succeeds and result) or identical(self, old self)
   proved require @is_all_live() and @tree.leads_to(at)
   claim @is_all_live()
   claim if (old self).is_sound() { @is_sound() }
