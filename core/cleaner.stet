@@ -6,7 +6,7 @@ import ./chunk { Entry, removal_entry_size }
 import ./error { Error }
 import ./log { Log, flush_overhead }
 import ./policy { copying_cost, is_worth_cleaning }
-import ./usage { dead_count, more_are_dead, two_are_open }
+import ./usage { dead_count, more_are_dead }
 import ./volume { Volume }
 
 spec fn has_cleaned(before: Volume, after: Volume) -> Bool {
@@ -54,11 +54,6 @@ fn free_segments(edit volume: Volume, weight: Size) {
     invariant has_cleaned(old volume, volume)
     decreases needed * volume.log.layout.segment_size - volume.log.free_bytes()
 
-    proof two_are_open(
-      volume.log.usage.segments,
-      volume.log.segment_of(:hot),
-      volume.log.segment_of(:cold),
-    )
     proof policy.some_segment_is_worth_cleaning(volume.log.layout, volume.log.usage, weight)
     clean_round(edit volume)
   }

@@ -60,11 +60,7 @@ pub inline fn copy_at_least(edit target: [u8], source: [u8], size: Size) {
   claim never panics
 
   if size <= tiny_size and source.size >= tiny_size and target.size >= tiny_size {
-    for k in 0..tiny_size / row_size {
-      invariant every i in 0..k * row_size { target[i] == source[i] }
-
-      copy_row(edit target, source, k * row_size)
-    }
+    for k in 0..tiny_size / row_size { copy_row(edit target, source, k * row_size) }
   } else {
     target[..size].copy_from(source[..size])
   }

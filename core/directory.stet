@@ -183,9 +183,6 @@ inline fn Directory.insert(edit self, hash: u64, number: u32) {
 
   var at = @home_of(hash)
   loop {
-    invariant at < @groups.size
-      and @groups.size == old @groups.size
-      and identical(@spots, old @spots)
     invariant if is_new {
       @is_valid() and @is_on_the_way(number, Spot { hash, at, slot: 0 }, home(hash, @groups.size))
     }
@@ -243,9 +240,6 @@ pub inline fn Directory.remove(edit self, hash: u64, number: u32) {
   @size -= 1
   var at = @home_of(hash)
   loop {
-    invariant at < @groups.size
-      and @groups.size == old @groups.size
-      and identical(@spots, old @spots)
     invariant if is_listed {
       @has_right_slots() and every other, spot in @spots {
         @is_on_the_way(

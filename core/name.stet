@@ -120,10 +120,6 @@ pub inline fn last_words(bytes: [u8]) -> (u64, u64) {
 pub proof fn last_words_tell_apart(a: [u8], b: [u8]) {
   require a.size == b.size, last_words(a) == last_words(b)
   claim a[max(0, a.size - 16)..] == b[max(0, a.size - 16)..]
-
-  prove every i in max(0, a.size - 16)..a.size { a[i] == b[i] } by {
-    prove padded_byte(a, i + 16 - a.size) == padded_byte(b, i + 16 - a.size)
-  }
 }
 
 pub inline fn Key.size(self) -> Size { Int(@low & 255) }
@@ -163,12 +159,6 @@ pub spec fn Names.stands_for(self, stored: Key, name: Str) -> Bool {
 pub proof fn stands_for_one_name(names: Names, stored: Key, a: Str, b: Str) {
   require names.stands_for(stored, a), names.stands_for(stored, b)
   claim a == b
-
-  if a.size <= max_short_size {
-    prove every i in 0..a.size { a[i] == b[i] } by {
-      prove padded_byte(a, i + 16 - a.size) == padded_byte(b, i + 16 - a.size)
-    }
-  }
 }
 
 // Takes a name with its key, and returns the key to store.

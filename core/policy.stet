@@ -86,7 +86,6 @@ pub fn choose_victims(
 
   var room = free_count * layout.segment_size
   for count, number in victims {
-    invariant room >= 0
     invariant room + victims[..count].sum(other => copying_cost(layout, segments[other]))
       == free_count * layout.segment_size
 
@@ -113,8 +112,9 @@ pub proof fn some_segment_is_worth_cleaning(layout: Layout, usage: Usage, weight
   if not usage.segments.any(segment => is_worth_cleaning(layout, segment)) {
     prove share + copying_overhead(layout) <= layout.segment_size
     closed_hold_at_least(usage.segments, share + 1)
-    closed = layout.segment_count - usage.free_count - 2
-    prove usage.live_bytes >= closed * (share + 1)
+
+    // All but the free and the two open segments are closed.
+    prove usage.live_bytes >= (layout.segment_count - usage.free_count - 2) * (share + 1)
     opened = free_segments_needed(layout, weight) - layout.reserve()
     prove (opened - 1) * share <= weight
   }

@@ -40,8 +40,6 @@ fn restore(layout: Layout, saved: Checkpoint) -> Volume {
 
     usage.open(number)
     for slot, (entry, offset) in slots {
-      invariant identical(restorer.given, usage.owners)
-
       place = usage.add_slot(number, entry.weight(), segment.written_at)
       if not has_slot(segment.live_slots, slot) { continue }
       match entry {
@@ -88,8 +86,6 @@ fn roll_forward(edit volume: Volume) {
     start = volume.log.usage.segments[segment].end
     summary = header.summary_in(bytes) else panic("the chunk is whole")
     for (entry, offset) in chunk.read_entries(summary) {
-      invariant volume.is_all_live()
-
       match entry {
         :block(block) => {
           if waiting.is_empty() { first = block.index }

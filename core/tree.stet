@@ -9,7 +9,7 @@ import ./log { Extent, total_weight }
 import ./name { Key, Names, no_name }
 import ./pool { Pool }
 import ./shortcuts { Shortcuts, Target }
-import ./usage { Owner, Owners, Place, Usage, live_entry_is_kept }
+import ./usage { Owner, Owners, Place, Usage }
 
 pub const root: u32 = 0
 
@@ -85,11 +85,6 @@ pub proof fn files_keep_their_segments(tree: Tree, usage: Usage, number: u32, in
   require tree.is_live_in(usage.owners), tree.is_used(number), number != root
   claim usage.keeps(tree.nodes[number].place())
   claim if index < tree.block_count(number) { usage.keeps(tree.extent(number, index).place) }
-
-  live_entry_is_kept(usage, tree.nodes[number].place())
-  if index < tree.block_count(number) {
-    live_entry_is_kept(usage, tree.extent(number, index).place)
-  }
 }
 
 spec fn has_live_blocks(
@@ -307,9 +302,6 @@ pub inline fn Tree.unused_number(edit self) -> u32 {
   claim identical(self, Tree { ..old self, vacant: @vacant })
 
   while @vacant.last() is some(number) {
-    invariant @vacant.is_prefix_of(old @vacant)
-    invariant every i in @vacant.size..old @vacant.size { @is_used((old @vacant)[i]) }
-
     if @nodes[number].contents is :unused { return number }
     _ = @vacant.pop()
   }
@@ -473,7 +465,6 @@ pub fn Tree.put_blocks(
 
   for i, extent in written {
     invariant usage.has_only_marked(old usage, total_weight(written[..i]))
-    invariant @is_live_in(usage.owners) and has_kept_directories(old @nodes, @nodes)
 
     @put_block(number, first + i, extent, edit usage)
   }
@@ -527,7 +518,6 @@ fn Tree.truncate(edit self, number: u32, count: Size, edit usage: Usage) {
   claim usage.has_only_marked(old usage, 0) and usage.has_drained(old usage, 0)
 
   for index in count..@block_count(number) {
-    invariant usage.has_only_marked(old usage, 0) and usage.has_drained(old usage, 0)
     invariant every place, owner in old usage.owners {
       usage.owners.get(place) == owner
         or (owner is :block(file, dropped) and file == number and count <= dropped < index)
@@ -603,8 +593,6 @@ fn Tree.grow(edit self, number: u32) {
   claim @has_only_grown(old self)
 
   while @nodes.size <= number {
-    invariant @has_only_grown(old self)
-
     if @nodes.size is 512 | 4096 | 32_768 { @nodes.reserve_exact(7 * @nodes.size) }
     @vacant.push(u32(@nodes.size))
     @nodes.push(Node {})
@@ -707,8 +695,6 @@ pub fn Restorer.finish(take self) -> Tree fails Error {
   spec sizes = @sizes
   var tree = take @tree, loose = take @loose
   for number in 1..tree.nodes.size {
-    invariant identical(tree.nodes, old @tree.nodes)
-      and identical(tree.block_lists, old @tree.block_lists)
     invariant every earlier in 1..number {
       tree.nodes[earlier].contents is :unused or sizes[earlier] != not_seen
     }
@@ -727,8 +713,6 @@ pub fn Restorer.finish(take self) -> Tree fails Error {
 
   loose.sort_by_int(block => block.index)
   for block in loose {
-    invariant tree.is_live_in(given)
-
     if tree.kind_of(block.inode) != :file { fail :damaged("a block has no file") }
     if tree.block_count(block.inode) != block.index { fail :damaged("a file's blocks have a gap") }
     tree.push_block(block.inode, block.index, block.extent, proof_only(given))

@@ -316,31 +316,10 @@ pub fn Usage.free_dead(edit self) {
   }
 
   for number in 0..@segments.size {
-    invariant @free_count == old @free_count + dead_count((old @segments)[..number])
-
     if @segments[number].is_dead() {
       @segments[number] = Segment {}
       @free_count += 1
       @weights = proof_only(@weights.with_item_at(number, []))
     }
   }
-}
-
-pub proof fn two_are_open(segments: [Segment], first: Size, second: Size) {
-  require first != second
-  require every number, segment in segments {
-    (segment.state == :open) == (number == first or number == second)
-  }
-
-  claim segments.count(segment => segment.state == :open)
-    == Int(first < segments.size) + Int(second < segments.size)
-
-  if segments.size > 0 { two_are_open(segments[..segments.size - 1], first, second) }
-}
-
-// A segment with a live entry is neither free nor about to be, and a checkpoint has the entry's
-// bit.
-pub proof fn live_entry_is_kept(usage: Usage, place: Place) {
-  require usage.owners.has(place)
-  claim usage.keeps(place)
 }
