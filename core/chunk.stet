@@ -140,7 +140,11 @@ pub spec fn Builder.has_added(self, before: Builder, contents: [u8]) -> Bool {
     and @bytes[before.end..@end] == contents
 }
 
-pub fn Builder.is_empty(self) -> Bool { @summary_size == 0 }
+pub fn Builder.is_empty(self) -> Bool {
+  claim result == @entries().is_empty()
+
+  @summary_size == 0
+}
 
 // What's left of the segment for blocks and their entries.
 pub spec fn Builder.room(self) -> Int { max(0, @bytes.size - @end - @summary_size) }

@@ -103,15 +103,15 @@ fn evacuate(edit volume: Volume, number: Size, edit buffer: List<u8>) {
   spec cost = victim.live_bytes + policy.waste_per_segment(old volume.log.layout)
   spec dead_before = dead_count(old volume.log.usage.segments)
 
-  proved require volume.log.has_two_heads() and number < volume.log.usage.segments.size
+  proved require volume.log.has_two_heads() and volume.is_all_live()
+  proved require number < volume.log.usage.segments.size
   proved require is_worth_cleaning(volume.log.layout, victim) and cost <= volume.log.free_bytes()
   claim if succeeds {
     has_drained(old volume.log, volume.log) and volume.log.usage.segments[number].is_dead()
   }
 
-  claim never fails Error.no_space
-  proved require volume.is_all_live()
   claim if succeeds { volume.is_all_live() }
+  claim never fails Error.no_space
   claim if victim.is_dead() { identical(volume.log, old volume.log) }
   claim if succeeds and not victim.is_dead() {
     volume.log.free_bytes() >= (old volume.log).free_bytes() - cost

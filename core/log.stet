@@ -86,7 +86,7 @@ spec fn kept_byte(hot: Head, previous: Previous, segment: Int, at: Int) -> u8? {
 }
 
 // Says that memory has these contents where the block is.
-spec fn Log.keeps(self, extent: Extent, contents: [u8]) -> Bool {
+pub spec fn Log.keeps(self, extent: Extent, contents: [u8]) -> Bool {
   contents.size == extent.size() and contents.size > 0 and every i, byte in contents {
     kept_byte(@heads[0], @previous, extent.place.segment, extent.offset + i) == byte
   }
@@ -267,6 +267,7 @@ pub inline fn Log.repeat_contents(edit self, extent: Extent) {
     and @segment_of(:hot) == (old self).segment_of(:hot)
     and identical(@heads[1], old @heads[1])
   claim if fails { identical(self, old self) }
+  claim if succeeds { @room(:hot) >= (old self).room(:hot) - extent.size() }
   claim every contents: List<u8> {
     if (old self).keeps(extent, contents) {
       succeeds and @heads[0].chunk.has_added((old @heads)[0].chunk, contents)
@@ -293,6 +294,7 @@ pub inline fn Log.add_small_change(
   written_at: Size,
 ) -> (Extent, Place) {
   spec before = (old @heads)[0].chunk
+  proved require @room(:hot) >= chunk.block_entry_size + Entry.inode(inode).weight()
   claim @layout == old @layout and if (old self).has_two_heads() { @has_two_heads() }
   claim @usage.has_only_marked(
     old @usage,
@@ -445,6 +447,8 @@ pub fn Log.flush(edit self) {
 
 // Returns the contents of one block. A tiny one's sectors are read onto the stack.
 pub simd fn Log.read_block(self, extent: Extent) -> List<u8> {
+  claim if succeeds { result.size == extent.size() }
+
   skipped = Int(extent.offset) % sector_size
   end = skipped + extent.size()
   if end > 2 * sector_size or extent.offset >= @usage.segments[extent.place.segment].end {
@@ -462,8 +466,14 @@ pub simd fn Log.read_block(self, extent: Extent) -> List<u8> {
 
 // Returns the contents of some blocks, joined. Neighbors on the disk are fetched in one read.
 pub fn Log.read(self, extents: [Extent]) -> List<u8> {
+  claim if succeeds and extents is [only] { result.size == only.size() }
+
   var out = List<u8>(), first = 0
   for i, extent in extents {
+    invariant if extents is [only] {
+      first == i and out.size == if i == 0 { 0 } else { only.size() }
+    }
+
     if extents.get(i + 1) is some(next) and is_followed_by(extent, next) { continue }
     start = out.size
     @read_range(extent.place.segment, extents[first].offset, extent.end(), edit out)

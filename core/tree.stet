@@ -359,7 +359,7 @@ pub inline fn Tree.add_small_file(
 ) {
   proved require place.weight == inode_entry_size + key.size() and not @is_used(inode.number)
   proved require @is_live_in(owners) and are_owned_by(owners, inode.number, 0, place, extent)
-  claim @is_live_in(owners)
+  claim @is_live_in(owners) and @last_block(inode.number) == (0, extent)
 
   @take_number(inode.number)
   @set_node(inode, key, place, one_block(extent))
@@ -404,6 +404,7 @@ pub inline fn Tree.replace_last_block(
   proved require number == root or @can_replace(number, place, extent, usage.owners)
   proved require @is_live_in(usage.owners)
   claim @is_live_in(usage.owners)
+  claim (old self).last_block(number) is some((index, _)) and @last_block(number) == (index, extent)
   claim usage.has_only_marked(old usage, 0)
 
   edit node = @nodes[number]

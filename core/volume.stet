@@ -73,10 +73,11 @@ pub fn Volume.weight_of(self, inode: Inode, contents: [u8]) -> Size {
 // Saves an inode, and `contents` as its blocks from index `first` on.
 pub fn Volume.put(edit self, inode: Inode, first: Size, contents: [u8]) {
   proved require @is_sound() and @is_all_live()
-  claim if succeeds { @is_all_live() }
   proved require @log.usage.live_bytes + @weight_of(inode, contents) <= @log.capacity
   proved require @can_log(@weight_of(inode, contents))
-  claim if succeeds { @is_sound() and @log.ends_with(:hot, :inode(inode)) }
+  claim if succeeds {
+    @is_sound() and @is_all_live() and @log.ends_with(:hot, :inode(inode))
+  }
 
   var extents = List<Extent>()
   block_size = @log.layout.block_size()
@@ -113,6 +114,13 @@ spec fn Volume.has_logged_file(self, at: Location, number: u32, size: Int) -> Bo
   }))
 }
 
+// Says that a file's last block has this index, and is in memory with these contents.
+spec fn Volume.has_last_block(self, number: u32, index: Int, contents: [u8]) -> Bool {
+  @tree.last_block(number) is some((found, extent))
+    and found == index
+    and @log.keeps(extent, contents)
+}
+
 // Most changes are to one block, and fit in the open segment with no cleaning. The `try_` methods
 // do just what `put` would with such a change, and return false for any other.
 pub inline fn Volume.try_write(edit self, at: Location, contents: [u8]) -> Bool {
@@ -122,6 +130,10 @@ pub inline fn Volume.try_write(edit self, at: Location, contents: [u8]) -> Bool 
     @has_logged_file(at, at.number else (old @tree).next_number(), contents.size)
   } else {
     identical(self, old self)
+  }
+
+  claim if result {
+    @has_last_block(at.number else (old @tree).next_number(), 0, contents)
   }
 
   claim if (old self).is_sound() { @is_sound() }
@@ -145,8 +157,8 @@ pub inline fn Volume.try_write(edit self, at: Location, contents: [u8]) -> Bool 
 }
 
 pub inline fn Volume.try_append(edit self, at: Location, bytes: [u8]) -> Bool {
-  claim (succeeds and result) or identical(self, old self)
   proved require @is_all_live() and @tree.leads_to(at)
+  claim (succeeds and result) or identical(self, old self)
   claim @is_all_live()
   claim if (old self).is_sound() { @is_sound() }
 
@@ -180,6 +192,13 @@ inline fn Volume.try_extend(
     @has_logged_file(at, number, index * @log.block_size + last.size() + bytes.size)
   } else {
     identical(self, old self)
+  }
+
+  // If the last block was in memory, the file now ends with what that held and the new bytes.
+  claim every before: List<u8> {
+    if succeeds and result and (old @log).keeps(last, before) {
+      @has_last_block(number, index, before + bytes)
+    }
   }
 
   size = last.size() + bytes.size
