@@ -16,7 +16,7 @@
 - Files have no gaps, so an offset past the end is refused.
 - A change needs room for what it writes beside what it replaces. So a full disk can refuse a rename, or a write that would make a file smaller.
 - Once a change has failed partway, every call on files fails with `halted` until the disk is mounted again.
-- Once the drive has restarted, or been mounted or formatted again, the old file system fails with `halted` on every call that takes the drive. `list`, `info`, `space` and `stats` don't take it, and still answer from memory.
+- Once the drive has restarted, or another mount or format has begun on it, the old file system fails with `halted` on every call that takes the drive. `list`, `info`, `space` and `stats` don't take it, and still answer from memory.
 - Mounting writes a checkpoint, and starts the counts in `stats` from zero.
 - A damaged block fails only the calls that read it. An `append` may have a good copy of a young file's last block in memory, and then it succeeds and replaces the damaged one.
-- A damaged summary in a segment that's in use fails the mount, or halts the file system when the cleaner reaches it. There's no repair tool.
+- A damaged summary in a segment that's in use fails the mount, or halts the file system when the cleaner reaches it. The cleaner also halts on a segment whose summaries don't add up to its live bytes, and a disk that's over its capacity or short of its reserve doesn't mount. There's no repair tool.
