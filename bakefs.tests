@@ -1,5 +1,6 @@
 import random
 import ./drive { PowerCut, SimDisk, Traffic, sector_size }
+import ./tests/flickering { Flickering }
 
 with Drive = SimDisk.new(128 << 10)
 
@@ -468,39 +469,23 @@ test "a format that's refused leaves the open file system working" {
   expect_stock(FileSystem.mount())
 }
 
-// Loses its cache just before each flush, which then succeeds.
-type Flickering { disk: SimDisk }
-
-Flickering is Drive {
-  fn sector_count(edit self) -> Size {
-    with Drive = edit @disk { Drive.sector_count() }
-  }
-
-  fn begin_session(edit self) -> Int {
-    with Drive = edit @disk { Drive.begin_session() }
-  }
-
-  fn is_in_session(edit self, session: Int) -> Bool {
-    with Drive = edit @disk { Drive.is_in_session(session) }
-  }
-
-  fn read(edit self, sector: Size, edit into: [u8]) fails PowerCut {
-    with Drive = edit @disk { Drive.read(sector, edit into) }
-  }
-
-  fn write(edit self, sector: Size, bytes: [u8]) fails PowerCut {
-    with Drive = edit @disk { Drive.write(sector, bytes) }
-  }
-
-  fn flush(edit self) fails PowerCut { @disk.restart(:everything) }
-}
-
 test "a restart in the middle of a sync fails it, even if no write or flush fails" {
   var disk = SimDisk.new(64 << 10)
   var fs = with Drive = edit disk { small() }
-  with Drive = Flickering { disk } {
+  with Drive = Flickering { disk, steps_left: 1 } {
     fs.write("/rye", "crust")
     expect fs.sync() fails Error.halted
+  }
+}
+
+test "a restart in the middle of a checkpoint loses nothing that was synced" {
+  var drive = Flickering { disk: SimDisk.new(128 << 10), steps_left: 1 }
+  var fs = with Drive = edit drive.disk { stocked() }
+  with Drive = edit drive.disk { fs.sync() }
+  with Drive = edit drive {
+    fs.write("/rye", "crust")
+    expect fs.checkpoint() fails Error.halted
+    expect_stock(FileSystem.mount())
   }
 }
 
