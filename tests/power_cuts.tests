@@ -1,6 +1,7 @@
 import bakefs { Error, FileSystem, SegmentSize }
 import random
 import ../drive { Drive, Loss, PowerCut, SimDisk }
+import ./flickering { Flickering }
 import ./model { Model, Step, ask, default_segments, everything_in, random_step, small_segments }
 
 // What the caller was told is safe, and the steps that were begun after that.
@@ -19,6 +20,7 @@ fn Promise.work(edit self, edit fs: FileSystem, steps: [Step]) {
     @later.push(step)
     answer = ask(edit fs, :change(step))
     if answer == :power_cut { fail PowerCut {} }
+    if answer == :refused(:halted) { fail Error.halted }
     expect answer == current.ask(:change(step))
     if step is :sync | :checkpoint {
       for done in @later.take() { _ = @synced.ask(:change(done)) }
@@ -140,5 +142,52 @@ test "a format that's cut off leaves the old file system, an empty one or none" 
   with Drive = edit disk {
     fs = FileSystem.mount() catch Error.not_formatted { return }
     expect fs.list("/").is_empty() or fs.read("/rye") == "crust".bytes
+  }
+}
+
+test "what was synced survives a restart that fails no call, before every read, write and flush" {
+  set_time_limit(120s)
+  var rng = random.new(each(1, 2))
+  loss: Loss = each(:everything, :at_random(1))
+
+  // The first shift just stops, which leaves writes in the cache for mounting to find.
+  (blank, nothing_yet) = new_disk(80 << 10, small_segments)
+  var used = blank, so_far = nothing_yet
+  last_step = Step.write("/rye", rng.bytes(9000))
+  expect not so_far.run_shift(edit used, random_steps(20, small_segments, edit rng) + [last_step])
+
+  steps = random_steps(400, small_segments, edit rng)
+  var steps_left = 0
+  loop {
+    var drive = Flickering { disk: used, steps_left, loss }, promise = copy so_far
+    with Drive = edit drive {
+      var fs = FileSystem.mount()
+      promise.check(fs)
+      promise.work(edit fs, steps)
+      if Drive.steps_left >= 0 {
+        expect fs.stats().segments_copied >= 5
+        return
+      }
+    } catch Error.halted {}
+
+    expect not promise.run_shift(edit drive.disk, [])
+    steps_left += 1
+  }
+}
+
+test "a format that meets such a restart fails, and leaves the old files or none of them" {
+  var disk = SimDisk.new(64 << 10)
+  with Drive = edit disk {
+    var fs = FileSystem.format(small_segments)
+    for name in ["bun", "rye"] {
+      fs.write(name, List.filled(5000, u8(7)))
+      fs.sync()
+    }
+  }
+
+  with Drive = Flickering { disk, steps_left: each(0..25) } {
+    expect FileSystem.format(small_segments) fails Error.halted
+    mounted = FileSystem.mount() catch Error.not_formatted { return }
+    expect mounted.list("/") is [] | ["bun", "rye"]
   }
 }
