@@ -13,6 +13,7 @@ import ./core/error
 import ./core/layout { Layout }
 import ./core/log { Log }
 import ./core/recovery
+import ./core/session { Session }
 import ./core/tree { Location, root }
 import ./core/usage { Usage }
 import ./core/volume { Volume }
@@ -23,6 +24,10 @@ claim never uses Usage.free_dead except [checkpoint.save]
 
 // Apart from formatting, the drive only gets chunks and checkpoints.
 claim never uses Drive.write except [Log.write_chunk, checkpoint.write_copy, FileSystem.format]
+
+// Nothing acts on a read or a flush that a restart may have come before.
+claim never uses Drive.read except [Session.read]
+claim never uses Drive.flush except [Session.flush]
 
 pub type Error = error.Error
 pub type Kind = chunk.Kind
@@ -36,7 +41,7 @@ pub data Info { kind: Kind, size: Size }
 pub data Space { used: Size, capacity: Size }
 
 // It's unique because a copy would write over the original's log.
-pub unique type FileSystem { volume: Volume, session: Int, is_halted: Bool = false }
+pub unique type FileSystem { volume: Volume, is_halted: Bool = false }
   claim @is_halted or @volume.is_sound()
   claim @is_halted or @volume.is_all_live()
 
@@ -51,18 +56,18 @@ pub unique type FileSystem { volume: Volume, session: Int, is_halted: Bool = fal
 pub fn FileSystem.format(segment_size: SegmentSize = 256 << 10) -> FileSystem fails Error | PowerCut
     uses Drive {
   plan = Layout.plan(Drive.sector_count(), segment_size)
-  session = Drive.begin_session()
-  plan.erase_drive()
-  var volume = Volume.new(plan)
+  session = Session.begin()
+  plan.erase_drive(session)
+  var volume = Volume.new(plan, session)
   checkpoint.save(edit volume)
-  plan.save()  // This comes last, so a drive that's half formatted doesn't mount.
-  FileSystem { volume, session }
+  plan.save(session)  // This comes last, so a drive that's half formatted doesn't mount.
+  FileSystem { volume }
 }
 
 // Opens the file system that's on the drive. That halts any other that's open on it.
 pub fn FileSystem.mount() -> FileSystem fails Error | PowerCut uses Drive {
-  session = Drive.begin_session()
-  FileSystem { volume: recovery.recover(Layout.load()), session }
+  session = Session.begin()
+  FileSystem { volume: recovery.recover(Layout.load(session), session) }
 }
 
 // Makes a file, or replaces its contents. The new ones need room beside the old.
@@ -188,9 +193,10 @@ pub fn FileSystem.sync(edit self) fails Error | PowerCut uses Drive {
   claim if succeeds { Log.flush never failed }
 
   // The drive was in this file system's session before it was written to, and after the flush.
-  claim before Drive.write(_, _) { Drive.is_in_session(old @session) returned true }
+  spec session = old @volume.log.session.number
+  claim before Drive.write(_, _) { Drive.is_in_session(session) returned true }
   claim if succeeds {
-    after Drive.flush returned _ { Drive.is_in_session(@session) returned true }
+    after Drive.flush returned _ { Drive.is_in_session(session) returned true }
   }
 
   @change((edit volume) => volume.log.flush())
@@ -211,7 +217,8 @@ pub fn FileSystem.stats(self) -> Stats { @volume.stats }
 // from a checkpoint that this file system doesn't know. A recovery would find nothing that it
 // added.
 inline fn FileSystem.check_running(self) {
-  if @is_halted or not Drive.is_in_session(@session) { fail Error.halted }
+  if @is_halted { fail Error.halted }
+  @volume.log.session.check()
 }
 
 inline fn FileSystem.locate(self, path: Str) -> Location {
@@ -270,8 +277,5 @@ fn FileSystem.change<E>(edit self, work: fn(edit Volume) fails E) {
   @check_running()
   @is_halted = true
   work(edit @volume)
-
-  // A drive that restarted between a write and its flush may have failed neither.
-  if not Drive.is_in_session(@session) { fail Error.halted }
   @is_halted = false
 }

@@ -12,6 +12,7 @@ import ../drive { Drive, sector_size }
 import ./error { Error }
 import ./layout { CopyNumber, Layout, checkpoint_header_size }
 import ./log { Log, flush_overhead }
+import ./session { Session }
 import ./usage { Segment, Usage, dead_count, more_are_dead }
 import ./volume { Volume }
 
@@ -55,7 +56,8 @@ pub fn save(edit volume: Volume) {
   }
 
   claim volume.log.room(:cold) > (old volume.log).room(:cold) - flush_overhead
-  claim before write_copy(_, _, _) { Log.flush returned _ }
+  claim never fails Error.no_space
+  claim before write_copy(_, _, _, _) { Log.flush returned _ }
 
   // Each copy is in its own place, and reads back as the volume now is. The log goes on from it.
   claim if succeeds { was_saved(volume, 0) and was_saved(volume, 1) }
@@ -69,8 +71,8 @@ pub fn save(edit volume: Volume) {
   bytes = encode(volume)
 
   // After a power cut, the trusted copy may be the only good one, so it's replaced last.
-  write_copy(volume.log.layout, 1 - volume.trusted_copy, bytes)
-  write_copy(volume.log.layout, volume.trusted_copy, bytes)
+  write_copy(volume.log.layout, volume.log.session, 1 - volume.trusted_copy, bytes)
+  write_copy(volume.log.layout, volume.log.session, volume.trusted_copy, bytes)
   volume.log.follow(bytes.load_le64(0))
   spec saved = volume.log.usage.segments
   volume.log.usage.free_dead()
@@ -78,7 +80,7 @@ pub fn save(edit volume: Volume) {
   volume.stats.checkpoints += 1
 }
 
-fn write_copy(layout: Layout, copy_number: CopyNumber, bytes: [u8]) {
+fn write_copy(layout: Layout, session: Session, copy_number: CopyNumber, bytes: [u8]) {
   require bytes.size <= layout.checkpoint_sectors * sector_size
   claim if succeeds {
     any Drive.write(sector, sent) returned _ {
@@ -91,7 +93,7 @@ fn write_copy(layout: Layout, copy_number: CopyNumber, bytes: [u8]) {
   }
 
   Drive.write(layout.checkpoint_sector(copy_number), bytes)
-  Drive.flush()
+  session.flush()
 }
 
 // Says that a checkpoint has the volume as it is. It leaves out just the segments that are free, or
@@ -221,14 +223,14 @@ fn put_segment(edit bytes: List<u8>, segment: Segment) {
 }
 
 // Returns the newest checkpoint that's whole.
-pub fn load(layout: Layout) -> Checkpoint {
-  whole = [0, 1].filter_map(copy_number => load_copy(layout, copy_number))
+pub fn load(layout: Layout, session: Session) -> Checkpoint {
+  whole = [0, 1].filter_map(copy_number => load_copy(layout, session, copy_number))
   whole.max_by(found => found.serial) else fail Error.damaged("neither checkpoint is whole")
 }
 
-fn load_copy(layout: Layout, copy_number: CopyNumber) -> Checkpoint? {
+fn load_copy(layout: Layout, session: Session, copy_number: CopyNumber) -> Checkpoint? {
   var bytes = List.filled(layout.checkpoint_sectors * sector_size, u8(0))
-  Drive.read(layout.checkpoint_sector(copy_number), edit bytes)
+  session.read(layout.checkpoint_sector(copy_number), edit bytes)
   decode(bytes, layout.segment_count, copy_number)
 }
 

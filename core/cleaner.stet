@@ -121,7 +121,7 @@ fn evacuate(edit volume: Volume, number: Size, edit buffer: List<u8>) {
   if volume.log.usage.segments[number].is_dead() { return }
   written_at = volume.log.usage.segments[number].written_at
   end = volume.log.usage.segments[number].end
-  log.read_segment(volume.log.layout, number, end, edit buffer)
+  log.read_segment(volume.log.layout, volume.log.session, number, end, edit buffer)
   bytes = buffer[..end]
   slots = log.live_slots_in(bytes, volume.log.usage.segments[number].live_slots)
   if slots.sum(slot => slot.0.weight()) != volume.log.usage.segments[number].live_bytes {

@@ -8,6 +8,7 @@
 import xxh
 import ../drive { Drive, sector_size }
 import ./error { Error }
+import ./session { Session }
 
 const magic = "bakefs01"
 
@@ -91,20 +92,20 @@ fn reserve_of(segment_count: Int) -> Size { max(2, segment_count / 64) }
 // The reserve doesn't count toward the capacity, and nor do the two segments that are being filled.
 fn held_back(segment_count: Int) -> Size { reserve_of(segment_count) + 2 }
 
-pub fn Layout.save(self) {
+pub fn Layout.save(self, session: Session) {
   var sector = copy magic.bytes
   sector.put_le64(u64(@sector_count))
   sector.put_le32(u32(@segment_size))
   sector.put_le64(xxh.xxh64(sector))
   sector.grow_to(sector_size, 0)
   Drive.write(0, sector)
-  Drive.flush()
+  session.flush()
 }
 
-pub fn Layout.load() -> Layout {
+pub fn Layout.load(session: Session) -> Layout {
   if Drive.sector_count() == 0 { fail Error.not_formatted }
   var sector = [u8(0); sector_size]
-  Drive.read(0, edit sector)
+  session.read(0, edit sector)
   if not sector.starts_with(magic) or sector.load_le64(20) != xxh.xxh64(sector[..20]) {
     fail Error.not_formatted
   }
@@ -117,13 +118,13 @@ pub fn Layout.load() -> Layout {
 
 // Zeroes the drive, since a log that an earlier file system left could pass for the new one's. The
 // superblock goes first, so that a power cut can't leave half a file system that still mounts.
-pub fn Layout.erase_drive(self) {
+pub fn Layout.erase_drive(self, session: Session) {
   zeros = List.filled(@segment_size, u8(0))
   var sector = 0
   while sector < @sector_count {
     count = if sector == 0 { 1 } else { min(@segment_size / sector_size, @sector_count - sector) }
     Drive.write(sector, zeros[..count * sector_size])
-    Drive.flush()
+    session.flush()
     sector += count
   }
 }

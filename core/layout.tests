@@ -18,15 +18,17 @@ test "three quarters of a large drive can be filled" {
 
 test "a layout is loaded as it was saved, until the drive is erased"
     with Drive = SimDisk.new(99_000) {
-  expect Layout.load() fails Error.not_formatted
+  session = Session.begin()
+  expect Layout.load(session) fails Error.not_formatted
   layout = Layout.plan(Drive.sector_count(), 8192)
-  layout.save()
-  expect Layout.load() == layout
-  layout.erase_drive()
-  expect Layout.load() fails Error.not_formatted
+  layout.save(session)
+  expect Layout.load(session) == layout
+  layout.erase_drive(session)
+  expect Layout.load(session) fails Error.not_formatted
 }
 
 test "a drive that's smaller than its superblock says is refused" with Drive = SimDisk.new(99_000) {
-  Layout.plan(Drive.sector_count() + 1, 8192).save()
-  expect Layout.load() fails Error.damaged(_)
+  session = Session.begin()
+  Layout.plan(Drive.sector_count() + 1, 8192).save(session)
+  expect Layout.load(session) fails Error.damaged(_)
 }

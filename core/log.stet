@@ -4,6 +4,7 @@ import ../drive { Drive, sector_size }
 import ./chunk { Block, Builder, Entry, Header, Inode, Reader }
 import ./error { Error }
 import ./layout { Layout }
+import ./session { Session }
 import ./usage { Place, Usage, has_slot }
 
 // New changes go to the hot stream, whose chunks are linked so that a recovery can follow them. The
@@ -35,6 +36,7 @@ fn Head.resume(layout: Layout, usage: Usage, segment: Size) -> Head {
 type Previous { segment: Size?, bytes: List<u8>, first_kept: Size = 0 }
 
 pub type Log {
+  pub readonly session: Session,
   pub readonly layout: Layout,
   pub readonly capacity: Int,  // These two are the layout's, which every change asks for.
   pub readonly block_size: u16,
@@ -128,7 +130,13 @@ pub fn Log.has_two_heads(self) -> Bool {
 }
 
 // Carries on at the ends of two open segments.
-pub fn Log.resume(layout: Layout, take usage: Usage, hot: Size, cold: Size) -> Log {
+pub fn Log.resume(
+  layout: Layout,
+  session: Session,
+  take usage: Usage,
+  hot: Size,
+  cold: Size,
+) -> Log {
   require hot != cold
   claim identical(result.usage, old usage)
   claim every segment: u32 {
@@ -140,6 +148,7 @@ pub fn Log.resume(layout: Layout, take usage: Usage, hot: Size, cold: Size) -> L
   heads = [Head.resume(layout, usage, hot), Head.resume(layout, usage, cold)]
   previous = Previous { segment: none, bytes: List.filled(layout.segment_size, u8(0)) }
   Log {
+    session,
     layout,
     capacity: layout.capacity(),
     block_size: u16(layout.block_size()),
@@ -149,7 +158,7 @@ pub fn Log.resume(layout: Layout, take usage: Usage, hot: Size, cold: Size) -> L
   }
 }
 
-pub fn Log.new(layout: Layout) -> Log {
+pub fn Log.new(layout: Layout, session: Session) -> Log {
   claim result.layout == layout and result.has_two_heads()
   claim result.usage.live_bytes == 0 and result.usage.free_count == layout.segment_count - 2
 
@@ -157,7 +166,7 @@ pub fn Log.new(layout: Layout) -> Log {
   cold = layout.segment_count - 1
   usage.open(0)
   usage.open(cold)
-  Log.resume(layout, usage, 0, cold)
+  Log.resume(layout, session, usage, 0, cold)
 }
 
 pub inline fn Log.segment_of(self, stream: Stream) -> Size { @heads[Int(stream)].segment }
@@ -433,6 +442,10 @@ pub fn Log.flush(edit self) {
   }
 
   claim if succeeds {
+    after Drive.flush returned _ { Drive.is_in_session(old @session.number) returned true }
+  }
+
+  claim if succeeds {
     (old self).was_sent() and @is_empty(:hot) and @is_empty(:cold)
   }
 
@@ -442,7 +455,7 @@ pub fn Log.flush(edit self) {
 
   @write_chunk(:cold)
   @write_chunk(:hot)
-  Drive.flush()
+  @session.flush()
 }
 
 // Returns the contents of one block. A tiny one's sectors are read onto the stack.
@@ -456,7 +469,7 @@ pub simd fn Log.read_block(self, extent: Extent) -> List<u8> {
   }
 
   var sectors = [u8(0); 2 * sector_size]
-  Drive.read(
+  @session.read(
     @layout.sector_of(extent.place.segment, extent.offset),
     edit sectors[..end.round_up(sector_size)],
   )
@@ -512,15 +525,23 @@ fn Log.read_range(self, segment: Size, start: Size, end: Size, edit out: List<u8
 
   skipped = start % sector_size
   var sectors = List.filled((skipped + end - start).round_up(sector_size), u8(0))
-  Drive.read(@layout.sector_of(segment, start), edit sectors)
+  @session.read(@layout.sector_of(segment, start), edit sectors)
   out.extend(sectors[skipped..skipped + end - start])
 }
 
 // Reads the start of a segment into the start of a buffer. One long read costs less than a seek
 // to each summary.
-pub fn read_segment(layout: Layout, segment: Size, end: Size, edit buffer: List<u8>) {
+pub fn read_segment(
+  layout: Layout,
+  session: Session,
+  segment: Size,
+  end: Size,
+  edit buffer: List<u8>,
+) {
   buffer.grow_to(end, 0)
-  if end > 0 { Drive.read(layout.sector_of(segment, 0), edit buffer[..end]) }
+  if end > 0 {
+    session.read(layout.sector_of(segment, 0), edit buffer[..end])
+  }
 }
 
 // Returns the summary of each chunk in a segment, with the offset of the chunk.

@@ -3,7 +3,9 @@ import ../drive { SimDisk }
 
 with Drive = SimDisk.new(100_000)
 
-fn new_log() -> Log { Log.new(Layout.plan(Drive.sector_count(), 8192)) }
+fn new_log() -> Log {
+  Log.new(Layout.plan(Drive.sector_count(), 8192), Session.begin())
+}
 
 fn Log.add_bytes(edit self, stream: Stream, contents: [u8]) -> Extent {
   checksum = chunk.block_checksum(contents)
@@ -40,7 +42,7 @@ test "a segment's summaries say who owns each slot" {
   log.flush()
 
   var bytes = List<u8>()
-  read_segment(log.layout, 0, log.usage.segments[0].end, edit bytes)
+  read_segment(log.layout, log.session, 0, log.usage.segments[0].end, edit bytes)
   slots = slots_in(bytes)
   expect slots.size == 2 and slots[place.slot].0 == :inode(inode)
   expect slots[extent.place.slot] is (:block(block), offset)

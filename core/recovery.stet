@@ -1,19 +1,20 @@
 // Mounting: rebuilds what's kept in memory from the last good checkpoint and the log after it.
 
-import ../drive { Drive, sector_size }
+import ../drive { sector_size }
 import ./checkpoint { Checkpoint }
 import ./chunk { Header }
 import ./error { Error }
 import ./layout { Layout }
 import ./log { Extent, Log }
+import ./session { Session }
 import ./tree { Restorer }
 import ./usage { Usage, has_slot }
 import ./volume { Volume }
 
-pub fn recover(layout: Layout) -> Volume {
+pub fn recover(layout: Layout, session: Session) -> Volume {
   claim if succeeds { result.is_sound() and result.is_all_live() }
 
-  var volume = restore(layout, checkpoint.load(layout))
+  var volume = restore(layout, session, checkpoint.load(layout, session))
   roll_forward(edit volume)
   if not volume.is_sound() { fail Error.damaged("it has no room to be cleaned") }
 
@@ -24,7 +25,7 @@ pub fn recover(layout: Layout) -> Volume {
 }
 
 // Reads the summaries of the checkpoint's segments, and builds the tree from their live entries.
-fn restore(layout: Layout, saved: Checkpoint) -> Volume {
+fn restore(layout: Layout, session: Session, saved: Checkpoint) -> Volume {
   claim if succeeds { result.is_all_live() }
 
   var usage = Usage.new(layout.segment_count)
@@ -34,7 +35,7 @@ fn restore(layout: Layout, saved: Checkpoint) -> Volume {
     invariant identical(restorer.given, usage.owners)
 
     segment = record else continue
-    log.read_segment(layout, number, segment.end, edit buffer)
+    log.read_segment(layout, session, number, segment.end, edit buffer)
     slots = log.slots_in(buffer[..segment.end])
     if slots.size != segment.slot_count { fail Error.damaged("a segment isn't the checkpoint's") }
 
@@ -60,7 +61,7 @@ fn restore(layout: Layout, saved: Checkpoint) -> Volume {
   }
 
   var volume = Volume {
-    log: Log.resume(layout, usage, saved.hot, saved.cold),
+    log: Log.resume(layout, session, usage, saved.hot, saved.cold),
     tree: restorer.finish(),
     clock: saved.clock,
     serial: saved.serial,
@@ -112,25 +113,27 @@ fn find_next_chunk(edit so_far: Log) -> List<u8>? {
 
   current = so_far.segment_of(:hot)
   end = so_far.usage.segments[current].end
-  if read_whole_chunk(so_far.layout, current, end, so_far.link) is some(bytes) { return bytes }
+  if read_whole_chunk(so_far, current, end) is some(bytes) { return bytes }
 
   next = try so_far.usage.next_free(current)
-  bytes = try read_whole_chunk(so_far.layout, next, 0, so_far.link)
+  bytes = try read_whole_chunk(so_far, next, 0)
   so_far.move_to(:hot, next)
   bytes
 }
 
-// Returns the chunk at an offset, if it has this link and every part of it reached the disk.
-fn read_whole_chunk(layout: Layout, segment: Size, offset: Size, link: u64) -> List<u8>? {
+// Returns the chunk at an offset, if it follows the log so far and every part of it reached the
+// disk.
+fn read_whole_chunk(so_far: Log, segment: Size, offset: Size) -> List<u8>? {
+  Log { layout, session, link, .. } = so_far
   if offset == layout.segment_size { return none }
   sector = layout.sector_of(segment, offset)
   var bytes = List.filled(sector_size, u8(0))
-  Drive.read(sector, edit bytes)
+  session.read(sector, edit bytes)
   header = Header.read(bytes)
   if header.link != link or header.chunk_size() > layout.segment_size - offset { return none }
 
   bytes.grow_to(header.chunk_size(), 0)
-  if bytes.size > sector_size { Drive.read(sector + 1, edit bytes[sector_size..]) }
+  if bytes.size > sector_size { session.read(sector + 1, edit bytes[sector_size..]) }
   for (entry, at) in chunk.read_entries(try header.summary_in(bytes)) {
     :block(block) = entry else continue
     if chunk.block_checksum(bytes[at..at + block.size]) != block.checksum { return none }

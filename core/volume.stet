@@ -5,6 +5,7 @@ import ./chunk { Block, Entry, Inode }
 import ./layout { CopyNumber, Layout }
 import ./log { Extent, Log, total_weight }
 import ./policy
+import ./session { Session }
 import ./tree { Location, Tree }
 import ./usage { Place }
 
@@ -25,7 +26,9 @@ pub data Volume {
   trusted_copy: CopyNumber = 0,  // One of the checkpoint's copies that's known to have that number.
 }
 
-pub fn Volume.new(layout: Layout) -> Volume { Volume { log: Log.new(layout), tree: Tree.new() } }
+pub fn Volume.new(layout: Layout, session: Session) -> Volume {
+  Volume { log: Log.new(layout, session), tree: Tree.new() }
+}
 
 // This is what the cleaner relies on. It holds between any two changes.
 pub fn Volume.is_sound(self) -> Bool {

@@ -7,6 +7,7 @@ import ./chunk { Entry, Inode }
 import ./cleaner
 import /core/error
 import /core/layout { Layout }
+import /core/session { Session }
 import ./recovery
 import ./tree { Location, root }
 import ./volume { Volume }
@@ -30,16 +31,17 @@ pub unique type FileSystem { volume: Volume, is_halted: Bool = false }
 pub fn FileSystem.format(segment_size: SegmentSize = 256 << 10) -> FileSystem fails Error | PowerCut
     uses Drive {
   plan = Layout.plan(Drive.sector_count(), segment_size)
-  plan.erase_drive()
+  session = Session.begin()
+  plan.erase_drive(session)
   var volume = Volume.new(plan)
   checkpoint.save(edit volume)
-  plan.save()  // This comes last, so a drive that's half formatted doesn't mount.
+  plan.save(session)  // This comes last, so a drive that's half formatted doesn't mount.
   FileSystem { volume }
 }
 
 // Opens the file system that's on the drive. Stop using any other that's open on it.
 pub fn FileSystem.mount() -> FileSystem fails Error | PowerCut uses Drive {
-  FileSystem { volume: recovery.recover(Layout.load()) }
+  FileSystem { volume: recovery.recover(Layout.load(Session.begin())) }
 }
 
 // Makes a file, or replaces its contents. The new ones need room beside the old.
