@@ -1,3 +1,4 @@
+import crc
 import random
 import ./drive { PowerCut, SimDisk, Traffic, sector_size }
 import ./tests/flickering { Flickering }
@@ -169,6 +170,29 @@ test "a torn chunk is discarded with all that follows it, and none of that comes
   mounted.write("b", noise(600))
   mounted.sync()
   expect FileSystem.mount().list("/") == ["a", "b"]
+}
+
+// Whatever they say, all records that end with their own CRC have one CRC.
+fn record_of(batch: Int) -> List<u8> {
+  var bytes = copy "batch {batch}".pad_start(124).bytes
+  bytes.put_le32(crc.crc32c(0, bytes))
+  bytes
+}
+
+test "a torn write of files that end with their own CRC doesn't bring older ones back" {
+  var fs = small()
+  for batch in 0..=100 {
+    for n in 0..11 { fs.write("/{n}", record_of(batch)) }
+    if batch < 100 { fs.sync() }
+  }
+
+  Drive.cut_power_after(0)
+  expect fs.sync() fails PowerCut {}
+  Drive.restart(:at_random(each(0..60)))
+  mounted = FileSystem.mount()
+  for n in 0..11 {
+    expect [record_of(99), record_of(100)].has(mounted.read("/{n}"))
+  }
 }
 
 test "formatting leaves nothing of an earlier log to roll forward" {
