@@ -1,11 +1,15 @@
 // A segment is filled by one sequential write, or by several if there are syncs along the way.
 // Each of those is a chunk:
 //
-//     header | blocks, end to end | summary | zeros, to the end of the sector
+//     header | blocks, end to end | digest | summary | zeros, to the end of the sector
 //
 // The summary has an entry for each block, which says who owns it. Inodes and removals are small
 // enough to be entries themselves. The header's checksum covers the summary, and the summary has
 // each block's checksum, so a block can be checked without reading the rest of its chunk.
+//
+// Those checksums can't tell a torn write, since the older bytes that it leaves may have the same
+// CRC. All files of one size that end with their own CRC do. So the digest hashes the blocks too.
+// The header counts it with them, so a version that doesn't know of it passes over it.
 
 import crc
 import xxh
@@ -14,6 +18,8 @@ import ./copying { copy_at_least, copy_short }
 import ./error { Error }
 
 pub const header_size = 24
+const digest_size = 8
+pub const frame_size = header_size + digest_size  // What a chunk takes besides its entries.
 pub const max_name_size = 255
 pub const block_entry_size = 15
 pub const inode_entry_size = 18  // The name comes on top of this.
@@ -120,13 +126,15 @@ pub spec fn Builder.is_in_header(self, at: Int) -> Bool { @start <= at < @start 
 // Says that these bytes are the whole chunk, as it should be on the drive.
 pub spec fn Builder.is_sealed_in(self, chunk: [u8], link: u64) -> Bool {
   blocks_end = @end - @start
+  summary_start = blocks_end + digest_size
   @end <= @bytes.size
-    and chunk.size >= blocks_end + @summary_size
+    and chunk.size >= summary_start + @summary_size
     and chunk.load_le64(8) == link
-    and chunk.load_le32(16) == blocks_end - header_size
+    and chunk.load_le32(16) == summary_start - header_size
     and chunk.load_le32(20) == @summary_size
     and chunk[header_size..blocks_end] == @bytes[@start + header_size..@end]
-    and chunk[blocks_end..blocks_end + @summary_size] == @entries()
+    and chunk.load_le64(blocks_end) == digest_of(chunk, blocks_end)
+    and chunk[summary_start..summary_start + @summary_size] == @entries()
     and chunk.load_le64(0) == xxh.xxh64(@entries(), seed: seed_of(chunk))
 }
 
@@ -147,11 +155,11 @@ pub fn Builder.is_empty(self) -> Bool {
 }
 
 // What's left of the segment for blocks and their entries.
-pub spec fn Builder.room(self) -> Int { max(0, @bytes.size - @end - @summary_size) }
+pub spec fn Builder.room(self) -> Int { max(0, @bytes.size - @end - digest_size - @summary_size) }
 
 // Says whether entries of this weight fit in what's left of the segment.
 pub inline fn Builder.has_room(self, weight: Size) -> Bool {
-  @end + @summary_size + weight <= @bytes.size
+  @end + digest_size + @summary_size + weight <= @bytes.size
 }
 
 // Adds to a block's contents, which `add_block` then has to describe.
@@ -242,19 +250,23 @@ pub fn Builder.seal(edit self, link: u64) -> u64 {
 
   summary = @summary[..@summary_size]
   blocks_end = @end - @start
-  edit out = @bytes[@start..@start + (blocks_end + summary.size).round_up(sector_size)]
+  summary_start = blocks_end + digest_size
+  edit out = @bytes[@start..@start + (summary_start + summary.size).round_up(sector_size)]
   out.store_le64(8, link)
-  out.store_le32(16, u32(blocks_end - header_size))
+  out.store_le32(16, u32(summary_start - header_size))
   out.store_le32(20, u32(summary.size))
   checksum = xxh.xxh64(summary, seed: seed_of(out))
   out.store_le64(0, checksum)
-  out[blocks_end..blocks_end + summary.size].copy_from(summary)
-  out[blocks_end + summary.size..].fill(0)
+  out[summary_start..summary_start + summary.size].copy_from(summary)
+  out[summary_start + summary.size..].fill(0)
+  out.store_le64(blocks_end, digest_of(out, blocks_end))
   checksum
 }
 
 // Returns the chunk that was just sealed.
-pub fn Builder.sealed(self) -> [u8] { @bytes[@start..(@end + @summary_size).round_up(sector_size)] }
+pub fn Builder.sealed(self) -> [u8] {
+  @bytes[@start..(@end + digest_size + @summary_size).round_up(sector_size)]
+}
 
 // Gives up the segment's bytes, in exchange for memory of the same size.
 pub fn Builder.swap_bytes(edit self, edit other: List<u8>) {
@@ -302,7 +314,21 @@ pub fn Header.summary_in(self, bytes: [u8]) -> [u8]? {
   if xxh.xxh64(summary, seed: @seed) == @checksum { summary } else { none }
 }
 
-// A recovery accepts a sealed chunk, and finds the link and the entries that it was given.
+// Says whether every part of the chunk that starts with this header reached the disk.
+pub fn Header.is_whole(self, bytes: [u8]) -> Bool fails Error {
+  summary = @summary_in(bytes) else return false
+  var blocks_end = header_size
+  for (entry, at) in read_entries(summary) {
+    :block(block) = entry else continue
+    blocks_end = at + block.size
+    if block_checksum(bytes[at..blocks_end]) != block.checksum { return false }
+  }
+
+  // Earlier versions wrote no digest.
+  blocks_end == @summary_start or bytes.le64(blocks_end) == digest_of(bytes, blocks_end)
+}
+
+// A sealed chunk's header is accepted, and gives the link and the entries that it was given.
 pub proof fn sealed_chunk_reads_back(builder: Builder, chunk: [u8], link: u64) {
   require builder.is_sealed_in(chunk, link)
   claim Header.read(chunk).link == link
@@ -311,6 +337,9 @@ pub proof fn sealed_chunk_reads_back(builder: Builder, chunk: [u8], link: u64) {
 
 // The summary's checksum starts from this, so that it covers the header's other fields too.
 fn seed_of(header: [u8]) -> u64 { xxh.xxh64(header[8..header_size]) }
+
+// It covers the link too, so stale blocks don't pass along with a stale digest.
+fn digest_of(chunk: [u8], blocks_end: Int) -> u64 { xxh.xxh64(chunk[8..blocks_end]) }
 
 // Goes through a summary's entries in order.
 pub type Reader {

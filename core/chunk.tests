@@ -24,7 +24,7 @@ fn Builder.add(edit self, entry: Entry, contents: [u8]) {
 }
 
 test "a chunk reads back as it was built" (samples: List<Sample>, link: u64) {
-  size = header_size + samples.sum(sample => entry_of(sample).weight())
+  size = frame_size + samples.sum(sample => entry_of(sample).weight())
   padded = size.round_up(sector_size)
   var builder = Builder.new(sector_size + padded, sector_size)
   for sample in samples { builder.add(entry_of(sample), contents_of(sample)) }
@@ -35,6 +35,7 @@ test "a chunk reads back as it was built" (samples: List<Sample>, link: u64) {
   header = Header.read(bytes)
   summary = header.summary_in(bytes) else panic("the chunk is sound")
   expect header.checksum == checksum and header.link == link
+  expect header.is_whole(bytes)
   expect header.chunk_size() == bytes.size and bytes.size == padded
 
   entries = read_entries(summary)
@@ -47,17 +48,18 @@ test "a chunk reads back as it was built" (samples: List<Sample>, link: u64) {
 
 fn is_sound(bytes: [u8]) -> Bool { Header.read(bytes).summary_in(bytes) is not none }
 
-test "a changed bit in a header or a summary is noticed" {
+test "a changed bit in a header, a digest or a summary is noticed" {
   var builder = Builder.new(sector_size, 0)
   builder.add(:inode(Inode { number: 1, parent: 0, kind: :file, size: 0, name: "loaf" }), [])
-  size = header_size + inode_entry_size + "loaf".size
+  size = frame_size + inode_entry_size + "loaf".size
   _ = builder.seal(7)
   expect is_sound(builder.sealed())
 
   for bit in 0..8 * size {
     var bytes = copy builder.sealed()
     bytes[bit / 8] ^= u8(1) << (bit % 8)
-    expect not is_sound(bytes)
+    expect not Header.read(bytes).is_whole(bytes)
+    expect is_sound(bytes) == (header_size <= bit / 8 < frame_size)
   }
 }
 

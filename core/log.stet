@@ -11,8 +11,8 @@ import ./usage { Place, Usage, has_slot }
 // cleaner's copies go to the cold one, and don't count until a checkpoint says so.
 pub type Stream = hot | cold
 
-// A flush takes less than this from a segment, for its padding and the next chunk's header.
-pub const flush_overhead = chunk.header_size + sector_size
+// A flush takes less than this from a segment, for its padding and the next chunk's frame.
+pub const flush_overhead = chunk.frame_size + sector_size
 
 // Where a block's contents are. The offset counts from the start of its segment.
 pub data Extent { place: Place, offset: u32, checksum: u32 }
@@ -201,7 +201,7 @@ pub spec fn Log.has_taken(self, before: Log, stream: Stream, weight: Int) -> Boo
     @usage.free_count == before.usage.free_count and @room(stream) == before.room(stream) - weight
   } else {
     @usage.free_count == before.usage.free_count - 1
-      and @room(stream) == @layout.segment_size - chunk.header_size - weight
+      and @room(stream) == @layout.segment_size - chunk.frame_size - weight
   }
 }
 
@@ -346,7 +346,7 @@ fn Log.move_on(edit self, stream: Stream) {
   }
 
   claim if succeeds { @usage.free_count == old @usage.free_count - 1 }
-  claim if succeeds { @room(stream) == @layout.segment_size - chunk.header_size }
+  claim if succeeds { @room(stream) == @layout.segment_size - chunk.frame_size }
   claim if succeeds { @has_logged(old self) }
 
   @write_chunk(stream)

@@ -1,17 +1,18 @@
 // Decides when to clean, and which segments.
 
-import ./chunk { block_entry_size, header_size, removal_entry_size }
+import ./chunk { block_entry_size, frame_size, removal_entry_size }
 import ./layout { Layout }
 import ./log { flush_overhead }
 import ./usage { Segment, Usage }
 
-// The most that moving on to a new segment wastes: a header, and a gap too small for a block.
+// The most that moving on to a new segment wastes: a chunk's frame, and a gap too small for a
+// block.
 pub fn waste_per_segment(layout: Layout) -> Size {
-  header_size + block_entry_size + layout.block_size()
+  frame_size + block_entry_size + layout.block_size()
 }
 
 // The most that copying one segment's live entries takes beyond their own size. That's one move to
-// a new segment, and the header and padding of the chunk that the checkpoint ends.
+// a new segment, and the frame and padding of the chunk that the checkpoint ends.
 fn copying_overhead(layout: Layout) -> Size { waste_per_segment(layout) + flush_overhead }
 
 // The most that cleaning a segment takes.

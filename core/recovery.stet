@@ -134,10 +134,5 @@ fn read_whole_chunk(so_far: Log, segment: Size, offset: Size) -> List<u8>? {
 
   bytes.grow_to(header.chunk_size(), 0)
   if bytes.size > sector_size { session.read(sector + 1, edit bytes[sector_size..]) }
-  for (entry, at) in chunk.read_entries(try header.summary_in(bytes)) {
-    :block(block) = entry else continue
-    if chunk.block_checksum(bytes[at..at + block.size]) != block.checksum { return none }
-  }
-
-  bytes
+  if header.is_whole(bytes) { bytes } else { none }
 }

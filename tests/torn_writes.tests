@@ -2,6 +2,7 @@
 // its own.
 
 import bakefs { FileSystem }
+import codec
 import random
 import ../drive { Drive, SimDisk, sector_size }
 
@@ -16,7 +17,7 @@ fn sector_of(take disk: SimDisk, sector: Size) -> List<u8> {
 
 // Each checkpoint gives the log a different history, but leaves the file in the same place.
 fn disk_with(contents: [u8], checkpoints: Size) -> SimDisk {
-  var disk = SimDisk.new(48 << 10)
+  var disk = SimDisk.new(64 << 10)
   with Drive = edit disk {
     var fs = FileSystem.format(8192)
     for _ in 0..checkpoints { fs.checkpoint() }
@@ -37,7 +38,7 @@ test "a write is kept just if none of its sectors is stale" (seed: u32) {
   }
 
   (written, stale) = (disk_with(contents, 0), disk_with(lookalike, 1))
-  first = 3  // The log starts after the superblock and the checkpoints.
+  first = 5  // The log starts after the superblock and the checkpoints.
   expect sector_of(written, first)[24..].starts_with(contents.first_items(100))
 
   var torn = copy written, is_whole = true
@@ -52,4 +53,33 @@ test "a write is kept just if none of its sectors is stale" (seed: u32) {
     fs = FileSystem.mount()
     if is_whole { expect fs.read("/rye") == contents } else { expect fs.list("/").is_empty() }
   }
+}
+
+// The first sectors of a disk from before chunks had digests, less the zeros that end each. It has
+// /rye in its checkpoint, and /bun in the log after that.
+const old_disk: List<Text> = [
+  "62616b6566733031600000000000000000200000817638f824565572",
+  old_checkpoint,
+  old_checkpoint,
+  "ba787d1e6afeca5830f1bcb078908bb5050000002400000063727573740101000000000000000500"
+    + "c74f985b020100000000000000050000000000000003727965",
+  "7edb6c2cadfbeade36dd3879184e85d405000000240000006372756d620102000000000000000500"
+    + "4b0c79a602020000000000000005000000000000000362756e",
+]
+
+const old_checkpoint = "36dd3879184e85d44e0000000000000002000000000000000100000000000000"
+  + "000000000400000001000200000000000000000000020000000300000001"
+
+test "a disk whose chunks have no digests still rolls forward" with Drive = SimDisk.new(48 << 10) {
+  for sector, hex in old_disk {
+    var bytes = codec.from_hex(hex) else panic("it's hex")
+    bytes.grow_to(sector_size, 0)
+    Drive.write(sector, bytes)
+  }
+
+  var fs = FileSystem.mount()
+  fs.append("/bun", "s")
+  fs.sync()
+  mounted = FileSystem.mount()
+  expect mounted.read("/rye") == "crust".bytes and mounted.read("/bun") == "crumbs".bytes
 }

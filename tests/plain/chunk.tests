@@ -1,7 +1,7 @@
 // A segment is filled by one sequential write, or by several if there are syncs along the way.
 // Each of those is a chunk:
 //
-//     header | blocks, end to end | summary | zeros, to the end of the sector
+//     header | blocks, end to end | digest | summary | zeros, to the end of the sector
 //
 // The summary has an entry for each block, which says who owns it. Inodes and removals are small
 // enough to be entries themselves. The header's checksum covers the summary, and the summary has
@@ -14,6 +14,7 @@ import /drive { sector_size }
 import /core/error { Error }
 
 pub const header_size = 24
+pub const digest_size = 8
 pub const max_name_size = 255
 pub const block_entry_size = 15
 pub const inode_entry_size = 18  // The name comes on top of this.
@@ -57,7 +58,7 @@ pub fn Builder.new() -> Builder { Builder {} }
 pub fn Builder.is_empty(self) -> Bool { @summary.is_empty() }
 
 // Returns the size so far, without the padding.
-pub fn Builder.size(self) -> Size { @bytes.size + @summary.size }
+pub fn Builder.size(self) -> Size { @bytes.size + digest_size + @summary.size }
 
 // Adds an entry. Only a block has contents.
 pub fn Builder.add(edit self, entry: Entry, contents: [u8]) {
@@ -90,10 +91,11 @@ pub fn Builder.add(edit self, entry: Entry, contents: [u8]) {
 // Turns `bytes` into the finished chunk, and returns its checksum.
 pub fn Builder.seal(edit self, link: u64) -> u64 {
   @bytes.store_le64(8, link)
-  @bytes.store_le32(16, u32(@bytes.size - header_size))
+  @bytes.store_le32(16, u32(@bytes.size + digest_size - header_size))
   @bytes.store_le32(20, u32(@summary.size))
   checksum = xxh.xxh64(@summary, seed: seed_of(@bytes))
   @bytes.store_le64(0, checksum)
+  @bytes.put_le64(xxh.xxh64(@bytes[8..]))
   @bytes.extend(@summary)
   @bytes.grow_to(@bytes.size.round_up(sector_size), 0)
   checksum
@@ -135,6 +137,11 @@ pub fn Header.chunk_size(self) -> Size { @summary_end.round_up(sector_size) }
 pub fn Header.summary_in(self, bytes: [u8]) -> [u8]? {
   summary = try bytes.slice(@summary_start, @summary_end)
   if xxh.xxh64(summary, seed: @seed) == @checksum { summary } else { none }
+}
+
+pub fn Header.matches_digest(self, bytes: [u8]) -> Bool {
+  at = @summary_start - digest_size
+  bytes.load_le64(at) == xxh.xxh64(bytes[8..at])
 }
 
 // The summary's checksum starts from this, so that it covers the header's other fields too.

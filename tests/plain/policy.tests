@@ -1,19 +1,19 @@
 // Decides when to clean, and which segments.
 
 import /drive { sector_size }
-import ./chunk { block_entry_size, header_size }
+import ./chunk { block_entry_size, digest_size, header_size }
 import /core/layout { Layout }
 import ./usage { Segment }
 
 // The most that moving on to a new segment wastes: a header, and a gap too small for a block.
 fn waste_per_segment(layout: Layout) -> Size {
-  header_size + block_entry_size + layout.block_size()
+  header_size + digest_size + block_entry_size + layout.block_size()
 }
 
 // The most that copying one segment's live entries takes beyond their own size. That's one move to
 // a new segment, and the header and padding of the chunk that the checkpoint ends.
 fn copying_overhead(layout: Layout) -> Size {
-  waste_per_segment(layout) + header_size + sector_size
+  waste_per_segment(layout) + header_size + digest_size + sector_size
 }
 
 // Returns how many free segments there have to be before a change of this weight is logged. Nothing

@@ -118,5 +118,5 @@ fn read_whole_chunk(layout: Layout, segment: Size, offset: Size, link: u64) -> L
     if chunk.block_checksum(bytes[at..at + block.size]) != block.checksum { return none }
   }
 
-  bytes
+  if header.matches_digest(bytes) { bytes } else { none }
 }
