@@ -1,12 +1,14 @@
 // A reused segment still has old files past the end of the log, where mounting looks for more.
 
 import bakefs { FileSystem }
+import random
 import ../drive { Drive, SimDisk, sector_size }
+import ./model { Step, ask, everything_in, random_step }
 
-fn whole_drive() -> List<u8> {
+fn sectors() -> List<List<u8>> {
   var bytes = List.filled(Drive.sector_count() * sector_size, u8(0))
   Drive.read(0, edit bytes)
-  bytes
+  bytes.chunks(sector_size).map(sector => copy sector)
 }
 
 // Saves an audit file, and then the same upload again and again, which fills every segment.
@@ -27,11 +29,10 @@ fn work(upload: [u8], count: Size) -> FileSystem {
 fn rehearse_removal(count: Size) -> List<u8> {
   with Drive = SimDisk.new(48 << 10) {
     var fs = work([u8(0); 1000], count)
-    before = whole_drive().chunks(sector_size).map(sector => copy sector)
+    before = sectors()
     fs.remove("/audit")
     fs.sync()
-    after = whole_drive().chunks(sector_size).map(sector => copy sector)
-    after.first_where(sector => not before.has(sector)) else panic("the removal was written")
+    sectors().first_where(sector => not before.has(sector)) else panic("the removal was written")
   }
 }
 
@@ -42,4 +43,32 @@ test "a file's contents aren't taken for the log" with Drive = SimDisk.new(48 <<
   _ = work(List.filled(sector_size - 24, u8(0)) + rehearse_removal(count), count)
   Drive.restart(:nothing)
   expect FileSystem.mount().list("/") == ["audit", "last", "upload"]
+}
+
+fn replay(steps: [Step], should_mount: Bool) -> FileSystem {
+  var fs = FileSystem.format(8192)
+  for step in steps { _ = ask(edit fs, :change(step)) }
+  fs.sync()
+  if should_mount { FileSystem.mount() } else { fs }
+}
+
+test "what another disk logs next is never this one's log" (seed: u32, should_mount: Bool) {
+  var rng = random.new(seed)
+  steps = List.filled_by(rng.below(40), _ => random_step(edit rng))
+  (before, after) = with Drive = SimDisk.new(512 << 10) {
+    var fs = replay(steps, should_mount)
+    so_far = sectors()
+    fs.write("/forged", rng.bytes(rng.below(10_000)))
+    fs.sync()
+    (so_far, sectors())
+  }
+
+  with Drive = SimDisk.new(512 << 10) {
+    files = everything_in(replay(steps, should_mount))
+    for number, sector in after {
+      if sector != before[number] { Drive.write(number, sector) }
+    }
+
+    expect everything_in(FileSystem.mount()) == files
+  }
 }
