@@ -33,6 +33,7 @@ pub type Error = error.Error
 pub type Kind = chunk.Kind
 pub type SegmentSize = layout.SegmentSize
 pub type Stats = volume.Stats
+pub type Secret = Int where 0 <= it < 1 << 55
 
 // A directory's size is 0.
 pub data Info { kind: Kind, size: Size }
@@ -52,13 +53,15 @@ pub unique type FileSystem { volume: Volume, is_halted: Bool = false }
     }
   }
 
-// Erases the drive, and makes an empty file system on it.
-pub fn FileSystem.format(segment_size: SegmentSize = 256 << 10) -> FileSystem fails Error | PowerCut
-    uses Drive {
+// Erases the drive, and makes an empty file system on it. Draw the secret at random. Someone who
+// knows it, and can foresee the calls, can write a file that a later mount takes for the log.
+pub fn FileSystem.format(segment_size: SegmentSize = 256 << 10, secret: Secret = 0) -> FileSystem
+    fails Error | PowerCut uses Drive {
   plan = Layout.plan(Drive.sector_count(), segment_size)
   session = Session.begin()
   plan.erase_drive(session)
   var volume = Volume.new(plan, session)
+  volume.serial = secret  // Every link in the log follows from a checkpoint's number.
   checkpoint.save(edit volume)
   plan.save(session)  // This comes last, so a drive that's half formatted doesn't mount.
   FileSystem { volume }

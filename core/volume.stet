@@ -22,7 +22,7 @@ pub data Volume {
   tree: Tree,
   stats: Stats = Stats {},
   clock: Size = 0,  // Counts the changes since formatting, and is what ages are measured by.
-  serial: Size = 0,  // The number of the last checkpoint.
+  serial: Size = 0,  // The number of the last checkpoint. They count up from the disk's secret.
   trusted_copy: CopyNumber = 0,  // One of the checkpoint's copies that's known to have that number.
 }
 
