@@ -207,6 +207,8 @@ pub fn FileSystem.sync(edit self) fails Error | PowerCut uses Drive {
 
 // Syncs, and leaves the next mount nothing to roll forward. Cleaning takes checkpoints too.
 pub fn FileSystem.checkpoint(edit self) fails Error | PowerCut uses Drive {
+  claim if succeeds { (old @volume.log).was_sent() and Log.flush returned _ }
+
   @change((edit volume) => checkpoint.save(edit volume))
 }
 

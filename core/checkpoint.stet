@@ -57,6 +57,7 @@ pub fn save(edit volume: Volume) {
 
   claim volume.log.room(:cold) > (old volume.log).room(:cold) - flush_overhead
   claim never fails Error.no_space
+  claim if succeeds { (old volume.log).was_sent() }
   claim before write_copy(_, _, _, _) { Log.flush returned _ }
 
   // Each copy is in its own place, and reads back as the volume now is. The log goes on from it.

@@ -538,6 +538,8 @@ pub fn read_segment(
   end: Size,
   edit buffer: List<u8>,
 ) {
+  claim never fails Error.no_space
+
   buffer.grow_to(end, 0)
   if end > 0 {
     session.read(layout.sector_of(segment, 0), edit buffer[..end])
