@@ -1,8 +1,8 @@
 // A log-structured file system for floods of tiny files, on whatever provides the Drive port.
 //
 // A path is names with `/` between them, and always starts from the root. A call that's refused
-// changes nothing. If the drive fails during a change, every later call fails with `halted`. So
-// does each call that uses the drive, once that has restarted or been mounted or formatted again.
+// changes nothing. Once a change has failed partway, every later call on files fails with `halted`.
+// So does each that uses the drive, once that has restarted or been mounted or formatted again.
 
 pub module
 
