@@ -3,17 +3,18 @@
 import bakefs { FileSystem, Secret }
 import random
 import ../drive { Drive, SimDisk, sector_size }
+import ./images { Image, old_disk_size, old_empty_disk, read_image, write_image }
 import ./model { Step, ask, everything_in, random_step }
 
-fn sectors() -> List<List<u8>> {
-  var bytes = List.filled(Drive.sector_count() * sector_size, u8(0))
-  Drive.read(0, edit bytes)
-  bytes.chunks(sector_size).map(sector => copy sector)
+// Formats the drive with no secret, or else gives it an image and mounts that.
+fn start(image: Image?) -> FileSystem {
+  write_image(image else return FileSystem.format(8192))
+  FileSystem.mount()
 }
 
 // Saves an audit file, and then the same upload again and again, which fills every segment.
-fn work(secret: Secret, upload: [u8], count: Size) -> FileSystem {
-  var fs = FileSystem.format(8192, secret)
+fn work(image: Image?, upload: [u8], count: Size) -> FileSystem {
+  var fs = start(image)
   fs.write("/audit", "812 g")
   for _ in 0..count {
     fs.write("/upload", upload)
@@ -26,27 +27,26 @@ fn work(secret: Secret, upload: [u8], count: Size) -> FileSystem {
 }
 
 // Does the same work on a disk of its own, and returns the sector that then removes the audit file.
-fn rehearse_removal(count: Size) -> List<u8> {
-  with Drive = SimDisk.new(48 << 10) {
-    var fs = work(0, [u8(0); 1000], count)
-    before = sectors()
+fn rehearse_removal(image: Image?, count: Size) -> List<u8> {
+  with Drive = SimDisk.new(old_disk_size) {
+    var fs = work(image, [u8(0); 1000], count)
+    before = read_image()
     fs.remove("/audit")
     fs.sync()
-    sectors().first_where(sector => not before.has(sector)) else panic("the removal was written")
+    read_image().first_where(sector => not before.has(sector)) else panic("the removal was written")
   }
 }
 
-test "a file's contents aren't taken for the log" with Drive = SimDisk.new(48 << 10) {
-  count = each(30..36)
+test "a file's contents aren't taken for the log" with Drive = SimDisk.new(old_disk_size) {
+  image: Image? = if each(true, false) { old_empty_disk() } else { none }
+  count = each(30..60)
 
   // A chunk's header takes 24 bytes, so this puts the removal at the start of a sector.
-  _ = work(
-    Random.below(1 << 55),
-    List.filled(sector_size - 24, u8(0)) + rehearse_removal(count),
-    count,
-  )
+  _ = work(image, List.filled(sector_size - 24, u8(0)) + rehearse_removal(image, count), count)
   Drive.restart(:nothing)
-  expect FileSystem.mount().list("/") == ["audit", "last", "upload"]
+  mounted = FileSystem.mount()
+  expect mounted.list("/") == ["audit", "last", "upload"]
+  expect mounted.read("/audit") == "812 g".bytes
 }
 
 fn replay(secret: Secret, steps: [Step], should_mount: Bool) -> FileSystem {
@@ -62,10 +62,10 @@ test "a disk with another secret can't add to the log" (seed: u32, should_mount:
   steps = List.filled_by(rng.below(40), _ => random_step(edit rng))
   (before, after) = with Drive = SimDisk.new(512 << 10) {
     var fs = replay(guess, steps, should_mount)
-    so_far = sectors()
+    so_far = read_image()
     fs.write("/forged", rng.bytes(rng.below(10_000)))
     fs.sync()
-    (so_far, sectors())
+    (so_far, read_image())
   }
 
   with Drive = SimDisk.new(512 << 10) {

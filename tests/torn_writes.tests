@@ -2,9 +2,9 @@
 // its own.
 
 import bakefs { FileSystem }
-import codec
 import random
 import ../drive { Drive, SimDisk, sector_size }
+import ./images { image_from_hex, write_image }
 
 // This is CRC-32C's polynomial, so flipping these bits anywhere in a block keeps its checksum.
 const unseen_by_crc: [u8; 5] = [0xf1, 0x76, 0xec, 0x05, 0x01]
@@ -71,12 +71,7 @@ const old_checkpoint = "36dd3879184e85d44e00000000000000020000000000000001000000
   + "000000000400000001000200000000000000000000020000000300000001"
 
 test "a disk whose chunks have no digests still rolls forward" with Drive = SimDisk.new(48 << 10) {
-  for sector, hex in old_disk {
-    var bytes = codec.from_hex(hex) else panic("it's hex")
-    bytes.grow_to(sector_size, 0)
-    Drive.write(sector, bytes)
-  }
-
+  write_image(image_from_hex(old_disk))
   var fs = FileSystem.mount()
   fs.append("/bun", "s")
   fs.sync()
