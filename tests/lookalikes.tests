@@ -1,7 +1,9 @@
 // A reused segment still has old files past the end of the log, where mounting looks for more.
 
 import bakefs { FileSystem, Secret }
+import clock { FakeRandom }
 import random
+import ../core/layout { Layout }
 import ../drive { Drive, SimDisk, sector_size }
 import ./images { Image, old_disk_size, old_empty_disk, read_image, write_image }
 import ./model { Step, ask, everything_in, random_step }
@@ -49,19 +51,44 @@ test "a file's contents aren't taken for the log" with Drive = SimDisk.new(old_d
   expect mounted.read("/audit") == "812 g".bytes
 }
 
-fn replay(secret: Secret, steps: [Step], should_mount: Bool) -> FileSystem {
-  var fs = FileSystem.format(8192, secret)
-  for step in steps { _ = ask(edit fs, :change(step)) }
-  fs.sync()
-  if should_mount { FileSystem.mount() } else { fs }
+// These are all the things that write a checkpoint. Only after one can the log end on old contents.
+type Ending = format | mount | checkpoint | cleaning
+
+// Besides the calls, this is all that can differ between a rehearsal and the real thing.
+type Unknowns { secret: Secret, last_draws: u64 }
+
+// Up to its ending, a replay always draws the same random numbers. So whoever rehearses one with
+// the right secret knows every byte that was on the disk while files were being left there.
+fn replay(unknowns: Unknowns, steps: [Step], ending: Ending) -> FileSystem {
+  var fs = with Random = FakeRandom.new() {
+    var known = FileSystem.format(8192, unknowns.secret)
+    for step in steps { _ = ask(edit known, :change(step)) }
+    known.sync()
+    known
+  }
+
+  with Random = FakeRandom { seed: unknowns.last_draws } {
+    match ending {
+      :format => fs = FileSystem.format(8192, unknowns.secret)
+      :mount => fs = FileSystem.mount()
+      :checkpoint => fs.checkpoint()
+      :cleaning => {
+        so_far = fs.stats().checkpoints
+        while fs.stats().checkpoints == so_far { fs.write("/busy", [u8(0); 4000]) }
+        fs.sync()
+      }
+    }
+  }
+
+  fs
 }
 
-test "a disk with another secret can't add to the log" (seed: u32, should_mount: Bool) {
-  var rng = random.new(seed)
-  (secret, guess) = (rng.below(1 << 55), if rng.chance(0.5) { 0 } else { rng.below(1 << 55) })
+// Rehearses on one disk, and puts what that logs next in the very sectors where a second will look.
+// That's the most that any file's contents could do.
+fn expect_no_forgery(guess: Unknowns, real: Unknowns, ending: Ending, edit rng: random.Rng) {
   steps = List.filled_by(rng.below(40), _ => random_step(edit rng))
   (before, after) = with Drive = SimDisk.new(512 << 10) {
-    var fs = replay(guess, steps, should_mount)
+    var fs = replay(guess, steps, ending)
     so_far = read_image()
     fs.write("/forged", rng.bytes(rng.below(10_000)))
     fs.sync()
@@ -69,11 +96,26 @@ test "a disk with another secret can't add to the log" (seed: u32, should_mount:
   }
 
   with Drive = SimDisk.new(512 << 10) {
-    files = everything_in(replay(secret, steps, should_mount))
-    for number, sector in after {
-      if sector != before[number] { Drive.write(number, sector) }
+    files = everything_in(replay(real, steps, ending))
+
+    // Contents only ever go in segments, so they can't replace a checkpoint.
+    for number in Layout.plan(after.size, 8192).sector_of(0, 0)..after.size {
+      if after[number] != before[number] { Drive.write(number, after[number]) }
     }
 
     expect everything_in(FileSystem.mount()) == files
   }
+}
+
+test "knowing every call and the secret can't add to the log" (seed: u32, ending: Ending) {
+  var rng = random.new(seed)
+  real = Unknowns { secret: if rng.chance(0.5) { 0 } else { rng.below(1 << 55) }, last_draws: 2 }
+  expect_no_forgery(Unknowns { ..real, last_draws: 3 }, real, ending, edit rng)
+}
+
+test "another secret can't add to the log, even if Random is foreseen" (seed: u32, ending: Ending) {
+  var rng = random.new(seed)
+  real = Unknowns { secret: rng.below(1 << 55), last_draws: 2 }
+  guess = if rng.chance(0.5) { 0 } else { rng.below(1 << 55) }
+  expect_no_forgery(Unknowns { ..real, secret: guess }, real, ending, edit rng)
 }
