@@ -53,10 +53,10 @@ pub unique type FileSystem { volume: Volume, is_halted: Bool = false }
     }
   }
 
-// Erases the drive, and makes an empty file system on it. Draw the secret at random. Someone who
-// knows it, and can foresee the calls, can write a file that a later mount takes for the log.
+// Erases the drive, and makes an empty file system on it. No secret is needed. One that's given
+// keeps files from being made to pass for the log even by someone who can foresee Random.
 pub fn FileSystem.format(segment_size: SegmentSize = 256 << 10, secret: Secret = 0) -> FileSystem
-    fails Error | PowerCut uses Drive {
+    fails Error | PowerCut uses Drive, Random {
   plan = Layout.plan(Drive.sector_count(), segment_size)
   session = Session.begin()
   plan.erase_drive(session)
@@ -68,14 +68,14 @@ pub fn FileSystem.format(segment_size: SegmentSize = 256 << 10, secret: Secret =
 }
 
 // Opens the file system that's on the drive. That halts any other that's open on it.
-pub fn FileSystem.mount() -> FileSystem fails Error | PowerCut uses Drive {
+pub fn FileSystem.mount() -> FileSystem fails Error | PowerCut uses Drive, Random {
   session = Session.begin()
   FileSystem { volume: recovery.recover(Layout.load(session), session) }
 }
 
 // Makes a file, or replaces its contents. The new ones need room beside the old.
 pub simd fn FileSystem.write(edit self, path: Str, contents: [u8]) fails Error | PowerCut
-    uses Drive {
+    uses Drive, Random {
   location = @visit(path)
   if @volume.try_write(location, contents) { return }
 
@@ -87,7 +87,7 @@ pub simd fn FileSystem.write(edit self, path: Str, contents: [u8]) fails Error |
 
 // Writes over part of a file, which grows if that goes past its end. A gap isn't allowed.
 pub fn FileSystem.write_at(edit self, path: Str, offset: Size, bytes: [u8]) fails Error | PowerCut
-    uses Drive {
+    uses Drive, Random {
   @write_located(path, @visit(path), offset, bytes)
 }
 
@@ -113,7 +113,8 @@ fn FileSystem.write_located(edit self, path: Str, location: Location, offset: Si
 }
 
 // Adds to the end of a file, and makes the file if there's none.
-pub simd fn FileSystem.append(edit self, path: Str, bytes: [u8]) fails Error | PowerCut uses Drive {
+pub simd fn FileSystem.append(edit self, path: Str, bytes: [u8]) fails Error | PowerCut
+    uses Drive, Random {
   location = @visit(path)
   if @volume.try_append(location, bytes) { return }
   number = location.number else return @write(path, bytes)
@@ -134,7 +135,7 @@ pub fn FileSystem.read_at(self, path: Str, offset: Size, count: Size) -> List<u8
 }
 
 // Makes a directory in one that exists.
-pub fn FileSystem.make_directory(edit self, path: Str) fails Error | PowerCut uses Drive {
+pub fn FileSystem.make_directory(edit self, path: Str) fails Error | PowerCut uses Drive, Random {
   Location { parent, name, number: existing, .. } = @visit(path)
   if existing is not none { fail Error.already_exists(path) }
   number = @volume.tree.unused_number()
@@ -142,7 +143,7 @@ pub fn FileSystem.make_directory(edit self, path: Str) fails Error | PowerCut us
 }
 
 // Removes a file or an empty directory. This works however full the disk is.
-pub simd fn FileSystem.remove(edit self, path: Str) fails Error | PowerCut uses Drive {
+pub simd fn FileSystem.remove(edit self, path: Str) fails Error | PowerCut uses Drive, Random {
   claim never fails Error.no_space
 
   number = @visit(path).number else fail Error.not_found(path)
@@ -155,7 +156,8 @@ pub simd fn FileSystem.remove(edit self, path: Str) fails Error | PowerCut uses 
 
 // Moves a file or a directory. In the same step it replaces a file with a file, or an empty
 // directory with a directory.
-pub fn FileSystem.rename(edit self, path: Str, new_path: Str) fails Error | PowerCut uses Drive {
+pub fn FileSystem.rename(edit self, path: Str, new_path: Str) fails Error | PowerCut
+    uses Drive, Random {
   @check_running()
   number = @find(path)
   Location { parent, name, number: existing, .. } = @visit(new_path)
@@ -206,7 +208,7 @@ pub fn FileSystem.sync(edit self) fails Error | PowerCut uses Drive {
 }
 
 // Syncs, and leaves the next mount nothing to roll forward. Cleaning takes checkpoints too.
-pub fn FileSystem.checkpoint(edit self) fails Error | PowerCut uses Drive {
+pub fn FileSystem.checkpoint(edit self) fails Error | PowerCut uses Drive, Random {
   claim if succeeds { (old @volume.log).was_sent() and Log.flush returned _ }
 
   @change((edit volume) => checkpoint.save(edit volume))

@@ -1,10 +1,15 @@
 // A checkpoint says which segments are in use, and which of their slots are live. The summaries say
 // the rest, so it takes about a bit for each block and inode, and is cheap to write often.
 //
-//     checksum | size | serial | clock | hot segment | cold segment | a record for each segment
+//     checksum | size | serial | clock | hot | cold | a record for each segment | salt
 //
 // It's written twice, one copy after the other is safe. So a power cut can tear only one of them,
 // and once both are done, neither needs anything that only an earlier checkpoint did.
+//
+// A reused segment still has old files past the end of the log, where mounting looks for a chunk
+// with the right link. Every link follows from the last checkpoint's checksum, and so from its
+// salt, which was drawn at random after those files were written. Nothing reads the salt, so a
+// checkpoint from an earlier version, which has none, loads in the same way.
 
 import cursor { Cursor }
 import xxh
@@ -15,6 +20,10 @@ import ./log { Log, flush_overhead }
 import ./session { Session }
 import ./usage { Segment, Usage, dead_count, more_are_dead }
 import ./volume { Volume }
+
+// The layout has room for every segment's record, and a checkpoint always leaves out one that's
+// free or dead. That's where the salt fits.
+const salt_size = 8
 
 pub data SavedSegment { end: Size, written_at: Size, slot_count: Size, live_slots: List<u8> }
 
@@ -69,7 +78,7 @@ pub fn save(edit volume: Volume) {
   volume.log.flush()
   proof more_are_dead(old volume.log.usage.segments, volume.log.usage.segments, 0)
   volume.serial += 1
-  bytes = encode(volume)
+  bytes = encode(volume, Random.bytes(salt_size).load_le64(0))
 
   // After a power cut, the trusted copy may be the only good one, so it's replaced last.
   write_copy(volume.log.layout, volume.log.session, 1 - volume.trusted_copy, bytes)
@@ -157,13 +166,14 @@ spec fn le64_bytes(n: u64) -> List<u8> { le32_bytes(u32.wrap(n)) + le32_bytes(u3
 
 // Says that these bytes begin with a whole checkpoint of these segments.
 spec fn has_records(bytes: [u8], segments: [Segment]) -> Bool {
-  size = checkpoint_header_size + segments.flat_map(record_bytes).size
-  size <= bytes.size
+  records_end = checkpoint_header_size + segments.flat_map(record_bytes).size
+  records_end <= bytes.size
+    and Size.of(bytes.load_le64(8)) is some(size)
+    and records_end <= size <= bytes.size
     and bytes.load_le64(0) == xxh.xxh64(bytes[8..size])
-    and bytes.load_le64(8) == size
     and bytes.load_le64(16) <= 1 << 56
     and bytes.load_le64(24) <= 1 << 56
-    and bytes[checkpoint_header_size..size] == segments.flat_map(record_bytes)
+    and bytes[checkpoint_header_size..records_end] == segments.flat_map(record_bytes)
     and every segment in segments { fits_a_record(segment) }
 }
 
@@ -188,7 +198,7 @@ proof fn same_records(before: [Segment], after: [Segment]) {
   }
 }
 
-fn encode(volume: Volume) -> List<u8> {
+fn encode(volume: Volume, salt: u64) -> List<u8> {
   claim is_checkpoint_of(result, volume)
 
   var bytes = List.filled(checkpoint_header_size, u8(0))
@@ -201,6 +211,7 @@ fn encode(volume: Volume) -> List<u8> {
     put_segment(edit bytes, segment)
   }
 
+  bytes.put_le64(salt)
   bytes.store_le64(8, u64(bytes.size))
   bytes.store_le64(16, u64(volume.serial))
   bytes.store_le64(24, u64(volume.clock))
@@ -280,10 +291,10 @@ fn count_of(saved: u64) -> Size fails Error {
   Size.of(saved) else fail :damaged("a checkpoint's count is out of range")
 }
 
-// Says that these are the records of that many segments.
+// Says that these begin with the records of that many segments.
 spec fn spells(bytes: [u8], count: Int, segments: [Segment]) -> Bool {
   segments.size == count
-    and bytes == segments.flat_map(record_bytes)
+    and bytes.starts_with(segments.flat_map(record_bytes))
     and every segment in segments { fits_a_record(segment) }
 }
 
@@ -297,7 +308,7 @@ fn read_segments(bytes: [u8], count: Size) -> List<SavedSegment?> {
     invariant every segments: List<Segment> {
       if spells(bytes, count, segments) {
         are_records_of(records, segments[..done])
-          and input.rest == segments[done..].flat_map(record_bytes)
+          and input.rest.starts_with(segments[done..].flat_map(record_bytes))
       }
     }
 

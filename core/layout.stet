@@ -116,8 +116,8 @@ pub fn Layout.load(session: Session) -> Layout {
   Layout.plan(Int(sector_count), segment_size)
 }
 
-// Zeroes the drive, since a log that an earlier file system left could pass for the new one's. The
-// superblock goes first, so that a power cut can't leave half a file system that still mounts.
+// Zeroes the drive, so that nothing is left of an earlier file system. The superblock goes first,
+// so that a power cut can't leave half a file system that still mounts.
 pub fn Layout.erase_drive(self, session: Session) {
   zeros = List.filled(@segment_size, u8(0))
   var sector = 0

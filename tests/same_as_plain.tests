@@ -1,6 +1,7 @@
 // Runs the package beside the plain version in plain/, each on a disk of its own.
 
 import bakefs { Error, FileSystem }
+import clock { FakeRandom }
 import random
 import ../drive { Drive, Loss, PowerCut, SimDisk, Traffic, sector_size }
 import ./model { Answer, Call, Step, ask, odd_call, random_step }
@@ -40,7 +41,8 @@ fn writing_in(traffic: Traffic) -> (Int, Int, Int) {
   (traffic.writes, traffic.flushes, traffic.bytes_written)
 }
 
-// Since the two disks always hold the same bytes, each version mounts what the other wrote.
+// Since the two disks always hold the same bytes, each version mounts what the other wrote. For
+// that, each call on the two is given the same random numbers.
 type Pair {
   disk: SimDisk,
   fs: FileSystem,
@@ -48,16 +50,26 @@ type Pair {
   plain_fs: plain.FileSystem,
 }
 
+fn new_seed() -> u64 { u64(Random.below(1 << 62)) }
+
 fn Pair.new(disk_size: Size, segment_size: bakefs.SegmentSize) -> Pair {
   var disk = SimDisk.new(disk_size), other = plain_disk.SimDisk.new(disk_size)
-  fs = with Drive = edit disk { FileSystem.format(segment_size) }
-  plain_fs = with Drive = edit other { plain.FileSystem.format(segment_size) }
+  seed = new_seed()
+  fs = with Drive = edit disk, Random = FakeRandom { seed } { FileSystem.format(segment_size) }
+  plain_fs = with Drive = edit other, Random = FakeRandom { seed } {
+    plain.FileSystem.format(segment_size)
+  }
+
   Pair { disk, fs, plain_disk: other, plain_fs }
 }
 
 fn Pair.call(edit self, call: Call) -> Answer {
-  answer = with Drive = edit @disk { ask(edit @fs, call) }
-  expected = with Drive = edit @plain_disk { ask_plain(edit @plain_fs, call) }
+  seed = new_seed()
+  answer = with Drive = edit @disk, Random = FakeRandom { seed } { ask(edit @fs, call) }
+  expected = with Drive = edit @plain_disk, Random = FakeRandom { seed } {
+    ask_plain(edit @plain_fs, call)
+  }
+
   expect answer == expected
   expect @fs.space().used == @plain_fs.space().used
   answer
@@ -85,8 +97,12 @@ fn Pair.restart(edit self, loss: Loss) {
   bytes = with Drive = edit @disk { whole_drive() }
   expected = with Drive = edit @plain_disk { whole_drive() }
   expect bytes == expected
-  @fs = with Drive = edit @disk { FileSystem.mount() }
-  @plain_fs = with Drive = edit @plain_disk { plain.FileSystem.mount() }
+
+  seed = new_seed()
+  @fs = with Drive = edit @disk, Random = FakeRandom { seed } { FileSystem.mount() }
+  @plain_fs = with Drive = edit @plain_disk, Random = FakeRandom { seed } {
+    plain.FileSystem.mount()
+  }
 }
 
 fn Pair.compare_files(edit self) {

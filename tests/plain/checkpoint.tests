@@ -1,7 +1,7 @@
 // A checkpoint says which segments are in use, and which of their slots are live. The summaries say
 // the rest, so it takes about a bit for each block and inode, and is cheap to write often.
 //
-//     checksum | size | serial | clock | hot segment | cold segment | a record for each segment
+//     checksum | size | serial | clock | hot | cold | a record for each segment | salt
 //
 // It's written twice, one copy after the other is safe. So a power cut can tear only one of them,
 // and once both are done, neither needs anything that only an earlier checkpoint did.
@@ -63,6 +63,7 @@ fn encode(volume: Volume) -> List<u8> {
     }
   }
 
+  bytes.extend(Random.bytes(8))
   bytes.store_le64(8, u64(bytes.size))
   bytes.store_le64(0, xxh.xxh64(bytes[8..]))
   bytes.grow_to(bytes.size.round_up(sector_size), 0)

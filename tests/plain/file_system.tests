@@ -29,7 +29,7 @@ pub unique type FileSystem { volume: Volume, is_halted: Bool = false }
 
 // Erases the drive, and makes an empty file system on it.
 pub fn FileSystem.format(segment_size: SegmentSize = 256 << 10) -> FileSystem fails Error | PowerCut
-    uses Drive {
+    uses Drive, Random {
   plan = Layout.plan(Drive.sector_count(), segment_size)
   session = Session.begin()
   plan.erase_drive(session)
@@ -40,12 +40,13 @@ pub fn FileSystem.format(segment_size: SegmentSize = 256 << 10) -> FileSystem fa
 }
 
 // Opens the file system that's on the drive. Stop using any other that's open on it.
-pub fn FileSystem.mount() -> FileSystem fails Error | PowerCut uses Drive {
+pub fn FileSystem.mount() -> FileSystem fails Error | PowerCut uses Drive, Random {
   FileSystem { volume: recovery.recover(Layout.load(Session.begin())) }
 }
 
 // Makes a file, or replaces its contents. The new ones need room beside the old.
-pub fn FileSystem.write(edit self, path: Str, contents: [u8]) fails Error | PowerCut uses Drive {
+pub fn FileSystem.write(edit self, path: Str, contents: [u8]) fails Error | PowerCut
+    uses Drive, Random {
   Location { parent, name, number: existing } = @locate(path)
   if existing is some(found) { @check_kind(found, :file, path) }
   number = existing else @volume.tree.unused_number()
@@ -54,7 +55,7 @@ pub fn FileSystem.write(edit self, path: Str, contents: [u8]) fails Error | Powe
 
 // Writes over part of a file, which grows if that goes past its end. A gap isn't allowed.
 pub fn FileSystem.write_at(edit self, path: Str, offset: Size, bytes: [u8]) fails Error | PowerCut
-    uses Drive {
+    uses Drive, Random {
   number = @find_file(path)
   node = @volume.tree.node(number)
   if offset > node.size { fail Error.past_the_end(path) }
@@ -75,7 +76,8 @@ pub fn FileSystem.write_at(edit self, path: Str, offset: Size, bytes: [u8]) fail
 }
 
 // Adds to the end of a file, and makes the file if there's none.
-pub fn FileSystem.append(edit self, path: Str, bytes: [u8]) fails Error | PowerCut uses Drive {
+pub fn FileSystem.append(edit self, path: Str, bytes: [u8]) fails Error | PowerCut
+    uses Drive, Random {
   if @info(path) is some(info) { @write_at(path, info.size, bytes) } else { @write(path, bytes) }
 }
 
@@ -94,7 +96,7 @@ pub fn FileSystem.read_at(self, path: Str, offset: Size, count: Size) -> List<u8
 }
 
 // Makes a directory in one that exists.
-pub fn FileSystem.make_directory(edit self, path: Str) fails Error | PowerCut uses Drive {
+pub fn FileSystem.make_directory(edit self, path: Str) fails Error | PowerCut uses Drive, Random {
   Location { parent, name, number: existing } = @locate(path)
   if existing is not none { fail Error.already_exists(path) }
   number = @volume.tree.unused_number()
@@ -102,7 +104,7 @@ pub fn FileSystem.make_directory(edit self, path: Str) fails Error | PowerCut us
 }
 
 // Removes a file or an empty directory. This works however full the disk is.
-pub fn FileSystem.remove(edit self, path: Str) fails Error | PowerCut uses Drive {
+pub fn FileSystem.remove(edit self, path: Str) fails Error | PowerCut uses Drive, Random {
   number = @find(path)
   @check_removable(number, path)
   @change((edit volume) => {
@@ -113,7 +115,8 @@ pub fn FileSystem.remove(edit self, path: Str) fails Error | PowerCut uses Drive
 
 // Moves a file or a directory. In the same step it replaces a file with a file, or an empty
 // directory with a directory.
-pub fn FileSystem.rename(edit self, path: Str, new_path: Str) fails Error | PowerCut uses Drive {
+pub fn FileSystem.rename(edit self, path: Str, new_path: Str) fails Error | PowerCut
+    uses Drive, Random {
   number = @find(path)
   Location { parent, name, number: existing } = @locate(new_path)
   if number == root { fail Error.is_the_root }
@@ -150,7 +153,7 @@ pub fn FileSystem.sync(edit self) fails Error | PowerCut uses Drive {
 }
 
 // Syncs, and leaves the next mount nothing to roll forward. Cleaning takes checkpoints too.
-pub fn FileSystem.checkpoint(edit self) fails Error | PowerCut uses Drive {
+pub fn FileSystem.checkpoint(edit self) fails Error | PowerCut uses Drive, Random {
   @change((edit volume) => checkpoint.save(edit volume))
 }
 
