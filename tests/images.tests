@@ -35,3 +35,14 @@ pub fn old_empty_disk() -> Image {
     + "0000000004000000010000000000000000000000000000000000000001"
   image_from_hex([old_superblock, checkpoint, checkpoint])
 }
+
+// Has "one" in /a in its checkpoint, and "two" in /b in the log after that.
+pub fn old_disk_with_files() -> Image {
+  checkpoint = "36dd3879184e85d44e0000000000000002000000000000000100000000000000"
+    + "000000000400000001000200000000000000000000020000000300000001"
+  first = "46d4a369f16f8d5b30f1bcb078908bb50b000000220000006f6e65bc04a868e97dff4b"
+    + "0101000000000000000300e9b2942a02010000000000000003000000000000000161"
+  second = "343889190cf982fa36dd3879184e85d40b0000002200000074776f7ec67220d0dca7c6"
+    + "0102000000000000000300a3b3d85202020000000000000003000000000000000162"
+  image_from_hex([old_superblock, checkpoint, checkpoint, first, second])
+}

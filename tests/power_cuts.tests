@@ -2,6 +2,7 @@ import bakefs { Error, FileSystem, SegmentSize }
 import random
 import ../drive { Drive, Loss, PowerCut, SimDisk }
 import ./flickering { Flickering }
+import ./images { old_disk_size, old_disk_with_files, write_image }
 import ./model { Model, Step, ask, default_segments, everything_in, random_step, small_segments }
 
 // What the caller was told is safe, and the steps that were begun after that.
@@ -190,4 +191,32 @@ test "a format that meets such a restart fails, and leaves the old files or none
     mounted = FileSystem.mount() catch Error.not_formatted { return }
     expect mounted.list("/") is [] | ["bun", "rye"]
   }
+}
+
+test "an older disk's files survive a cut at every write and flush of its first mount"
+    with Drive = SimDisk.new(old_disk_size) {
+  step_count = with Drive = SimDisk.new(old_disk_size) {
+    write_image(old_disk_with_files())
+    Drive.reset_traffic()
+    _ = FileSystem.mount()
+    Drive.traffic.writes + Drive.traffic.flushes
+  }
+
+  // A second try may be cut too, and then tears a checkpoint over one with another salt.
+  write_image(old_disk_with_files())
+  losses: List<Loss> = [:nothing, :everything] + List.filled_by(10, n => Loss.at_random(n))
+  for _ in 0..each(1, 2) {
+    Drive.cut_power_after(each(0..step_count))
+    expect FileSystem.mount() fails PowerCut {}
+    Drive.restart(losses[each(0..losses.size)])
+  }
+
+  var fs = FileSystem.mount()
+  expect fs.read("/a") == "one".bytes and fs.read("/b") == "two".bytes
+  fs.write("/c", "three")
+  fs.sync()
+  Drive.restart(:everything)
+  mounted = FileSystem.mount()
+  expect mounted.list("/") == ["a", "b", "c"]
+  expect mounted.list("/").map(name => mounted.read(name).utf8_lossy()) == ["one", "two", "three"]
 }
