@@ -53,6 +53,15 @@ pub unique type FileSystem { volume: Volume, is_halted: Bool = false }
     }
   }
 
+  // Unless the drive says that it's in this file system's session, a call leaves both alone.
+  claim every method except [change, write_located] {
+    Drive.is_in_session(old @volume.log.session.number) returned true
+      or (identical(self, old self)
+        and Drive.read never called
+        and Drive.write never called
+        and Drive.flush never called)
+  }
+
 // Erases the drive, and makes an empty file system on it. No secret is needed. One that's given
 // keeps files from being made to pass for the log even by someone who can foresee Random.
 pub fn FileSystem.format(segment_size: SegmentSize = 256 << 10, secret: Secret = 0) -> FileSystem
@@ -137,6 +146,7 @@ pub fn FileSystem.read_at(self, path: Str, offset: Size, count: Size) -> List<u8
 // Makes a directory in one that exists.
 pub fn FileSystem.make_directory(edit self, path: Str) fails Error | PowerCut uses Drive, Random {
   Location { parent, name, number: existing, .. } = @visit(path)
+  prove Drive.is_in_session(old @volume.log.session.number) returned true
   if existing is not none { fail Error.already_exists(path) }
   number = @volume.tree.unused_number()
   @put(Inode { number, parent, kind: :directory, size: 0, name }, 0, [])

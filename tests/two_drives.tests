@@ -1,9 +1,10 @@
 // A file system is given a drive that isn't its own.
 
 import bakefs { Error, FileSystem, Secret }
+import random
 import ../drive { Drive, SimDisk }
 import ./images { read_image, write_image }
-import ./model { Call, ask }
+import ./model { Call, Model, ask, everything_in, odd_call, random_step }
 
 // Returns a new disk, and the file system that formatted it.
 fn formatted(secret: Secret = 0) -> (SimDisk, FileSystem) {
@@ -71,4 +72,71 @@ test "every call is refused on the wrong drive, and the file system then carries
     mounted = FileSystem.mount()
     expect mounted.list("/") == ["kept"] and mounted.read("/kept") == "spelt".bytes
   }
+}
+
+const line_size = 64 << 10
+
+type Line { disk: SimDisk, fs: FileSystem, expected: Model }
+
+fn Line.new(take disk: SimDisk) -> Line {
+  fs = with Drive = edit disk { FileSystem.format(8192) }
+  expected = Model { capacity: fs.space().capacity, segment_size: 8192 }
+  Line { disk, fs, expected }
+}
+
+fn Line.remount(edit self, should_restart: Bool) {
+  with Drive = edit @disk {
+    @fs.sync()
+    if should_restart { Drive.restart(:everything) }
+    @fs = FileSystem.mount()
+    expect everything_in(@fs) == @expected.items
+  }
+}
+
+// Returns a line with the same files, on a copy of the SimDisk or on a new one with its sectors.
+fn Line.twin(edit self, is_new: Bool) -> Line {
+  image = with Drive = edit @disk {
+    @fs.sync()
+    read_image()
+  }
+
+  var disk = if is_new { SimDisk.new(line_size) } else { copy @disk }
+  fs = with Drive = edit disk {
+    write_image(image)
+    FileSystem.mount()
+  }
+
+  Line { disk, fs, expected: @expected }
+}
+
+fn Line.call(edit self, call: Call) {
+  with Drive = edit @disk { expect ask(edit @fs, call) == @expected.ask(call) }
+}
+
+fn Line.call_on_another(edit self, edit disk: SimDisk, call: Call) {
+  traffic = disk.traffic
+  answer = with Drive = edit disk { ask(edit @fs, call) }
+  expect answer == if call is :list(_) | :info(_) { @expected.ask(call) } else { :refused(:halted) }
+  expect disk.traffic == traffic
+}
+
+test "whatever their histories, file systems work on their own drives and no others" (seed: u32) {
+  set_time_limit(120s)
+  var rng = random.new(seed)
+  blank = SimDisk.new(line_size)
+  var lines = [Line(blank), Line(blank), Line(SimDisk.new(line_size))]
+  for _ in 0..200 {
+    own = rng.below(3)
+    other = (own + 1 + rng.below(2)) % 3
+    call = if rng.chance(0.5) { odd_call(edit rng) } else { :change(random_step(edit rng)) }
+    match rng.below(20) {
+      0 => lines[own].remount(should_restart: rng.chance(0.5))
+      1 => lines[other] = lines[own].twin(is_new: rng.chance(0.5))
+      2..=9 =>
+        lines.edit_two(own, other, (line, next) => line.call_on_another(edit next.disk, call))
+      else => lines[own].call(call)
+    }
+  }
+
+  for edit line in lines { line.remount(should_restart: true) }
 }
