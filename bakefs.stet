@@ -3,6 +3,7 @@
 // A path is names with `/` between them, and always starts from the root. A call that's refused
 // changes nothing. Once a change has failed partway, every later call on files fails with `halted`.
 // So does each that uses the drive, once that has restarted or been mounted or formatted again.
+// On a drive that isn't the file system's own, they fail with it too, but that's only a refusal.
 
 pub module
 
@@ -232,7 +233,7 @@ pub fn FileSystem.stats(self) -> Stats { @volume.stats }
 
 // After a restart, writes that weren't flushed may be gone, and after another mount the log goes on
 // from a checkpoint that this file system doesn't know. A recovery would find nothing that it
-// added.
+// added. On another drive, it would write over that one's files.
 inline fn FileSystem.check_running(self) {
   if @is_halted { fail Error.halted }
   @volume.log.session.check()

@@ -17,15 +17,16 @@ PowerCut is Shown {
 // sector that was written since the last one, but it leaves all other sectors alone.
 //
 // A file system works within one session, which is how it learns that writes which it thought were
-// in the cache may be gone, or that another has taken its place.
+// in the cache may be gone, that another has taken its place, or that this isn't its drive.
 pub port Drive {
   sector_count() readonly -> Size
 
-  // Begins a session, and returns a number that no earlier one had.
-  begin_session() -> Int
+  // Begins a session, whose number was drawn at random. Keep that for this drive alone, and not in
+  // its sectors or anywhere else that another drive could share or copy.
+  begin_session(session: u64)
 
-  // Says whether the drive has neither restarted nor begun another session since this one began.
-  is_in_session(session: Int) readonly -> Bool
+  // Says whether this is the last session that was begun on this very drive, with no restart since.
+  is_in_session(session: u64) readonly -> Bool
 
   read(sector: Size, edit into: [u8]) fails PowerCut
     require into.size % sector_size == 0
@@ -50,12 +51,13 @@ pub data Traffic {
 // each write is kept, lost, cut short, or scattered with lost and garbled sectors.
 pub type Loss = nothing | everything | at_random(Int)
 
-// A disk in memory, with a write cache that a power cut empties.
+// A disk in memory, with a write cache that a power cut empties. A copy has the original's session,
+// so a file system can't tell them apart until the copy is restarted, mounted or formatted.
 pub type SimDisk {
   bytes: List<u8>,  // This is what a read sees, so it includes the writes that aren't flushed.
   overwritten: List<Patch> = [],  // What each of those writes replaced, oldest first.
   arm: Size = 0,
-  session: Int = 0,
+  session: u64? = none,
   steps_until_cut: Size? = none,
   pub readonly has_power: Bool = true,
   pub readonly traffic: Traffic = Traffic {},
@@ -86,7 +88,7 @@ pub fn SimDisk.restart(edit self, loss: Loss) {
 
   @steps_until_cut = none
   @has_power = true
-  @session += 1
+  @session = none
 }
 
 // Starts the counts again from zero, such as to leave formatting out of them.
@@ -95,12 +97,9 @@ pub fn SimDisk.reset_traffic(edit self) { @traffic = Traffic {} }
 pub SimDisk is Drive {
   fn sector_count(self) -> Size { @bytes.size / sector_size }
 
-  fn begin_session(edit self) -> Int {
-    @session += 1
-    @session
-  }
+  fn begin_session(edit self, session: u64) { @session = session }
 
-  fn is_in_session(self, session: Int) -> Bool { session == @session }
+  fn is_in_session(self, session: u64) -> Bool { @session == session }
 
   fn read(edit self, sector: Size, edit into: [u8]) fails PowerCut {
     at = @move_arm(sector, into.size)

@@ -30,7 +30,8 @@ Error is Shown {
       :inside_itself(path) => "{path} can't be moved inside itself"
       :is_the_root => "the root directory can't be moved, removed or replaced"
       :no_space => "the disk has no room for that"
-      :halted => "the drive failed, restarted or was opened again, so mount the file system again"
+      :halted => "the drive isn't this file system's own, or else it failed, restarted or was "
+        + "opened again, and has to be mounted again"
       :drive_too_small => "the drive is too small for segments of that size"
       :not_formatted => "the drive doesn't hold this file system"
       :damaged(what) => "the disk is damaged: {what}"

@@ -4,10 +4,14 @@
 import ../drive { Drive, sector_size }
 import ./error { Error }
 
-pub type Session { pub readonly number: Int }
+pub type Session { pub readonly number: u64 }
 
-// Ends any other session on the drive.
-pub fn Session.begin() -> Session { Session { number: Drive.begin_session() } }
+// Ends any other session on the drive. The number is random, so that no other drive has it.
+pub fn Session.begin() -> Session {
+  number = Random.bytes(8).load_le64(0)
+  Drive.begin_session(number)
+  Session { number }
+}
 
 pub inline fn Session.check(self) {
   if not Drive.is_in_session(@number) { fail Error.halted }

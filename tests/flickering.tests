@@ -15,11 +15,11 @@ pub Flickering is Drive {
     with Drive = edit @disk { Drive.sector_count() }
   }
 
-  fn begin_session(edit self) -> Int {
-    with Drive = edit @disk { Drive.begin_session() }
+  fn begin_session(edit self, session: u64) {
+    with Drive = edit @disk { Drive.begin_session(session) }
   }
 
-  fn is_in_session(edit self, session: Int) -> Bool {
+  fn is_in_session(edit self, session: u64) -> Bool {
     with Drive = edit @disk { Drive.is_in_session(session) }
   }
 

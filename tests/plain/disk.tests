@@ -47,10 +47,10 @@ pub fn SimDisk.reset_traffic(edit self) { @traffic = Traffic {} }
 pub SimDisk is Drive {
   fn sector_count(self) -> Size { @bytes.size / sector_size }
 
-  // The plain file system is never kept through a restart, so one session will do.
-  fn begin_session(self) -> Int { 0 }
+  // The plain file system is never kept through a restart, or given another drive.
+  fn begin_session(self, _session: u64) {}
 
-  fn is_in_session(self, _session: Int) -> Bool { true }
+  fn is_in_session(self, _session: u64) -> Bool { true }
 
   fn read(edit self, sector: Size, edit into: [u8]) fails PowerCut {
     at = @move_arm(sector, into.size)
