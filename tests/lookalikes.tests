@@ -4,7 +4,7 @@ import bakefs { FileSystem, Secret }
 import clock { FakeRandom }
 import random
 import ../core/layout { Layout }
-import ../drive { Drive, SimDisk, sector_size }
+import ../drive { Drive, PowerCut, SimDisk, sector_size }
 import ./images { Image, old_disk_size, old_empty_disk, read_image, write_image }
 import ./model { Step, ask, everything_in, random_step }
 
@@ -49,6 +49,35 @@ test "a file's contents aren't taken for the log" with Drive = SimDisk.new(old_d
   mounted = FileSystem.mount()
   expect mounted.list("/") == ["audit", "last", "upload"]
   expect mounted.read("/audit") == "812 g".bytes
+}
+
+// In the summary of one small file, these names have the same xxHash, whatever its seed is.
+const synced_name = "loaf-00VTjbiims------------------------6InrZ2q5----------------"
+const later_name = "loaf-00NpC4CvE2------------------------6InrvzUv----------------"
+
+// The sizes have the last chunk start where an upload's did, with its summary as the second sector.
+fn work_up_to_a_sync(upload: [u8], count: Size) -> FileSystem {
+  var fs = work(none, upload, count)
+  fs.write(synced_name, "812 g".repeat(120))
+  fs.checkpoint()
+  fs.write(later_name, [u8(1); 480])
+  fs
+}
+
+test "a file's contents don't complete a torn write" with Drive = SimDisk.new(old_disk_size) {
+  count = each(30..36)
+  summary = with Drive = SimDisk.new(old_disk_size) {
+    var rehearsal = work_up_to_a_sync([u8(0); 1000], count)
+    rehearsal.sync()
+    read_image().first_where(sector => sector.contains(later_name)) else panic("it was written")
+  }
+
+  upload = List.filled(sector_size - 24, u8(0)) + summary.replace(later_name, synced_name)
+  var fs = work_up_to_a_sync(upload, count)
+  Drive.cut_power_after(0)
+  expect fs.sync() fails PowerCut {}
+  Drive.restart(:at_random(each(0..60)))
+  expect FileSystem.mount().read(synced_name) == "812 g".repeat(120).bytes
 }
 
 // These are all the things that write a checkpoint. Only after one can the log end on old contents.
