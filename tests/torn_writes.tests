@@ -2,7 +2,10 @@
 // its own.
 
 import bakefs { FileSystem }
+import crc
 import random
+import xxh
+import ../core/layout { Layout }
 import ../drive { Drive, SimDisk, sector_size }
 import ./images { image_from_hex, write_image }
 
@@ -52,6 +55,55 @@ test "a write is kept just if none of its sectors is stale" (seed: u32) {
   with Drive = edit torn {
     fs = FileSystem.mount()
     if is_whole { expect fs.read("/rye") == contents } else { expect fs.list("/").is_empty() }
+  }
+}
+
+// Changes a block of 64-byte records that are all alike, and keeps its CRC and its chunk's xxHash.
+// The second sum undoes what the first does to the hash, and the records that are changed spell
+// CRC-32C's polynomial.
+fn change_unseen(edit block: [u8], amount: u64) {
+  for bit in 0..40 {
+    if unseen_by_crc[bit / 8] & (u8(1) << (bit % 8)) == 0 { continue }
+    edit record = block[64 * bit..]
+    record.store_le64(0, record.load_le64(0) +% amount *% 0xba79078168d4baf)
+    record.store_le64(32, record.load_le64(32) +% amount *% 0x9c90005b80000000)
+  }
+}
+
+type Forgery = nothing | in_a_block | in_the_summary | no_digest
+
+test "a write isn't kept for having the right CRCs and xxHashes" (seed: u32, forgery: Forgery)
+    with Drive = SimDisk.new(360 << 10) {
+  var rng = random.new(seed), fs = FileSystem.format(64 << 10)
+  contents = List.filled(40 + rng.below(24), rng.bytes(64)).join([])
+  name = "n".repeat(1 + rng.below(255))
+  fs.write(name, contents)
+  fs.sync()
+
+  sector = Layout.plan(Drive.sector_count(), 64 << 10).sector_of(0, 0)
+  var chunk = List.filled(10 * sector_size, u8(0))
+  Drive.read(sector, edit chunk)
+  start = 24 + contents.size + 8
+  end = start + 15 + 18 + name.size
+  match forgery {
+    :nothing => {}
+    :in_a_block => change_unseen(edit chunk[24 + 8 * rng.below(4)..], u64(1 + rng.below(16)))
+    :in_the_summary => chunk[rng.between(start, end - 1)] ^= u8(1 + rng.below(255))
+    :no_digest => {
+      // The block takes in the digest, so the chunk looks like one from before there were any.
+      chunk.store_le16(start + 9, u16(contents.size + 8))
+      chunk.store_le32(start + 11, crc.crc32c(0, chunk[24..start]))
+    }
+  }
+
+  // Any summary is granted the header's checksum, as if its writer had found a collision.
+  chunk.store_le64(0, xxh.xxh64(chunk[start..end], seed: xxh.xxh64(chunk[8..24])))
+  Drive.write(sector, chunk)
+  mounted = FileSystem.mount()
+  if forgery == :nothing {
+    expect mounted.read(name) == contents
+  } else {
+    expect mounted.list("/").is_empty()
   }
 }
 
