@@ -8,8 +8,8 @@
 //
 // A reused segment still has old files past the end of the log, where mounting looks for a chunk
 // with the right link. Every link follows from the last checkpoint's checksum, and so from its
-// salt, which was drawn at random after those files were written. Nothing reads the salt, so a
-// checkpoint from an earlier version, which has none, loads in the same way.
+// salt, which was drawn at random after those files were written. A checkpoint from an earlier
+// version has no salt.
 
 import cursor { Cursor }
 import xxh
@@ -35,6 +35,7 @@ pub data Checkpoint {
   hot: Size,
   cold: Size,
   segments: List<SavedSegment?>,  // A free segment has none.
+  has_salt: Bool,
 }
 
 pub fn Checkpoint.live_slot_count(self) -> Size {
@@ -269,10 +270,8 @@ fn decode(bytes: [u8], segment_count: Size, copy_number: CopyNumber) -> Checkpoi
   if not checkpoint_header_size <= size <= bytes.size { return none }
   if xxh.xxh64(bytes[8..size]) != checksum { return none }
 
-  segments = read_segments(
-    bytes[checkpoint_header_size..size],
-    segment_count,
-  ) catch cursor.Error(_) {
+  var input = cursor.new(bytes[checkpoint_header_size..size])
+  segments = read_segments(edit input, segment_count) catch cursor.Error(_) {
     fail Error.damaged("a checkpoint is cut short")
   }
 
@@ -284,6 +283,7 @@ fn decode(bytes: [u8], segment_count: Size, copy_number: CopyNumber) -> Checkpoi
     hot: bytes.load_le32(32),
     cold: bytes.load_le32(36),
     segments,
+    has_salt: input.rest.size == salt_size,
   }
 }
 
@@ -298,15 +298,15 @@ spec fn spells(bytes: [u8], count: Int, segments: [Segment]) -> Bool {
     and every segment in segments { fits_a_record(segment) }
 }
 
-fn read_segments(bytes: [u8], count: Size) -> List<SavedSegment?> {
+fn read_segments(edit input: Cursor, count: Size) -> List<SavedSegment?> {
   claim every segments: List<Segment> {
-    if spells(bytes, count, segments) { succeeds and are_records_of(result, segments) }
+    if spells(old input.rest, count, segments) { succeeds and are_records_of(result, segments) }
   }
 
-  var input = cursor.new(bytes), records = List<SavedSegment?>()
+  var records = List<SavedSegment?>()
   for done in 0..count {
     invariant every segments: List<Segment> {
-      if spells(bytes, count, segments) {
+      if spells(old input.rest, count, segments) {
         are_records_of(records, segments[..done])
           and input.rest.starts_with(segments[done..].flat_map(record_bytes))
       }

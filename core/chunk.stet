@@ -8,13 +8,15 @@
 // each block's checksum, so a block can be checked without reading the rest of its chunk.
 //
 // Those checksums can't tell a torn write, since the older bytes that it leaves may have the same
-// CRC. All files of one size that end with their own CRC do. So the digest hashes the blocks too.
-// The header counts it with them, so a version that doesn't know of it passes over it.
+// CRC. All files of one size that end with their own CRC do. So the digest hashes the blocks and
+// the summary, and its key is the link, which a file's writer can't foresee. The header counts it
+// with the blocks.
 
 import crc
 import xxh
 import ../drive { sector_size }
 import ./copying { copy_at_least, copy_short }
+import ./digest { keyed_digest }
 import ./error { Error }
 
 pub const header_size = 24
@@ -133,7 +135,7 @@ pub spec fn Builder.is_sealed_in(self, chunk: [u8], link: u64) -> Bool {
     and chunk.load_le32(16) == summary_start - header_size
     and chunk.load_le32(20) == @summary_size
     and chunk[header_size..blocks_end] == @bytes[@start + header_size..@end]
-    and chunk.load_le64(blocks_end) == digest_of(chunk, blocks_end)
+    and chunk.load_le64(blocks_end) == keyed_digest(link, chunk[8..blocks_end], @entries())
     and chunk[summary_start..summary_start + @summary_size] == @entries()
     and chunk.load_le64(0) == xxh.xxh64(@entries(), seed: seed_of(chunk))
 }
@@ -259,7 +261,7 @@ pub fn Builder.seal(edit self, link: u64) -> u64 {
   out.store_le64(0, checksum)
   out[summary_start..summary_start + summary.size].copy_from(summary)
   out[summary_start + summary.size..].fill(0)
-  out.store_le64(blocks_end, digest_of(out, blocks_end))
+  out.store_le64(blocks_end, keyed_digest(link, out[8..blocks_end], summary))
   checksum
 }
 
@@ -315,7 +317,14 @@ pub fn Header.summary_in(self, bytes: [u8]) -> [u8]? {
 }
 
 // Says whether every part of the chunk that starts with this header reached the disk.
-pub fn Header.is_whole(self, bytes: [u8]) -> Bool fails Error {
+pub fn Header.is_whole(self, bytes: [u8]) -> Bool {
+  summary = @summary_in(bytes) else return false
+  blocks_end = @summary_start - digest_size
+  bytes.load_le64(blocks_end) == keyed_digest(@link, bytes[8..blocks_end], summary)
+}
+
+// Does the same for a chunk from before digests had keys. Chosen bytes can pass this.
+pub fn Header.is_whole_unkeyed(self, bytes: [u8]) -> Bool fails Error {
   summary = @summary_in(bytes) else return false
   var blocks_end = header_size
   for (entry, at) in read_entries(summary) {
@@ -324,8 +333,8 @@ pub fn Header.is_whole(self, bytes: [u8]) -> Bool fails Error {
     if block_checksum(bytes[at..blocks_end]) != block.checksum { return false }
   }
 
-  // Earlier versions wrote no digest.
-  blocks_end == @summary_start or bytes.le64(blocks_end) == digest_of(bytes, blocks_end)
+  // The earliest versions wrote no digest.
+  blocks_end == @summary_start or bytes.le64(blocks_end) == xxh.xxh64(bytes[8..blocks_end])
 }
 
 // A sealed chunk's header is accepted, and gives the link and the entries that it was given.
@@ -337,9 +346,6 @@ pub proof fn sealed_chunk_reads_back(builder: Builder, chunk: [u8], link: u64) {
 
 // The summary's checksum starts from this, so that it covers the header's other fields too.
 fn seed_of(header: [u8]) -> u64 { xxh.xxh64(header[8..header_size]) }
-
-// It covers the link too, so stale blocks don't pass along with a stale digest.
-fn digest_of(chunk: [u8], blocks_end: Int) -> u64 { xxh.xxh64(chunk[8..blocks_end]) }
 
 // Goes through a summary's entries in order.
 pub type Reader {

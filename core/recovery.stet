@@ -14,8 +14,11 @@ import ./volume { Volume }
 pub fn recover(layout: Layout, session: Session) -> Volume {
   claim if succeeds { result.is_sound() and result.is_all_live() }
 
-  var volume = restore(layout, session, checkpoint.load(layout, session))
-  roll_forward(edit volume)
+  saved = checkpoint.load(layout, session)
+  var volume = restore(layout, session, saved)
+
+  // Salts and keyed digests came in together. A chunk can't be trusted to say which kind it is.
+  roll_forward(edit volume, is_keyed: saved.has_salt)
   if not volume.is_sound() { fail Error.damaged("it has no room to be cleaned") }
 
   // New chunks will link to this checkpoint. Without it, one of them could turn out the same as a
@@ -74,12 +77,12 @@ fn restore(layout: Layout, session: Session, saved: Checkpoint) -> Volume {
 
 // Applies the changes in each chunk that follows the checkpoint, up to the first that's torn. A
 // change's blocks wait for its inode, so one that was cut off leaves only dead blocks.
-fn roll_forward(edit volume: Volume) {
+fn roll_forward(edit volume: Volume, is_keyed: Bool) {
   proved require volume.is_all_live()
   claim if succeeds { volume.is_all_live() }
 
   var waiting = List<Extent>(), first = 0
-  while find_next_chunk(edit volume.log) is some(bytes) {
+  while find_next_chunk(edit volume.log, is_keyed) is some(bytes) {
     invariant volume.is_all_live()
 
     header = Header.read(bytes)
@@ -108,22 +111,22 @@ fn roll_forward(edit volume: Volume) {
 
 // The log goes on either where it ended or in the next free segment. Segments are only freed by a
 // checkpoint, and the cleaner only takes them just before one, so that's the one the writer chose.
-fn find_next_chunk(edit so_far: Log) -> List<u8>? {
+fn find_next_chunk(edit so_far: Log, is_keyed: Bool) -> List<u8>? {
   claim identical(so_far.usage.owners, old so_far.usage.owners)
 
   current = so_far.segment_of(:hot)
   end = so_far.usage.segments[current].end
-  if read_whole_chunk(so_far, current, end) is some(bytes) { return bytes }
+  if read_whole_chunk(so_far, current, end, is_keyed) is some(bytes) { return bytes }
 
   next = try so_far.usage.next_free(current)
-  bytes = try read_whole_chunk(so_far, next, 0)
+  bytes = try read_whole_chunk(so_far, next, 0, is_keyed)
   so_far.move_to(:hot, next)
   bytes
 }
 
 // Returns the chunk at an offset, if it follows the log so far and every part of it reached the
 // disk.
-fn read_whole_chunk(so_far: Log, segment: Size, offset: Size) -> List<u8>? {
+fn read_whole_chunk(so_far: Log, segment: Size, offset: Size, is_keyed: Bool) -> List<u8>? {
   Log { layout, session, link, .. } = so_far
   if offset == layout.segment_size { return none }
   sector = layout.sector_of(segment, offset)
@@ -134,5 +137,6 @@ fn read_whole_chunk(so_far: Log, segment: Size, offset: Size) -> List<u8>? {
 
   bytes.grow_to(header.chunk_size(), 0)
   if bytes.size > sector_size { session.read(sector + 1, edit bytes[sector_size..]) }
-  if header.is_whole(bytes) { bytes } else { none }
+  is_whole = if is_keyed { header.is_whole(bytes) } else { header.is_whole_unkeyed(bytes) }
+  if is_whole { bytes } else { none }
 }

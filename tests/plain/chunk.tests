@@ -9,6 +9,9 @@
 
 import crc
 import cursor { Cursor }
+import random
+import siphash { siphash13 }
+import u128 { U128, mul_wide }
 import xxh
 import /drive { sector_size }
 import /core/error { Error }
@@ -95,7 +98,7 @@ pub fn Builder.seal(edit self, link: u64) -> u64 {
   @bytes.store_le32(20, u32(@summary.size))
   checksum = xxh.xxh64(@summary, seed: seed_of(@bytes))
   @bytes.store_le64(0, checksum)
-  @bytes.put_le64(xxh.xxh64(@bytes[8..]))
+  @bytes.put_le64(digest_of(link, @bytes[8..], @summary))
   @bytes.extend(@summary)
   @bytes.grow_to(@bytes.size.round_up(sector_size), 0)
   checksum
@@ -141,7 +144,29 @@ pub fn Header.summary_in(self, bytes: [u8]) -> [u8]? {
 
 pub fn Header.matches_digest(self, bytes: [u8]) -> Bool {
   at = @summary_start - digest_size
-  bytes.load_le64(at) == xxh.xxh64(bytes[8..at])
+  bytes.load_le64(at) == digest_of(@link, bytes[8..at], bytes[@summary_start..@summary_end])
+}
+
+// Chains SipHash over the NH of each 512 bytes of a run, and then over its last 15 or fewer.
+fn digest_of(link: u64, blocks: [u8], summary: [u8]) -> u64 {
+  key = U128 { low: link }.le_bytes()
+  var hash: u64 = 0
+  for run in [blocks, summary] {
+    end = run.size - run.size % 16
+    for piece in run[..end].chunks(512) {
+      var pad = random.new(link), sum = u128.zero
+      for pair in piece.chunks(16) {
+        product = mul_wide(pair.load_le64(0) +% pad.next(), pair.load_le64(8) +% pad.next())
+        sum = sum.wrapping_add(product)
+      }
+
+      hash = siphash13(key, hash, sum.le_bytes())
+    }
+
+    hash = siphash13(key, hash, run[end..])
+  }
+
+  hash
 }
 
 // The summary's checksum starts from this, so that it covers the header's other fields too.
