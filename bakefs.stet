@@ -147,6 +147,8 @@ pub fn FileSystem.read_at(self, path: Str, offset: Size, count: Size) -> List<u8
 // Makes a directory in one that exists.
 pub fn FileSystem.make_directory(edit self, path: Str) fails Error | PowerCut uses Drive, Random {
   Location { parent, name, number: existing, .. } = @visit(path)
+
+  // The drive has been asked by now, which `put` may refuse without doing.
   prove Drive.is_in_session(old @volume.log.session.number) returned true
   if existing is not none { fail Error.already_exists(path) }
   number = @volume.tree.unused_number()

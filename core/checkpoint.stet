@@ -77,6 +77,8 @@ pub fn save(edit volume: Volume) {
   }
 
   volume.log.flush()
+
+  // A flush brings no dead segment back to life.
   proof more_are_dead(old volume.log.usage.segments, volume.log.usage.segments, 0)
   volume.serial += 1
   bytes = encode(volume, Random.bytes(salt_size).load_le64(0))
