@@ -10,15 +10,19 @@ None. The limits that the owner has settled are in README.md.
 4. No segment is reused while a live file or a possible recovery still needs it.
 5. The disk never jams. A change that fits is accepted, and I can always remove a file, however full the disk is.
 6. A change that's refused changes nothing.
-7. What I put in one file never makes, changes or removes another, even if I know every call that's made.
-8. A file system never touches a drive other than its own.
+7. What I put in one file never makes, changes or removes another, even if I know every call that's made. Nor does it pass for another file in a rescue, or make a sound disk look damaged.
+8. A file system or a rescue never touches a drive other than its own.
+9. A rescue never gives me a file with contents that it never had, and neither a check nor a rescue changes the disk.
+10. When a rescue lacks a synced change, its report says so, within README.md's limits.
+11. A power cut alone never looks like damage, however the unflushed writes are lost, reordered or garbled.
+12. If one bad sector damages a synced change after the last checkpoint, and a later sync added more, mounting fails with `damaged` and writes nothing.
 
 ## Other rules
 - A path always starts from the root, and extra slashes are ignored. A name has at most 255 bytes, and can't be `.` or `..`.
 - Files have no gaps, so an offset past the end is refused.
 - A change needs room for what it writes beside what it replaces. So a full disk can refuse a rename, or a write that would make a file smaller.
 - Once a change has failed partway, every call on files fails with `halted` until the disk is mounted again.
-- Once the drive has restarted, or another mount or format has begun on it, the old file system fails with `halted` on every call that takes the drive. `list`, `info`, `space` and `stats` don't take it, and still answer from memory. If it happens during `format` or `mount`, that fails with `halted`.
+- Once the drive has restarted, or another mount, format or rescue has begun on it, the old file system or rescue fails with `halted` on every call that takes the drive. `list`, `info`, `space` and `stats` don't take it, and still answer from memory. If it happens during `format`, `mount` or `Rescue.open`, that fails with `halted`.
 - Mounting writes a checkpoint, and starts the counts in `stats` from zero.
 - A damaged block fails only the calls that read it. An `append` may have a good copy of a young file's last block in memory, and then it succeeds and replaces the damaged one.
-- A damaged summary in a segment that's in use fails the mount, or halts the file system when the cleaner reaches it. The cleaner also halts on a segment whose summaries don't add up to its live bytes, and a disk that's over its capacity or short of its reserve doesn't mount. There's no repair tool.
+- A damaged summary in a segment that's in use fails the mount, or halts the file system when the cleaner reaches it. The cleaner also halts on a segment whose summaries don't add up to its live bytes, and a disk that's over its capacity or short of its reserve doesn't mount. Nothing is repaired in place: a rescue's files have to be copied to another disk.
