@@ -2,7 +2,7 @@ import bakefs { Error, FileSystem, SegmentSize }
 import random
 import ../drive { Drive, Loss, PowerCut, SimDisk }
 import ./flickering { Flickering }
-import ./images { old_disk_size, old_disk_with_files, write_image }
+import ./images { old_disk_size, old_disk_with_files, salted_disk_with_files, write_image }
 import ./model { Model, Step, ask, default_segments, everything_in, random_step, small_segments }
 
 // What the caller was told is safe, and the steps that were begun after that.
@@ -195,15 +195,16 @@ test "a format that meets such a restart fails, and leaves the old files or none
 
 test "an older disk's files survive a cut at every write and flush of its first mount"
     with Drive = SimDisk.new(old_disk_size) {
+  image = if each(true, false) { old_disk_with_files() } else { salted_disk_with_files() }
   step_count = with Drive = SimDisk.new(old_disk_size) {
-    write_image(old_disk_with_files())
+    write_image(image)
     Drive.reset_traffic()
     _ = FileSystem.mount()
     Drive.traffic.writes + Drive.traffic.flushes
   }
 
   // A second try may be cut too, and then tears a checkpoint over one with another salt.
-  write_image(old_disk_with_files())
+  write_image(image)
   losses: List<Loss> = [:nothing, :everything] + List.filled_by(10, n => Loss.at_random(n))
   for _ in 0..each(1, 2) {
     Drive.cut_power_after(each(0..step_count))
