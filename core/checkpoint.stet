@@ -1,15 +1,15 @@
 // A checkpoint says which segments are in use, and which of their slots are live. The summaries say
 // the rest, so it takes about a bit for each block and inode, and is cheap to write often.
 //
-//     checksum | size | serial | clock | hot | cold | a record for each segment | salt
+//     checksum | size | serial | clock | hot | cold | a record for each segment | salt | segment size
 //
 // It's written twice, one copy after the other is safe. So a power cut can tear only one of them,
 // and once both are done, neither needs anything that only an earlier checkpoint did.
 //
 // A reused segment still has old files past the end of the log, where mounting looks for a chunk
 // with the right link. Every link follows from the last checkpoint's checksum, and so from its
-// salt, which was drawn at random after those files were written. A checkpoint from an earlier
-// version has no salt.
+// salt, which was drawn at random after those files were written. What follows the records says
+// which version wrote the checkpoint, and so the log after it.
 
 import cursor { Cursor }
 import xxh
@@ -22,8 +22,13 @@ import ./usage { Segment, Usage, dead_count, more_are_dead }
 import ./volume { Volume }
 
 // The layout has room for every segment's record, and a checkpoint always leaves out one that's
-// free or dead. That's where the salt fits.
+// free or dead. That's where the salt and the segment size fit.
 const salt_size = 8
+
+// Until chunks were numbered, each one's link was the checksum of the chunk or the checkpoint
+// before it. Salts and keyed digests came in together. A chunk can't be trusted to say which kind
+// it is.
+pub type Version = unsalted | salted | numbered
 
 pub data SavedSegment { end: Size, written_at: Size, slot_count: Size, live_slots: List<u8> }
 
@@ -35,7 +40,17 @@ pub data Checkpoint {
   hot: Size,
   cold: Size,
   segments: List<SavedSegment?>,  // A free segment has none.
-  has_salt: Bool,
+  trailer: List<u8>,              // All that follows the records.
+}
+
+pub fn Checkpoint.version(self) -> Version {
+  if @trailer.is_empty() {
+    :unsalted
+  } else if @trailer.size == salt_size {
+    :salted
+  } else {
+    :numbered
+  }
 }
 
 pub fn Checkpoint.live_slot_count(self) -> Size {
@@ -50,7 +65,7 @@ spec fn was_saved(volume: Volume, copy_number: CopyNumber) -> Bool {
   any Drive.write(sector, bytes) returned _ {
     sector == volume.log.layout.checkpoint_sector(copy_number)
       and is_checkpoint_of(bytes, volume)
-      and bytes.load_le64(0) == volume.log.link
+      and bytes.load_le64(0) == volume.log.chain.key
   }
 }
 
@@ -215,6 +230,7 @@ fn encode(volume: Volume, salt: u64) -> List<u8> {
   }
 
   bytes.put_le64(salt)
+  bytes.put_le32(u32(volume.log.layout.segment_size))
   bytes.store_le64(8, u64(bytes.size))
   bytes.store_le64(16, u64(volume.serial))
   bytes.store_le64(24, u64(volume.clock))
@@ -285,7 +301,7 @@ fn decode(bytes: [u8], segment_count: Size, copy_number: CopyNumber) -> Checkpoi
     hot: bytes.load_le32(32),
     cold: bytes.load_le32(36),
     segments,
-    has_salt: input.rest.size == salt_size,
+    trailer: input.rest,
   }
 }
 

@@ -284,9 +284,8 @@ pub fn Builder.start_at(edit self, start: Size) {
   @summary_size = 0
 }
 
-// A header as it was read, which may be garbage until `summary_in` accepts it. The link is the
-// checksum of the chunk or the checkpoint that comes before this one in the log. The offsets count
-// from the start of the chunk.
+// A header as it was read, which may be garbage until `summary_in` accepts it. The link gives a
+// hot chunk its place in the log. The offsets count from the start of the chunk.
 pub type Header {
   pub readonly checksum: u64,
   pub readonly link: u64,

@@ -1,6 +1,7 @@
 // Gathers entries into chunks, writes those to segments, and reads them back.
 
 import ../drive { Drive, sector_size }
+import ./chain { Chain }
 import ./chunk { Block, Builder, Entry, Header, Inode, Reader }
 import ./error { Error }
 import ./layout { Layout }
@@ -41,7 +42,7 @@ pub type Log {
   pub readonly capacity: Int,  // These two are the layout's, which every change asks for.
   pub readonly block_size: u16,
   pub usage: Usage,
-  pub readonly link: u64 = 0,  // The checksum of the last hot chunk or checkpoint.
+  pub readonly chain: Chain = Chain { key: 0 },  // The hot chunks since the last checkpoint.
   heads: [Head; 2],
   previous: Previous,
 }
@@ -55,7 +56,7 @@ pub type Log {
   claim every pub method {
     before = (old @heads)[0]
     if succeeds {
-      (@heads[0].has_kept(before) and @link == old @link) or before.was_sent(@layout, old @link)
+      (@heads[0].has_kept(before) and @chain == old @chain) or before.was_sent(@layout, old @chain)
     }
   }
 
@@ -100,14 +101,15 @@ spec fn Head.has_kept(self, before: Head) -> Bool {
 
 // Says that what this had gathered, if anything, has since been written: whole, at the end of its
 // segment, and linked to what came before.
-spec fn Head.was_sent(self, layout: Layout, link: u64) -> Bool {
+spec fn Head.was_sent(self, layout: Layout, so_far: Chain) -> Bool {
   @chunk.is_empty()
     or any Drive.write(sector, bytes) returned _ {
-      sector == layout.sector_of(@segment, @chunk.start) and @chunk.is_sealed_in(bytes, link)
+      sector == layout.sector_of(@segment, @chunk.start)
+        and @chunk.is_sealed_in(bytes, so_far.link_at(sector))
     }
 }
 
-pub spec fn Log.was_sent(self) -> Bool { @heads[Int(Stream.hot)].was_sent(@layout, @link) }
+pub spec fn Log.was_sent(self) -> Bool { @heads[Int(Stream.hot)].was_sent(@layout, @chain) }
 
 pub spec fn Log.ends_with(self, stream: Stream, entry: Entry) -> Bool {
   @heads[Int(stream)].chunk.ends_with(entry)
@@ -342,7 +344,7 @@ fn Log.move_on(edit self, stream: Stream) {
   claim if stream == :hot {
     fails or (old self).was_sent()
   } else {
-    identical(@heads[0], old @heads[0]) and @link == old @link
+    identical(@heads[0], old @heads[0]) and @chain == old @chain
   }
 
   claim if succeeds { @usage.free_count == old @usage.free_count - 1 }
@@ -380,18 +382,17 @@ pub fn Log.move_to(edit self, stream: Stream, segment: Size) {
 pub fn Log.follow(edit self, checksum: u64) {
   require @heads[Int(Stream.hot)].chunk.is_empty()
 
-  @link = checksum
+  @chain = Chain { key: checksum }
 }
 
 // Moves past a hot chunk that rolling forward found on the drive.
-pub fn Log.pass_chunk(edit self, size: Size, checksum: u64) {
+pub fn Log.pass_chunk(edit self, size: Size) {
   require @heads[Int(Stream.hot)].chunk.is_empty()
   claim every at: u32 {
     kept_byte(@heads[0], @previous, @segment_of(:hot), at) is none
   }
 
   @advance(:hot, size)
-  @link = checksum
   edit head = @heads[Int(Stream.hot)]
   head.first_kept = head.chunk.start
 }
@@ -400,6 +401,9 @@ fn Log.advance(edit self, stream: Stream, size: Size) {
   edit head = @heads[Int(stream)]
   @usage.advance(head.segment, size)
   head.chunk.start_at(head.chunk.start + size)
+  if stream == :hot {
+    @chain = Chain { ..@chain, count: @chain.count + 1, is_flushed: false }
+  }
 }
 
 // A chunk starts on a sector of its own, so a torn write can't harm an earlier one.
@@ -419,7 +423,7 @@ fn Log.write_chunk(edit self, stream: Stream) {
   claim if stream == :hot {
     identical(@heads[1], old @heads[1]) and if succeeds { (old self).was_sent() }
   } else {
-    identical(@heads[0], old @heads[0]) and @link == old @link
+    identical(@heads[0], old @heads[0]) and @chain == old @chain
   }
 
   claim @usage.free_count == old @usage.free_count
@@ -428,10 +432,11 @@ fn Log.write_chunk(edit self, stream: Stream) {
 
   edit head = @heads[Int(stream)]
   if head.chunk.is_empty() { return }
-  if stream == :hot { @link = head.chunk.seal(@link) } else { _ = head.chunk.seal(0) }
+  sector = @layout.sector_of(head.segment, head.chunk.start)
+  _ = head.chunk.seal(if stream == :hot { @chain.link_at(sector) } else { 0 })
 
   size = head.chunk.sealed().size
-  Drive.write(@layout.sector_of(head.segment, head.chunk.start), head.chunk.sealed())
+  Drive.write(sector, head.chunk.sealed())
   @advance(stream, size)
 }
 
@@ -456,6 +461,7 @@ pub fn Log.flush(edit self) {
   @write_chunk(:cold)
   @write_chunk(:hot)
   @session.flush()
+  @chain.is_flushed = true
 }
 
 // Returns the contents of one block. A tiny one's sectors are read onto the stack.

@@ -1,7 +1,7 @@
 // A checkpoint says which segments are in use, and which of their slots are live. The summaries say
 // the rest, so it takes about a bit for each block and inode, and is cheap to write often.
 //
-//     checksum | size | serial | clock | hot | cold | a record for each segment | salt
+//     checksum | size | serial | clock | hot | cold | a record for each segment | salt | segment size
 //
 // It's written twice, one copy after the other is safe. So a power cut can tear only one of them,
 // and once both are done, neither needs anything that only an earlier checkpoint did.
@@ -34,7 +34,8 @@ pub fn save(edit volume: Volume) {
   // After a power cut, the trusted copy may be the only good one, so it's replaced last.
   write_copy(volume.log.layout, 1 - volume.trusted_copy, bytes)
   write_copy(volume.log.layout, volume.trusted_copy, bytes)
-  volume.log.link = bytes.load_le64(0)
+  volume.log.key = bytes.load_le64(0)
+  volume.log.chunk_count = 0
   volume.log.usage.free_dead()
   volume.stats.checkpoints += 1
 }
@@ -64,6 +65,7 @@ fn encode(volume: Volume) -> List<u8> {
   }
 
   bytes.extend(Random.bytes(8))
+  bytes.put_le32(u32(volume.log.layout.segment_size))
   bytes.store_le64(8, u64(bytes.size))
   bytes.store_le64(0, xxh.xxh64(bytes[8..]))
   bytes.grow_to(bytes.size.round_up(sector_size), 0)

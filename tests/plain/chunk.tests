@@ -110,9 +110,8 @@ pub fn Builder.clear(edit self) {
   @summary.clear()
 }
 
-// A header as it was read, which may be garbage until `summary_in` accepts it. The link is the
-// checksum of the chunk or the checkpoint that comes before this one in the log. The offsets count
-// from the start of the chunk.
+// A header as it was read, which may be garbage until `summary_in` accepts it. The link gives a
+// hot chunk its place in the log. The offsets count from the start of the chunk.
 pub type Header {
   pub readonly checksum: u64,
   pub readonly link: u64,

@@ -1,5 +1,7 @@
 // Gathers entries into chunks, writes those to segments, and reads them back.
 
+import siphash { siphash13 }
+import u128 { U128 }
 import /drive { Drive, sector_size }
 import ./chunk { Block, Builder, Entry, Header, Inode }
 import /core/error { Error }
@@ -23,8 +25,16 @@ type Head { segment: Size, chunk: Builder }
 pub type Log {
   pub readonly layout: Layout,
   pub usage: Usage,
-  pub link: u64 = 0,  // The checksum of the last hot chunk or checkpoint.
+  pub key: u64 = 0,           // The checksum of the last checkpoint.
+  pub chunk_count: Size = 0,  // The hot chunks since then.
+  is_flushed: Bool = true,
   heads: [Head; 2],
+}
+
+// Returns the link of a hot chunk that starts at this sector, and has `count` before it.
+pub fn Log.link(self, sector: Size, count: Size, follows_a_flush: Bool) -> u64 {
+  mask = siphash13(U128 { low: @key }.le_bytes(), u64(sector), [])
+  mask ^ u64(if follows_a_flush { 2 * count + 1 } else { 2 * count })
 }
 
 // Carries on at the ends of two open segments.
@@ -99,11 +109,19 @@ pub fn Log.move_to(edit self, stream: Stream, segment: Size) {
 
 // A chunk starts on a sector of its own, so a torn write can't harm an earlier one.
 fn Log.write_chunk(edit self, stream: Stream) {
+  sector = @layout.sector_of(@segment_of(stream), @usage.segments[@segment_of(stream)].end)
+  link = @link(sector, @chunk_count, @is_flushed)
   edit head = @heads[Int(stream)]
   if head.chunk.is_empty() { return }
-  if stream == :hot { @link = head.chunk.seal(@link) } else { _ = head.chunk.seal(0) }
+  if stream == :hot {
+    _ = head.chunk.seal(link)
+    @chunk_count += 1
+    @is_flushed = false
+  } else {
+    _ = head.chunk.seal(0)
+  }
 
-  Drive.write(@layout.sector_of(head.segment, @usage.segments[head.segment].end), head.chunk.bytes)
+  Drive.write(sector, head.chunk.bytes)
   @usage.advance(head.segment, head.chunk.bytes.size)
   head.chunk.clear()
 }
@@ -113,6 +131,7 @@ pub fn Log.flush(edit self) {
   @write_chunk(:cold)
   @write_chunk(:hot)
   Drive.flush()
+  @is_flushed = true
 }
 
 // Returns the contents of some blocks, joined. Neighbors on the disk are fetched in one read.

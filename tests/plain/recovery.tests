@@ -55,7 +55,7 @@ fn restore(layout: Layout, saved: Checkpoint) -> Volume {
     trusted_copy: saved.copy_number,
   }
 
-  volume.log.link = saved.checksum
+  volume.log.key = saved.checksum
   volume
 }
 
@@ -85,7 +85,7 @@ fn roll_forward(edit volume: Volume) {
     }
 
     volume.log.usage.advance(segment, bytes.size)
-    volume.log.link = header.checksum
+    volume.log.chunk_count += 1
   }
 }
 
@@ -94,22 +94,27 @@ fn roll_forward(edit volume: Volume) {
 fn find_next_chunk(edit so_far: Log) -> List<u8>? {
   current = so_far.segment_of(:hot)
   end = so_far.usage.segments[current].end
-  if read_whole_chunk(so_far.layout, current, end, so_far.link) is some(bytes) { return bytes }
+  if read_whole_chunk(so_far, current, end) is some(bytes) { return bytes }
 
   next = try so_far.usage.next_free(current)
-  bytes = try read_whole_chunk(so_far.layout, next, 0, so_far.link)
+  bytes = try read_whole_chunk(so_far, next, 0)
   so_far.move_to(:hot, next)
   bytes
 }
 
-// Returns the chunk at an offset, if it has this link and every part of it reached the disk.
-fn read_whole_chunk(layout: Layout, segment: Size, offset: Size, link: u64) -> List<u8>? {
+// Returns the chunk at an offset, if it's the log's next and every part of it reached the disk.
+fn read_whole_chunk(so_far: Log, segment: Size, offset: Size) -> List<u8>? {
+  layout = so_far.layout
   if offset == layout.segment_size { return none }
   sector = layout.sector_of(segment, offset)
   var bytes = List.filled(sector_size, u8(0))
   Drive.read(sector, edit bytes)
   header = Header.read(bytes)
-  if header.link != link or header.chunk_size() > layout.segment_size - offset { return none }
+  links =
+    [true, false].map(follows_a_flush => so_far.link(sector, so_far.chunk_count, follows_a_flush))
+  if not links.has(header.link) or header.chunk_size() > layout.segment_size - offset {
+    return none
+  }
 
   bytes.grow_to(header.chunk_size(), 0)
   if bytes.size > sector_size { Drive.read(sector + 1, edit bytes[sector_size..]) }
