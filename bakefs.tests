@@ -160,14 +160,29 @@ fn sync_three(edit fs: FileSystem) -> Size {
   fs.volume.log.layout.sector_of(0, 2 * sector_size)
 }
 
-test "a torn chunk is discarded with all that follows it, and none of that comes back" {
+test "a damaged chunk that a later sync follows fails the mount" {
   var fs = small()
   spoil_sector(sync_three(edit fs) + each(0, 1))
+  expect FileSystem.mount() fails Error.damaged(_)
+}
+
+test "a torn chunk is discarded with all that follows it, and none of that comes back" {
+  var fs = small()
+  fs.write("a", noise(600))
+  fs.sync()
+
+  // This fills the segment, so the same sync has a chunk for each file.
+  filling = noise(6900)
+  fs.write("b", filling)
+  fs.write("c", noise(600))
+  fs.sync()
+  expect fs.volume.log.usage.segments[1].slot_count == 3
+  spoil_sector(fs.volume.log.layout.sector_of(0, 2 * sector_size) + each(0, 1))
   var mounted = FileSystem.mount()
   expect mounted.list("/") == ["a"]
 
   // This is the torn chunk again, in the same place, and the old third one is still after it.
-  mounted.write("b", noise(600))
+  mounted.write("b", filling)
   mounted.sync()
   expect FileSystem.mount().list("/") == ["a", "b"]
 }

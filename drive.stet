@@ -91,6 +91,13 @@ pub fn SimDisk.restart(edit self, loss: Loss) {
   @session = none
 }
 
+// Fills a sector with the byte 0xA5, as decay might. That isn't traffic, and ends no session.
+pub fn SimDisk.spoil(edit self, sector: Size) {
+  require sector < @bytes.size / sector_size
+
+  @bytes[sector * sector_size..(sector + 1) * sector_size].fill(0xa5)
+}
+
 // Starts the counts again from zero, such as to leave formatting out of them.
 pub fn SimDisk.reset_traffic(edit self) { @traffic = Traffic {} }
 

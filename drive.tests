@@ -69,3 +69,15 @@ test "only a transfer that doesn't follow on from the last is a seek" {
   expect disk.traffic
     == Traffic { seeks: 2, reads: 2, writes: 3, bytes_read: 1024, bytes_written: 2048 }
 }
+
+test "spoiling a sector leaves the others, the counts and the session alone"
+    with Drive = SimDisk.new(3 * sector_size) {
+  Drive.begin_session(7)
+  Drive.spoil(1)
+  expect Drive.traffic == Traffic {} and Drive.is_in_session(7)
+  var bytes = [u8(1); 3 * sector_size]
+  Drive.read(0, edit bytes)
+  for at, byte in bytes {
+    expect byte == if at / sector_size == 1 { 0xa5 } else { 0 }
+  }
+}

@@ -16,8 +16,9 @@ pub fn recover(layout: Layout, session: Session) -> Volume {
 
   saved = checkpoint.load(layout, session)
   var volume = restore(layout, session, saved)
-  var chunks = Trail.new(layout, session, saved)
+  var chunks = Trail.new(layout, session, saved, trail.least_reach)
   roll_forward(edit volume, edit chunks)
+  if chunks.past_damage() is not none { fail Error.damaged("a synced change can't be read") }
   if not volume.is_sound() { fail Error.damaged("it has no room to be cleaned") }
 
   // New chunks will link to this checkpoint. Without it, one of them could take the place of a

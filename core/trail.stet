@@ -1,10 +1,15 @@
-// Finds the chunks of the log that follows a checkpoint.
+// Finds the chunks of the log that follows a checkpoint, and tells damage from a torn tail.
 
+import ../drive { sector_size }
 import ./chain { Chain }
 import ./checkpoint { Checkpoint, Version }
 import ./chunk { Header }
 import ./layout { Layout }
 import ./session { Session }
+
+// A damaged chunk may fill the segment after the last good one, so it takes this reach to see past
+// any one bad sector.
+pub const least_reach = 2
 
 // A chunk of the log, whose header and summary are sound.
 pub data Found {
@@ -21,18 +26,21 @@ pub type Trail {
   session: Session,
   version: Version,
   key: u64,
+  reach: Size,  // How many more segments are searched for a chunk, after the one that had the last.
   segment: Size,
   bytes: List<u8>,  // That segment's, from where the log enters it.
   offset: Size,
-  ahead: List<Size>,  // The segments that the log would go on in, last first.
-  checksum: u64,      // That of the last chunk that was found, or else of the checkpoint.
-  count: Size = 0,    // How many chunks the log had, once it had that one.
+  ahead: List<Size>,       // The segments that the log would go on in, last first.
+  checksum: u64,           // That of the last chunk that was found, or else of the checkpoint.
+  count: Size = 0,         // How many chunks the log had, once it had that one.
+  sound_count: Size = 0,   // How many `next_whole` has returned.
+  refused: Found? = none,  // The one that it stopped at.
 }
 
 // The log goes on where it ended, and then in each free segment in turn. Segments are only freed by
 // a checkpoint, and the cleaner only takes them just before one, so those are what the writer
 // chose.
-pub fn Trail.new(layout: Layout, session: Session, saved: Checkpoint) -> Trail {
+pub fn Trail.new(layout: Layout, session: Session, saved: Checkpoint, reach: Size) -> Trail {
   hot = saved.segments[saved.hot] else panic("an open segment has a record")
   var ahead = List<Size>()
   for step in reverse 1..layout.segment_count {
@@ -45,6 +53,7 @@ pub fn Trail.new(layout: Layout, session: Session, saved: Checkpoint) -> Trail {
     session,
     version: saved.version(),
     key: saved.checksum,
+    reach,
     segment: saved.hot,
     bytes: List.filled(layout.segment_size, u8(0)),
     offset: hot.end,
@@ -62,24 +71,67 @@ fn Trail.enter(edit self, segment: Size, offset: Size) {
   @session.read(@layout.sector_of(segment, offset), edit @bytes[offset..])
 }
 
-// Returns the log's next chunk, if every part of it is there.
+// Returns the log's next chunk, if every part of it is there. Stop at the first none.
 pub fn Trail.next_whole(edit self) -> Found? {
   found = try @search()
-  if found.is_whole { found } else { none }
+  if not found.is_whole or found.before.count != @sound_count {
+    @refused = found
+    return none
+  }
+
+  @sound_count += 1
+  found
 }
 
+// Carries on from where `next_whole` stopped. If that was at damage, this returns the chunks that
+// can be found from there on, less any torn tail. It returns none if the log may just have ended.
+pub fn Trail.past_damage(edit self) -> List<Found>? {
+  var later: List<Found> = [try @refused.take()]
+  while @search() is some(found) { later.push(found) }
+  later.truncate(try count_before_tail(later, @sound_count))
+  later
+}
+
+// A break is damage if a later chunk says that it had been flushed. Only what follows the last such
+// flush can be torn.
+fn count_before_tail(later: [Found], sound_count: Size) -> Size? {
+  first = try later.find_last_where(found => found.shows_flush_of(sound_count))
+  for i, found in later[first..] {
+    if not found.is_whole or found.before.count != later[first].before.count + i {
+      return first + i
+    }
+  }
+
+  later.size
+}
+
+fn Found.shows_flush_of(self, number: Size) -> Bool {
+  @before.is_flushed and @before.count > number
+}
+
+// Finds the nearest chunk of the log, by trying each sector in turn.
 fn Trail.search(edit self) -> Found? {
-  if @offset < @bytes.size and @take_chunk() is some(found) { return found }
-  @enter(try @ahead.pop(), 0)
-  @take_chunk()
+  var skipped = 0
+  for entered in 0..=@reach {
+    if entered > 0 { @enter(try @ahead.pop(), 0) }
+    while @offset < @bytes.size {
+      // The very next chunk has only two places, and each that's missing took at least a sector.
+      can_be_next = skipped == 0 or (entered == 1 and @offset == 0)
+      if @take_chunk(if can_be_next { 0 } else { 1 }, skipped) is some(found) { return found }
+      @offset += sector_size
+      skipped += 1
+    }
+  }
+
+  none
 }
 
-// Moves past the log's next chunk, if that starts here.
-fn Trail.take_chunk(edit self) -> Found? {
+// Moves past a chunk that starts here, if the count of those missing before it is in range.
+fn Trail.take_chunk(edit self, least_missing: Size, most_missing: Size) -> Found? {
   bytes = @bytes[@offset..]
   header = Header.read(bytes)
   before = try @chain_before(header)
-  if before.count != @count { return none }
+  if not least_missing <= before.count - @count <= most_missing { return none }
 
   found = Found {
     segment: @segment,

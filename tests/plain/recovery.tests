@@ -13,6 +13,7 @@ import ./volume { Volume }
 pub fn recover(layout: Layout) -> Volume {
   var volume = restore(layout, checkpoint.load(layout))
   roll_forward(edit volume)
+  if has_a_later_sync(volume.log) { fail Error.damaged("a synced change can't be read") }
 
   // New chunks will link to this checkpoint. Without it, one of them could turn out the same as a
   // chunk that was torn, and bring the discarded ones after that back into the log.
@@ -124,4 +125,29 @@ fn read_whole_chunk(so_far: Log, segment: Size, offset: Size) -> List<u8>? {
   }
 
   if header.matches_digest(bytes) { bytes } else { none }
+}
+
+// Looks past the end of the log for a chunk that followed a flush, until two whole segments in a
+// row have had no chunk at all.
+fn has_a_later_sync(take so_far: Log) -> Bool {
+  count = so_far.chunk_count
+  var skipped = 0, segments_left = 2
+  loop {
+    segment = so_far.segment_of(:hot)
+    bytes = log.read_segment(so_far.layout, segment, so_far.layout.segment_size)
+    for offset in so_far.usage.segments[segment].end..bytes.size by sector_size {
+      header = Header.read(bytes[offset..])
+      facts = header.link ^ so_far.link(so_far.layout.sector_of(segment, offset), 0, false)
+      if count <= facts / 2 <= count + skipped and header.summary_in(bytes[offset..]) is not none {
+        if facts % 2 == 1 and facts / 2 > count { return true }
+        segments_left = 2
+      }
+
+      skipped += 1
+    }
+
+    if segments_left == 0 { return false }
+    segments_left -= 1
+    so_far.move_to(:hot, so_far.usage.next_free(segment) else return false)
+  }
 }

@@ -1,0 +1,106 @@
+// Spoils sectors, and makes well-used disks whose whole history is known.
+
+import bakefs { FileSystem }
+import random
+import ../core/layout { Layout }
+import ../drive { Drive, SimDisk, sector_size }
+import ./images { read_image }
+import ./model { Item, Model, Step, ask, small_segments }
+
+pub fn spoil(sector: Size) {
+  Drive.write(sector, [u8(0xa5); sector_size])
+  Drive.flush()
+}
+
+pub fn sector_with(text: Str) -> Size {
+  read_image().find_where(sector => sector.contains(text)) else panic("it's on the disk")
+}
+
+pub fn write_and_sync(edit fs: FileSystem, path: Str, contents: [u8]) {
+  fs.write(path, contents)
+  fs.sync()
+}
+
+// Returns contents that put these sectors on sector boundaries, if they begin a chunk.
+pub fn as_upload(sectors: [List<u8>]) -> List<u8> {
+  List.filled(sector_size - 24, u8(0)) + sectors.join([])
+}
+
+pub const churned_size = 96 << 10
+
+fn another_disks_log() -> List<u8> {
+  with Drive = SimDisk.new(churned_size) {
+    var fs = FileSystem.format(small_segments)
+    for n in 0..6 { write_and_sync(edit fs, "/foreign{n}", "not yours") }
+    first = Layout.plan(Drive.sector_count(), small_segments).sector_of(0, 0)
+    as_upload(read_image()[first..first + 6])
+  }
+}
+
+const directories: List<Text> = ["", "/a", "/b", "/c", "/a/d", "/b/d", "/a/d/e"]
+
+fn any_directory(edit rng: random.Rng) -> Text { directories[rng.below(directories.size)] }
+
+fn any_file(edit rng: random.Rng) -> Text { "{any_directory(edit rng)}/loaf{rng.below(12)}" }
+
+fn churning_step(edit rng: random.Rng) -> Step {
+  bytes = rng.bytes(rng.below(if rng.chance(0.5) { 100 } else { 1500 }))
+  match rng.below(20) {
+    0..=6 => :write(any_file(edit rng), bytes)
+    7..=8 => :append(any_file(edit rng), bytes)
+    9 => :write_at(any_file(edit rng), rng.below(700), bytes)
+    10..=11 => :rename(any_file(edit rng), any_file(edit rng))
+    12..=13 => :remove(any_file(edit rng))
+    14 => :make_directory(any_directory(edit rng))
+    15 => :rename(any_directory(edit rng), any_directory(edit rng))
+    16 => :remove(any_directory(edit rng))
+    else => :sync
+  }
+}
+
+// Cleans a disk many times, keeps another's log on it, and ends with several syncs.
+pub fn churning_steps(seed: Int) -> List<Step> {
+  var rng = random.new(seed), steps = List<Step>()
+  upload = another_disks_log()
+  for count in [300, 300, 300, 300, 40] {
+    if count == 40 { steps.push(:checkpoint) }
+    steps.append([:sync, :write("/upload", upload)])
+    for _ in 0..count { steps.push(churning_step(edit rng)) }
+  }
+
+  for n in 0..3 { steps.append([:write("/last{n}", rng.bytes(50)), :sync]) }
+  steps
+}
+
+pub data History {
+  disk: SimDisk,
+  fs: FileSystem,
+  items: Map<Text, Item>,           // What the disk has in the end.
+  versions: Set<(Text, List<u8>)>,  // Each path that a file ever had, with its contents then.
+  last_sync: List<Size>,            // The sectors that it wrote.
+}
+
+pub fn History.new(seed: Int) -> History {
+  var disk = SimDisk.new(churned_size), versions = Set<(Text, List<u8>)>()
+  steps = churning_steps(seed)
+  var fs = with Drive = edit disk { FileSystem.format(small_segments) }
+  var expected = Model { capacity: fs.space().capacity, segment_size: small_segments }
+  var last_sync = List<Size>()
+  with Drive = edit disk {
+    for step in steps[..steps.size - 1] {
+      expect ask(edit fs, :change(step)) == expected.ask(:change(step))
+      for path, item in expected.items {
+        if item is :file(contents) { versions.put((path, contents)) }
+      }
+    }
+
+    before = read_image()
+    fs.sync()
+    for number, sector in read_image() {
+      if sector != before[number] { last_sync.push(number) }
+    }
+  }
+
+  expect fs.stats().segments_copied >= 10
+  History { disk, fs, items: expected.items, versions, last_sync }
+}
