@@ -11,6 +11,7 @@ import ./core/checkpoint
 import ./core/chunk { Entry, Inode }
 import ./core/cleaner
 import ./core/error
+import ./core/health
 import ./core/layout { Layout }
 import ./core/log { Log }
 import ./core/recovery
@@ -31,6 +32,7 @@ claim never uses Drive.read except [Session.read]
 claim never uses Drive.flush except [Session.flush]
 
 pub type Error = error.Error
+pub type Health = health.Health
 pub type Kind = chunk.Kind
 pub type SegmentSize = layout.SegmentSize
 pub type Stats = volume.Stats
@@ -225,6 +227,16 @@ pub fn FileSystem.checkpoint(edit self) fails Error | PowerCut uses Drive, Rando
   claim if succeeds { (old @volume.log).was_sent() and Log.flush returned _ }
 
   @change((edit volume) => checkpoint.save(edit volume))
+}
+
+// Reads all that's in use on the drive, and reports any damage. The file system carries on as it
+// was.
+pub fn FileSystem.check(self) -> Health fails Error | PowerCut uses Drive {
+  claim never uses Drive.write
+  claim never uses Drive.flush
+
+  @check_running()
+  health.check(@volume)
 }
 
 pub fn FileSystem.space(self) -> Space {

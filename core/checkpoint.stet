@@ -259,7 +259,7 @@ pub fn load(layout: Layout, session: Session) -> Checkpoint {
   whole.max_by(found => found.serial) else fail Error.damaged("neither checkpoint is whole")
 }
 
-fn load_copy(layout: Layout, session: Session, copy_number: CopyNumber) -> Checkpoint? {
+pub fn load_copy(layout: Layout, session: Session, copy_number: CopyNumber) -> Checkpoint? {
   var bytes = List.filled(layout.checkpoint_sectors * sector_size, u8(0))
   session.read(layout.checkpoint_sector(copy_number), edit bytes)
   decode(bytes, layout.segment_count, copy_number)

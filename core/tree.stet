@@ -182,6 +182,21 @@ pub fn Tree.list(self, number: u32) -> List<Text> {
   numbers.map(child => @names.text(@nodes[child].name))
 }
 
+// Returns the number of every file.
+pub fn Tree.files(self) -> List<u32> {
+  List.filled_by(@nodes.size, number => u32(number)).filter(number => @kind_of(number) == :file)
+}
+
+pub fn Tree.path(self, number: u32) -> Text {
+  var names = List<Text>(), at = number
+  while at != root {
+    names.push(@names.text(@nodes[at].name))
+    at = @nodes[at].parent
+  }
+
+  "/{names.reversed().join("/")}"
+}
+
 inline fn Tree.table_of(self, directory: u32) -> u32 {
   :children(index) = @nodes[directory].contents else panic("a directory")
   index

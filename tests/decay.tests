@@ -26,6 +26,30 @@ pub fn as_upload(sectors: [List<u8>]) -> List<u8> {
   List.filled(sector_size - 24, u8(0)) + sectors.join([])
 }
 
+// The ticket's first two cases need a drive of 4 MiB.
+pub fn audited_loaves() -> FileSystem {
+  var fs = FileSystem.format()
+  fs.make_directory("/audit")
+  fs.checkpoint()
+  for n in 1..=2000 {
+    write_and_sync(edit fs, "/audit/loaf-{n.zero_pad(4)}", "weight {n.zero_pad(4)}")
+  }
+
+  fs
+}
+
+// A directory's name is in one segment, and its file is in another.
+pub fn monday() -> FileSystem {
+  var fs = FileSystem.format(small_segments)
+  fs.make_directory("/monday")
+  fs.sync()
+  fs.write("/filler", List.filled(20_000, u8(0)))
+  fs.write("/lost+found", "mine")
+  fs.write("/monday/loaf", "812 g")
+  fs.checkpoint()
+  fs
+}
+
 pub const churned_size = 96 << 10
 
 fn another_disks_log() -> List<u8> {
