@@ -7,6 +7,7 @@
 
 pub module
 
+import ./core/catalog { Catalog }
 import ./core/checkpoint
 import ./core/chunk { Entry, Inode }
 import ./core/cleaner
@@ -15,6 +16,7 @@ import ./core/health
 import ./core/layout { Layout }
 import ./core/log { Log }
 import ./core/recovery
+import ./core/salvage
 import ./core/session { Session }
 import ./core/tree { Location, root }
 import ./core/usage { Usage }
@@ -34,6 +36,7 @@ claim never uses Drive.flush except [Session.flush]
 pub type Error = error.Error
 pub type Health = health.Health
 pub type Kind = chunk.Kind
+pub type Report = salvage.Report
 pub type SegmentSize = layout.SegmentSize
 pub type Stats = volume.Stats
 pub type Secret = Int where 0 <= it < 1 << 55
@@ -310,4 +313,65 @@ fn FileSystem.change<E>(edit self, work: fn(edit Volume) fails E) {
   @is_halted = true
   work(edit @volume)
   @is_halted = false
+}
+
+// What can still be read from a disk that may be damaged. Each file that it offers is whole.
+pub type Rescue { pub readonly report: Report, session: Session, catalog: Catalog }
+
+spec fn Rescue.has_only_read_its_drive(self) -> Bool {
+  Drive.write never called
+    and Drive.flush never called
+    and (Drive.is_in_session(@session.number) returned true or Drive.read never called)
+}
+
+// Opens the drive for reading only. That halts any file system that's open on it. The segment size
+// is the one that the drive was formatted with, and is only used if its first sector is bad.
+pub fn Rescue.open(segment_size: SegmentSize? = none) -> Rescue fails Error | PowerCut
+    uses Drive, Random {
+  claim never uses Drive.write
+  claim never uses Drive.flush
+
+  session = Session.begin()
+  plan = Layout.load(session) catch Error.not_formatted {
+    Layout.plan(Drive.sector_count(), segment_size else fail Error.not_formatted)
+  }
+
+  (offered, report) = salvage.salvage(plan, session)
+  Rescue { report, session, catalog: offered }
+}
+
+// These four answer as a file system's do.
+pub fn Rescue.list(self, path: Str) -> List<Text> fails Error {
+  :directory(directory) = @catalog.find(path) else fail Error.not_a_directory(path)
+  @catalog.names(directory)
+}
+
+pub fn Rescue.info(self, path: Str) -> Info? fails Error {
+  item = @catalog.find(path) catch Error.not_found(_) | Error.not_a_directory(_) { return none }
+  match item {
+    :file(file) => Info { kind: :file, size: file.size }
+    :directory(_) => Info { kind: :directory, size: 0 }
+  }
+}
+
+pub fn Rescue.read(self, path: Str) -> List<u8> fails Error | PowerCut uses Drive {
+  claim @has_only_read_its_drive()
+
+  file = @find_file(path)
+  @catalog.read(@session, file, 0, file.size)
+}
+
+pub fn Rescue.read_at(self, path: Str, offset: Size, count: Size) -> List<u8> fails Error | PowerCut
+    uses Drive {
+  claim @has_only_read_its_drive()
+
+  file = @find_file(path)
+  if offset > file.size { fail Error.past_the_end(path) }
+  @catalog.read(@session, file, offset, min(offset + count, file.size))
+}
+
+fn Rescue.find_file(self, path: Str) -> catalog.File {
+  @session.check()
+  :file(file) = @catalog.find(path) else fail Error.is_a_directory(path)
+  file
 }

@@ -53,6 +53,15 @@ pub fn Checkpoint.version(self) -> Version {
   }
 }
 
+// Says whether this can be a checkpoint of a disk with that layout. An older one doesn't give its
+// segment size, so only its count of records can tell.
+pub fn Checkpoint.suits(self, layout: Layout) -> Bool {
+  (@version() != :numbered
+      or @trailer.slice(salt_size, @trailer.size) == u32(layout.segment_size).le_bytes()[..])
+    and [@hot, @cold].all(number => @segments.get(number) is some(some(_)))
+    and @segments.all(record => (record?.end else 0) <= layout.segment_size)
+}
+
 pub fn Checkpoint.live_slot_count(self) -> Size {
   @segments.sum(record => if record is some(segment) {
     segment.live_slots.sum(byte => byte.count_ones())

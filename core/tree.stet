@@ -263,7 +263,7 @@ inline fn directory_part(path: Str, name: Str) -> [u8] {
   path.bytes[..max(path.size - name.size - 1, 0)]
 }
 
-fn is_invalid(name: Str) -> Bool { name == "." or name == ".." or name.size > max_name_size }
+pub fn is_invalid(name: Str) -> Bool { name == "." or name == ".." or name.size > max_name_size }
 
 fn Tree.walk_and_remember(edit self, path: Str) -> Location fails Error {
   from path

@@ -1,6 +1,6 @@
 // Spoils sectors, and makes well-used disks whose whole history is known.
 
-import bakefs { FileSystem }
+import bakefs { FileSystem, Report, Rescue }
 import random
 import ../core/layout { Layout }
 import ../drive { Drive, SimDisk, sector_size }
@@ -19,6 +19,40 @@ pub fn sector_with(text: Str) -> Size {
 pub fn write_and_sync(edit fs: FileSystem, path: Str, contents: [u8]) {
   fs.write(path, contents)
   fs.sync()
+}
+
+pub const no_loss = Report { left_out: [], may_lack_more: false, lost_and_found: none }
+
+// Rescues the drive. Returns the report, and all that's offered by its whole path.
+pub fn rescue_all(segment_size: bakefs.SegmentSize? = none) -> (Report, Map<Text, Item>) {
+  rescue = Rescue.open(segment_size)
+  var items = Map<Text, Item>(), pending: List<Text> = [""]
+  while pending.pop() is some(directory) {
+    for name in rescue.list(directory) {
+      path = "{directory}/{name}"
+      if rescue.info(path)?.kind == :directory {
+        items[path] = :directory
+        pending.push(path)
+      } else {
+        items[path] = :file(rescue.read(path))
+      }
+    }
+  }
+
+  (rescue.report, items)
+}
+
+// Returns these files, and the directories that they're in.
+pub fn tree_of(files: List<(Text, Text)>) -> Map<Text, Item> {
+  var items = Map<Text, Item>()
+  for (path, contents) in files {
+    items[path] = :file(contents.bytes)
+    for at in 1..path.size {
+      if path[at] == '/' { items[path[..at]] = :directory }
+    }
+  }
+
+  items
 }
 
 // Returns contents that put these sectors on sector boundaries, if they begin a chunk.

@@ -1,0 +1,77 @@
+// The files and directories that a rescue offers.
+
+import ../drive { sector_size }
+import ./chunk
+import ./error { Error }
+import ./session { Session }
+import ./survey { Piece }
+import ./tree
+
+// A file's pieces are side by side in the catalog's list.
+pub data File { first_piece: Size, size: Size }
+
+pub type Item = file(File) | directory(Size)
+
+pub const top = 0
+
+pub type Catalog { block_size: Size, directories: List<Map<Text, Item>>, pieces: List<Piece> = [] }
+
+pub fn Catalog.new(block_size: Size) -> Catalog { Catalog { block_size, directories: [Map()] } }
+
+// Makes a directory, which isn't in any other until it's added.
+pub fn Catalog.new_directory(edit self) -> Size {
+  @directories.push(Map())
+  @directories.size - 1
+}
+
+pub fn Catalog.add_directory(edit self, parent: Size, take name: Text, directory: Size) {
+  @directories[parent].put(name, :directory(directory))
+}
+
+pub fn Catalog.add_file(edit self, parent: Size, take name: Text, pieces: [Piece]) {
+  file = File { first_piece: @pieces.size, size: pieces.sum(piece => Int(piece.size)) }
+  @directories[parent].put(name, :file(file))
+  @pieces.extend(pieces)
+}
+
+pub fn Catalog.names(self, directory: Size) -> List<Text> {
+  @directories[directory].keys().sorted()
+}
+
+pub fn Catalog.find(self, path: Str) -> Item fails Error {
+  var found: Item? = :directory(top)
+  for name in path.split('/') {
+    if name.is_empty() { continue }
+    if tree.is_invalid(name) { fail :invalid_path(path) }
+    parent = found else fail :not_found(path)
+    :directory(directory) = parent else fail :not_a_directory(path)
+    found = @directories[directory].get(name)
+  }
+
+  found else fail :not_found(path)
+}
+
+// Returns a file's bytes from `start` up to `end`. The disk may have decayed since it was opened,
+// so each block is checked again.
+pub fn Catalog.read(self, session: Session, file: File, start: Size, end: Size) -> List<u8> {
+  require start <= end <= file.size
+
+  if start == end { return [] }
+  var bytes = List<u8>()
+  first = start / @block_size
+  for piece in @pieces[file.first_piece..][first..end.ceil_div(@block_size)] {
+    skipped = piece.at % sector_size
+    var sectors = List.filled((skipped + piece.size).round_up(sector_size), u8(0))
+    session.read(piece.at / sector_size, edit sectors)
+    contents = sectors[skipped..skipped + piece.size]
+    if chunk.block_checksum(contents) != piece.checksum {
+      fail Error.damaged("a block doesn't match its checksum")
+    }
+
+    bytes.extend(contents)
+  }
+
+  bytes.truncate(end - first * @block_size)
+  bytes.remove_range(0, start - first * @block_size)
+  bytes
+}

@@ -1,0 +1,61 @@
+// Rescuing: does what mounting does, with whichever entries can still be read.
+
+import ./catalog { Catalog }
+import ./checkpoint { Checkpoint }
+import ./chunk { Block }
+import ./error { Error }
+import ./layout { Layout }
+import ./remains { Remains }
+import ./session { Session }
+import ./shelving { Shelves }
+import ./survey { Piece }
+import ./trail { Found, Trail }
+
+pub data Report {
+  // The sorted paths of files that aren't offered, where their names survive.
+  left_out: List<Text>,
+  may_lack_more: Bool,    // Whether anything else may be missing or out of date.
+  lost_and_found: Text?,  // The path of that directory, if one was needed.
+}
+
+pub fn Report.has_loss(self) -> Bool { @may_lack_more or not @left_out.is_empty() }
+
+pub fn salvage(layout: Layout, session: Session) -> (Catalog, Report) {
+  saved = checkpoint.load(layout, session)
+  if not saved.suits(layout) {
+    fail Error.damaged("its checkpoint is for segments of another size")
+  }
+
+  var earlier = Remains.new(layout.block_size())
+  harm = survey.live_entries(layout, session, saved, sifted => match sifted.entry {
+    :block(block) => earlier.put_block(block, sifted.piece)
+    :inode(inode) => earlier.put_inode(inode)
+    :removal(_) => panic("a removal has no slot")
+  })
+
+  // Unlike a mount, this searches every segment that the log could have reached.
+  var chunks = Trail.new(layout, session, saved, reach: layout.segment_count), waiting = Waiting()
+  while chunks.next_whole() is some(found) { replay(layout, found, edit waiting, edit earlier) }
+  past_damage = chunks.past_damage()
+
+  Shelves { catalog: offered, left_out, lost_and_found } =
+    shelving.shelve(layout.block_size(), earlier)
+  may_lack_more = harm.has_lost_entries or past_damage is not none
+  (offered, Report { left_out, may_lack_more, lost_and_found })
+}
+
+// A change's blocks wait for its inode, which may be in a later chunk.
+type Waiting = List<(Block, Piece?)>
+
+fn replay(layout: Layout, found: Found, edit waiting: Waiting, edit files: Remains) fails Error {
+  for sifted in survey.sift(found.summary, Set(), layout.sector_of(found.segment, found.start)) {
+    match sifted.entry {
+      :block(block) => waiting.push((block, sifted.piece))
+      :inode(inode) => {
+        files.commit(waiting, inode)
+        waiting.clear()
+      }
+      :removal(number) => files.remove(number)
+    }
+  }
+}

@@ -1,0 +1,201 @@
+// Rescues disks that are sound, or are damaged in what their last checkpoint covers.
+
+import bakefs { Error, FileSystem, Report, Rescue }
+import random
+import ../core/layout { Layout }
+import ../drive { Drive, SimDisk, Traffic, sector_size }
+import ./decay { monday, no_loss, rescue_all, sector_with, spoil, tree_of, write_and_sync }
+import ./flickering { Flickering }
+import ./images {
+  old_disk_size, old_disk_with_files, salted_disk_with_files, salted_disk_with_monday, write_image,
+}
+import ./model { Answer, Call, Model, ask, odd_call }
+
+with Drive = SimDisk.new(1 << 20)
+
+fn ask_rescue(rescue: Rescue, call: Call) -> Answer {
+  {
+    match call {
+      :change(_) => panic("a rescue only reads")
+      :read(path) => Answer.bytes(rescue.read(path))
+      :read_at(path, offset, count) => Answer.bytes(rescue.read_at(path, offset, count))
+      :list(path) => Answer.names(rescue.list(path))
+      :info(path) => Answer.words(rescue.info(path).map(info => "{info}") else "none")
+    }
+  } catch Error(error) {
+    :refused(error)
+  }
+}
+
+test "a rescue of a sound disk answers as the model does" (seed: u32)
+    with Drive = SimDisk.new(96 << 10) {
+  var rng = random.new(seed), fs = FileSystem.format(8192)
+  var expected = Model { capacity: fs.space().capacity, segment_size: 8192 }
+  for _ in 0..400 {
+    call = odd_call(edit rng)
+    expect ask(edit fs, call) == expected.ask(call)
+  }
+
+  expect not fs.check().has_damage
+  fs.sync()
+  expect rescue_all() == (no_loss, expected.items)
+  rescue = Rescue.open()
+  for _ in 0..600 {
+    call = odd_call(edit rng)
+    if call is not :change(_) { expect ask_rescue(rescue, call) == expected.ask(call) }
+  }
+}
+
+test "a bad sector of contents costs only their file" {
+  var fs = FileSystem.format(8192)
+  fs.write("/a", "a".repeat(2000))
+  fs.write("/b", "rye")
+  fs.checkpoint()
+  spoil(sector_with("a".repeat(sector_size)) + each(0, 1))
+  write_and_sync(edit fs, "/c", "spelt")
+  Drive.restart(:nothing)
+  Drive.reset_traffic()
+  expect rescue_all()
+    == (Report { ..no_loss, left_out: ["/a"] }, tree_of([("/b", "rye"), ("/c", "spelt")]))
+  expect Drive.traffic.writes == 0 and Drive.traffic.flushes == 0
+}
+
+test "a lost directory's file goes in lost+found, whichever version wrote the disk" {
+  if each(true, false) { _ = monday() } else { write_image(salted_disk_with_monday()) }
+  spoil(sector_with("monday"))
+  Drive.restart(:nothing)
+  expect FileSystem.mount() fails Error.damaged(_)
+  (report, items) = rescue_all()
+  expect items == tree_of([("/lost+found", "mine"), ("/lost+found+/1/loaf", "812 g")])
+  expect report
+    == Report { left_out: ["/filler"], may_lack_more: true, lost_and_found: "/lost+found+" }
+}
+
+test "lost directories keep their subdirectories, and the log still applies to them" {
+  var fs = FileSystem.format(8192)
+  for path in ["/monday", "/tuesday", "/friday", "/sunday"] { fs.make_directory(path) }
+  fs.sync()
+  fs.write("/filler", [u8(0); 9000])
+  fs.make_directory("/monday/rack")
+  for path in ["/monday/rack/rye", "/monday/gone", "/tuesday/bun", "/friday/roll"] {
+    fs.write(path, "crust")
+  }
+
+  fs.write("/tuesday/burnt", "b".repeat(2000))
+  fs.checkpoint()
+  for path in ["/filler", "/monday/gone"] { fs.remove(path) }
+  fs.append("/tuesday/bun", "y")
+  fs.rename("/friday", "/saturday")
+  fs.sync()
+  spoil(sector_with("monday"))
+  spoil(sector_with("b".repeat(sector_size)))
+
+  (report, items) = rescue_all()
+  expect items == tree_of([
+    ("/saturday/roll", "crust"),
+    ("/lost+found/1/rack/rye", "crust"),
+    ("/lost+found/2/bun", "crusty"),
+  ])
+  expect report.left_out == ["/lost+found/2/burnt"] and report.may_lack_more
+}
+
+test "with a bad first sector, a rescue needs the segment size" {
+  var fs = FileSystem.format(8192)
+  write_and_sync(edit fs, "/b", "rye")
+  spoil(0)
+  expect fs.check() == bakefs.Health { has_damage: true, unreadable: [] }
+  Drive.restart(:nothing)
+  expect FileSystem.mount() fails Error.not_formatted
+  expect Rescue.open() fails Error.not_formatted
+  rescue = Rescue.open(8192)
+  expect rescue.read("/b") == "rye".bytes and not rescue.report.has_loss()
+
+  with Drive = SimDisk.new(1 << 20) {
+    _ = FileSystem.format(8192)
+    Drive.reset_traffic()
+    expect rescue.read("/b") fails Error.halted
+    expect rescue.read_at("/b", 0, 1) fails Error.halted
+    expect Drive.traffic == Traffic {}
+  }
+
+  expect rescue.read("/b") == "rye".bytes
+}
+
+test "a wrong segment size is refused, even if it gives as many segments" {
+  var fs = FileSystem.format(128 << 10)
+  write_and_sync(edit fs, "/b", "rye")
+  expect Rescue.open(8192).report == no_loss  // A good first sector overrules it.
+  spoil(0)
+  expect Rescue.open(each(8, 64, 127, 129, 160) << 10) fails Error.damaged(_)
+}
+
+test "a rescue needs one whole checkpoint" {
+  _ = monday()
+  sound = rescue_all()
+  plan = Layout.plan(Drive.sector_count(), 8192)
+  first = each(0, 1)
+  spoil(plan.checkpoint_sector(first))
+  expect rescue_all() == sound
+  spoil(plan.checkpoint_sector(1 - first))
+  expect Rescue.open() fails Error.damaged(_)
+}
+
+test "an older disk's log is rescued" with Drive = SimDisk.new(old_disk_size) {
+  write_image(if each(true, false) { old_disk_with_files() } else { salted_disk_with_files() })
+  if each(true, false) { spoil(0) }
+  expect rescue_all(8192) == (no_loss, tree_of([("/a", "one"), ("/b", "two")]))
+}
+
+test "a rescue halts the open file system, and is halted in the same ways" {
+  var fs = monday()
+  rescue = Rescue.open()
+  expect fs.sync() fails Error.halted
+  match each(0..3) {
+    0 => Drive.restart(:nothing)
+    1 => _ = FileSystem.mount()
+    else => _ = Rescue.open()
+  }
+
+  Drive.reset_traffic()
+  expect rescue.read("/monday/loaf") fails Error.halted
+  expect rescue.list("/monday") == ["loaf"] and Drive.traffic == Traffic {}
+}
+
+test "a restart before any of its reads fails a rescue" {
+  var disk = SimDisk.new(128 << 10)
+  with Drive = edit disk {
+    _ = monday()
+    _ = Rescue.open()
+  }
+
+  for steps_left in 0..disk.traffic.reads {
+    with Drive = Flickering { disk, steps_left } { expect Rescue.open(8192) fails Error.halted }
+  }
+}
+
+test "a block that decays after the rescue opens isn't returned" {
+  _ = monday()
+  rescue = Rescue.open()
+  spoil(sector_with("812 g"))
+  expect rescue.read("/monday/loaf") fails Error.damaged(_)
+}
+
+// These differ from a spoiled sector's bytes by CRC-32C's polynomial.
+const unseen_by_crc: [u8; 5] = [0xa5 ^ 0xf1, 0xa5 ^ 0x76, 0xa5 ^ 0xec, 0xa5 ^ 0x05, 0xa5 ^ 0x01]
+
+test "a file that keeps its CRC when it's spoiled isn't offered" {
+  var fs = FileSystem.format(8192)
+  if each(true, false) {
+    fs.write("/sly", concat([[u8(0xa5); 700], unseen_by_crc, [u8(0xa5); 700]]))
+  } else {
+    fs.write("/before", [u8(1); 512])
+    fs.write("/beside", "rye")
+    fs.write("/sly", unseen_by_crc)
+    fs.write("/after", [u8(1); 700])
+  }
+
+  fs.checkpoint()
+  spoil(Layout.plan(Drive.sector_count(), 8192).sector_of(0, sector_size))
+  (report, items) = rescue_all()
+  expect items.is_empty() and report.left_out.has("/sly")
+}
