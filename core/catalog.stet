@@ -34,6 +34,23 @@ pub fn Catalog.add_file(edit self, parent: Size, take name: Text, pieces: [Piece
   @pieces.extend(pieces)
 }
 
+pub fn Catalog.is_empty(self, directory: Size) -> Bool { @directories[directory].is_empty() }
+
+// Moves all that's in one directory to another. Returns false, and doesn't, if they share a name.
+pub fn Catalog.merge(edit self, source: Size, target: Size) -> Bool {
+  if @directories[source].any((name, _) => @directories[target].has(name)) { return false }
+  for (name, item) in replace(edit @directories[source], Map()).into_list() {
+    @directories[target].put(name, item)
+  }
+
+  true
+}
+
+pub fn Catalog.has_file(self, path: Str) -> Bool {
+  item = @find(path) catch _ { return false }
+  item is :file(_)
+}
+
 pub fn Catalog.names(self, directory: Size) -> List<Text> {
   @directories[directory].keys().sorted()
 }

@@ -7,10 +7,20 @@ import ./tree { root }
 
 type Label { parent: u32, name: Text, kind: Kind, size: Size }
 
-type Node { label: Label? = none, pieces: List<Piece?> = [] }
+type Node {
+  label: Label? = none,
+  pieces: List<Piece?> = [],
+  gaps: Size = 0,             // How many the log had had when this was last changed.
+  was_written: Bool = false,  // Whether the log had any block of it, good or bad.
+}
 
 // Nodes are indexed by inode number, and `children` by that of a directory.
-pub type Remains { block_size: Size, nodes: List<Node>, children: Map<u32, Map<Text, u32>> = Map() }
+pub type Remains {
+  block_size: Size,
+  nodes: List<Node>,
+  children: Map<u32, Map<Text, u32>> = Map(),
+  gaps: Size = 0,
+}
 
 pub fn Remains.new(block_size: Size) -> Remains { Remains { block_size, nodes: [Node {}] } }
 
@@ -41,10 +51,42 @@ pub fn Remains.put_inode(edit self, inode: Inode) {
   node.pieces.grow_to(count, none)
 }
 
-// Applies a change from the log.
+// Notes that some of the log is missing before the next change.
+pub fn Remains.pass_gap(edit self) { @gaps += 1 }
+
+// Applies a change from the log. Blocks from two sides of a gap are never joined, since the file
+// may have been changed in between, or have given up its number. So a file that was whole before a
+// gap stays as it was, until a change replaces all of it.
 pub fn Remains.commit(edit self, blocks: [(Block, Piece?)], inode: Inode) {
+  number = inode.number
+  @make_node(number)
+  if @nodes[number].gaps != @gaps {
+    replaces_all = blocks.count(block => block.1 is not none) == inode.size.ceil_div(@block_size)
+    if not replaces_all and @whole_file(number) is not none {
+      if @child(inode.parent, inode.name) != number { @remove_named(inode.parent, inode.name) }
+      return
+    }
+
+    @remove(number)
+  }
+
   for (block, piece) in blocks { @put_block(block, piece) }
   @put_inode(inode)
+  @nodes[number].gaps = @gaps
+  if not blocks.is_empty() { @nodes[number].was_written = true }
+}
+
+// Forgets the files that only seem to have been renamed since `earlier`, which has them whole.
+pub fn Remains.forget_renamed(edit self, earlier: Remains) {
+  for number in 0..min(@nodes.size, earlier.nodes.size) {
+    size = @nodes[number].label?.size else continue
+    if size > 0
+        and not @nodes[number].was_written
+        and earlier.nodes[number].label?.size == size
+        and earlier.whole_file(u32(number)) is not none {
+      @remove(u32(number))
+    }
+  }
 }
 
 pub fn Remains.remove(edit self, number: u32) {
@@ -103,4 +145,11 @@ pub fn Remains.has_children(self, directory: u32) -> Bool {
 // Gives up a directory's names, once there are no more changes to apply.
 pub fn Remains.take_children(edit self, directory: u32) -> List<(Text, u32)> {
   (@children.swap_remove(directory) else return []).into_list()
+}
+
+// Does the same with just its subdirectories.
+pub fn Remains.take_subdirectories(edit self, directory: u32) -> List<(Text, u32)> {
+  all = @take_children(directory)
+  @children[directory] = Map.of_pairs(all.filter(child => not @is_directory(child.1)))
+  all.filter(child => @is_directory(child.1))
 }

@@ -35,11 +35,17 @@ pub fn salvage(layout: Layout, session: Session) -> (Catalog, Report) {
 
   // Unlike a mount, this searches every segment that the log could have reached.
   var chunks = Trail.new(layout, session, saved, reach: layout.segment_count), waiting = Waiting()
-  while chunks.next_whole() is some(found) { replay(layout, found, edit waiting, edit earlier) }
+  var sound_count = 0
+  while chunks.next_whole() is some(found) {
+    replay(layout, found, edit waiting, edit earlier)
+    sound_count += 1
+  }
+
   past_damage = chunks.past_damage()
+  later = replay_past_damage(layout, past_damage else [], edit waiting, sound_count)
 
   Shelves { catalog: offered, left_out, lost_and_found } =
-    shelving.shelve(layout.block_size(), earlier)
+    shelving.shelve(layout.block_size(), earlier, later)
   may_lack_more = harm.has_lost_entries or past_damage is not none
   (offered, Report { left_out, may_lack_more, lost_and_found })
 }
@@ -47,8 +53,35 @@ pub fn salvage(layout: Layout, session: Session) -> (Catalog, Report) {
 // A change's blocks wait for its inode, which may be in a later chunk.
 type Waiting = List<(Block, Piece?)>
 
+// This starts from nothing, since a lost change may have been to any file that came before it.
+fn replay_past_damage(
+  layout: Layout,
+  chunks: [Found],
+  edit waiting: Waiting,
+  first: Size,
+) -> Remains fails Error {
+  var later = Remains.new(layout.block_size()), next = first
+  for found in chunks {
+    if found.before.count != next {
+      waiting.clear()
+      later.pass_gap()
+    }
+
+    replay(layout, found, edit waiting, edit later)
+    next = found.before.count + 1
+  }
+
+  later
+}
+
 fn replay(layout: Layout, found: Found, edit waiting: Waiting, edit files: Remains) fails Error {
-  for sifted in survey.sift(found.summary, Set(), layout.sector_of(found.segment, found.start)) {
+  doubtful = if found.is_whole {
+    Set<Size>()
+  } else {
+    survey.doubtful_blocks(found.bytes, found.summary, is_whole: false)
+  }
+
+  for sifted in survey.sift(found.summary, doubtful, layout.sector_of(found.segment, found.start)) {
     match sifted.entry {
       :block(block) => waiting.push((block, sifted.piece))
       :inode(inode) => {

@@ -10,16 +10,40 @@ type Shelver {
   catalog: Catalog,
   lost_name: Text,
   numbered: List<Size> = [],  // The directories of lost+found, whose names count from 1.
+  positions: Map<u32, Size> = Map(),  // Which of those each inode number was last given.
+  homes: Map<u32, Text?>,  // For each directory with later changes, its path if it has one.
   left_out: List<Text> = [],
 }
 
-pub fn shelve(block_size: Size, take earlier: Remains) -> Shelves {
+// `earlier` has all that came before any damage to the log, and `later` has the rest.
+pub fn shelve(block_size: Size, take earlier: Remains, take later: Remains) -> Shelves {
+  later.forget_renamed(earlier)
   var lost_name = "lost+found"
-  while earlier.child(root, lost_name) is not none { lost_name.push('+') }
+  while (earlier.child(root, lost_name) else later.child(root, lost_name)) is not none {
+    lost_name.push('+')
+  }
 
-  var shelver = Shelver { catalog: Catalog.new(block_size), lost_name }
+  var shelver = Shelver {
+    catalog: Catalog.new(block_size),
+    lost_name,
+    homes: Map.of(later.parents(), number => (number, none)),
+  }
+
+  shelver.homes[root] = ""
   shelver.move_all(edit earlier, root, top, "")
-  for number in earlier.parents() { shelver.adopt(edit earlier, number) }
+  for number in earlier.parents() { shelver.adopt(edit earlier, number, none) }
+  for number in later.parents() {
+    // A directory that's in the tree only gives up its files. Any other keeps its subdirectories.
+    home = copy shelver.homes[number]
+    if home is some(path) {
+      for (name, child) in later.take_subdirectories(number) {
+        shelver.adopt(edit later, child, "{path}/{name}")
+      }
+    }
+
+    shelver.adopt(edit later, number, home)
+  }
+
   shelver.finish()
 }
 
@@ -36,6 +60,7 @@ fn Shelver.move_all(
     for (name, child) in found.take_children(number) {
       if found.is_directory(child) {
         inner = @catalog.new_directory()
+        if @homes.has(child) { @homes[child] = "{path}/{name}" }
         pending.push((child, inner, "{path}/{name}"))
         @catalog.add_directory(directory, name, inner)
       } else if found.whole_file(child) is some(pieces) {
@@ -47,12 +72,22 @@ fn Shelver.move_all(
   }
 }
 
-// Gives whatever is still in a directory a numbered one in lost+found.
-fn Shelver.adopt(edit self, edit found: Remains, number: u32) {
+// Gives whatever is still in a directory a numbered one in lost+found. What's left out is named by
+// the directory's own path if that's known, and otherwise by the numbered one's.
+fn Shelver.adopt(edit self, edit found: Remains, number: u32, own_path: Str?) {
   if not found.has_children(number) { return }
   directory = @catalog.new_directory()
+  first_left_out = @left_out.size
+  @move_all(edit found, number, directory, own_path else "/{@lost_name}/{@numbered.size + 1}")
+
+  is_in_report = own_path is none and @left_out.size > first_left_out
+  if not is_in_report {
+    if @catalog.is_empty(directory) { return }
+    if @positions.get(number) is some(i) and @catalog.merge(directory, @numbered[i]) { return }
+  }
+
+  @positions[number] = @numbered.size
   @numbered.push(directory)
-  @move_all(edit found, number, directory, "/{@lost_name}/{@numbered.size}")
 }
 
 fn Shelver.finish(take self) -> Shelves {
@@ -64,5 +99,8 @@ fn Shelver.finish(take self) -> Shelves {
     lost_and_found = "/{@lost_name}"
   }
 
-  Shelves { catalog: @catalog, left_out: @left_out.sorted(), lost_and_found }
+  // A file isn't left out if it's offered as it was before the damage.
+  var left_out = @left_out.filter(path => not @catalog.has_file(path)).sorted()
+  left_out.dedup()
+  Shelves { catalog: @catalog, left_out, lost_and_found }
 }

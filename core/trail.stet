@@ -19,6 +19,7 @@ pub data Found {
   summary: List<u8>,
   before: Chain,  // The log as it was when this was written.
   is_whole: Bool,
+  bytes: List<u8>,  // All of it, but only if it isn't whole.
 }
 
 pub type Trail {
@@ -133,17 +134,22 @@ fn Trail.take_chunk(edit self, least_missing: Size, most_missing: Size) -> Found
   before = try @chain_before(header)
   if not least_missing <= before.count - @count <= most_missing { return none }
 
+  summary = try header.summary_in(bytes)
+  size = header.chunk_size()
+  is_whole = if @version == :unsalted {
+    header.is_whole_unkeyed(bytes)
+  } else {
+    header.is_whole(bytes)
+  }
+
   found = Found {
     segment: @segment,
     start: @offset,
-    size: header.chunk_size(),
-    summary: try header.summary_in(bytes),
+    size,
+    summary,
     before,
-    is_whole: if @version == :unsalted {
-      header.is_whole_unkeyed(bytes)
-    } else {
-      header.is_whole(bytes)
-    },
+    is_whole,
+    bytes: bytes[..if is_whole { 0 } else { size }],
   }
 
   @offset += found.size

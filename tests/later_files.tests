@@ -1,0 +1,175 @@
+// Rescues disks whose log is damaged after their last checkpoint.
+
+import bakefs { Error, FileSystem, Report }
+import ../drive { Drive, SimDisk, sector_size }
+import ./decay {
+  as_upload, audited_loaves, monday, no_loss, rescue_all, sector_with, spoil, tree_of,
+  write_and_sync,
+}
+import ./images { read_image }
+import ./model { everything_in }
+
+with Drive = SimDisk.new(1 << 20)
+
+const some_loss = Report { left_out: [], may_lack_more: true, lost_and_found: "/lost+found" }
+
+fn loaves(directory: Str, first: Int, last: Int) -> List<(Text, Text)> {
+  List
+    .filled_by(last - first + 1, i => (first + i).zero_pad(4))
+    .map(n => ("{directory}/loaf-{n}", "weight {n}"))
+}
+
+test "one bad sector among 2,000 synced files costs one of them" with Drive = SimDisk.new(4 << 20) {
+  fs = audited_loaves()
+  spoil(sector_with("weight 0051"))
+  Drive.reset_traffic()
+  expect fs.check().unreadable == ["/audit/loaf-0051"]
+  Drive.restart(:nothing)
+  expect FileSystem.mount() fails Error.damaged(_)
+  Drive.restart(:nothing)
+  expect rescue_all()
+    == (some_loss, tree_of(loaves("/audit", 1, 50) + loaves("/lost+found/1", 52, 2000)))
+  expect Drive.traffic.writes == 0 and Drive.traffic.flushes == 0
+}
+
+test "damage to the very last sync passes for a torn tail" with Drive = SimDisk.new(4 << 20) {
+  _ = audited_loaves()
+  spoil(sector_with("weight 2000"))
+  Drive.restart(:nothing)
+  expected = tree_of(loaves("/audit", 1, 1999))
+  expect rescue_all() == (no_loss, expected)
+  Drive.restart(:nothing)
+  expect everything_in(FileSystem.mount()) == expected
+}
+
+test "a change to part of a file isn't applied over one that was lost" {
+  var fs = FileSystem.format(8192)
+  fs.write("/f", "a".repeat(1500))
+  fs.checkpoint()
+  for (offset, word) in [(0, "second"), (1200, "third")] {
+    fs.write_at("/f", offset, word)
+    fs.sync()
+  }
+
+  fs.write("/g", "new")
+  fs.write("/h", "brief")
+  fs.remove("/h")
+  fs.sync()
+  spoil(sector_with("second"))
+  Drive.restart(:nothing)
+  expect FileSystem.mount() fails Error.damaged(_)
+  expect rescue_all()
+    == (some_loss, tree_of([("/f", "a".repeat(1500)), ("/lost+found/1/g", "new")]))
+}
+
+test "nor is it applied over a second loss" {
+  var fs = FileSystem.format(8192)
+  write_and_sync(edit fs, "/first", "spoiled")
+  for path in ["/f", "/g", "/h"] { write_and_sync(edit fs, path, "a".repeat(1500)) }
+  fs.write_at("/f", 0, "second")
+  fs.sync()
+  fs.write_at("/f", 1200, "third")
+  fs.remove("/h")
+  write_and_sync(edit fs, "/g", "new")
+  for word in ["spoiled", "second"] { spoil(sector_with(word)) }
+  expected = tree_of([("/lost+found/1/f", "a".repeat(1500)), ("/lost+found/1/g", "new")])
+  expect rescue_all() == (some_loss, expected)
+}
+
+test "a write whose summary survives has its bad file named, and its others found" {
+  var fs = FileSystem.format(8192)
+  fs.make_directory("/oven")
+  write_and_sync(edit fs, "/oven/bun", "crumb")
+  fs.write("/oven/burnt", "b".repeat(2000))
+  write_and_sync(edit fs, "/oven/rye", "crust")
+  fs.append("/oven/rye", "y")
+  fs.sync()
+  spoil(sector_with("b".repeat(sector_size)))
+  expect rescue_all()
+    == (
+      Report { ..some_loss, left_out: ["/oven/burnt"] },
+      tree_of([("/oven/bun", "crumb"), ("/lost+found/1/rye", "crusty")]),
+    )
+}
+
+test "each directory that things came from has its own number" {
+  var fs = FileSystem.format(8192)
+  for path in ["/oven", "/lost+found", "/lost+found+"] { fs.make_directory(path) }
+  fs.sync()
+  fs.make_directory("/spoiled")
+  fs.sync()
+  for path in ["/spoiled/rack", "/new", "/empty"] { fs.make_directory(path) }
+  for path in ["", "/oven", "/spoiled", "/spoiled/rack", "/new"] {
+    fs.write("{path}/rye", "from {path}/")
+  }
+
+  fs.sync()
+  spoil(sector_with("spoiled"))
+
+  var expected = tree_of([
+    ("/lost+found++/1/rye", "from /new/"),
+    ("/lost+found++/2/rye", "from /"),
+    ("/lost+found++/3/rye", "from /oven/"),
+    ("/lost+found++/4/rye", "from /spoiled/"),
+    ("/lost+found++/4/rack/rye", "from /spoiled/rack/"),
+  ])
+  for path in ["/oven", "/lost+found", "/lost+found+"] { expected[path] = :directory }
+  expect rescue_all() == (Report { ..some_loss, lost_and_found: "/lost+found++" }, expected)
+}
+
+test "a file that's renamed after the damage is named only if it's offered nowhere" {
+  var fs = FileSystem.format(8192)
+  write_and_sync(edit fs, "/old", "kept")
+  write_and_sync(edit fs, "/draft", "spoiled")
+  write_and_sync(edit fs, "/final", "replaced")
+  fs.rename("/old", "/moved")
+  fs.rename("/draft", "/final")
+  fs.sync()
+  spoil(sector_with("spoiled"))
+  report = Report { left_out: ["/final"], may_lack_more: true, lost_and_found: none }
+  expect rescue_all() == (report, tree_of([("/old", "kept")]))
+}
+
+test "a lost directory's earlier and later files share a number, unless two have one name" {
+  var fs = monday()
+  write_and_sync(edit fs, "/draft", "spoiled")
+  (name, number) = each(("bun", 1), ("loaf", 2))
+  write_and_sync(edit fs, "/monday/{name}", "later")
+  for word in ["monday", "spoiled"] { spoil(sector_with(word)) }
+  expect rescue_all().1 == tree_of([
+    ("/lost+found", "mine"),
+    ("/lost+found+/1/loaf", "812 g"),
+    ("/lost+found+/{number}/{name}", "later"),
+  ])
+}
+
+test "a torn tail is still discarded after damage" {
+  var fs = FileSystem.format(8192)
+  write_and_sync(edit fs, "/draft", "spoiled")
+  write_and_sync(edit fs, "/rye", "crust")
+  fs.write("/long", "torn".repeat(3000))
+  write_and_sync(edit fs, "/after", "whole")
+  spoil(sector_with("spoiled"))
+  spoil(sector_with("torn") + each(0, 1))
+  expect rescue_all() == (some_loss, tree_of([("/lost+found/1/rye", "crust")]))
+}
+
+test "a rescue sees past more damage than a mount does" {
+  var fs = FileSystem.format(8192)
+  for n in 0..200 { write_and_sync(edit fs, "/{n}", "weight {n}.") }
+  for sector in sector_with("weight 1.")..sector_with("weight 199.") { spoil(sector) }
+  expect rescue_all()
+    == (some_loss, tree_of([("/0", "weight 0."), ("/lost+found/1/199", "weight 199.")]))
+}
+
+test "a copy of the disk's own log, in a damaged write, doesn't bring a file back" {
+  var fs = FileSystem.format(8192)
+  write_and_sync(edit fs, "/gone", "weight 1")
+  fs.remove("/gone")
+  fs.sync()
+  first = sector_with("weight 1")
+  write_and_sync(edit fs, "/backup", as_upload(read_image()[first..first + 1]))
+  write_and_sync(edit fs, "/rye", "crust")
+  spoil(first + 2)
+  expect rescue_all() == (some_loss, tree_of([("/lost+found/1/rye", "crust")]))
+}
