@@ -60,7 +60,7 @@ test "no bad sector before the last sync lets a mount succeed without a synced c
   set_time_limit(120s)
   history = History(each(1, 2))
   for sector in 0..churned_size / sector_size {
-    if history.last_sync.has(sector) { continue }
+    if history.is_in_last_sync(sector) { continue }
     with Drive = copy history.disk {
       spoil(sector)
       fs = FileSystem.mount() catch Error.damaged(_) | Error.not_formatted { continue }

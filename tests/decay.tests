@@ -131,11 +131,12 @@ pub fn churning_steps(seed: Int) -> List<Step> {
 }
 
 pub data History {
+  steps: List<Step>,
   disk: SimDisk,
   fs: FileSystem,
-  items: Map<Text, Item>,           // What the disk has in the end.
+  items: Map<Text, Item>,  // What the disk has in the end.
   versions: Set<(Text, List<u8>)>,  // Each path that a file ever had, with its contents then.
-  last_sync: List<Size>,            // The sectors that it wrote.
+  written_by: Map<Size, Size>,  // The step that last wrote each sector, if it's one of the last 50.
 }
 
 pub fn History.new(seed: Int) -> History {
@@ -143,22 +144,26 @@ pub fn History.new(seed: Int) -> History {
   steps = churning_steps(seed)
   var fs = with Drive = edit disk { FileSystem.format(small_segments) }
   var expected = Model { capacity: fs.space().capacity, segment_size: small_segments }
-  var last_sync = List<Size>()
+  var written_by = Map<Size, Size>()
   with Drive = edit disk {
-    for step in steps[..steps.size - 1] {
+    for index, step in steps {
+      before = if index >= steps.size - 50 { read_image() } else { [] }
       expect ask(edit fs, :change(step)) == expected.ask(:change(step))
       for path, item in expected.items {
         if item is :file(contents) { versions.put((path, contents)) }
       }
-    }
 
-    before = read_image()
-    fs.sync()
-    for number, sector in read_image() {
-      if sector != before[number] { last_sync.push(number) }
+      if before.is_empty() { continue }
+      for number, sector in read_image() {
+        if sector != before[number] { written_by[number] = index }
+      }
     }
   }
 
   expect fs.stats().segments_copied >= 10
-  History { disk, fs, items: expected.items, versions, last_sync }
+  History { steps, disk, fs, items: expected.items, versions, written_by }
+}
+
+pub fn History.is_in_last_sync(self, sector: Size) -> Bool {
+  @written_by.get(sector) == @steps.size - 1
 }

@@ -1,6 +1,7 @@
 import bakefs { Error, FileSystem, SegmentSize }
 import random
 import ../drive { Drive, Loss, PowerCut, SimDisk }
+import ./decay { no_loss, rescue_all }
 import ./flickering { Flickering }
 import ./images { old_disk_size, old_disk_with_files, salted_disk_with_files, write_image }
 import ./model { Model, Step, ask, default_segments, everything_in, random_step, small_segments }
@@ -115,7 +116,9 @@ fn cut_again_and_again(segment_size: SegmentSize, seed: u32) {
   }
 
   disk.restart(:everything)
+  rescued = with Drive = edit disk { rescue_all() }
   expect not promise.run_shift(edit disk, [])
+  expect rescued == (no_loss, promise.synced.items)
 }
 
 test "one disk survives cut after cut" (seed: u32) {
