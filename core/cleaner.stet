@@ -140,6 +140,9 @@ fn evacuate(edit volume: Volume, number: Size, edit buffer: List<u8>) {
       or (taken <= total_weight(slots[..done]) + policy.waste_per_segment(volume.log.layout)
         and volume.log.room(:cold) >= victim.live_bytes - total_weight(slots[..done]))
 
+    spec before = volume.log
+    prove total_weight(slots[..done + 1]) == total_weight(slots[..done]) + entry.weight()
+    prove total_weight(slots[..done + 1]) <= victim.live_bytes
     match entry {
       :block(block) => {
         extent = volume.log.add_block(:cold, block, bytes[offset..offset + block.size], written_at)
@@ -150,6 +153,11 @@ fn evacuate(edit volume: Volume, number: Size, edit buffer: List<u8>) {
         volume.tree.put_inode(inode, place, edit volume.log.usage)
       }
       :removal(_) => panic("a removal has no slot")
+    }
+
+    prove volume.log.has_taken(before, :cold, entry.weight())
+    prove if entry.weight() > before.room(:cold) {
+      volume.log.room(:cold) >= victim.live_bytes - total_weight(slots[..done + 1])
     }
 
     volume.stats.recopied_bytes += entry.weight()

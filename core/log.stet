@@ -60,6 +60,9 @@ pub type Log {
     }
   }
 
+  // Only after a flush or a checkpoint does a link say that the chunks before it are safe.
+  claim every pub method except [flush, follow] { not @chain.is_flushed or @chain == old @chain }
+
   // What's kept of the last hot segment is dropped when either stream opens that again.
   claim @heads[0].segment != @heads[1].segment
   claim @previous.segment != @heads[0].segment and @previous.segment != @heads[1].segment
@@ -442,6 +445,7 @@ fn Log.write_chunk(edit self, stream: Stream) {
 
 // Makes all that has been added survive a power cut.
 pub fn Log.flush(edit self) {
+  claim if succeeds { @chain.is_flushed } else { not @chain.is_flushed or @chain == old @chain }
   claim if succeeds {
     Drive.flush returned _ and after Drive.write(_, _) returned _ { Drive.flush returned _ }
   }

@@ -1,5 +1,6 @@
 // Mounting: rebuilds what's kept in memory from the last good checkpoint and the log after it.
 
+import ../drive { Drive }
 import ./checkpoint { Checkpoint }
 import ./chunk
 import ./error { Error }
@@ -13,6 +14,10 @@ import ./volume { Volume }
 
 pub fn recover(layout: Layout, session: Session) -> Volume {
   claim if succeeds { result.is_sound() and result.is_all_live() }
+
+  // It writes nothing until it has looked past the end of the log, and seen no sign of damage.
+  claim never uses Drive.write except [checkpoint.save]
+  claim before checkpoint.save(_) { Trail.past_damage returned none }
 
   saved = checkpoint.load(layout, session)
   var volume = restore(layout, session, saved)

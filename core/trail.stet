@@ -96,6 +96,18 @@ pub fn Trail.past_damage(edit self) -> List<Found>? {
 // A break is damage if a later chunk says that it had been flushed. Only what follows the last such
 // flush can be torn.
 fn count_before_tail(later: [Found], sound_count: Size) -> Size? {
+  claim (result is not none)
+    == later.any(found => found.before.is_flushed and found.before.count > sound_count)
+
+  // A chunk that isn't whole is kept just if a later one shows that it wasn't torn.
+  claim if result is some(count) {
+    every i, found in later {
+      if not found.is_whole {
+        (i < count) == any j in i + 1..later.size { later[j].shows_flush_of(sound_count) }
+      }
+    }
+  }
+
   first = try later.find_last_where(found => found.shows_flush_of(sound_count))
   for i, found in later[first..] {
     if not found.is_whole or found.before.count != later[first].before.count + i {
