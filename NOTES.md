@@ -1,7 +1,7 @@
 # Notes
 
 ## Open questions
-None. The limits that the owner has settled are in README.md.
+- Rule 9 and "a bad sector of contents costs only its own files" clash for a file that's made to keep its CRC under the very bytes that decay leaves. A rescue catches most such files by the write's digest, and README.md's limits say which it can't. Catching all of them needs a keyed checksum for each block, which would slow `append` and can't help older disks. Is that wanted?
 
 ## Rules that must always hold
 1. A file reads back as I last wrote it, however often its blocks have moved.
@@ -26,3 +26,8 @@ None. The limits that the owner has settled are in README.md.
 - Mounting writes a checkpoint, and starts the counts in `stats` from zero.
 - A damaged block fails only the calls that read it. An `append` may have a good copy of a young file's last block in memory, and then it succeeds and replaces the damaged one.
 - A damaged summary in a segment that's in use fails the mount, or halts the file system when the cleaner reaches it. The cleaner also halts on a segment whose summaries don't add up to its live bytes, and a disk that's over its capacity or short of its reserve doesn't mount. Nothing is repaired in place: a rescue's files have to be copied to another disk.
+- A rescue ignores the segment size that it's given if the first sector is good.
+- The directories in `/lost+found` are numbered from 1. One that was made after the damage, in a directory that's still in the tree, gets its own number, and is dropped if it's empty. A lost directory gets a second number if its things from before and after the damage would share a name.
+- A left-out file in a lost directory is named by the path that it would have had in `/lost+found`, and that numbered directory is there even if it's empty.
+- A file that's offered as it was before the damage isn't named as left out. The report only says that something may be out of date.
+- If a write's digest is wrong and no block's CRC shows where, a rescue leaves out every file with a block in that write.

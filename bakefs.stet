@@ -2,7 +2,7 @@
 //
 // A path is names with `/` between them, and always starts from the root. A call that's refused
 // changes nothing. Once a change has failed partway, every later call on files fails with `halted`.
-// So does each that uses the drive, once that has restarted or been mounted or formatted again.
+// So does each that uses the drive, once that has restarted or been opened again.
 // On a drive that isn't the file system's own, they fail with it too, but that's only a refusal.
 
 pub module
@@ -82,7 +82,8 @@ pub fn FileSystem.format(segment_size: SegmentSize = 256 << 10, secret: Secret =
   FileSystem { volume }
 }
 
-// Opens the file system that's on the drive. That halts any other that's open on it.
+// Opens the file system that's on the drive. That halts any other that's open on it. If this fails
+// with `damaged`, a Rescue can read what's left.
 pub fn FileSystem.mount() -> FileSystem fails Error | PowerCut uses Drive, Random {
   session = Session.begin()
   FileSystem { volume: recovery.recover(Layout.load(session), session) }
