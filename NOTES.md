@@ -1,21 +1,23 @@
 # Notes
 
 ## Open questions
-- Rule 9 and "a bad sector of contents costs only its own files" clash for a file that's made to keep its CRC under the very bytes that decay leaves. A rescue catches most such files by the write's digest, and README.md's limits say which it can't. Catching all of them needs a keyed checksum for each block, which would slow `append` and can't help older disks. Is that wanted?
+None.
 
 ## Rules that must always hold
 1. A file reads back as I last wrote it, however often its blocks have moved.
 2. After a power cut at any write, including during an older disk's first mount, everything that was acknowledged as synced is still there.
 3. A torn tail is discarded for good. I get back my changes up to some point, each of them whole, and none after it.
 4. No segment is reused while a live file or a possible recovery still needs it.
-5. The disk never jams. A change that fits is accepted, and I can always remove a file, however full the disk is.
+5. The disk never jams. A change that fits is accepted, and I can always remove a file or clear a path, however full the disk is.
 6. A change that's refused changes nothing.
 7. What I put in one file never makes, changes or removes another, even if I know every call that's made. Nor does it pass for another file in a rescue, or make a sound disk look damaged.
 8. A file system or a rescue never touches a drive other than its own.
-9. A rescue never gives me a file with contents that it never had, and neither a check nor a rescue changes the disk.
+9. A rescue never gives me a file with contents that it never had, within README.md's limit on a file that's made to keep its CRC under decay. Neither a check nor a rescue changes the disk.
 10. When a rescue lacks a synced change, its report says so, within README.md's limits.
 11. A power cut alone never looks like damage, however the unflushed writes are lost, reordered or garbled.
 12. If one bad sector damages a synced change after the last checkpoint, and a later sync added more, mounting fails with `damaged` and writes nothing.
+13. Clearing removes everything under the path, and nothing else.
+14. After a clearing, the space in use is just what it would be if I had removed each thing by hand.
 
 ## Other rules
 - A path always starts from the root, and extra slashes are ignored. A name has at most 255 bytes, and can't be `.` or `..`.
