@@ -11,6 +11,7 @@ import ./core/catalog { Catalog }
 import ./core/checkpoint
 import ./core/chunk { Entry, Inode }
 import ./core/cleaner
+import ./core/clearing
 import ./core/error
 import ./core/health
 import ./core/layout { Layout }
@@ -171,6 +172,19 @@ pub simd fn FileSystem.remove(edit self, path: Str) fails Error | PowerCut uses 
     cleaner.make_room(edit volume, Entry.removal(number).weight())
     volume.remove(number)
   })
+}
+
+// Removes a file, or a directory with all that's under it, as one change. Returns how many files
+// went, not counting directories. This works however full the disk is.
+pub fn FileSystem.clear(edit self, path: Str) -> Size fails Error | PowerCut uses Drive, Random {
+  claim never fails Error.no_space
+
+  top = @visit(path).number else fail Error.not_found(path)
+  if top == root { fail Error.is_the_root }
+  numbers = @volume.tree.subtree(top)
+  file_count = numbers.count(number => @volume.tree.kind(number) == :file)
+  @change((edit volume) => clearing.remove_together(edit volume, numbers))
+  file_count
 }
 
 // Moves a file or a directory. In the same step it replaces a file with a file, or an empty

@@ -485,7 +485,7 @@ test "once the drive restarts or is opened again, the old file system leaves it 
   }
 
   Drive.reset_traffic()
-  match each(0..10) {
+  match each(0..11) {
     0 => expect fs.write("/rye", noise(each(5, 9000))) fails Error.halted
     1 => expect fs.write_at("/oven/rye", 1, "x") fails Error.halted
     2 => expect fs.append("/gathered", "s") fails Error.halted
@@ -495,6 +495,7 @@ test "once the drive restarts or is opened again, the old file system leaves it 
     6 => expect fs.read("/oven/rye") fails Error.halted
     7 => expect fs.read_at("/oven/rye", 0, 1) fails Error.halted
     8 => expect fs.sync() fails Error.halted
+    9 => expect fs.clear(each("/oven", "/", "/missing")) fails Error.halted
     else => expect fs.checkpoint() fails Error.halted
   }
 

@@ -174,12 +174,29 @@ pub inline fn Tree.has_children(self, number: u32) -> Bool {
 
 // Returns the names in a directory, sorted by their bytes.
 pub fn Tree.list(self, number: u32) -> List<Text> {
+  var numbers = @children_of(number)
+  numbers.sort_with((a, b) => @names.is_before(@nodes[a].name, @nodes[b].name))
+  numbers.map(child => @names.text(@nodes[child].name))
+}
+
+fn Tree.children_of(self, number: u32) -> List<u32> {
   children = @directories.at(@table_of(number))
   var numbers = List<u32>()
   numbers.reserve_exact(children.size)
   children.for_each(child => numbers.push(child))
-  numbers.sort_with((a, b) => @names.is_before(@nodes[a].name, @nodes[b].name))
-  numbers.map(child => @names.text(@nodes[child].name))
+  numbers
+}
+
+// Returns an inode and all that's under it, with each directory after what it holds. Children are
+// sorted so that the order doesn't depend on their hashes.
+pub fn Tree.subtree(self, top: u32) -> List<u32> {
+  var found: List<u32> = [top], next = 0
+  while next < found.size {
+    if @kind(found[next]) == :directory { found.append(@children_of(found[next]).sorted()) }
+    next += 1
+  }
+
+  found.reversed()
 }
 
 // Returns the number of every file.
