@@ -44,6 +44,14 @@ pub inline fn make_room(edit volume: Volume, weight: Size) {
   if not volume.log.has_room(:hot, weight) { free_segments(edit volume, weight) }
 }
 
+// Makes room for entries of this weight in the chunk that's being gathered, however full the disk
+// is. The room for one removal is a whole free segment, so if need be the log moves on to that.
+pub fn make_room_in_one_chunk(edit volume: Volume, weight: Size) {
+  if volume.log.has_room(:hot, weight) { return }
+  free_segments(edit volume, removal_entry_size)
+  volume.log.move_on(:hot)
+}
+
 fn free_segments(edit volume: Volume, weight: Size) {
   proved require volume.is_sound() and volume.is_all_live() and is_admitted(volume, weight)
   claim if succeeds { has_cleaned(old volume, volume) and volume.can_log(weight) }

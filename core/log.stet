@@ -342,7 +342,7 @@ pub inline fn Log.add_small_change(
 }
 
 // Writes what the stream has gathered, and goes on in a free segment.
-fn Log.move_on(edit self, stream: Stream) {
+pub fn Log.move_on(edit self, stream: Stream) {
   proved require @usage.free_count > 0
   claim if stream == :hot {
     fails or (old self).was_sent()

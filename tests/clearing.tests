@@ -1,7 +1,7 @@
 // Clears files and whole directories.
 
 import bakefs { Error, FileSystem, Health }
-import ../drive { Drive, SimDisk, sector_size }
+import ../drive { Drive, Loss, PowerCut, SimDisk, Traffic, sector_size }
 import ./decay { no_loss, rescue_all, sector_with, tree_of }
 import ./model { everything_in, small_segments }
 
@@ -118,4 +118,122 @@ test "a small disk keeps five days for as long as the oldest is cleared" {
 
   Drive.restart(:everything)
   expect everything_in(FileSystem.mount()) == tree_of(kept)
+}
+
+const most_in_a_chunk = 1632
+
+// Makes /day, with so many things in all.
+fn make_day(edit fs: FileSystem, count: Size) {
+  for path in ["/day", "/day/night"] { fs.make_directory(path) }
+  for n in 2..count {
+    fs.write(if n % 2 == 0 { "/day/{n}" } else { "/day/night/{n}" }, "x".repeat(n % 3))
+  }
+}
+
+test "a small clearing waits for the next sync, as a removal does" {
+  var fs = audit()
+  Drive.reset_traffic()
+  expect fs.clear("/audit") == 3
+  expect Drive.traffic == Traffic {}
+}
+
+test "a clearing only takes a checkpoint if it's too large for a segment" {
+  var fs = FileSystem.format(small_segments)
+  count = each(most_in_a_chunk, most_in_a_chunk + 1)
+  make_day(edit fs, count)
+  before = fs.stats().checkpoints
+  expect fs.clear("/day") == count - 2
+  expect fs.stats().checkpoints - before == count - most_in_a_chunk
+}
+
+// Leaves no room for anything, and dead bytes in each segment for the cleaner to work on.
+fn fill_up(edit fs: FileSystem) {
+  var count = 0
+  for size in [400, 0] {
+    loop {
+      fs.write("/kept{count / 2}", "k".repeat(size)) catch Error.no_space { break }
+      count += 1
+    }
+  }
+}
+
+test "a clearing of any size is whole or undone after a cut at every write, even on a full disk" {
+  set_time_limit(120s)
+  count = each(3, 900, most_in_a_chunk, most_in_a_chunk + 1, 2500)
+  var stocked = SimDisk.new(160 << 10)
+  (before, used) = with Drive = edit stocked {
+    var fs = FileSystem.format(small_segments)
+    make_day(edit fs, count)
+    if each(true, false) { fill_up(edit fs) }
+    fs.sync()
+    (everything_in(fs), fs.space().used)
+  }
+
+  after = before.filter((path, _) => not path.starts_with("/day"))
+  var cut = 0, is_done = false
+  while not is_done {
+    var disk = copy stocked
+    with Drive = edit disk {
+      var fs = FileSystem.mount()
+      Drive.cut_power_after(cut)
+      {
+        file_count = fs.clear("/day")
+        expect file_count == count - 2
+        fs.sync()
+        is_done = true
+      } catch PowerCut(_) {
+        expect fs.list("/") fails Error.halted
+      }
+    }
+
+    losses: List<Loss> =
+      [:nothing, :everything] + List.filled_by(3, n => Loss.at_random(3 * cut + n))
+    for loss in losses {
+      with Drive = copy disk {
+        Drive.restart(loss)
+        rescued = rescue_all()
+        mounted = FileSystem.mount()
+        found = everything_in(mounted)
+        expect found == after or (found == before and mounted.space().used == used and not is_done)
+        expect rescued == (no_loss, found) and not mounted.check().has_damage
+      }
+    }
+
+    cut += 1
+  }
+}
+
+test "a rescue doesn't bring back what was cleared from a directory that it has lost" {
+  var fs = FileSystem.format(small_segments)
+  for path in ["/old", "/old/monday"] { fs.make_directory(path) }
+  fs.write("/filler", [u8(0); 9000])
+  fs.make_directory("/old/monday/rack")
+  for path in ["/old/monday/rye", "/old/monday/rack/bun"] { fs.write(path, "stale") }
+  fs.checkpoint()
+  expect fs.clear("/old") == 2 and fs.clear("/filler") == 1
+
+  // These get the numbers that were given up.
+  files: List<(Text, Text)> = List.filled_by(6, n => ("/{n}/loaf", "fresh"))
+  for n in 0..6 { fs.make_directory("/{n}") }
+  for (path, contents) in files { fs.write(path, contents) }
+  fs.sync()
+  Drive.spoil(sector_with("monday"))
+  expect rescue_all().1 == tree_of(files)
+}
+
+test "past damage to the log, a rescue drops just the files that were cleared" {
+  var fs = FileSystem.format(small_segments)
+  for path in ["/old", "/old/inner", "/old/moved"] { fs.make_directory(path) }
+  fs.sync()
+  fs.rename("/old/moved", "/spoiled")
+  fs.sync()
+  fs.write("/old/inner/rye", "drop")
+  fs.write("/spoiled/bun", "keep")
+  expect fs.clear("/old") == 1
+  fs.sync()
+  Drive.spoil(sector_with("spoiled"))
+  expect FileSystem.mount() fails Error.damaged(_)
+  (report, items) = rescue_all()
+  expect report.may_lack_more
+  expect items.filter((_, item) => item is :file(_)).keys() == ["/lost+found/1/bun"]
 }
