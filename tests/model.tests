@@ -15,6 +15,7 @@ pub type Step =
   | append(Text, List<u8>)
   | make_directory(Text)
   | remove(Text)
+  | clear(Text)
   | rename(Text, Text)
   | sync
   | checkpoint
@@ -23,6 +24,7 @@ pub type Call = change(Step) | read(Text) | read_at(Text, Size, Size) | list(Tex
 
 pub type Answer =
   | done
+  | count(Size)
   | bytes(List<u8>)
   | names(List<Text>)
   | words(Text)
@@ -134,7 +136,16 @@ fn Model.rename(edit self, path: Str, new_path: Str) fails Error {
   }
 }
 
-fn Model.change(edit self, step: Step) fails Error {
+fn Model.clear(edit self, path: Str) -> Size fails Error {
+  _ = @item(path)
+  top = @resolve(path)
+  if top == "" { fail :is_the_root }
+  file_count = @items.count((_, item) => item is :file(_))
+  @items.retain((other, _) => other != top and not other.starts_with("{top}/"))
+  file_count - @items.count((_, item) => item is :file(_))
+}
+
+fn Model.change(edit self, step: Step) -> Answer fails Error {
   match step {
     :write(path, bytes) => @write(path, bytes)
     :write_at(path, offset, bytes) => @write_at(path, offset, bytes)
@@ -154,9 +165,12 @@ fn Model.change(edit self, step: Step) fails Error {
       @check_removable(path)
       _ = @items.swap_remove(@resolve(path))
     }
+    :clear(path) => return :count(@clear(path))
     :rename(path, new_path) => @rename(path, new_path)
     :sync | :checkpoint => {}
   }
+
+  :done
 }
 
 fn Model.list(self, path: Str) -> List<Text> fails Error {
@@ -178,7 +192,7 @@ fn Model.info(self, path: Str) -> Info? fails Error {
 pub fn Model.ask(edit self, call: Call) -> Answer {
   {
     match call {
-      :change(step) => @change(step)
+      :change(step) => return @change(step)
       :read(path) => return :bytes(@contents(path))
       :read_at(path, offset, count) => {
         bytes = @contents(path)
@@ -191,8 +205,6 @@ pub fn Model.ask(edit self, call: Call) -> Answer {
   } catch error {
     return :refused(error)
   }
-
-  :done
 }
 
 // Makes a call on the real thing.
@@ -204,6 +216,7 @@ pub fn ask(edit fs: FileSystem, call: Call) -> Answer {
       :change(:append(path, bytes)) => fs.append(path, bytes)
       :change(:make_directory(path)) => fs.make_directory(path)
       :change(:remove(path)) => fs.remove(path)
+      :change(:clear(path)) => return :count(fs.clear(path))
       :change(:rename(path, new_path)) => fs.rename(path, new_path)
       :change(:sync) => fs.sync()
       :change(:checkpoint) => fs.checkpoint()
@@ -262,7 +275,7 @@ fn random_bytes(edit rng: random.Rng, segment_size: Size) -> List<u8> {
 
 pub fn random_step(edit rng: random.Rng, segment_size: Size = small_segments) -> Step {
   path = random_path(edit rng)
-  match rng.below(100) {
+  match rng.below(102) {
     0..=39 => :write(path, random_bytes(edit rng, segment_size))
     40..=47 => :write_at(
       path,
@@ -274,6 +287,7 @@ pub fn random_step(edit rng: random.Rng, segment_size: Size = small_segments) ->
     61..=76 => :remove(path)
     77..=86 => :rename(path, random_path(edit rng))
     87..=98 => :sync
+    99..=100 => :clear(if path.starts_with("/loaf") { "/a" } else { path })
     else => :checkpoint
   }
 }
@@ -297,7 +311,7 @@ fn odd_path(edit rng: random.Rng) -> Text {
 pub fn odd_call(edit rng: random.Rng) -> Call {
   path = odd_path(edit rng)
   size = if rng.chance(0.8) { rng.below(300) } else { 256 * rng.below(20) + rng.below(2) }
-  match rng.below(20) {
+  match rng.below(21) {
     0..=2 => :change(:write(path, rng.bytes(size)))
     3..=6 => :change(:append(path, rng.bytes(size)))
     7 => :change(:write_at(path, rng.below(600), rng.bytes(size)))
@@ -308,6 +322,7 @@ pub fn odd_call(edit rng: random.Rng) -> Call {
     16 => :read(path)
     17 => :read_at(path, rng.below(600), size)
     18 => :list(path)
+    19 => :change(:clear(path))
     else => :info(path)
   }
 }

@@ -16,6 +16,7 @@ fn ask_plain(edit fs: plain.FileSystem, call: Call) -> Answer {
       :change(:append(path, bytes)) => fs.append(path, bytes)
       :change(:make_directory(path)) => fs.make_directory(path)
       :change(:remove(path)) => fs.remove(path)
+      :change(:clear(path)) => return :count(fs.clear(path))
       :change(:rename(path, new_path)) => fs.rename(path, new_path)
       :change(:sync) => fs.sync()
       :change(:checkpoint) => fs.checkpoint()
@@ -162,6 +163,19 @@ test "it does what the plain version does on a small bakery line" {
   }
 
   expect pair.fs.stats().segments_copied > 50
+  pair.restart(:everything)
+  pair.compare_files()
+}
+
+test "it does what the plain version does with clearings of about a segment" {
+  set_time_limit(120s)
+  var pair = Pair(160 << 10, 8192)
+  for count in [1000, 1631, 1632, 700, 1631] {
+    pair.change(:make_directory("/day"))
+    for n in 0..count { pair.change(:write("/day/{n}", "rye".bytes)) }
+    expect pair.call(:change(:clear("/day"))) == :count(count)
+  }
+
   pair.restart(:everything)
   pair.compare_files()
 }

@@ -53,6 +53,7 @@ test "every call is refused on the wrong drive, and the file system then carries
     :change(:make_directory("/shelf")),
     :change(:rename("/kept", "/moved")),
     :change(:remove("/kept")),
+    :change(:clear("/kept")),
     :change(:sync),
     :change(:checkpoint),
   ]

@@ -8,7 +8,10 @@ import ./volume { Volume }
 
 // Cleans until a change of this weight can be logged.
 pub fn make_room(edit volume: Volume, weight: Size) {
-  if volume.log.has_room(:hot, weight) { return }
+  if not volume.log.has_room(:hot, weight) { free_segments(edit volume, weight) }
+}
+
+pub fn free_segments(edit volume: Volume, weight: Size) {
   needed = policy.free_segments_needed(volume.log.layout, weight)
   while volume.log.usage.free_count < needed { clean_round(edit volume) }
 }

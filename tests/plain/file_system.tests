@@ -113,6 +113,31 @@ pub fn FileSystem.remove(edit self, path: Str) fails Error | PowerCut uses Drive
   })
 }
 
+// Removes a file, or a directory with all that's under it, and returns how many files went. The
+// removals go in one chunk, or if no segment could hold that, a checkpoint stands for them.
+pub fn FileSystem.clear(edit self, path: Str) -> Size fails Error | PowerCut uses Drive, Random {
+  top = @find(path)
+  if top == root { fail Error.is_the_root }
+  numbers = @volume.tree.subtree(top)
+  file_count = numbers.count(number => @volume.tree.node(number).kind() == :file)
+  weight = numbers.sum(number => Entry.removal(number).weight())
+  @change((edit volume) => {
+    if chunk.header_size + chunk.digest_size + weight > volume.log.layout.segment_size {
+      for number in numbers { volume.apply_removal(number) }
+      return checkpoint.save(edit volume)
+    }
+
+    if not volume.log.has_room(:hot, weight) {
+      cleaner.free_segments(edit volume, Entry.removal(top).weight())
+      volume.log.move_on(:hot)
+    }
+
+    for number in numbers { volume.remove(number) }
+  })
+
+  file_count
+}
+
 // Moves a file or a directory. In the same step it replaces a file with a file, or an empty
 // directory with a directory.
 pub fn FileSystem.rename(edit self, path: Str, new_path: Str) fails Error | PowerCut

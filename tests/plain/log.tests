@@ -86,16 +86,17 @@ pub fn Log.add_removal(edit self, number: u32) { _ = @append(:hot, :removal(numb
 
 // Returns the offset in the stream's segment at which the contents will be.
 fn Log.append(edit self, stream: Stream, entry: Entry, contents: [u8]) -> Size {
-  if not @has_room(stream, entry.weight()) {
-    @write_chunk(stream)
-    next = @usage.next_free(@segment_of(stream)) else panic("room is made before it's used")
-    @move_to(stream, next)
-  }
-
+  if not @has_room(stream, entry.weight()) { @move_on(stream) }
   edit head = @heads[Int(stream)]
   offset = @usage.segments[head.segment].end + head.chunk.bytes.size
   head.chunk.add(entry, contents)
   offset
+}
+
+pub fn Log.move_on(edit self, stream: Stream) {
+  @write_chunk(stream)
+  next = @usage.next_free(@segment_of(stream)) else panic("room is made before it's used")
+  @move_to(stream, next)
 }
 
 // Closes the stream's segment, and opens a free one in its place.

@@ -64,6 +64,19 @@ pub fn Tree.is_within(self, directory: u32, ancestor: u32) -> Bool {
   number == ancestor
 }
 
+// Returns an inode and all that's under it, the deepest first.
+pub fn Tree.subtree(self, top: u32) -> List<u32> {
+  var found = List<u32>(), level: List<u32> = [top]
+  while not level.is_empty() {
+    found.extend(level)
+    level = level
+      .filter(number => @node(number).kind() == :directory)
+      .flat_map(number => @children(number).values().sorted())
+  }
+
+  found.reversed()
+}
+
 pub fn Tree.unused_number(edit self) -> u32 {
   while @vacant.last() is some(number) {
     if @nodes[number] is none { return number }
