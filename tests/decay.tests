@@ -130,25 +130,42 @@ pub fn churning_steps(seed: Int) -> List<Step> {
   steps
 }
 
+// Ends with directories that are cleared, and new ones that get their numbers. Clearing any sooner
+// would leave the cleaner nothing to copy.
+fn clearing_steps(seed: Int) -> List<Step> {
+  var rng = random.new(seed), steps = List<Step>()
+  for top in ["/a", "/b", "/a/d"] {
+    steps.append([:clear(top), :sync])
+    for path in directories[1..] { steps.push(:make_directory(path)) }
+    for _ in 0..5 { steps.push(:write(any_file(edit rng), rng.bytes(50))) }
+    steps.push(:sync)
+  }
+
+  steps + [:write("/last", rng.bytes(50)), :sync]
+}
+
 pub data History {
   steps: List<Step>,
   disk: SimDisk,
   fs: FileSystem,
-  items: Map<Text, Item>,  // What the disk has in the end.
+  items: Map<Text, Item>,           // What the disk has in the end.
   versions: Set<(Text, List<u8>)>,  // Each path that a file ever had, with its contents then.
-  written_by: Map<Size, Size>,  // The step that last wrote each sector, if it's one of the last 50.
+  written_by: Map<Size, Size>,      // The step that last wrote each sector, if it's a recent one.
 }
 
-pub fn History.new(seed: Int) -> History {
+pub fn History.new(seed: Int, should_clear: Bool = false) -> History {
   var disk = SimDisk.new(churned_size), versions = Set<(Text, List<u8>)>()
-  steps = churning_steps(seed)
+  steps = churning_steps(seed) + if should_clear { clearing_steps(seed) } else { [] }
   var fs = with Drive = edit disk { FileSystem.format(small_segments) }
   var expected = Model { capacity: fs.space().capacity, segment_size: small_segments }
-  var written_by = Map<Size, Size>()
+  var written_by = Map<Size, Size>(), cleared = 0
+  watched = if should_clear { 100 } else { 50 }
   with Drive = edit disk {
     for index, step in steps {
-      before = if index >= steps.size - 50 { read_image() } else { [] }
-      expect ask(edit fs, :change(step)) == expected.ask(:change(step))
+      before = if index >= steps.size - watched { read_image() } else { [] }
+      answer = ask(edit fs, :change(step))
+      expect answer == expected.ask(:change(step))
+      if answer is :count(files) { cleared += files }
       for path, item in expected.items {
         if item is :file(contents) { versions.put((path, contents)) }
       }
@@ -161,6 +178,7 @@ pub fn History.new(seed: Int) -> History {
   }
 
   expect fs.stats().segments_copied >= 10
+  if should_clear { expect cleared >= 10 }
   History { steps, disk, fs, items: expected.items, versions, written_by }
 }
 

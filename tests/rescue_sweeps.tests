@@ -43,7 +43,7 @@ fn expect_later_files(history: History, sector: Size, items: Map<Text, Item>) {
 
 test "whichever sector is bad, a rescue opens, offers only what was there, and admits any loss" {
   set_time_limit(120s)
-  history = History(each(1..=4))
+  history = History(each(1..=4), should_clear: each(false, true))
   for sector in 0..churned_size / sector_size {
     with Drive = copy history.disk {
       spoil(sector)
@@ -73,7 +73,7 @@ test "whichever sector is bad, a rescue opens, offers only what was there, and a
 test "with many bad sectors, a rescue still offers only what was there" {
   set_time_limit(120s)
   seed = each(1..=4)
-  history = History(seed)
+  history = History(seed, should_clear: each(false, true))
   var rng = random.new(seed)
   first = Layout.plan(churned_size / sector_size, small_segments).sector_of(0, 0)
   recent = history.written_by.keys().filter(sector => sector >= first)
