@@ -179,6 +179,18 @@ pub simd fn FileSystem.remove(edit self, path: Str) fails Error | PowerCut uses 
 pub fn FileSystem.clear(edit self, path: Str) -> Size fails Error | PowerCut uses Drive, Random {
   claim never fails Error.no_space
 
+  // It removes what the path leads to and just what's under that, and counts the files among them.
+  spec files = old @volume.tree
+  claim if succeeds {
+    any clearing.remove_together(_, removed) returned _ {
+      result == removed.count(number => files.kind(number) == :file)
+    }
+  }
+
+  claim before clearing.remove_together(_, removed) {
+    (old self).find(path) returns found and files.is_subtree(found, removed)
+  }
+
   top = @visit(path).number else fail Error.not_found(path)
   if top == root { fail Error.is_the_root }
   numbers = @volume.tree.subtree(top)

@@ -2,7 +2,7 @@
 // lived long enough to be copied will probably go on living, so this keeps it apart from new data.
 
 import ./checkpoint
-import ./chunk { Entry, removal_entry_size }
+import ./chunk { Entry, frame_size, removal_entry_size }
 import ./error { Error }
 import ./log { Log, flush_overhead }
 import ./policy { copying_cost, is_worth_cleaning }
@@ -47,14 +47,23 @@ pub inline fn make_room(edit volume: Volume, weight: Size) {
 // Makes room for entries of this weight in the chunk that's being gathered, however full the disk
 // is. The room for one removal is a whole free segment, so if need be the log moves on to that.
 pub fn make_room_in_one_chunk(edit volume: Volume, weight: Size) {
+  proved require volume.is_sound() and volume.is_all_live()
+  proved require frame_size + weight <= volume.log.layout.segment_size
+  claim if succeeds {
+    has_cleaned(old volume, volume) and volume.log.room(:hot) >= weight
+  }
+
+  claim never fails Error.no_space
+
   if volume.log.has_room(:hot, weight) { return }
   free_segments(edit volume, removal_entry_size)
-  volume.log.move_on(:hot)
+  volume.log.start_afresh()
 }
 
 fn free_segments(edit volume: Volume, weight: Size) {
   proved require volume.is_sound() and volume.is_all_live() and is_admitted(volume, weight)
   claim if succeeds { has_cleaned(old volume, volume) and volume.can_log(weight) }
+  claim if succeeds and weight > 0 { volume.log.usage.free_count > volume.log.layout.reserve() }
   claim never fails Error.no_space
 
   needed = policy.free_segments_needed(volume.log.layout, weight)

@@ -278,12 +278,49 @@ pub inline fn Directory.remove(edit self, hash: u64, number: u32) {
   }
 }
 
-pub inline fn Directory.for_each(self, visit: fn(u32)) {
-  for group in @groups {
-    var slots = group.slots_tagged(0) ^ 0xffff
-    while slots != 0 {
-      visit(group.numbers[masks.first_set_bit(slots)])
-      slots = masks.clear_first_set_bit(slots)
+spec fn Group.holds(self, number: u32) -> Bool {
+  any slot in 0..group_size { @tags[slot] != 0 and @numbers[slot] == number }
+}
+
+pub spec fn Directory.holds(self, number: u32) -> Bool {
+  any group in @groups { group.holds(number) }
+}
+
+pub fn Directory.numbers(self) -> List<u32> {
+  claim every number: u32 { result.has(number) == @holds(number) }
+
+  var numbers = List<u32>()
+  numbers.reserve_exact(@size)
+  for done, group in @groups {
+    invariant every number: u32 {
+      numbers.has(number) == any at in 0..done { @groups[at].holds(number) }
     }
+
+    group.list_in(edit numbers)
+  }
+
+  numbers
+}
+
+inline fn Group.list_in(self, edit numbers: List<u32>) {
+  claim every number: u32 {
+    numbers.has(number) == ((old numbers).has(number) or @holds(number))
+  }
+
+  var slots = @slots_tagged(0) ^ 0xffff
+  while slots != 0 {
+    invariant every k in 0..64 {
+      if has_bit(slots, k) { k < group_size and @tags[k] != 0 }
+    }
+
+    invariant every k in 0..group_size {
+      @tags[k] == 0 or has_bit(slots, k) or numbers.has(@numbers[k])
+    }
+
+    invariant every number in old numbers { numbers.has(number) }
+    invariant every number in numbers { (old numbers).has(number) or @holds(number) }
+
+    numbers.push(@numbers[masks.first_set_bit(slots)])
+    slots = masks.clear_first_set_bit(slots)
   }
 }

@@ -17,7 +17,6 @@ test "it holds what a set would, however many children share a hash" (seed: u32,
     }
   }
 
-  var listed = List<u32>()
-  directory.for_each(number => listed.push(number))
-  expect listed.sorted() == expected.keys().sorted() and directory.size == expected.size
+  expect directory.numbers().sorted() == expected.keys().sorted()
+    and directory.size == expected.size
 }

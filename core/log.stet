@@ -341,8 +341,15 @@ pub inline fn Log.add_small_change(
   (Extent { place, offset, checksum: block.checksum }, inode_place)
 }
 
+// Leaves the rest of the hot segment unused, so that the next chunk can fill a whole one.
+pub fn Log.start_afresh(edit self) {
+  proved require @usage.free_count > 0
+
+  @move_on(:hot)
+}
+
 // Writes what the stream has gathered, and goes on in a free segment.
-pub fn Log.move_on(edit self, stream: Stream) {
+fn Log.move_on(edit self, stream: Stream) {
   proved require @usage.free_count > 0
   claim if stream == :hot {
     fails or (old self).was_sent()

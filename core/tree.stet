@@ -120,6 +120,41 @@ pub spec fn Tree.has_same_files(self, before: Tree) -> Bool {
   identical(self, Tree { ..before, shortcuts: @shortcuts, vacant: @vacant })
 }
 
+// Says that an inode is as it was, with the same directory, name and blocks.
+spec fn Tree.has_kept(self, before: Tree, number: Int) -> Bool {
+  before.nodes.get(number) is some(was)
+    and @nodes.get(number) == was
+    and if was.contents is :many_blocks(list) {
+      identical(@block_lists.get(list), before.block_lists.get(list))
+    }
+}
+
+spec fn Tree.has_only_changed(self, before: Tree, number: u32) -> Bool {
+  @nodes.size == before.nodes.size
+    and every other in 0..@nodes.size { other == number or @has_kept(before, other) }
+}
+
+// Says that these inodes are gone, and that every other is as it was.
+pub spec fn Tree.has_only_lost(self, before: Tree, numbers: [u32]) -> Bool {
+  @nodes.size == before.nodes.size
+    and (every number in numbers { not @is_used(number) })
+    and every number in 0..@nodes.size {
+      (any lost in numbers { lost == number }) or @has_kept(before, number)
+    }
+}
+
+spec fn Tree.extents(self, number: u32) -> List<Extent> {
+  contents = @nodes.get(number)?.contents else return []
+  if contents is :many_blocks(list) { return @block_lists.get(list) else [] }
+  if contents.only_extent() is some(extent) { [extent] } else { [] }
+}
+
+// The live bytes of an inode and its blocks.
+pub spec fn Tree.weight(self, number: u32) -> Int {
+  node = @nodes.get(number) else return 0
+  node.place().weight + total_weight(@extents(number))
+}
+
 pub fn Tree.new() -> Tree {
   claim result.nodes.size == 1 and result.nodes[0].contents is :children(_)
 
@@ -179,19 +214,51 @@ pub fn Tree.list(self, number: u32) -> List<Text> {
   numbers.map(child => @names.text(@nodes[child].name))
 }
 
+// Says that a directory's table has this child.
+spec fn Tree.holds(self, number: u32, child: u32) -> Bool {
+  @nodes.get(number) is some(node)
+    and node.contents is :children(table)
+    and @directories.get(table) is some(children)
+    and children.holds(child)
+}
+
+// Says that these are `top` and just what's under it, each before a directory that holds it.
+pub spec fn Tree.is_subtree(self, top: u32, numbers: [u32]) -> Bool {
+  numbers.last() == top
+    and (every i in 0..numbers.size - 1 {
+      any j in i + 1..numbers.size { @holds(numbers[j], numbers[i]) }
+    })
+    and every number in numbers {
+      every child: u32 {
+        if @holds(number, child) { numbers.has(child) }
+      }
+    }
+}
+
 fn Tree.children_of(self, number: u32) -> List<u32> {
-  children = @directories.at(@table_of(number))
-  var numbers = List<u32>()
-  numbers.reserve_exact(children.size)
-  children.for_each(child => numbers.push(child))
-  numbers
+  claim every child: u32 { result.has(child) == @holds(number, child) }
+
+  @directories.at(@table_of(number)).numbers()
 }
 
 // Returns an inode and all that's under it, with each directory after what it holds. Children are
 // sorted so that the order doesn't depend on their hashes.
 pub fn Tree.subtree(self, top: u32) -> List<u32> {
+  claim @is_subtree(top, result)
+
   var found: List<u32> = [top], next = 0
   while next < found.size {
+    invariant next <= found.size and found.size > 0 and found[0] == top
+    invariant every i in 1..found.size {
+      any j in 0..min(i, next) { @holds(found[j], found[i]) }
+    }
+
+    invariant every i in 0..next {
+      every child: u32 {
+        if @holds(found[i], child) { found.has(child) }
+      }
+    }
+
     if @kind(found[next]) == :directory { found.append(@children_of(found[next]).sorted()) }
     next += 1
   }
@@ -549,8 +616,16 @@ fn Tree.truncate(edit self, number: u32, count: Size, edit usage: Usage) {
   claim @is_live_in(usage.owners)
   claim @is_used(number) and @nodes[number].place() == (old @nodes)[number].place()
   claim usage.has_only_marked(old usage, 0) and usage.has_drained(old usage, 0)
+  claim @has_only_changed(old self, number)
+  claim if count == 0 {
+    usage.live_bytes == old usage.live_bytes - total_weight((old self).extents(number))
+  }
 
   for index in count..@block_count(number) {
+    invariant if count == 0 {
+      usage.live_bytes == old usage.live_bytes - total_weight(@extents(number)[..index])
+    }
+
     invariant every place, owner in old usage.owners {
       usage.owners.get(place) == owner
         or (owner is :block(file, dropped) and file == number and count <= dropped < index)
@@ -578,6 +653,8 @@ pub inline fn Tree.remove(edit self, number: u32, edit usage: Usage) {
   proved require @is_live_in(usage.owners)
   claim @is_live_in(usage.owners)
   claim usage.has_only_marked(old usage, 0) and usage.has_drained(old usage, 0)
+  claim @has_only_changed(old self, number) and not @is_used(number)
+  claim usage.live_bytes == old usage.live_bytes - (old self).weight(number)
 
   @unlink(number)
   node = @nodes[number]
@@ -600,6 +677,8 @@ fn Tree.discard_contents(edit self, number: u32, edit usage: Usage) {
   claim @is_live_in(usage.owners)
   claim @is_used(number) and @nodes[number].place() == (old @nodes)[number].place()
   claim usage.has_only_marked(old usage, 0) and usage.has_drained(old usage, 0)
+  claim @has_only_changed(old self, number)
+  claim usage.live_bytes == old usage.live_bytes - total_weight((old self).extents(number))
 
   if @nodes[number].contents is :children(table) {
     _ = @directories.remove(table)
