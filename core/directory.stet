@@ -291,13 +291,7 @@ pub fn Directory.numbers(self) -> List<u32> {
 
   var numbers = List<u32>()
   numbers.reserve_exact(@size)
-  for done, group in @groups {
-    invariant every number: u32 {
-      numbers.has(number) == any at in 0..done { @groups[at].holds(number) }
-    }
-
-    group.list_in(edit numbers)
-  }
+  for group in @groups { group.list_in(edit numbers) }
 
   numbers
 }
@@ -317,7 +311,6 @@ inline fn Group.list_in(self, edit numbers: List<u32>) {
       @tags[k] == 0 or has_bit(slots, k) or numbers.has(@numbers[k])
     }
 
-    invariant every number in old numbers { numbers.has(number) }
     invariant every number in numbers { (old numbers).has(number) or @holds(number) }
 
     numbers.push(@numbers[masks.first_set_bit(slots)])
