@@ -1,6 +1,7 @@
 import bakefs { Error, FileSystem, SegmentSize }
 import random
-import ../drive { Drive, Loss, PowerCut, SimDisk }
+import ../core/layout { Layout }
+import ../drive { Drive, Loss, PowerCut, SimDisk, sector_size }
 import ./decay { no_loss, rescue_all }
 import ./flickering { Flickering }
 import ./images { old_disk_size, old_disk_with_files, salted_disk_with_files, write_image }
@@ -100,6 +101,28 @@ test "it survives a cut at every write and flush with segments of the default si
   set_time_limit(120s)
   var rng = random.new(1)
   cut_everywhere(1900 << 10, default_segments, random_steps(900, default_segments, edit rng))
+}
+
+// Each mount mends the bad copy, and then a sector of either goes bad while the file system runs.
+test "what was synced survives cut after cut while the checkpoint's copies decay" (seed: u32) {
+  set_time_limit(120s)
+  var rng = random.new(seed)
+  disk_size = (44 << 10) + rng.below(80 << 10)
+  plan = Layout.plan(disk_size / sector_size, small_segments)
+  var (disk, promise) = new_disk(disk_size, small_segments)
+  for _ in 0..25 {
+    var fs = with Drive = edit disk { FileSystem.mount() }
+    with Drive = edit disk { promise.check(fs) }
+    disk.spoil(rng.between(plan.checkpoint_sector(0), plan.sector_of(0, 0) - 1))
+    disk.cut_power_after(rng.below(20))
+    steps = random_steps(rng.below(40), small_segments, edit rng) + [Step.checkpoint]
+    with Drive = edit disk { promise.work(edit fs, steps) } catch PowerCut(_) {}
+    disk.restart(:at_random(rng.below(1 << 30)))
+  }
+
+  rescued = with Drive = edit disk { rescue_all() }
+  expect not promise.run_shift(edit disk, [])
+  expect rescued == (no_loss, promise.synced.items)
 }
 
 // Half of the cuts come within the few writes that mounting makes. Sometimes only the program
