@@ -18,6 +18,7 @@ None.
 12. If one bad sector damages a synced change after the last checkpoint, and a later sync added more, mounting fails with `damaged` and writes nothing.
 13. Clearing removes everything under the path, and nothing else.
 14. After a clearing, the space in use is just what it would be if I had removed each thing by hand.
+15. One bad sector in a checkpoint, with a power cut during the next, loses nothing that was synced.
 
 ## Other rules
 - A path always starts from the root, and extra slashes are ignored. A name has at most 255 bytes, and can't be `.` or `..`.

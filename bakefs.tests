@@ -435,6 +435,7 @@ test "a path that was just used stops working when a directory on it moves or go
 
 test "adding to a young file reads nothing, and adding to one from before mounting reads it" {
   var fs = small()
+  Drive.reset_traffic()
   fs.write("/rye", "cr")
   fs.write("/filler", noise(each(0, 9000)))
   fs.sync()

@@ -106,15 +106,20 @@ pub fn save(edit volume: Volume) {
   proof more_are_dead(old volume.log.usage.segments, volume.log.usage.segments, 0)
   volume.serial += 1
   bytes = encode(volume, Random.bytes(salt_size).load_le64(0))
-
-  // After a power cut, the trusted copy may be the only good one, so it's replaced last.
-  write_copy(volume.log.layout, volume.log.session, 1 - volume.trusted_copy, bytes)
-  write_copy(volume.log.layout, volume.log.session, volume.trusted_copy, bytes)
+  write_both(volume.log.layout, volume.log.session, bytes)
   volume.log.follow(bytes.load_le64(0))
   spec saved = volume.log.usage.segments
   volume.log.usage.free_dead()
   proof same_records(saved, volume.log.usage.segments)
   volume.stats.checkpoints += 1
+}
+
+// The copy that a mount would load may be the only good one, so it's replaced last. Either may have
+// decayed since it was written, so only the drive can say which that is.
+fn write_both(layout: Layout, session: Session, bytes: [u8]) {
+  last = newest(layout, session)?.copy_number else 0
+  write_copy(layout, session, 1 - last, bytes)
+  write_copy(layout, session, last, bytes)
 }
 
 fn write_copy(layout: Layout, session: Session, copy_number: CopyNumber, bytes: [u8]) {
@@ -262,16 +267,32 @@ fn put_segment(edit bytes: List<u8>, segment: Segment) {
   bytes.extend(segment.live_slots)
 }
 
-// Returns the newest checkpoint that's whole.
 pub fn load(layout: Layout, session: Session) -> Checkpoint {
+  newest(layout, session) else fail Error.damaged("neither checkpoint is whole")
+}
+
+// Returns the newest checkpoint that's whole.
+fn newest(layout: Layout, session: Session) -> Checkpoint? {
   whole = [0, 1].filter_map(copy_number => load_copy(layout, session, copy_number))
-  whole.max_by(found => found.serial) else fail Error.damaged("neither checkpoint is whole")
+  whole.max_by(found => found.serial)
 }
 
 pub fn load_copy(layout: Layout, session: Session, copy_number: CopyNumber) -> Checkpoint? {
-  var bytes = List.filled(layout.checkpoint_sectors * sector_size, u8(0))
-  session.read(layout.checkpoint_sector(copy_number), edit bytes)
-  decode(bytes, layout.segment_count, copy_number)
+  decode(read_copy(layout, session, copy_number), layout.segment_count, copy_number)
+}
+
+// Reads just the sectors that a copy says it has. Most have room for far more.
+fn read_copy(layout: Layout, session: Session, copy_number: CopyNumber) -> List<u8> {
+  first = layout.checkpoint_sector(copy_number)
+  var bytes = List.filled(sector_size, u8(0))
+  session.read(first, edit bytes)
+  if Size.of(bytes.load_le64(8)) is some(size)
+      and sector_size < size <= layout.checkpoint_sectors * sector_size {
+    bytes.grow_to(size.round_up(sector_size), 0)
+    session.read(first + 1, edit bytes[sector_size..])
+  }
+
+  bytes
 }
 
 // Returns none if the checkpoint is torn.

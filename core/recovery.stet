@@ -73,7 +73,6 @@ fn restore(layout: Layout, session: Session, saved: Checkpoint) -> Volume {
     tree: restorer.finish(),
     clock: saved.clock,
     serial: saved.serial,
-    trusted_copy: saved.copy_number,
   }
 
   volume.log.follow(saved.checksum)

@@ -2,7 +2,7 @@
 // inode with some of its blocks, and removing one. Each is logged first and then applied.
 
 import ./chunk { Block, Entry, Inode }
-import ./layout { CopyNumber, Layout }
+import ./layout { Layout }
 import ./log { Extent, Log, total_weight }
 import ./policy
 import ./session { Session }
@@ -21,9 +21,8 @@ pub data Volume {
   log: Log,
   tree: Tree,
   stats: Stats = Stats {},
-  clock: Size = 0,  // Counts the changes since formatting, and is what ages are measured by.
+  clock: Size = 0,   // Counts the changes since formatting, and is what ages are measured by.
   serial: Size = 0,  // The number of the last checkpoint. They count up from the disk's secret.
-  trusted_copy: CopyNumber = 0,  // One of the checkpoint's copies that's known to have that number.
 }
 
 pub fn Volume.new(layout: Layout, session: Session) -> Volume {

@@ -165,6 +165,7 @@ test "a restart before any of its reads fails a rescue" {
   var disk = SimDisk.new(128 << 10)
   with Drive = edit disk {
     _ = monday()
+    Drive.reset_traffic()
     _ = Rescue.open()
   }
 

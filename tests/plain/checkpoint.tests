@@ -31,9 +31,10 @@ pub fn save(edit volume: Volume) {
   volume.serial += 1
   bytes = encode(volume)
 
-  // After a power cut, the trusted copy may be the only good one, so it's replaced last.
-  write_copy(volume.log.layout, 1 - volume.trusted_copy, bytes)
-  write_copy(volume.log.layout, volume.trusted_copy, bytes)
+  // The copy that a mount would load may be the only good one, so it's replaced last.
+  last = load(volume.log.layout).copy_number catch Error.damaged(_) { 0 }
+  write_copy(volume.log.layout, 1 - last, bytes)
+  write_copy(volume.log.layout, last, bytes)
   volume.log.key = bytes.load_le64(0)
   volume.log.chunk_count = 0
   volume.log.usage.free_dead()
@@ -79,11 +80,16 @@ pub fn load(layout: Layout) -> Checkpoint {
 }
 
 fn load_copy(layout: Layout, copy_number: CopyNumber) -> Checkpoint? {
-  var bytes = List.filled(layout.checkpoint_sectors * sector_size, u8(0))
+  var bytes = List.filled(sector_size, u8(0))
   Drive.read(layout.checkpoint_sector(copy_number), edit bytes)
   checksum = bytes.load_le64(0)
   size = try Size.of(bytes.load_le64(8))
-  if not checkpoint_header_size <= size <= bytes.size { return none }
+  if not checkpoint_header_size <= size <= layout.checkpoint_sectors * sector_size { return none }
+  bytes.grow_to(size.round_up(sector_size), 0)
+  if bytes.size > sector_size {
+    Drive.read(layout.checkpoint_sector(copy_number) + 1, edit bytes[sector_size..])
+  }
+
   if xxh.xxh64(bytes[8..size]) != checksum { return none }
 
   var input = cursor.new(bytes[16..size])

@@ -53,7 +53,6 @@ fn restore(layout: Layout, saved: Checkpoint) -> Volume {
     tree,
     clock: saved.clock,
     serial: saved.serial,
-    trusted_copy: saved.copy_number,
   }
 
   volume.log.key = saved.checksum

@@ -2,7 +2,7 @@
 // inode with some of its blocks, and removing one. Each is logged first and then applied.
 
 import ./chunk { Block, Entry, Inode }
-import /core/layout { CopyNumber, Layout }
+import /core/layout { Layout }
 import ./log { Extent, Log }
 import ./tree { Tree }
 import ./usage { Place }
@@ -19,9 +19,8 @@ pub data Volume {
   log: Log,
   tree: Tree,
   stats: Stats = Stats {},
-  clock: Size = 0,  // Counts the changes since formatting, and is what ages are measured by.
+  clock: Size = 0,   // Counts the changes since formatting, and is what ages are measured by.
   serial: Size = 0,  // The number of the last checkpoint.
-  trusted_copy: CopyNumber = 0,  // One of the checkpoint's copies that's known to have that number.
 }
 
 pub fn Volume.new(layout: Layout) -> Volume { Volume { log: Log.new(layout), tree: Tree.new() } }
