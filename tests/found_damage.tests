@@ -1,8 +1,12 @@
 // Damage that a check has found, with a sync after it, never passes for a torn tail.
 
 import bakefs { Error, FileSystem, Health, Report }
-import ../drive { Drive, SimDisk }
-import ./decay { rescue_all, sector_with, spoil }
+import random
+import ../core/layout { Layout }
+import ../drive { Drive, Loss, PowerCut, SimDisk, sector_size }
+import ./decay { rescue_all, sector_with, spoil, write_and_sync }
+import ./images { read_image }
+import ./model { Item, Model, ask, random_step }
 
 with Drive = SimDisk.new(1 << 20)
 
@@ -69,4 +73,138 @@ test "with nothing spoiled, a sync that follows a sync and a check writes nothin
   expect not fs.check().has_damage
   fs.sync()
   expect Drive.traffic.writes == 0
+}
+
+// Works a small disk, which is often full, and spoils some of the sectors that its last steps
+// wrote. Those may or may not have been synced.
+fn decayed_line(seed: Int, edit disk: SimDisk) -> (FileSystem, Model) {
+  var rng = random.new(seed)
+  disk = SimDisk.new((44 << 10) + rng.below(60 << 10))
+  with Drive = edit disk {
+    var fs = FileSystem.format(8192)
+    var model = Model { capacity: fs.space().capacity, segment_size: 8192 }, before = read_image()
+    for count in [rng.below(200), 1 + rng.below(15)] {
+      before = read_image()
+      for _ in 0..count {
+        step = random_step(edit rng)
+        expect ask(edit fs, :change(step)) == model.ask(:change(step))
+      }
+    }
+
+    if rng.chance(0.5) { fs.sync() }
+    first = Layout.plan(before.size, 8192).sector_of(0, 0)
+    chance = if rng.chance(0.8) { 0.15 } else { 1.0 }
+    for sector, bytes in read_image() {
+      if sector >= first and bytes != before[sector] and rng.chance(chance) { Drive.spoil(sector) }
+    }
+
+    (fs, model)
+  }
+}
+
+fn expect_no_silent_loss(items: Map<Text, Item>) {
+  (report, offered) = rescue_all()
+  if not report.may_lack_more {
+    expect offered == items.filter((path, _) => not report.left_out.has(path))
+  }
+
+  fs = FileSystem.mount() catch Error.damaged(_) { return }
+  for path, item in items {
+    expect fs.info(path) is not none
+    :file(contents) = item else continue
+    found = fs.read(path) catch Error.damaged(_) { continue }
+    expect found == contents
+  }
+}
+
+test "whatever has decayed, nothing is lost silently after a check and a sync" (seed: u32) {
+  set_time_limit(120s)
+  for n in 0..10 {
+    var disk = SimDisk.new(0)
+    var (fs, model) = decayed_line(10 * Int(seed) + n, edit disk)
+    with Drive = edit disk {
+      _ = fs.check()
+      fs.sync()
+      Drive.restart(:everything)
+      expect_no_silent_loss(model.items)
+    }
+  }
+}
+
+test "a rescue then gets just what it would if a later sync had added more" (seed: u32) {
+  set_time_limit(120s)
+  for n in 0..10 {
+    var disk = SimDisk.new(0)
+    var (twin, _) = decayed_line(10 * Int(seed) + n, edit disk)
+    expected = with Drive = edit disk {
+      twin.sync()
+      checkpoints = twin.stats().checkpoints
+      twin.make_directory("/later") catch Error.no_space | Error.damaged(_) { continue }
+      twin.remove("/later") catch Error.damaged(_) { continue }
+      twin.sync()
+      if twin.stats().checkpoints > checkpoints { continue }
+      rescue_all()
+    }
+
+    var (fs, _) = decayed_line(10 * Int(seed) + n, edit disk)
+    with Drive = edit disk {
+      _ = fs.check()
+      fs.sync()
+      expect rescue_all() == expected
+    }
+  }
+}
+
+// Has a file in its checkpoint, and has lost the header of its last sync.
+fn damaged_and_checked() -> FileSystem {
+  var fs = FileSystem.format(8192)
+  fs.write("/old", "kept")
+  fs.checkpoint()
+  write_and_sync(edit fs, "/new", "spoiled")
+  spoil(sector_with("spoiled"))
+  expect fs.check().has_damage
+  fs
+}
+
+fn spoil_copy(copy_number: Int?) {
+  plan = Layout.plan(Drive.sector_count(), 8192)
+  if copy_number is some(number) { spoil(plan.checkpoint_sector(number)) }
+}
+
+const losses: List<Loss> = [:nothing, :everything] + List.filled_by(6, n => Loss.at_random(n))
+
+test "a cut in that sync costs nothing before the damage, even with a bad checkpoint"
+    with Drive = SimDisk.new(64 << 10) {
+  var fs = damaged_and_checked()
+  spoil_copy(each(none, 0, 1))
+  Drive.cut_power_after(each(0..8))
+  fs.sync() catch PowerCut(_) {}
+  Drive.restart(losses[each(0..losses.size)])
+  (report, items) = rescue_all()
+  expect items == Map.of_pairs([("/old", Item.file("kept".bytes))])
+  if report.may_lack_more { expect FileSystem.mount() fails Error.damaged(_) }
+}
+
+test "the damage stays known through later work and a cut, even with a bad checkpoint"
+    with Drive = SimDisk.new(64 << 10) {
+  var fs = damaged_and_checked()
+  fs.sync()
+  spoil_copy(each(none, 0, 1))
+  Drive.cut_power_after(each(0..10))
+  {
+    match each(0..3) {
+      0 => fs.checkpoint()
+      1 => fs.write("/long", [u8(1); 9000])
+      else => {
+        fs.write("/short", "rye")
+        _ = fs.check()
+        fs.sync()
+      }
+    }
+  } catch PowerCut(_) {}
+
+  Drive.restart(losses[each(0..losses.size)])
+  (report, items) = rescue_all()
+  expect report.may_lack_more and items.get("/old") == :file("kept".bytes)
+  expect FileSystem.mount() fails Error.damaged(_)
 }
