@@ -19,6 +19,7 @@ None.
 13. Clearing removes everything under the path, and nothing else.
 14. After a clearing, the space in use is just what it would be if I had removed each thing by hand.
 15. One bad sector in a checkpoint, with a power cut during the next, loses nothing that was synced.
+16. Damage that a check found before a successful sync is never silently discarded as a torn tail.
 
 ## Other rules
 - A path always starts from the root, and extra slashes are ignored. A name has at most 255 bytes, and can't be `.` or `..`.
@@ -29,6 +30,7 @@ None.
 - Mounting writes a checkpoint, and starts the counts in `stats` from zero.
 - A damaged block fails only the calls that read it. An `append` may have a good copy of a young file's last block in memory, and then it succeeds and replaces the damaged one.
 - A damaged summary in a segment that's in use fails the mount, or halts the file system when the cleaner reaches it. The cleaner also halts on a segment whose summaries don't add up to its live bytes, and a disk that's over its capacity or short of its reserve doesn't mount. Nothing is repaired in place: a rescue's files have to be copied to another disk.
+- The sync after a check that found the log damaged, or both copies of the checkpoint, writes both copies again. That frees nothing, and doesn't count as a checkpoint in `stats`.
 - A rescue ignores the segment size that it's given if the first sector is good.
 - The directories in `/lost+found` are numbered from 1. One that was made after the damage, in a directory that's still in the tree, gets its own number, and is dropped if it's empty. A lost directory gets a second number if its things from before and after the damage would share a name.
 - A left-out file in a lost directory is named by the path that it would have had in `/lost+found`, and that numbered directory is there even if it's empty.

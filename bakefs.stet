@@ -233,14 +233,17 @@ pub fn FileSystem.info(self, path: Str) -> Info? fails Error {
   Info { kind: @volume.tree.kind(number), size: @volume.tree.size(number) }
 }
 
-// Once this returns, every change so far survives a power cut.
+// Once this returns, every change so far survives a power cut, and no damage that a check has found
+// can pass for one.
 pub fn FileSystem.sync(edit self) fails Error | PowerCut uses Drive {
   claim if succeeds { (old @volume.log).was_sent() and @volume.log.is_empty(:hot) }
   claim if succeeds { Drive.flush returned _ }
 
-  // It only writes through the log's flush, which claims to flush the drive after every write.
-  claim never uses Drive.write except [Log.flush]
-  claim if succeeds { Log.flush never failed }
+  // It only writes through these two, which claim to flush the drive after every write.
+  claim never uses Drive.write except [Log.flush, checkpoint.write_copy]
+  claim if succeeds {
+    Log.flush never failed and checkpoint.write_copy never failed
+  }
 
   // The drive was in this file system's session before it was written to, and after the flush.
   spec session = old @volume.log.session.number
@@ -249,7 +252,10 @@ pub fn FileSystem.sync(edit self) fails Error | PowerCut uses Drive {
     after Drive.flush returned _ { Drive.is_in_session(session) returned true }
   }
 
-  @change((edit volume) => volume.log.flush())
+  @change((edit volume) => {
+    volume.log.flush()
+    if volume.has_damaged_log { checkpoint.add_postscript(edit volume) }
+  })
 }
 
 // Syncs, and leaves the next mount nothing to roll forward. Cleaning takes checkpoints too.
@@ -260,13 +266,13 @@ pub fn FileSystem.checkpoint(edit self) fails Error | PowerCut uses Drive, Rando
 }
 
 // Reads all that's in use on the drive, and reports any damage. The file system carries on as it
-// was.
-pub fn FileSystem.check(self) -> Health fails Error | PowerCut uses Drive {
+// was, but remembers damage to the log for the next sync to record.
+pub fn FileSystem.check(edit self) -> Health fails Error | PowerCut uses Drive {
   claim never uses Drive.write
   claim never uses Drive.flush
 
   @check_running()
-  health.check(@volume)
+  health.check(edit @volume)
 }
 
 pub fn FileSystem.space(self) -> Space {

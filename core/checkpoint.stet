@@ -10,6 +10,11 @@
 // with the right link. Every link follows from the last checkpoint's checksum, and so from its
 // salt, which was drawn at random after those files were written. What follows the records says
 // which version wrote the checkpoint, and so the log after it.
+//
+// A postscript may be added later, to say how many chunks of that log have been flushed. It comes
+// after all that the checksum covers, so the log's links stay as they are.
+//
+//     count of chunks | its hash, seeded with the checksum
 
 import cursor { Cursor }
 import xxh
@@ -22,8 +27,9 @@ import ./usage { Segment, Usage, dead_count, more_are_dead }
 import ./volume { Volume }
 
 // The layout has room for every segment's record, and a checkpoint always leaves out one that's
-// free or dead. That's where the salt and the segment size fit.
+// free or dead. That's where the salt, the segment size and a postscript fit.
 const salt_size = 8
+const postscript_size = 16
 
 // Until chunks were numbered, each one's link was the checksum of the chunk or the checkpoint
 // before it. Salts and keyed digests came in together. A chunk can't be trusted to say which kind
@@ -41,6 +47,7 @@ pub data Checkpoint {
   cold: Size,
   segments: List<SavedSegment?>,  // A free segment has none.
   trailer: List<u8>,              // All that follows the records.
+  flushed_count: Size,            // What its postscript says, or 0.
 }
 
 pub fn Checkpoint.version(self) -> Version {
@@ -112,6 +119,32 @@ pub fn save(edit volume: Volume) {
   volume.log.usage.free_dead()
   proof same_records(saved, volume.log.usage.segments)
   volume.stats.checkpoints += 1
+  volume.last_checkpoint = bytes
+  volume.has_damaged_log = false
+}
+
+// Says on the drive that all of the log so far was flushed, so that no break in it can pass for a
+// torn tail. Another chunk would say so too, but on a full disk that takes cleaning first.
+pub fn add_postscript(edit volume: Volume) {
+  proved require volume.log.chain.is_flushed
+
+  saved = volume.last_checkpoint
+  var bytes = copy saved[..Int(saved.load_le64(8))]
+  count = u64(volume.log.chain.count)
+  bytes.put_le64(count)
+  bytes.put_le64(xxh.xxh64(count.le_bytes(), seed: volume.log.chain.key))
+  bytes.grow_to(bytes.size.round_up(sector_size), 0)
+  write_both(volume.log.layout, volume.log.session, bytes)
+  volume.has_damaged_log = false
+}
+
+// Returns 0 if these bytes don't begin with a postscript to that checkpoint.
+fn read_postscript(bytes: [u8], checksum: u64) -> Size {
+  if bytes.size < postscript_size or bytes.load_le64(8) != xxh.xxh64(bytes[..8], seed: checksum) {
+    return 0
+  }
+
+  count_of(bytes.load_le64(0))
 }
 
 // The copy that a mount would load may be the only good one, so it's replaced last. Either may have
@@ -274,7 +307,7 @@ pub fn load(layout: Layout, session: Session) -> Checkpoint {
 // Returns the newest checkpoint that's whole.
 fn newest(layout: Layout, session: Session) -> Checkpoint? {
   whole = [0, 1].filter_map(copy_number => load_copy(layout, session, copy_number))
-  whole.max_by(found => found.serial)
+  whole.max_by(found => (found.serial, found.flushed_count))
 }
 
 pub fn load_copy(layout: Layout, session: Session, copy_number: CopyNumber) -> Checkpoint? {
@@ -286,9 +319,10 @@ fn read_copy(layout: Layout, session: Session, copy_number: CopyNumber) -> List<
   first = layout.checkpoint_sector(copy_number)
   var bytes = List.filled(sector_size, u8(0))
   session.read(first, edit bytes)
-  if Size.of(bytes.load_le64(8)) is some(size)
-      and sector_size < size <= layout.checkpoint_sectors * sector_size {
-    bytes.grow_to(size.round_up(sector_size), 0)
+  size = Size.of(bytes.load_le64(8)) else return bytes
+  count = min((size + postscript_size).ceil_div(sector_size), layout.checkpoint_sectors)
+  if count > 1 {
+    bytes.grow_to(count * sector_size, 0)
     session.read(first + 1, edit bytes[sector_size..])
   }
 
@@ -332,6 +366,7 @@ fn decode(bytes: [u8], segment_count: Size, copy_number: CopyNumber) -> Checkpoi
     cold: bytes.load_le32(36),
     segments,
     trailer: input.rest,
+    flushed_count: read_postscript(bytes[size..], checksum),
   }
 }
 

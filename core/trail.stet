@@ -27,6 +27,7 @@ pub type Trail {
   session: Session,
   version: Version,
   key: u64,
+  flushed_count: Size,  // How many chunks the checkpoint's postscript says were flushed.
   reach: Size,  // How many more segments are searched for a chunk, after the one that had the last.
   segment: Size,
   bytes: List<u8>,  // That segment's, from where the log enters it.
@@ -54,6 +55,7 @@ pub fn Trail.new(layout: Layout, session: Session, saved: Checkpoint, reach: Siz
     session,
     version: saved.version(),
     key: saved.checksum,
+    flushed_count: saved.flushed_count,
     reach,
     segment: saved.hot,
     bytes: List.filled(layout.segment_size, u8(0)),
@@ -87,10 +89,22 @@ pub fn Trail.next_whole(edit self) -> Found? {
 // Carries on from where `next_whole` stopped. If that was at damage, this returns the chunks that
 // can be found from there on, less any torn tail. It returns none if the log may just have ended.
 pub fn Trail.past_damage(edit self) -> List<Found>? {
-  var later: List<Found> = [try @refused.take()]
-  while @search() is some(found) { later.push(found) }
-  later.truncate(try count_before_tail(later, @sound_count))
+  var later = List<Found>()
+  if @refused.take() is some(first) {
+    later.push(first)
+    while @search() is some(found) { later.push(found) }
+  }
+
+  later.truncate(try count_to_keep(later, @sound_count, @flushed_count))
   later
+}
+
+// A postscript shows a flush as a later chunk would, and does so even if no chunk can be found.
+fn count_to_keep(later: [Found], sound_count: Size, flushed_count: Size) -> Size? {
+  by_links = count_before_tail(later, sound_count)
+  if flushed_count <= sound_count { return by_links }
+  last = later.find_last_where(found => found.before.count < flushed_count) else -1
+  max(by_links else 0, last + 1)
 }
 
 // A break is damage if a later chunk says that it had been flushed. Only what follows the last such

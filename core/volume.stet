@@ -21,8 +21,10 @@ pub data Volume {
   log: Log,
   tree: Tree,
   stats: Stats = Stats {},
-  clock: Size = 0,   // Counts the changes since formatting, and is what ages are measured by.
+  clock: Size = 0,  // Counts the changes since formatting, and is what ages are measured by.
   serial: Size = 0,  // The number of the last checkpoint. They count up from the disk's secret.
+  last_checkpoint: List<u8> = [],  // Its bytes, for adding a postscript.
+  has_damaged_log: Bool = false,  // Whether a check found damage that could pass for a torn tail.
 }
 
 pub fn Volume.new(layout: Layout, session: Session) -> Volume {

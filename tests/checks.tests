@@ -15,7 +15,7 @@ const sound = Health { has_damage: false, unreadable: [] }
 fn damaged(take unreadable: List<Text>) -> Health { Health { has_damage: true, unreadable } }
 
 test "a check names the one loaf that was spoiled" with Drive = SimDisk.new(4 << 20) {
-  fs = audited_loaves()
+  var fs = audited_loaves()
   expect fs.check() == sound
   loaf = each("0051", "2000")
   spoil(sector_with("weight {loaf}"))
@@ -41,7 +41,7 @@ test "a check writes nothing, and the file system carries on with its unsynced c
 }
 
 test "a check finds a bad summary, first sector or checkpoint, and names no file" {
-  fs = monday()
+  var fs = monday()
   plan = Layout.plan(Drive.sector_count(), 8192)
   spoil(each(sector_with("monday"), 0, plan.checkpoint_sector(0), plan.checkpoint_sector(1)))
   expect fs.check() == damaged([])
@@ -93,7 +93,7 @@ fn is_unreadable(fs: FileSystem, path: Str) -> Bool {
 
 test "whichever sector is bad, a check names what can't be read, and misses no harm to a mount" {
   set_time_limit(120s)
-  history = History(each(1, 2))
+  var history = History(each(1, 2))
   files = history.items.filter((_, item) => item is :file(_)).keys().sorted()
   for sector in 0..churned_size / sector_size {
     with Drive = copy history.disk {

@@ -192,7 +192,7 @@ test "a clearing of any size is whole or undone after a cut at every write, even
       with Drive = copy disk {
         Drive.restart(loss)
         rescued = rescue_all()
-        mounted = FileSystem.mount()
+        var mounted = FileSystem.mount()
         found = everything_in(mounted)
         expect found == after or (found == before and mounted.space().used == used and not is_done)
         expect rescued == (no_loss, found) and not mounted.check().has_damage

@@ -208,3 +208,41 @@ test "the damage stays known through later work and a cut, even with a bad check
   expect report.may_lack_more and items.get("/old") == :file("kept".bytes)
   expect FileSystem.mount() fails Error.damaged(_)
 }
+
+// Every four files make the checkpoint a byte longer.
+test "it stays known wherever the checkpoint ends, and whichever of its sectors then goes bad" {
+  set_time_limit(120s)
+  var sizes = Set<u64>()
+  plan = Layout.plan(Drive.sector_count(), 8192)
+  for count in 800..1000 by 4 {
+    for bad_sector in [0, 1].flat_map(n => [0, 1].map(i => plan.checkpoint_sector(n) + i)) {
+      var fs = FileSystem.format(8192)
+      for n in 0..count { fs.write("/{n}", "x") }
+      fs.checkpoint()
+      write_and_sync(edit fs, "/new", "spoiled")
+      spoil(sector_with("spoiled"))
+      expect fs.check().has_damage
+      fs.sync()
+      sizes.add(read_image()[1].load_le64(8))
+      spoil(bad_sector)
+      expect FileSystem.mount() fails Error.damaged("a synced change can't be read")
+    }
+  }
+
+  expect [496, 497, 512, 513].all(size => sizes.has(u64(size)))
+}
+
+test "damage that can't pass for a torn tail gives a sync nothing more to write" {
+  var fs = damaged_and_checked()
+  if each(true, false) {
+    fs.sync()
+  } else {
+    fs.checkpoint()
+    spoil_copy(each(none, 0, 1))
+    expect fs.check().has_damage
+  }
+
+  Drive.reset_traffic()
+  fs.sync()
+  expect Drive.traffic.writes == 0
+}

@@ -20,7 +20,7 @@ fn loaves(directory: Str, first: Int, last: Int) -> List<(Text, Text)> {
 }
 
 test "one bad sector among 2,000 synced files costs one of them" with Drive = SimDisk.new(4 << 20) {
-  fs = audited_loaves()
+  var fs = audited_loaves()
   spoil(sector_with("weight 0051"))
   Drive.reset_traffic()
   expect fs.check().unreadable == ["/audit/loaf-0051"]

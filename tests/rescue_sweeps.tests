@@ -29,7 +29,12 @@ fn expect_truth(history: History, report: Report, items: Map<Text, Item>) {
 
 // Where a mount still works, only contents are damaged, and a rescue lacks just the files they're
 // in.
-fn expect_as_mounted(fs: FileSystem, history: History, report: Report, items: Map<Text, Item>) {
+fn expect_as_mounted(
+  edit fs: FileSystem,
+  history: History,
+  report: Report,
+  items: Map<Text, Item>,
+) {
   expect report == Report { ..no_loss, left_out: fs.check().unreadable }
   expect items == history.items.filter((path, _) => not report.left_out.has(path))
 }
@@ -57,7 +62,7 @@ test "whichever sector is bad, a rescue opens, offers only what was there, and a
         expect items == history.items.filter((path, _) => not report.left_out.has(path))
       }
 
-      fs = FileSystem.mount() catch Error(error) {
+      var fs = FileSystem.mount() catch Error(error) {
         if error == :damaged("a synced change can't be read") {
           expect_later_files(history, sector, items)
         }
@@ -65,7 +70,7 @@ test "whichever sector is bad, a rescue opens, offers only what was there, and a
         continue
       }
 
-      expect_as_mounted(fs, history, report, items)
+      expect_as_mounted(edit fs, history, report, items)
     }
   }
 }
@@ -147,7 +152,7 @@ test "a power cut at any write or flush never looks like damage" {
       with Drive = copy disk {
         Drive.restart(loss)
         rescued = rescue_all(small_segments)
-        mounted = FileSystem.mount()
+        var mounted = FileSystem.mount()
         expect rescued == (no_loss, everything_in(mounted)) and not mounted.check().has_damage
       }
     }

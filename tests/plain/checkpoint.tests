@@ -85,7 +85,9 @@ fn load_copy(layout: Layout, copy_number: CopyNumber) -> Checkpoint? {
   checksum = bytes.load_le64(0)
   size = try Size.of(bytes.load_le64(8))
   if not checkpoint_header_size <= size <= layout.checkpoint_sectors * sector_size { return none }
-  bytes.grow_to(size.round_up(sector_size), 0)
+
+  // A postscript would take 16 more bytes. With no `check`, this version never has one.
+  bytes.grow_to((size + 16).round_up(sector_size), 0)
   if bytes.size > sector_size {
     Drive.read(layout.checkpoint_sector(copy_number) + 1, edit bytes[sector_size..])
   }
