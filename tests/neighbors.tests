@@ -1,9 +1,11 @@
 // Damage to one file's contents doesn't cost the files beside it.
 
 import bakefs { FileSystem, Health, Report }
+import random
 import ../drive { Drive, SimDisk }
 import ./decay { no_loss, rescue_all, sector_with, spoil, tree_of }
 import ./images { read_image }
+import ./model { Item }
 
 with Drive = SimDisk.new(1 << 20)
 
@@ -53,4 +55,47 @@ test "a file between two bad sectors is sound" with Drive = SimDisk.new(4 << 20)
   expect fs.check() == sound
   Drive.restart(:nothing)
   expect rescue_all() == (no_loss, tree_of([("/rye", "crust")]))
+}
+
+// Changes a bit or a few bytes at some places in the files' contents, and nothing else.
+fn damage_some(files: [List<u8>], edit rng: random.Rng) {
+  var image = read_image().join([])
+  for _ in 0..rng.below(30) {
+    contents = files[rng.below(files.size)]
+    at = image.find_bytes(contents[rng.below(contents.size - 7)..][..8]) else continue
+    if rng.chance(0.5) { image[at] ^= u8(1) << rng.below(8) } else { image[at..at + 4].fill(0xa5) }
+  }
+
+  Drive.write(0, image)
+  Drive.flush()
+}
+
+test "with only contents damaged, a rescue offers each file that can be read" (seed: u32)
+    with Drive = SimDisk.new(160 << 10) {
+  var rng = random.new(seed), fs = FileSystem.format(8192)
+  files = List.filled_by(80, _ => rng.bytes(8 + rng.below(if rng.chance(0.7) { 60 } else { 1500 })))
+  for n, contents in files {
+    fs.write("/{n}", contents)
+    if rng.chance(0.05) { fs.sync() }
+  }
+
+  is_checkpointed = rng.chance(0.5)
+  if is_checkpointed { fs.checkpoint() } else { fs.sync() }
+  damage_some(files, edit rng)
+  unreadable = fs.check().unreadable
+  fs.sync()
+  (report, items) = rescue_all()
+  expect report.left_out == unreadable
+  expect items.count((_, item) => item is :file(_)) == files.size - unreadable.size
+  for n, contents in files {
+    found = items.get("/{n}") else items.get("/lost+found/1/{n}")
+    expect unreadable.has("/{n}") or found == Item.file(contents)
+  }
+
+  if not is_checkpointed { return }
+  fs = FileSystem.mount()
+  for path in unreadable { fs.remove(path) }
+  fs.checkpoint()
+  expect fs.check() == sound
+  expect rescue_all() == (no_loss, items)
 }
