@@ -75,41 +75,18 @@ fn readable_slots(segment: [u8], sector: Size) -> (List<Sifted>, Bool) fails Err
 // Returns the offsets of a chunk's blocks that can't be trusted. Even a whole chunk can have some,
 // which the cleaner copied after they were damaged.
 //
-// A file can be made to keep its CRC when a sector goes bad. So in a chunk that isn't whole, this
-// also doubts all that's in a sector that must be bad, and every block if no CRC shows the damage.
+// A file can be made to keep its CRC when a sector goes bad. So if a chunk isn't whole, and no CRC
+// shows the damage, this doubts every block.
 pub fn doubtful_blocks(bytes: [u8], summary: [u8], is_whole: Bool) -> Set<Size> fails Error {
-  var blocks = List<Span>(), failing = List<Span>()
+  var blocks = List<Size>(), failing = List<Size>()
   for (entry, at) in chunk.read_entries(summary) {
     :block(block) = entry else continue
-    end = at + block.size
-    span = Span { at, first_sector: at / sector_size, last_sector: (end - 1) / sector_size }
-    blocks.push(span)
-    if chunk.block_checksum(bytes[at..end]) != block.checksum { failing.push(span) }
+    blocks.push(at)
+    if chunk.block_checksum(bytes[at..at + block.size]) != block.checksum { failing.push(at) }
   }
 
-  var doubtful = Set.of(failing.map(span => span.at))
-  if is_whole { return doubtful }
-
-  var bad_sectors = Set<Size>()
-  for i, span in failing {
-    if span.last_sector == span.first_sector
-        or failing.get(i + 1)?.first_sector == span.last_sector {
-      bad_sectors.add(span.last_sector)
-    }
-  }
-
-  for span in blocks {
-    if failing.is_empty()
-        or bad_sectors.has(span.first_sector)
-        or bad_sectors.has(span.last_sector) {
-      doubtful.add(span.at)
-    }
-  }
-
-  doubtful
+  Set.of(if failing.is_empty() and not is_whole { blocks } else { failing })
 }
-
-type Span { at: Size, first_sector: Size, last_sector: Size }
 
 // Returns the entries of the chunk that starts at a sector.
 pub fn sift(summary: [u8], doubtful: Set<Size>, sector: Size) -> List<Sifted> fails Error {

@@ -184,19 +184,27 @@ test "a block that decays after the rescue opens isn't returned" {
 // These differ from a spoiled sector's bytes by CRC-32C's polynomial.
 const unseen_by_crc: [u8; 5] = [0xa5 ^ 0xf1, 0xa5 ^ 0x76, 0xa5 ^ 0xec, 0xa5 ^ 0x05, 0xa5 ^ 0x01]
 
-test "a file that keeps its CRC when it's spoiled isn't offered" {
+test "a file that keeps its CRC when it's spoiled isn't offered, if no other CRC shows the damage" {
   var fs = FileSystem.format(8192)
-  if each(true, false) {
-    fs.write("/sly", concat([[u8(0xa5); 700], unseen_by_crc, [u8(0xa5); 700]]))
-  } else {
-    fs.write("/before", [u8(1); 512])
-    fs.write("/beside", "rye")
-    fs.write("/sly", unseen_by_crc)
-    fs.write("/after", [u8(1); 700])
-  }
-
+  fs.write("/sly", concat([[u8(0xa5); 700], unseen_by_crc, [u8(0xa5); 700]]))
+  fs.write("/beside", "rye")
   fs.checkpoint()
   spoil(Layout.plan(Drive.sector_count(), 8192).sector_of(0, sector_size))
   (report, items) = rescue_all()
-  expect items.is_empty() and report.left_out.has("/sly")
+  expect items.is_empty() and report.left_out == ["/beside", "/sly"]
+}
+
+// This is README.md's limit on such files.
+test "if another CRC does show it, the file passes as it does in a read" {
+  var fs = FileSystem.format(8192)
+  fs.write("/before", [u8(1); 512])
+  fs.write("/beside", "rye")
+  fs.write("/sly", unseen_by_crc)
+  fs.write("/after", [u8(1); 700])
+  fs.checkpoint()
+  spoil(Layout.plan(Drive.sector_count(), 8192).sector_of(0, sector_size))
+  as_read = fs.read("/sly")
+  (report, items) = rescue_all()
+  expect report.left_out == ["/after", "/before", "/beside"]
+  expect items.size == 1 and items.get("/sly") == :file(as_read)
 }
