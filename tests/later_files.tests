@@ -130,6 +130,20 @@ test "a file that's renamed after the damage is named only if it's offered nowhe
   expect rescue_all() == (report, tree_of([("/old", "kept")]))
 }
 
+test "a file that's renamed after a second loss is offered beside the one that took its name" {
+  var fs = FileSystem.format(8192)
+  write_and_sync(edit fs, "/a", "first")
+  write_and_sync(edit fs, "/draft", "812 g")
+  write_and_sync(edit fs, "/b", "second")
+  fs.rename("/draft", "/loaf-1")
+  fs.sync()
+  write_and_sync(edit fs, "/draft", "790 g")
+  for word in ["first", "second"] { spoil(sector_with(word)) }
+  Drive.restart(:nothing)
+  expect rescue_all()
+    == (some_loss, tree_of([("/lost+found/1/draft", "790 g"), ("/lost+found/2/draft", "812 g")]))
+}
+
 test "a lost directory's earlier and later files share a number, unless two have one name" {
   var fs = monday()
   write_and_sync(edit fs, "/draft", "spoiled")
