@@ -33,6 +33,7 @@ None.
 - The sync after a check that found the log damaged, or both copies of the checkpoint, writes both copies again. That frees nothing, and doesn't count as a checkpoint in `stats`.
 - A rescue ignores the segment size that it's given if the first sector is good.
 - The directories in `/lost+found` are numbered from 1. One that was made after the damage, in a directory that's still in the tree, gets its own number, and is dropped if it's empty. A lost directory gets a second number if its things from before and after the damage would share a name.
+- A file in `/lost+found` keeps the name that it had before a lost write, unless it was written whole again. A later rename may be of another file that got its inode number. If another file has taken that name, it goes in a numbered directory of its own, with any others like it from that directory and time.
 - A left-out file in a lost directory is named by the path that it would have had in `/lost+found`, and that numbered directory is there even if it's empty.
 - A file that's offered as it was before the damage isn't named as left out. The report only says that something may be out of date.
 - If a write's digest is wrong and no block's CRC shows where, a rescue leaves out every file with a block in that write.

@@ -20,6 +20,10 @@ pub type Remains {
   nodes: List<Node>,
   children: Map<u32, Map<Text, u32>> = Map(),
   gaps: Size = 0,
+
+  // Whole files from before a gap, as they were. Each stays until it's known to be gone, or its
+  // number has a whole file or a directory again.
+  aside: Map<u32, Node> = Map(),
 }
 
 pub fn Remains.new(block_size: Size) -> Remains { Remains { block_size, nodes: [Node {}] } }
@@ -54,26 +58,52 @@ pub fn Remains.put_inode(edit self, inode: Inode) {
 // Notes that some of the log is missing before the next change.
 pub fn Remains.pass_gap(edit self) { @gaps += 1 }
 
-// Applies a change from the log. Blocks from two sides of a gap are never joined, since the file
-// may have been changed in between, or have given up its number. So a file that was whole before a
-// gap stays as it was, until a change replaces all of it.
+// Applies a change from the log. What came before a gap can't be relied on, since a file may have
+// been changed or renamed in between, or have given up its number. So the change isn't joined to
+// such a file's blocks, and doesn't replace such a file by taking its name.
 pub fn Remains.commit(edit self, blocks: [(Block, Piece?)], inode: Inode) {
   number = inode.number
   @make_node(number)
-  if @nodes[number].gaps != @gaps {
-    replaces_all = blocks.count(block => block.1 is not none) == inode.size.ceil_div(@block_size)
-    if not replaces_all and @whole_file(number) is not none {
-      if @child(inode.parent, inode.name) != number { @remove_named(inode.parent, inode.name) }
-      return
-    }
-
-    @remove(number)
-  }
+  @set_aside_if_stale(number)
+  if @child(inode.parent, inode.name) is some(other) { @set_aside_if_stale(other) }
 
   for (block, piece) in blocks { @put_block(block, piece) }
   @put_inode(inode)
   @nodes[number].gaps = @gaps
   if not blocks.is_empty() { @nodes[number].was_written = true }
+  if @aside.has(number) and (inode.kind == :directory or @whole_file(number) is not none) {
+    _ = @aside.swap_remove(number)
+  }
+}
+
+// Forgets a node that's from before the last gap, but keeps its file if that's whole.
+fn Remains.set_aside_if_stale(edit self, number: u32) {
+  if @nodes[number].gaps == @gaps { return }
+  if @whole_file(number) is not none { @aside[number] = @nodes[number] }
+  @clear_node(number)
+}
+
+// Gives the files that were set aside their numbers and names back, latest first, once there are no
+// more changes to apply. Returns those whose names are taken. Each group of those was in one
+// directory at one time, so it has no name twice.
+pub fn Remains.put_back(edit self) -> List<Map<Text, List<Piece>>> {
+  files = replace(edit @aside, Map()).into_list().sorted_by(file => (-file.1.gaps, file.0))
+  for (number, _) in files { @clear_node(number) }
+
+  var groups = Map<(u32, Size), Map<Text, List<Piece>>>()
+  for (number, node) in files {
+    Label { parent, name, .. } = node.label else panic("it's whole")
+    @nodes[number] = node
+    if @child(parent, name) is none {
+      @children[parent].set(name, number)
+    } else {
+      pieces = @whole_file(number) else panic("it's whole")
+      groups.get_or_insert((parent, node.gaps), Map()).set(name, pieces)
+      @nodes[number] = Node {}
+    }
+  }
+
+  groups.values()
 }
 
 // Forgets the files that only seem to have been renamed since `earlier`, which has them whole.
@@ -91,6 +121,11 @@ pub fn Remains.forget_renamed(edit self, earlier: Remains) {
 
 pub fn Remains.remove(edit self, number: u32) {
   @make_node(number)
+  @clear_node(number)
+  _ = @aside.swap_remove(number)
+}
+
+fn Remains.clear_node(edit self, number: u32) {
   @unlink(number)
   @nodes[number] = Node {}
 }

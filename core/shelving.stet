@@ -17,6 +17,7 @@ type Shelver {
 
 // `earlier` has all that came before any damage to the log, and `later` has the rest.
 pub fn shelve(block_size: Size, take earlier: Remains, take later: Remains) -> Shelves {
+  displaced = later.put_back()
   later.forget_renamed(earlier)
   var lost_name = "lost+found"
   while (earlier.child(root, lost_name) else later.child(root, lost_name)) is not none {
@@ -42,6 +43,12 @@ pub fn shelve(block_size: Size, take earlier: Remains, take later: Remains) -> S
     }
 
     shelver.adopt(edit later, number, home)
+  }
+
+  for files in displaced {
+    directory = shelver.catalog.new_directory()
+    for name, pieces in files { shelver.catalog.add_file(directory, name, pieces) }
+    shelver.numbered.push(directory)
   }
 
   shelver.finish()
