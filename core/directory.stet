@@ -31,6 +31,9 @@ pub type Directory {
 }
   claim is_power_of_two(@groups.size)
 
+  // A listing reads every group, so their number follows the children that are there now.
+  claim @groups.size < 4 * (@size + 1)
+
 spec fn is_power_of_two(count: Int) -> Bool { 0 < count <= 1 << 48 and count & (count - 1) == 0 }
 
 // Returns the hash that a child is listed under, or none if it isn't listed.

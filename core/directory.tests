@@ -20,3 +20,25 @@ test "it holds what a set would, however many children share a hash" (seed: u32,
   expect directory.numbers().sorted() == expected.keys().sorted()
     and directory.size == expected.size
 }
+
+test "it stays small and right as it fills and drains" (seed: u32, spread: u16) {
+  var rng = random.new(seed), directory = Directory.new(), expected = List<u32>(), next: u32 = 0
+  hashes = List.filled_by(20 + Int(spread) % 2000, _ => rng.next())
+  for _ in 0..8 {
+    goal = rng.below(1 << rng.below(12))
+    while expected.size < goal {
+      directory.add(hashes[next % hashes.size], next, other => hashes[other % hashes.size])
+      expected.push(next)
+      next += 1
+    }
+
+    while expected.size > goal {
+      number = expected.swap_remove(rng.below(expected.size))
+      directory.remove(hashes[number % hashes.size], number)
+    }
+
+    expect directory.numbers().sorted() == expected.sorted()
+    expect expected.all(n => directory.find(hashes[n % hashes.size], other => other == n) == n)
+    expect directory.groups.size < 4 * (goal + 1)
+  }
+}
