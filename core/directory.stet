@@ -164,17 +164,21 @@ pub spec fn Directory.has_only_changed(self, before: Directory, number: u32, has
   }
 }
 
-spec fn Directory.can_grow(self, hash_of: fn(u32) -> u64) -> Bool {
+spec fn Directory.can_rehash(self, hash_of: fn(u32) -> u64) -> Bool {
   @is_valid() and every number, spot in @spots { hash_of(number) == spot.hash }
 }
 
 // Adds a child that isn't there yet. `hash_of` gives the hash of one that is.
 pub inline fn Directory.add(edit self, hash: u64, number: u32, hash_of: fn(u32) -> u64) {
-  claim if (old self).can_grow(hash_of) and (old self).listing(number) is none {
+  claim if (old self).can_rehash(hash_of) and (old self).listing(number) is none {
     @has_only_changed(old self, number, hash)
   }
 
-  if @size >= @groups.size * 13 { @grow(hash_of) }
+  // A small table grows faster, since that saves rehashing and costs little memory.
+  if @size >= @groups.size * 13 {
+    @resize(@groups.size * if @groups.size < 64 { 4 } else { 2 }, hash_of)
+  }
+
   @insert(hash, number)
   @size += 1
 }
@@ -206,40 +210,44 @@ inline fn Directory.insert(edit self, hash: u64, number: u32) {
   }
 }
 
-// A small table grows faster, since that saves rehashing and costs little memory.
-fn Directory.grow(edit self, hash_of: fn(u32) -> u64) {
+fn Directory.resize(edit self, group_count: Size, hash_of: fn(u32) -> u64) {
   spec before = old self
-  claim if before.can_grow(hash_of) {
+  proved require group_count > 0 and group_count & (group_count - 1) == 0
+  proved require group_count < 4 * (@size + 1)
+  claim @size == old @size and @groups.size == group_count
+  claim if before.can_rehash(hash_of) {
     @is_valid() and every number: u32 { @listing(number) == before.listing(number) }
   }
 
-  factor = if @groups.size < 64 { 4 } else { 2 }
-  smaller = replace(edit @groups, List.filled(factor * @groups.size, Group {}))
+  old_groups = replace(edit @groups, List.filled(group_count, Group {}))
   @spots = proof_only(SpecMap<u32, Spot>())
-  for at, group in smaller {
-    invariant if before.can_grow(hash_of) { @has_moved(before, at, 0) }
+  for at, group in old_groups {
+    invariant if before.can_rehash(hash_of) { @has_moved(before, at, 0) }
 
     for slot in 0..group_size {
-      invariant if before.can_grow(hash_of) { @has_moved(before, at, slot) }
+      invariant if before.can_rehash(hash_of) { @has_moved(before, at, slot) }
 
       if group.tags[slot] != 0 { @insert(hash_of(group.numbers[slot]), group.numbers[slot]) }
     }
   }
 }
 
-// Says that it has just the children that were before this slot of the smaller table.
-spec fn Directory.has_moved(self, smaller: Directory, at: Int, slot: Int) -> Bool {
+// Says that it has just the children that were before this slot of the old table.
+spec fn Directory.has_moved(self, before: Directory, at: Int, slot: Int) -> Bool {
   @is_valid() and every number: u32 {
-    is_moved = smaller.spots.get(number) is some(spot)
+    is_moved = before.spots.get(number) is some(spot)
       and (spot.at < at or (spot.at == at and spot.slot < slot))
-    @listing(number) == if is_moved { smaller.listing(number) } else { none }
+    @listing(number) == if is_moved { before.listing(number) } else { none }
   }
 }
 
-pub inline fn Directory.remove(edit self, hash: u64, number: u32) {
-  spec is_listed = (old self).is_valid() and (old self).listing(number) == hash
+// Removes a child that's there. `hash_of` gives the hash of that one or any other.
+pub inline fn Directory.remove(edit self, hash: u64, number: u32, hash_of: fn(u32) -> u64) {
+  require @size > 0
+  spec is_listed = (old self).can_rehash(hash_of) and (old self).listing(number) == hash
   claim if is_listed { @has_only_changed(old self, number, none) }
 
+  if @groups.size >= 4 * @size { @resize(@groups.size / 4, hash_of) }
   @size -= 1
   var at = @home_of(hash)
   loop {

@@ -9,7 +9,7 @@ test "it holds what a set would, however many children share a hash" (seed: u32,
     hash = hashes[number % hashes.size]
     expect (directory.find(hash, other => other == number) == number) == expected.has(number)
     if expected.has(number) {
-      directory.remove(hash, number)
+      directory.remove(hash, number, other => hashes[other % hashes.size])
       _ = expected.swap_remove(number)
     } else {
       directory.add(hash, number, other => hashes[other % hashes.size])
@@ -34,7 +34,7 @@ test "it stays small and right as it fills and drains" (seed: u32, spread: u16) 
 
     while expected.size > goal {
       number = expected.swap_remove(rng.below(expected.size))
-      directory.remove(hashes[number % hashes.size], number)
+      directory.remove(hashes[number % hashes.size], number, other => hashes[other % hashes.size])
     }
 
     expect directory.numbers().sorted() == expected.sorted()

@@ -545,7 +545,8 @@ inline fn Tree.link(edit self, number: u32) {
 // Takes a node out of its directory, and gives up its name.
 inline fn Tree.unlink(edit self, number: u32) {
   node = @nodes[number]
-  @directories.at(@table_of(node.parent)).remove(node.name.hash(), number)
+  edit children = @directories.at(@table_of(node.parent))
+  children.remove(node.name.hash(), number, other => @nodes[other].name.hash())
   @names.remove(node.name)
   if node.contents is :children(_) { @shortcuts.forget_all() }
 }
