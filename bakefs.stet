@@ -30,6 +30,9 @@ claim never uses Usage.free_dead except [checkpoint.save]
 // Apart from formatting, the drive only gets chunks and checkpoints.
 claim never uses Drive.write except [Log.write_chunk, checkpoint.write_copy, FileSystem.format]
 
+// No copy of a checkpoint is replaced without asking which one a mount would load.
+claim never uses checkpoint.write_copy except [checkpoint.write_both]
+
 // Nothing acts on a read or a flush that a restart may have come before.
 claim never uses Drive.read except [Session.read]
 claim never uses Drive.flush except [Session.flush]
@@ -245,6 +248,17 @@ pub fn FileSystem.sync(edit self) fails Error | PowerCut uses Drive {
     Log.flush never failed and checkpoint.write_copy never failed
   }
 
+  // It writes both copies of the checkpoint just if a check found the log damaged, and only after
+  // the log has been flushed.
+  claim before checkpoint.write_copy(_, _, _, _) {
+    old @volume.has_damaged_log and Log.flush returned _
+  }
+
+  claim if succeeds and old @volume.has_damaged_log {
+    checkpoint.write_copy(copy_number: 0) returned _
+      and checkpoint.write_copy(copy_number: 1) returned _
+  }
+
   // The drive was in this file system's session before it was written to, and after the flush.
   spec session = old @volume.log.session.number
   claim before Drive.write(_, _) { Drive.is_in_session(session) returned true }
@@ -270,6 +284,8 @@ pub fn FileSystem.checkpoint(edit self) fails Error | PowerCut uses Drive, Rando
 pub fn FileSystem.check(edit self) -> Health fails Error | PowerCut uses Drive {
   claim never uses Drive.write
   claim never uses Drive.flush
+  claim identical(@volume, Volume { ..old @volume, has_damaged_log: @volume.has_damaged_log })
+  claim if old @volume.has_damaged_log { @volume.has_damaged_log }
 
   @check_running()
   health.check(edit @volume)

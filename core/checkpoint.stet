@@ -138,21 +138,23 @@ pub fn add_postscript(edit volume: Volume) {
   volume.has_damaged_log = false
 }
 
-// Returns 0 if these bytes don't begin with a postscript to that checkpoint.
-fn read_postscript(bytes: [u8], checksum: u64) -> Size {
-  if bytes.size < postscript_size or bytes.load_le64(8) != xxh.xxh64(bytes[..8], seed: checksum) {
-    return 0
-  }
-
-  count_of(bytes.load_le64(0))
+// Returns none if these bytes don't begin with a postscript to that checkpoint.
+fn read_postscript(bytes: [u8], checksum: u64) -> Size? {
+  hash = try bytes.le64(8)
+  if hash == xxh.xxh64(bytes[..8], seed: checksum) { Size.of(bytes.load_le64(0)) } else { none }
 }
 
 // The copy that a mount would load may be the only good one, so it's replaced last. Either may have
 // decayed since it was written, so only the drive can say which that is.
 fn write_both(layout: Layout, session: Session, bytes: [u8]) {
-  last = newest(layout, session)?.copy_number else 0
-  write_copy(layout, session, 1 - last, bytes)
-  write_copy(layout, session, last, bytes)
+  claim before write_copy(_, _, number, _) {
+    last newest returned found
+      and (found?.copy_number != number or write_copy(copy_number: 1 - number) returned _)
+  }
+
+  relied_on = newest(layout, session)?.copy_number else 0
+  write_copy(layout, session, 1 - relied_on, bytes)
+  write_copy(layout, session, relied_on, bytes)
 }
 
 fn write_copy(layout: Layout, session: Session, copy_number: CopyNumber, bytes: [u8]) {
@@ -306,6 +308,8 @@ pub fn load(layout: Layout, session: Session) -> Checkpoint {
 
 // Returns the newest checkpoint that's whole.
 fn newest(layout: Layout, session: Session) -> Checkpoint? {
+  claim never fails Error.no_space
+
   whole = [0, 1].filter_map(copy_number => load_copy(layout, session, copy_number))
   whole.max_by(found => (found.serial, found.flushed_count))
 }
@@ -333,6 +337,7 @@ fn read_copy(layout: Layout, session: Session, copy_number: CopyNumber) -> List<
 fn decode(bytes: [u8], segment_count: Size, copy_number: CopyNumber) -> Checkpoint? fails Error {
   require bytes.size >= checkpoint_header_size
   claim never panics
+  claim never fails Error.no_space
   claim every segments: List<Segment> {
     if segments.size == segment_count and has_records(bytes, segments) {
       succeeds and result is some(found) and are_records_of(found.segments, segments)
@@ -366,7 +371,7 @@ fn decode(bytes: [u8], segment_count: Size, copy_number: CopyNumber) -> Checkpoi
     cold: bytes.load_le32(36),
     segments,
     trailer: input.rest,
-    flushed_count: read_postscript(bytes[size..], checksum),
+    flushed_count: read_postscript(bytes[size..], checksum) else 0,
   }
 }
 

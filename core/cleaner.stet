@@ -1,6 +1,7 @@
 // Reclaims space, by copying what's still live in a few segments to the cold stream. Whatever has
 // lived long enough to be copied will probably go on living, so this keeps it apart from new data.
 
+import ../drive { Drive }
 import ./checkpoint
 import ./chunk { Entry, frame_size, removal_entry_size }
 import ./error { Error }
@@ -35,6 +36,14 @@ spec fn is_admitted(volume: Volume, weight: Int) -> Bool {
   volume.log.usage.live_bytes + weight <= volume.log.capacity or weight == removal_entry_size
 }
 
+// The claims that use this also save each change's proof from following the whole cleaner.
+spec fn has_left_the_drive_alone() -> Bool {
+  Drive.read never called
+    and Drive.write never called
+    and Drive.flush never called
+    and Drive.is_in_session never called
+}
+
 // Cleans until a change of this weight can be logged.
 pub inline fn make_room(edit volume: Volume, weight: Size) {
   proved require volume.is_sound() and volume.is_all_live() and is_admitted(volume, weight)
@@ -65,10 +74,14 @@ fn free_segments(edit volume: Volume, weight: Size) {
   claim if succeeds { has_cleaned(old volume, volume) and volume.can_log(weight) }
   claim if succeeds and weight > 0 { volume.log.usage.free_count > volume.log.layout.reserve() }
   claim never fails Error.no_space
+  claim old volume.log.usage.free_count < policy.free_segments_needed(old volume.log.layout, weight)
+    or has_left_the_drive_alone()
 
   needed = policy.free_segments_needed(volume.log.layout, weight)
   while volume.log.usage.free_count < needed {
     invariant has_cleaned(old volume, volume)
+    invariant old volume.log.usage.free_count < needed
+      or (volume.log.usage.free_count >= needed and has_left_the_drive_alone())
     decreases needed * volume.log.layout.segment_size - volume.log.free_bytes()
 
     proof policy.some_segment_is_worth_cleaning(volume.log.layout, volume.log.usage, weight)
@@ -129,7 +142,10 @@ fn evacuate(edit volume: Volume, number: Size, edit buffer: List<u8>) {
 
   claim if succeeds { volume.is_all_live() }
   claim never fails Error.no_space
-  claim if victim.is_dead() { identical(volume.log, old volume.log) }
+  claim if victim.is_dead() {
+    identical(volume.log, old volume.log) and has_left_the_drive_alone()
+  }
+
   claim if succeeds and not victim.is_dead() {
     volume.log.free_bytes() >= (old volume.log).free_bytes() - cost
       and dead_count(volume.log.usage.segments) > dead_before

@@ -101,6 +101,17 @@ pub fn Trail.past_damage(edit self) -> List<Found>? {
 
 // A postscript shows a flush as a later chunk would, and does so even if no chunk can be found.
 fn count_to_keep(later: [Found], sound_count: Size, flushed_count: Size) -> Size? {
+  claim (result is not none)
+    == (flushed_count > sound_count
+      or later.any(found => found.before.is_flushed and found.before.count > sound_count))
+
+  // No chunk that was flushed is taken for part of a torn tail.
+  claim if flushed_count > sound_count {
+    result is some(count) and every i, found in later {
+      if found.before.count < flushed_count { i < count }
+    }
+  }
+
   by_links = count_before_tail(later, sound_count)
   if flushed_count <= sound_count { return by_links }
   last = later.find_last_where(found => found.before.count < flushed_count) else -1
