@@ -30,10 +30,10 @@ None.
 - Mounting writes a checkpoint, and starts the counts in `stats` from zero.
 - A damaged block fails only the calls that read it. An `append` may have a good copy of a young file's last block in memory, and then it succeeds and replaces the damaged one.
 - A damaged summary in a segment that's in use fails the mount, or halts the file system when the cleaner reaches it. The cleaner also halts on a segment whose summaries don't add up to its live bytes, and a disk that's over its capacity or short of its reserve doesn't mount. Nothing is repaired in place: a rescue's files have to be copied to another disk.
-- The sync after a check that found the log damaged, or both copies of the checkpoint, writes both copies again. That frees nothing, and doesn't count as a checkpoint in `stats`.
+- If a check finds damage in the log, or in both copies of the checkpoint, the next sync writes both copies again. That frees nothing, and doesn't count as a checkpoint in `stats`.
 - A rescue ignores the segment size that it's given if the first sector is good.
 - The directories in `/lost+found` are numbered from 1. One that was made after the damage, in a directory that's still in the tree, gets its own number, and is dropped if it's empty. A lost directory gets a second number if its things from before and after the damage would share a name.
 - A file in `/lost+found` keeps the name that it had before a lost write, unless it was written whole again. A later rename may be of another file that got its inode number. If another file has taken that name, it goes in a numbered directory of its own, with any others like it from that directory and time.
-- A left-out file in a lost directory is named by the path that it would have had in `/lost+found`, and that numbered directory is there even if it's empty.
-- A file that's offered as it was before the damage isn't named as left out. The report only says that something may be out of date.
+- A left-out file in a lost directory is named by the path that it would have had in `/lost+found`, within README.md's limit on that list, and that numbered directory is there even if it's empty.
+- A file that's offered as it was before the damage isn't named as left out, unless a directory on its path has since moved. The report only says that something may be out of date.
 - If a write's digest is wrong and no block's CRC shows where, a rescue leaves out every file with a block in that write.
