@@ -331,6 +331,22 @@ test "one file can take the whole capacity, on a disk that's been used" {
   expect fs.space().used == fs.space().capacity and fs.read("/a") == noise(size)
 }
 
+test "a disk with no byte to spare refuses a rename or a shorter file, and still takes a removal"
+    with Drive = SimDisk.new(64 << 10) {
+  var fs = small()
+  fs.write("/a", [u8(0); 19_070])
+  expect fs.space() == Space { used: 19_659, capacity: 19_659 }
+  expect fs.rename("/a", "/b") fails Error.no_space
+  for contents in ["x", ""] { expect fs.write("/a", contents) fails Error.no_space }
+  fs.sync()
+
+  Drive.restart(:nothing)
+  var mounted = FileSystem.mount()
+  expect mounted.stats() == Stats { checkpoints: 1 }
+  mounted.remove("/a")
+  expect mounted.space().used == 0 and mounted.stats().logged_bytes == 5
+}
+
 test "part of a file can be written and read, wherever the blocks end" {
   var fs = small()
   before = noise(1300)

@@ -4,7 +4,7 @@ import bakefs { Error, FileSystem, Health, Report }
 import random
 import ../core/layout { Layout }
 import ../drive { Drive, Loss, PowerCut, SimDisk, sector_size }
-import ./decay { rescue_all, sector_with, spoil, write_and_sync }
+import ./decay { no_loss, rescue_all, sector_with, spoil, tree_of, write_and_sync }
 import ./images { read_image }
 import ./model { Item, Model, ask, random_step }
 
@@ -245,4 +245,35 @@ test "damage that can't pass for a torn tail gives a sync nothing more to write"
   Drive.reset_traffic()
   fs.sync()
   expect Drive.traffic.writes == 0
+}
+
+test "a sync restores both copies of the checkpoint, once a check has found both bad" {
+  var fs = FileSystem.format(8192)
+  fs.write("/a", "rye")
+  fs.checkpoint()
+  write_and_sync(edit fs, "/b", "spelt")
+  for sector in [1, 21] { Drive.spoil(sector) }  // These begin the two copies.
+  expect fs.check() == Health { has_damage: true, unreadable: [] }
+  stats = fs.stats()
+  fs.sync()
+  expect fs.stats() == stats and not fs.check().has_damage
+
+  Drive.restart(:nothing)
+  mounted = FileSystem.mount()
+  expect mounted.read("/a") == "rye".bytes and mounted.read("/b") == "spelt".bytes
+}
+
+test "damage that a check found in the last sync is reported even with a bad first sector" {
+  var fs = FileSystem.format(8192)
+  fs.write("/a", "kept")
+  fs.checkpoint()
+  write_and_sync(edit fs, "/b", "spoiled")
+  for sector in [sector_with("spoiled"), 0] { Drive.spoil(sector) }
+  expect fs.check() == Health { has_damage: true, unreadable: ["/b"] }
+  fs.sync()
+
+  Drive.restart(:nothing)
+  expect rescue_all(8192) == (Report { ..no_loss, may_lack_more: true }, tree_of([("/a", "kept")]))
+  Drive.restart(:nothing)
+  expect FileSystem.mount() fails Error.not_formatted
 }

@@ -187,3 +187,38 @@ test "a copy of the disk's own log, in a damaged write, doesn't bring a file bac
   spoil(first + 2)
   expect rescue_all() == (some_loss, tree_of([("/lost+found/1/rye", "crust")]))
 }
+
+test "files that lost their names to others after the same loss share a numbered directory" {
+  var fs = FileSystem.format(8192)
+  write_and_sync(edit fs, "/a", "first")
+  write_and_sync(edit fs, "/x", "812 g")
+  write_and_sync(edit fs, "/y", "805 g")
+  write_and_sync(edit fs, "/b", "second")
+  fs.rename("/x", "/loaf-1")
+  fs.rename("/y", "/loaf-2")
+  fs.sync()
+  write_and_sync(edit fs, "/x", "790 g")
+  write_and_sync(edit fs, "/y", "795 g")
+  for word in ["first", "second"] { Drive.spoil(sector_with(word)) }
+  Drive.restart(:nothing)
+  expected = tree_of([
+    ("/lost+found/1/x", "790 g"),
+    ("/lost+found/1/y", "795 g"),
+    ("/lost+found/2/x", "812 g"),
+    ("/lost+found/2/y", "805 g"),
+  ])
+  expect rescue_all() == (some_loss, expected)
+}
+
+test "a lost directory is offered empty if the report names a file in it" {
+  var fs = FileSystem.format(8192)
+  fs.make_directory("/sunday")
+  write_and_sync(edit fs, "/sunday/log", "a".repeat(600))
+  fs.append("/sunday/log", "b")
+  fs.sync()
+  Drive.spoil(sector_with("sunday"))
+  Drive.restart(:nothing)
+  (report, items) = rescue_all()
+  expect report == Report { ..some_loss, left_out: ["/lost+found/1/log"] }
+  expect items.size == 2 and ["/lost+found", "/lost+found/1"].all(path => items[path] == :directory)
+}

@@ -1,6 +1,6 @@
 // Damage to one file's contents doesn't cost the files beside it.
 
-import bakefs { FileSystem, Health, Report }
+import bakefs { Error, FileSystem, Health, Report }
 import random
 import ../drive { Drive, SimDisk }
 import ./decay { no_loss, rescue_all, sector_with, spoil, tree_of }
@@ -98,4 +98,21 @@ test "with only contents damaged, a rescue offers each file that can be read" (s
   fs.checkpoint()
   expect fs.check() == sound
   expect rescue_all() == (no_loss, items)
+}
+
+test "a file's good blocks can be read, and writing all of its bad ones again cures it" {
+  var fs = FileSystem.format(8192)
+  rest = "c".repeat(512) + "d".repeat(512)
+  fs.write("/a", "a".repeat(512) + "b".repeat(512) + rest)
+  fs.checkpoint()
+  Drive.spoil(sector_with("b".repeat(100)))
+  expect fs.read("/a") fails Error.damaged(_)
+  expect fs.write_at("/a", 0, "x") fails Error.damaged(_)
+  expect fs.read_at("/a", 1024, 1024) == rest.bytes
+
+  fs.write_at("/a", 0, "x".repeat(1024))
+  fs.checkpoint()
+  expect fs.check() == sound
+  Drive.restart(:nothing)
+  expect rescue_all() == (no_loss, tree_of([("/a", "x".repeat(1024) + rest)]))
 }

@@ -208,3 +208,18 @@ test "if another CRC does show it, the file passes as it does in a read" {
   expect report.left_out == ["/after", "/before", "/beside"]
   expect items.size == 1 and items.get("/sly") == :file(as_read)
 }
+
+test "a bad summary that a checkpoint covers costs the rest of its segment, and names no file"
+    with Drive = SimDisk.new(4 << 20) {
+  var fs = FileSystem.format()
+  loaves = List.filled_by(300, n => ("/loaf-{n + 1}", "weight {(n + 1).zero_pad(4)}"))
+  for (path, contents) in loaves { write_and_sync(edit fs, path, contents) }
+  fs.checkpoint()
+  Drive.spoil(sector_with("weight 0051"))
+  expect fs.check().unreadable == ["/loaf-51"]
+
+  Drive.restart(:nothing)
+  expect rescue_all() == (Report { ..no_loss, may_lack_more: true }, tree_of(copy loaves[..50]))
+  Drive.restart(:nothing)
+  expect FileSystem.mount() fails Error.damaged(_)
+}
