@@ -5,25 +5,19 @@ import ./chunk { Block, Inode, Kind }
 import ./survey { Piece }
 import ./tree { root }
 
-type Label { parent: u32, name: Text, kind: Kind, size: Size }
+pub data Label { parent: u32, name: Text, kind: Kind, size: Size }
 
-type Node {
-  label: Label? = none,
-  pieces: List<Piece?> = [],
-  gaps: Size = 0,             // How many the log had had when this was last changed.
-  was_written: Bool = false,  // Whether the log had any block of it, good or bad.
-}
+type Node { label: Label? = none, pieces: List<Piece?> = [] }
 
 // Nodes are indexed by inode number, and `children` by that of a directory.
-pub type Remains {
-  block_size: Size,
-  nodes: List<Node>,
-  children: Map<u32, Map<Text, u32>> = Map(),
-  gaps: Size = 0,
+pub type Remains { block_size: Size, nodes: List<Node>, children: Map<u32, Map<Text, u32>> = Map() }
 
-  // Whole files from before a gap, as they were. Each stays until it's known to be gone, or its
-  // number has a whole file or a directory again.
-  aside: Map<u32, Node> = Map(),
+// Something that the log's changes can be applied to.
+pub trait Replayed {
+  // Applies a change, which is some of a file's blocks and then its inode.
+  commit(edit self, blocks: [(Block, Piece?)], inode: Inode)
+
+  remove(edit self, number: u32)
 }
 
 pub fn Remains.new(block_size: Size) -> Remains { Remains { block_size, nodes: [Node {}] } }
@@ -43,9 +37,9 @@ pub fn Remains.put_block(edit self, block: Block, piece: Piece?) {
 // Adds an inode, or updates the one with its number. Any other that has its name is removed.
 pub fn Remains.put_inode(edit self, inode: Inode) {
   Inode { number, parent, kind, size, name } = inode
-  @make_node(max(number, parent))
+  @make_node(number)
   @unlink(number)
-  @remove_named(parent, name)
+  if @child(parent, name) is some(namesake) { @remove(namesake) }
   @children.get_or_insert(parent, Map()).set(name, number)
 
   count = size.ceil_div(@block_size)
@@ -55,83 +49,24 @@ pub fn Remains.put_inode(edit self, inode: Inode) {
   node.pieces.grow_to(count, none)
 }
 
-// Notes that some of the log is missing before the next change.
-pub fn Remains.pass_gap(edit self) { @gaps += 1 }
-
-// Applies a change from the log. What came before a gap can't be relied on, since a file may have
-// been changed or renamed in between, or have given up its number. So the change isn't joined to
-// such a file's blocks, and doesn't replace such a file by taking its name.
-pub fn Remains.commit(edit self, blocks: [(Block, Piece?)], inode: Inode) {
-  number = inode.number
-  @make_node(number)
-  @set_aside_if_stale(number)
-  if @child(inode.parent, inode.name) is some(other) { @set_aside_if_stale(other) }
-
-  for (block, piece) in blocks { @put_block(block, piece) }
-  @put_inode(inode)
-  @nodes[number].gaps = @gaps
-  if not blocks.is_empty() { @nodes[number].was_written = true }
-  if @aside.has(number) and (inode.kind == :directory or @whole_file(number) is not none) {
-    _ = @aside.swap_remove(number)
-  }
+// Adds a whole file.
+pub fn Remains.put_file(edit self, number: u32, parent: u32, name: Str, pieces: [Piece]) {
+  size = pieces.sum(piece => Int(piece.size))
+  @put_inode(Inode { number, parent, kind: :file, size, name })
+  @nodes[number].pieces = pieces.map(piece => some(piece))
 }
 
-// Forgets a node that's from before the last gap, but keeps its file if that's whole.
-fn Remains.set_aside_if_stale(edit self, number: u32) {
-  if @nodes[number].gaps == @gaps { return }
-  if @whole_file(number) is not none { @aside[number] = @nodes[number] }
-  @clear_node(number)
-}
-
-// Gives the files that were set aside their numbers and names back, latest first, once there are no
-// more changes to apply. Returns those whose names are taken. Each group of those was in one
-// directory at one time, so it has no name twice.
-pub fn Remains.put_back(edit self) -> List<Map<Text, List<Piece>>> {
-  files = replace(edit @aside, Map()).into_list().sorted_by(file => (-file.1.gaps, file.0))
-  for (number, _) in files { @clear_node(number) }
-
-  var groups = Map<(u32, Size), Map<Text, List<Piece>>>()
-  for (number, node) in files {
-    Label { parent, name, .. } = node.label else panic("it's whole")
-    @nodes[number] = node
-    if @child(parent, name) is none {
-      @children[parent].set(name, number)
-    } else {
-      pieces = @whole_file(number) else panic("it's whole")
-      groups.get_or_insert((parent, node.gaps), Map()).set(name, pieces)
-      @nodes[number] = Node {}
-    }
+pub Remains is Replayed {
+  fn commit(edit self, blocks: [(Block, Piece?)], inode: Inode) {
+    for (block, piece) in blocks { @put_block(block, piece) }
+    @put_inode(inode)
   }
 
-  groups.values()
-}
-
-// Forgets the files that only seem to have been renamed since `earlier`, which has them whole.
-pub fn Remains.forget_renamed(edit self, earlier: Remains) {
-  for number in 0..min(@nodes.size, earlier.nodes.size) {
-    size = @nodes[number].label?.size else continue
-    if size > 0
-        and not @nodes[number].was_written
-        and earlier.nodes[number].label?.size == size
-        and earlier.whole_file(u32(number)) is not none {
-      @remove(u32(number))
-    }
+  fn remove(edit self, number: u32) {
+    if number >= @nodes.size { return }
+    @unlink(number)
+    @nodes[number] = Node {}
   }
-}
-
-pub fn Remains.remove(edit self, number: u32) {
-  @make_node(number)
-  @clear_node(number)
-  _ = @aside.swap_remove(number)
-}
-
-fn Remains.clear_node(edit self, number: u32) {
-  @unlink(number)
-  @nodes[number] = Node {}
-}
-
-fn Remains.remove_named(edit self, parent: u32, name: Str) {
-  if @child(parent, name) is some(number) { @remove(number) }
 }
 
 fn Remains.unlink(edit self, number: u32) {
@@ -141,7 +76,9 @@ fn Remains.unlink(edit self, number: u32) {
 
 pub fn Remains.child(self, parent: u32, name: Str) -> u32? { (try @children.get(parent)).get(name) }
 
-pub fn Remains.is_directory(self, number: u32) -> Bool { @nodes[number].label?.kind == :directory }
+pub fn Remains.label(self, number: u32) -> read Label? { (try @nodes.get(number)).label }
+
+pub fn Remains.is_directory(self, number: u32) -> Bool { @label(number)?.kind == :directory }
 
 // Returns a file's pieces, if it has them all.
 pub fn Remains.whole_file(self, number: u32) -> List<Piece>? {
@@ -177,7 +114,8 @@ pub fn Remains.has_children(self, directory: u32) -> Bool {
   @children.get(directory) is some(names) and not names.is_empty()
 }
 
-// Gives up a directory's names, once there are no more changes to apply.
+// Gives up a directory's names, so that each is shelved once, even if lost renames have left some
+// directories in a cycle. No change can be applied after this.
 pub fn Remains.take_children(edit self, directory: u32) -> List<(Text, u32)> {
   (@children.swap_remove(directory) else return []).into_list()
 }

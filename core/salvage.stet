@@ -1,11 +1,12 @@
 // Rescuing: does what mounting does, with whichever entries can still be read.
 
+import ./aftermath { Aftermath }
 import ./catalog { Catalog }
 import ./checkpoint { Checkpoint }
 import ./chunk { Block }
 import ./error { Error }
 import ./layout { Layout }
-import ./remains { Remains }
+import ./remains { Remains, Replayed }
 import ./session { Session }
 import ./shelving { Shelves }
 import ./survey { Piece }
@@ -42,7 +43,7 @@ pub fn salvage(layout: Layout, session: Session) -> (Catalog, Report) {
   }
 
   past_damage = chunks.past_damage()
-  later = replay_past_damage(layout, past_damage else [], edit waiting, sound_count)
+  later = replay_past_damage(layout, past_damage else [], edit waiting, sound_count).settle(earlier)
 
   Shelves { catalog: offered, left_out, lost_and_found } =
     shelving.shelve(layout.block_size(), earlier, later)
@@ -53,18 +54,17 @@ pub fn salvage(layout: Layout, session: Session) -> (Catalog, Report) {
 // A change's blocks wait for its inode, which may be in a later chunk.
 type Waiting = List<(Block, Piece?)>
 
-// This starts from nothing, since a lost change may have been to any file that came before it.
 fn replay_past_damage(
   layout: Layout,
   chunks: [Found],
   edit waiting: Waiting,
   first: Size,
-) -> Remains fails Error {
-  var later = Remains.new(layout.block_size()), next = first
+) -> Aftermath fails Error {
+  var later = Aftermath.new(layout.block_size()), next = first
   for found in chunks {
     if found.before.count != next {
       waiting.clear()
-      later.pass_gap()
+      later.begin_stretch()
     }
 
     replay(layout, found, edit waiting, edit later)
@@ -74,7 +74,8 @@ fn replay_past_damage(
   later
 }
 
-fn replay(layout: Layout, found: Found, edit waiting: Waiting, edit files: Remains) fails Error {
+fn replay<Files: Replayed>(layout: Layout, found: Found, edit waiting: Waiting, edit files: Files)
+    fails Error {
   doubtful = if found.is_whole {
     Set<Size>()
   } else {

@@ -1,5 +1,15 @@
 // Gives each thing that a rescue found its path, and names the files that aren't whole.
+//
+// A file that isn't whole is left out. Where a whole one ends up depends on when it was written:
+// 1. Before any damage to the log, in a directory that leads to the root: it keeps its path.
+// 2. Before that, in a lost directory: it's under that one's numbered directory in lost+found.
+// 3. After the damage: it's under a numbered directory, even if its own is still in the tree. That
+//    stands for its own directory, or for one above it that isn't in the tree.
+//
+// aftermath.stet has already decided which of the later files count, and which directory each is
+// in.
 
+import ./aftermath { Settled }
 import ./catalog { Catalog, top }
 import ./remains { Remains }
 import ./tree { root }
@@ -16,42 +26,26 @@ type Shelver {
 }
 
 // `earlier` has all that came before any damage to the log, and `later` has the rest.
-pub fn shelve(block_size: Size, take earlier: Remains, take later: Remains) -> Shelves {
-  displaced = later.put_back()
-  later.forget_renamed(earlier)
-  var lost_name = "lost+found"
-  while (earlier.child(root, lost_name) else later.child(root, lost_name)) is not none {
-    lost_name.push('+')
-  }
-
+pub fn shelve(block_size: Size, take earlier: Remains, take later: Settled) -> Shelves {
   var shelver = Shelver {
     catalog: Catalog.new(block_size),
-    lost_name,
-    homes: Map.of(later.parents(), number => (number, none)),
+    lost_name: name_for_lost_and_found(earlier, later.remains),
+    homes: Map.of(later.directories, number => (number, none)),
   }
 
   shelver.homes[root] = ""
+
+  // These are the three rules above. Each only gets what those before it have left.
   shelver.move_all(edit earlier, root, top, "")
   for number in earlier.parents() { shelver.adopt(edit earlier, number, none) }
-  for number in later.parents() {
-    // A directory that's in the tree only gives up its files. Any other keeps its subdirectories.
-    home = copy shelver.homes[number]
-    if home is some(path) {
-      for (name, child) in later.take_subdirectories(number) {
-        shelver.adopt(edit later, child, "{path}/{name}")
-      }
-    }
-
-    shelver.adopt(edit later, number, home)
-  }
-
-  for files in displaced {
-    directory = shelver.catalog.new_directory()
-    for name, pieces in files { shelver.catalog.add_file(directory, name, pieces) }
-    shelver.numbered.push(directory)
-  }
-
+  for number in later.directories { shelver.adopt_later(edit later.remains, number) }
   shelver.finish()
+}
+
+fn name_for_lost_and_found(earlier: Remains, later: Remains) -> Text {
+  var name = "lost+found"
+  while (earlier.child(root, name) else later.child(root, name)) is not none { name.push('+') }
+  name
 }
 
 // Moves all that's in a directory, at any depth, into one of the catalog's.
@@ -87,6 +81,8 @@ fn Shelver.adopt(edit self, edit found: Remains, number: u32, own_path: Str?) {
   first_left_out = @left_out.size
   @move_all(edit found, number, directory, own_path else "/{@lost_name}/{@numbered.size + 1}")
 
+  // It's kept if the report has a path in it. Otherwise it's dropped if it's empty, and joins any
+  // that the same directory was given before the damage, unless they share a name.
   is_in_report = own_path is none and @left_out.size > first_left_out
   if not is_in_report {
     if @catalog.is_empty(directory) { return }
@@ -95,6 +91,19 @@ fn Shelver.adopt(edit self, edit found: Remains, number: u32, own_path: Str?) {
 
   @positions[number] = @numbered.size
   @numbered.push(directory)
+}
+
+// If a directory with later changes was shelved before the damage, its numbered directory only gets
+// its files, and each subdirectory gets its own. Any other keeps its subdirectories.
+fn Shelver.adopt_later(edit self, edit later: Remains, number: u32) {
+  home = copy @homes[number]
+  if home is some(path) {
+    for (name, child) in later.take_subdirectories(number) {
+      @adopt(edit later, child, "{path}/{name}")
+    }
+  }
+
+  @adopt(edit later, number, home)
 }
 
 fn Shelver.finish(take self) -> Shelves {
