@@ -1,6 +1,7 @@
 import crc
 import random
 import ./drive { PowerCut, SimDisk, Traffic, sector_size }
+import ./tests/faults { garble }
 import ./tests/flickering { Flickering }
 
 with Drive = SimDisk.new(128 << 10)
@@ -74,11 +75,6 @@ test "a drive with too few segments can't be formatted" {
   expect FileSystem.format() fails Error.drive_too_small
 }
 
-fn spoil_sector(sector: Size) {
-  Drive.write(sector, noise(sector_size))
-  Drive.flush()
-}
-
 // Has a directory, a file of several segments and an empty one, and has had others.
 fn stocked() -> FileSystem {
   var fs = small()
@@ -110,9 +106,9 @@ test "either copy of the checkpoint is enough, and mounting mends the other" {
   var fs = stocked()
   fs.checkpoint()
   first = each(0, 1)
-  spoil_sector(fs.volume.log.layout.checkpoint_sector(first))
+  garble(fs.volume.log.layout.checkpoint_sector(first))
   expect_stock(FileSystem.mount())
-  spoil_sector(fs.volume.log.layout.checkpoint_sector(1 - first))
+  garble(fs.volume.log.layout.checkpoint_sector(1 - first))
   expect_stock(FileSystem.mount())
 }
 
@@ -121,9 +117,9 @@ test "a disk that has lost both checkpoints or a summary doesn't mount" {
   fs.checkpoint()
   plan = fs.volume.log.layout
   if each(true, false) {
-    for copy_number in 0..2 { spoil_sector(plan.checkpoint_sector(copy_number)) }
+    for copy_number in 0..2 { garble(plan.checkpoint_sector(copy_number)) }
   } else {
-    spoil_sector(plan.sector_of(0, 0))
+    garble(plan.sector_of(0, 0))
   }
 
   expect FileSystem.mount() fails Error.damaged(_)
@@ -162,7 +158,7 @@ fn sync_three(edit fs: FileSystem) -> Size {
 
 test "a damaged chunk that a later sync follows fails the mount" {
   var fs = small()
-  spoil_sector(sync_three(edit fs) + each(0, 1))
+  garble(sync_three(edit fs) + each(0, 1))
   expect FileSystem.mount() fails Error.damaged(_)
 }
 
@@ -177,7 +173,7 @@ test "a torn chunk is discarded with all that follows it, and none of that comes
   fs.write("c", noise(600))
   fs.sync()
   expect fs.volume.log.usage.segments[1].slot_count == 3
-  spoil_sector(fs.volume.log.layout.sector_of(0, 2 * sector_size) + each(0, 1))
+  garble(fs.volume.log.layout.sector_of(0, 2 * sector_size) + each(0, 1))
   var mounted = FileSystem.mount()
   expect mounted.list("/") == ["a"]
 
@@ -285,7 +281,7 @@ test "a damaged block is still reported after it's been moved" {
   var fs = small()
   fs.write("/rye", noise(2000))
   fs.sync()
-  spoil_sector(fs.volume.log.layout.sector_of(0, sector_size))
+  garble(fs.volume.log.layout.sector_of(0, sector_size))
   scatter_audit_files(edit fs)
   squeeze(edit fs)
   expect segment_of(fs, "/rye") != 0
@@ -429,7 +425,7 @@ test "neither a live file nor a recovery needs anything in a free segment" {
 test "a power cut while mounting can't tear the only good checkpoint" {
   var fs = stocked()
   fs.checkpoint()
-  spoil_sector(fs.volume.log.layout.checkpoint_sector(each(0, 1)))
+  garble(fs.volume.log.layout.checkpoint_sector(each(0, 1)))
   Drive.cut_power_after(each(0..5))
   expect FileSystem.mount() fails PowerCut {}
   Drive.restart(:at_random(each(0..40)))
@@ -470,7 +466,7 @@ test "adding to a damaged block is refused, unless a good copy is still in memor
   fs.write("/rye", "crust")
   fs.write("/bun", "crumb")
   fs.sync()
-  spoil_sector(fs.volume.log.layout.sector_of(0, 0))
+  garble(fs.volume.log.layout.sector_of(0, 0))
   expect fs.read("/rye") fails Error.damaged(_)
   fs.append("/rye", "y")
   expect fs.read("/rye") == "crusty".bytes

@@ -2,8 +2,9 @@
 
 import bakefs { FileSystem }
 import ../core/layout { Layout }
-import ../drive { Drive, Loss, PowerCut, SimDisk, sector_size }
-import ./decay { no_loss, rescue_all, spoil, tree_of }
+import ../drive { Drive, PowerCut, SimDisk, sector_size }
+import ./decay { no_loss, rescue_all, tree_of }
+import ./faults { losses }
 import ./model { everything_in }
 
 with Drive = SimDisk.new(1 << 20)
@@ -26,7 +27,7 @@ fn expect_every_loaf() {
 
 test "a bad sector in a checkpoint, and a power cut in the next, lose nothing" {
   var fs = stocked()
-  spoil(1)
+  Drive.spoil(1)
   Drive.cut_power_after(1)
   expect fs.checkpoint() fails PowerCut {}
   Drive.restart(:at_random(1))
@@ -64,8 +65,7 @@ test "so it is for each sector of either copy, each cut and each loss, and when 
       disk.spoil(sector)
       disk.cut_power_after(cut)
       expect take_checkpoint(edit fs, edit disk, is_asked_for) fails PowerCut {}
-      losses: List<Loss> = [:nothing, :everything] + List.filled_by(4, n => Loss.at_random(n))
-      for loss in losses {
+      for loss in losses(4) {
         with Drive = copy disk {
           Drive.restart(loss)
           expect_every_loaf()

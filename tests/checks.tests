@@ -1,9 +1,9 @@
 // Checks a disk while its file system runs.
 
 import bakefs { Error, FileSystem, Health }
-import ../core/layout { Layout }
 import ../drive { Drive, PowerCut, SimDisk, Traffic, sector_size }
-import ./decay { History, audited_loaves, churned_size, monday, sector_with, spoil, write_and_sync }
+import ./decay { History, audited_loaves, churned_size, monday, plan, write_and_sync }
+import ./faults { sector_with }
 import ./flickering { Flickering }
 import ./images { old_disk_size, old_disk_with_files, salted_disk_with_files, write_image }
 import ./model { everything_in }
@@ -18,7 +18,7 @@ test "a check names the one loaf that was spoiled" with Drive = SimDisk.new(4 <<
   var fs = audited_loaves()
   expect fs.check() == sound
   loaf = each("0051", "2000")
-  spoil(sector_with("weight {loaf}"))
+  Drive.spoil(sector_with("weight {loaf}"))
   expect fs.check() == damaged(["/audit/loaf-{loaf}"])
 }
 
@@ -27,7 +27,7 @@ test "a check writes nothing, and the file system carries on with its unsynced c
   fs.write("/a", "a".repeat(2000))
   fs.write("/b", "rye")
   fs.checkpoint()
-  spoil(sector_with("a".repeat(sector_size)))
+  Drive.spoil(sector_with("a".repeat(sector_size)))
   fs.write("/c", "spelt")
   Drive.reset_traffic()
   expect fs.check() == damaged(["/a"])
@@ -42,8 +42,9 @@ test "a check writes nothing, and the file system carries on with its unsynced c
 
 test "a check finds a bad summary, first sector or checkpoint, and names no file" {
   var fs = monday()
-  plan = Layout.plan(Drive.sector_count(), 8192)
-  spoil(each(sector_with("monday"), 0, plan.checkpoint_sector(0), plan.checkpoint_sector(1)))
+  Drive.spoil(
+    each(sector_with("monday"), 0, plan().checkpoint_sector(0), plan().checkpoint_sector(1))
+  )
   expect fs.check() == damaged([])
 }
 
@@ -51,7 +52,7 @@ test "damage to a file that's been replaced counts until the next checkpoint" {
   var fs = FileSystem.format(8192)
   fs.write("/a", "a".repeat(2000))
   if each(true, false) { fs.checkpoint() } else { fs.sync() }
-  spoil(sector_with("a".repeat(sector_size)))
+  Drive.spoil(sector_with("a".repeat(sector_size)))
   fs.write("/a", "new")
   expect fs.check() == damaged([])
   fs.checkpoint()
@@ -97,7 +98,7 @@ test "whichever sector is bad, a check names what can't be read, and misses no h
   files = history.items.filter((_, item) => item is :file(_)).keys().sorted()
   for sector in 0..churned_size / sector_size {
     with Drive = copy history.disk {
-      spoil(sector)
+      Drive.spoil(sector)
       health = history.fs.check()
       expect health.unreadable == files.filter(path => is_unreadable(history.fs, path))
       if not health.has_damage { expect everything_in(FileSystem.mount()) == history.items }

@@ -1,8 +1,9 @@
 // Clears files and whole directories.
 
 import bakefs { Error, FileSystem, Health }
-import ../drive { Drive, Loss, PowerCut, SimDisk, Traffic, sector_size }
-import ./decay { no_loss, rescue_all, sector_with, tree_of }
+import ../drive { Drive, PowerCut, SimDisk, Traffic, sector_size }
+import ./decay { no_loss, rescue_all, tree_of }
+import ./faults { losses, sector_with }
 import ./model { everything_in, small_segments }
 
 with Drive = SimDisk.new(1 << 20)
@@ -186,9 +187,7 @@ test "a clearing of any size is whole or undone after a cut at every write, even
       }
     }
 
-    losses: List<Loss> =
-      [:nothing, :everything] + List.filled_by(3, n => Loss.at_random(3 * cut + n))
-    for loss in losses {
+    for loss in losses(3, round: cut) {
       with Drive = copy disk {
         Drive.restart(loss)
         rescued = rescue_all()

@@ -2,7 +2,8 @@
 
 import bakefs { Error, FileSystem }
 import ../drive { Drive, SimDisk, sector_size }
-import ./decay { History, as_upload, churned_size, sector_with, spoil, write_and_sync }
+import ./decay { History, as_upload, churned_size, write_and_sync }
+import ./faults { sector_with }
 import ./images { read_image }
 
 with Drive = SimDisk.new(128 << 10)
@@ -20,7 +21,7 @@ test "any bad sector of a sync that another follows fails the mount, which write
   image = with Drive = edit disk { read_image() }
   for sector in first..end {
     with Drive = copy disk {
-      spoil(sector)
+      Drive.spoil(sector)
 
       // A segment's last sector is left unused if the next block doesn't fit there.
       if image[sector].all(byte => byte == 0) {
@@ -39,7 +40,7 @@ test "mounting looks through the rest of the segment, and two more" {
   var fs = FileSystem.format(8192)
   for n in 0..60 { write_and_sync(edit fs, "/{n}", "weight {n}.") }
   last = each(46, 47)  // Each segment has 16 of them.
-  for sector in sector_with("weight 3.")..=sector_with("weight {last}.") { spoil(sector) }
+  for sector in sector_with("weight 3.")..=sector_with("weight {last}.") { Drive.spoil(sector) }
   if last == 46 {
     expect FileSystem.mount() fails Error.damaged(_)
   } else {
@@ -52,7 +53,7 @@ test "a copy of the disk's own log, in a torn write, doesn't look like a later s
   for n in 0..4 { write_and_sync(edit fs, "/{n}", "weight {n}") }
   first = sector_with("weight 0")
   write_and_sync(edit fs, "/backup", as_upload(read_image()[first..first + 4]))
-  spoil(first + 4)
+  Drive.spoil(first + 4)
   expect FileSystem.mount().list("/") == ["0", "1", "2", "3"]
 }
 
@@ -62,7 +63,7 @@ test "no bad sector before the last sync lets a mount succeed without a synced c
   for sector in 0..churned_size / sector_size {
     if history.is_in_last_sync(sector) { continue }
     with Drive = copy history.disk {
-      spoil(sector)
+      Drive.spoil(sector)
       fs = FileSystem.mount() catch Error.damaged(_) | Error.not_formatted { continue }
       expect fs.space() == history.fs.space()
       for path, item in history.items {

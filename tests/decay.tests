@@ -7,14 +7,8 @@ import ../drive { Drive, SimDisk, sector_size }
 import ./images { read_image }
 import ./model { Item, Model, Step, ask, small_segments }
 
-pub fn spoil(sector: Size) {
-  Drive.write(sector, [u8(0xa5); sector_size])
-  Drive.flush()
-}
-
-pub fn sector_with(text: Str) -> Size {
-  read_image().find_where(sector => sector.contains(text)) else panic("it's on the disk")
-}
+// Returns the layout that the drive has with small segments.
+pub fn plan() -> Layout { Layout.plan(Drive.sector_count(), small_segments) }
 
 pub fn write_and_sync(edit fs: FileSystem, path: Str, contents: [u8]) {
   fs.write(path, contents)
@@ -90,7 +84,7 @@ fn another_disks_log() -> List<u8> {
   with Drive = SimDisk.new(churned_size) {
     var fs = FileSystem.format(small_segments)
     for n in 0..6 { write_and_sync(edit fs, "/foreign{n}", "not yours") }
-    first = Layout.plan(Drive.sector_count(), small_segments).sector_of(0, 0)
+    first = plan().sector_of(0, 0)
     as_upload(read_image()[first..first + 6])
   }
 }

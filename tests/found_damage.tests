@@ -2,9 +2,9 @@
 
 import bakefs { Error, FileSystem, Health, Report }
 import random
-import ../core/layout { Layout }
-import ../drive { Drive, Loss, PowerCut, SimDisk, sector_size }
-import ./decay { no_loss, rescue_all, sector_with, spoil, tree_of, write_and_sync }
+import ../drive { Drive, PowerCut, SimDisk }
+import ./decay { no_loss, plan, rescue_all, tree_of, write_and_sync }
+import ./faults { losses, sector_with }
 import ./images { read_image }
 import ./model { Item, Model, ask, random_step }
 
@@ -44,7 +44,7 @@ test "a check and a sync save 100,000 files from one bad sector in their sync"
   var fs = FileSystem.format()
   count = bake(edit fs, 100_000)
   fs.sync()
-  spoil(sector_with("weight 000051"))
+  Drive.spoil(sector_with("weight 000051"))
   Drive.reset_traffic()
   expect fs.check() == Health { has_damage: true, unreadable: spoiled }
   expect Drive.traffic.writes == 0 and Drive.traffic.flushes == 0
@@ -92,7 +92,7 @@ fn decayed_line(seed: Int, edit disk: SimDisk) -> (FileSystem, Model) {
     }
 
     if rng.chance(0.5) { fs.sync() }
-    first = Layout.plan(before.size, 8192).sector_of(0, 0)
+    first = plan().sector_of(0, 0)
     chance = if rng.chance(0.8) { 0.15 } else { 1.0 }
     for sector, bytes in read_image() {
       if sector >= first and bytes != before[sector] and rng.chance(chance) { Drive.spoil(sector) }
@@ -155,31 +155,24 @@ test "a rescue then gets just what it would if a later sync had added more" (see
   }
 }
 
-// Has a file in its checkpoint, and has lost the header of its last sync.
-fn damaged_and_checked() -> FileSystem {
+// Has a file in its checkpoint, and one in its last sync, which is a single sector.
+fn old_and_new() -> FileSystem {
   var fs = FileSystem.format(8192)
   fs.write("/old", "kept")
   fs.checkpoint()
   write_and_sync(edit fs, "/new", "spoiled")
-  spoil(sector_with("spoiled"))
-  expect fs.check().has_damage
   fs
 }
 
-fn spoil_copy(copy_number: Int?) {
-  plan = Layout.plan(Drive.sector_count(), 8192)
-  if copy_number is some(number) { spoil(plan.checkpoint_sector(number)) }
-}
-
-const losses: List<Loss> = [:nothing, :everything] + List.filled_by(6, n => Loss.at_random(n))
-
 test "a cut in that sync costs nothing before the damage, even with a bad checkpoint"
     with Drive = SimDisk.new(64 << 10) {
-  var fs = damaged_and_checked()
-  spoil_copy(each(none, 0, 1))
+  var fs = old_and_new()
+  Drive.spoil(sector_with("spoiled"))
+  expect fs.check().has_damage
+  if each(true, false) { Drive.spoil(plan().checkpoint_sector(each(0, 1))) }
   Drive.cut_power_after(each(0..8))
   fs.sync() catch PowerCut(_) {}
-  Drive.restart(losses[each(0..losses.size)])
+  Drive.restart(each(losses(6)))
   (report, items) = rescue_all()
   expect items == Map.of_pairs([("/old", Item.file("kept".bytes))])
   if report.may_lack_more { expect FileSystem.mount() fails Error.damaged(_) }
@@ -187,9 +180,11 @@ test "a cut in that sync costs nothing before the damage, even with a bad checkp
 
 test "the damage stays known through later work and a cut, even with a bad checkpoint"
     with Drive = SimDisk.new(64 << 10) {
-  var fs = damaged_and_checked()
+  var fs = old_and_new()
+  Drive.spoil(sector_with("spoiled"))
+  expect fs.check().has_damage
   fs.sync()
-  spoil_copy(each(none, 0, 1))
+  if each(true, false) { Drive.spoil(plan().checkpoint_sector(each(0, 1))) }
   Drive.cut_power_after(each(0..10))
   {
     match each(0..3) {
@@ -203,7 +198,7 @@ test "the damage stays known through later work and a cut, even with a bad check
     }
   } catch PowerCut(_) {}
 
-  Drive.restart(losses[each(0..losses.size)])
+  Drive.restart(each(losses(6)))
   (report, items) = rescue_all()
   expect report.may_lack_more and items.get("/old") == :file("kept".bytes)
   expect FileSystem.mount() fails Error.damaged(_)
@@ -213,18 +208,17 @@ test "the damage stays known through later work and a cut, even with a bad check
 test "it stays known wherever the checkpoint ends, and whichever of its sectors then goes bad" {
   set_time_limit(120s)
   var sizes = Set<u64>()
-  plan = Layout.plan(Drive.sector_count(), 8192)
   for count in 800..1000 by 4 {
-    for bad_sector in [0, 1].flat_map(n => [0, 1].map(i => plan.checkpoint_sector(n) + i)) {
+    for bad_sector in [0, 1].flat_map(n => [0, 1].map(i => plan().checkpoint_sector(n) + i)) {
       var fs = FileSystem.format(8192)
       for n in 0..count { fs.write("/{n}", "x") }
       fs.checkpoint()
       write_and_sync(edit fs, "/new", "spoiled")
-      spoil(sector_with("spoiled"))
+      Drive.spoil(sector_with("spoiled"))
       expect fs.check().has_damage
       fs.sync()
       sizes.add(read_image()[1].load_le64(8))
-      spoil(bad_sector)
+      Drive.spoil(bad_sector)
       expect FileSystem.mount() fails Error.damaged("a synced change can't be read")
     }
   }
@@ -233,12 +227,14 @@ test "it stays known wherever the checkpoint ends, and whichever of its sectors 
 }
 
 test "damage that can't pass for a torn tail gives a sync nothing more to write" {
-  var fs = damaged_and_checked()
+  var fs = old_and_new()
+  Drive.spoil(sector_with("spoiled"))
+  expect fs.check().has_damage
   if each(true, false) {
     fs.sync()
   } else {
     fs.checkpoint()
-    spoil_copy(each(none, 0, 1))
+    if each(true, false) { Drive.spoil(plan().checkpoint_sector(each(0, 1))) }
     expect fs.check().has_damage
   }
 

@@ -2,10 +2,8 @@
 
 import bakefs { Error, FileSystem, Report }
 import ../drive { Drive, SimDisk, sector_size }
-import ./decay {
-  as_upload, audited_loaves, monday, no_loss, rescue_all, sector_with, spoil, tree_of,
-  write_and_sync,
-}
+import ./decay { as_upload, audited_loaves, monday, no_loss, rescue_all, tree_of, write_and_sync }
+import ./faults { sector_with }
 import ./images { read_image }
 import ./model { everything_in }
 
@@ -21,7 +19,7 @@ fn loaves(directory: Str, first: Int, last: Int) -> List<(Text, Text)> {
 
 test "one bad sector among 2,000 synced files costs one of them" with Drive = SimDisk.new(4 << 20) {
   var fs = audited_loaves()
-  spoil(sector_with("weight 0051"))
+  Drive.spoil(sector_with("weight 0051"))
   Drive.reset_traffic()
   expect fs.check().unreadable == ["/audit/loaf-0051"]
   Drive.restart(:nothing)
@@ -34,7 +32,7 @@ test "one bad sector among 2,000 synced files costs one of them" with Drive = Si
 
 test "damage to the very last sync passes for a torn tail" with Drive = SimDisk.new(4 << 20) {
   _ = audited_loaves()
-  spoil(sector_with("weight 2000"))
+  Drive.spoil(sector_with("weight 2000"))
   Drive.restart(:nothing)
   expected = tree_of(loaves("/audit", 1, 1999))
   expect rescue_all() == (no_loss, expected)
@@ -55,7 +53,7 @@ test "a change to part of a file isn't applied over one that was lost" {
   fs.write("/h", "brief")
   fs.remove("/h")
   fs.sync()
-  spoil(sector_with("second"))
+  Drive.spoil(sector_with("second"))
   Drive.restart(:nothing)
   expect FileSystem.mount() fails Error.damaged(_)
   expect rescue_all()
@@ -71,7 +69,7 @@ test "nor is it applied over a second loss" {
   fs.write_at("/f", 1200, "third")
   fs.remove("/h")
   write_and_sync(edit fs, "/g", "new")
-  for word in ["spoiled", "second"] { spoil(sector_with(word)) }
+  for word in ["spoiled", "second"] { Drive.spoil(sector_with(word)) }
   expected = tree_of([("/lost+found/1/f", "a".repeat(1500)), ("/lost+found/1/g", "new")])
   expect rescue_all() == (some_loss, expected)
 }
@@ -84,7 +82,7 @@ test "a write whose summary survives has its bad file named, and its others foun
   write_and_sync(edit fs, "/oven/rye", "crust")
   fs.append("/oven/rye", "y")
   fs.sync()
-  spoil(sector_with("b".repeat(sector_size)))
+  Drive.spoil(sector_with("b".repeat(sector_size)))
   expect rescue_all()
     == (
       Report { ..some_loss, left_out: ["/oven/burnt"] },
@@ -104,7 +102,7 @@ test "each directory that things came from has its own number" {
   }
 
   fs.sync()
-  spoil(sector_with("spoiled"))
+  Drive.spoil(sector_with("spoiled"))
 
   var expected = tree_of([
     ("/lost+found++/1/rye", "from /new/"),
@@ -125,7 +123,7 @@ test "a file that's renamed after the damage is named only if it's offered nowhe
   fs.rename("/old", "/moved")
   fs.rename("/draft", "/final")
   fs.sync()
-  spoil(sector_with("spoiled"))
+  Drive.spoil(sector_with("spoiled"))
   report = Report { left_out: ["/final"], may_lack_more: true, lost_and_found: none }
   expect rescue_all() == (report, tree_of([("/old", "kept")]))
 }
@@ -138,7 +136,7 @@ test "a file that's renamed after a second loss is offered beside the one that t
   fs.rename("/draft", "/loaf-1")
   fs.sync()
   write_and_sync(edit fs, "/draft", "790 g")
-  for word in ["first", "second"] { spoil(sector_with(word)) }
+  for word in ["first", "second"] { Drive.spoil(sector_with(word)) }
   Drive.restart(:nothing)
   expect rescue_all()
     == (some_loss, tree_of([("/lost+found/1/draft", "790 g"), ("/lost+found/2/draft", "812 g")]))
@@ -149,7 +147,7 @@ test "a lost directory's earlier and later files share a number, unless two have
   write_and_sync(edit fs, "/draft", "spoiled")
   (name, number) = each(("bun", 1), ("loaf", 2))
   write_and_sync(edit fs, "/monday/{name}", "later")
-  for word in ["monday", "spoiled"] { spoil(sector_with(word)) }
+  for word in ["monday", "spoiled"] { Drive.spoil(sector_with(word)) }
   expect rescue_all().1 == tree_of([
     ("/lost+found", "mine"),
     ("/lost+found+/1/loaf", "812 g"),
@@ -163,15 +161,15 @@ test "a torn tail is still discarded after damage" {
   write_and_sync(edit fs, "/rye", "crust")
   fs.write("/long", "torn".repeat(3000))
   write_and_sync(edit fs, "/after", "whole")
-  spoil(sector_with("spoiled"))
-  spoil(sector_with("torn") + each(0, 1))
+  Drive.spoil(sector_with("spoiled"))
+  Drive.spoil(sector_with("torn") + each(0, 1))
   expect rescue_all() == (some_loss, tree_of([("/lost+found/1/rye", "crust")]))
 }
 
 test "a rescue sees past more damage than a mount does" {
   var fs = FileSystem.format(8192)
   for n in 0..200 { write_and_sync(edit fs, "/{n}", "weight {n}.") }
-  for sector in sector_with("weight 1.")..sector_with("weight 199.") { spoil(sector) }
+  for sector in sector_with("weight 1.")..sector_with("weight 199.") { Drive.spoil(sector) }
   expect rescue_all()
     == (some_loss, tree_of([("/0", "weight 0."), ("/lost+found/1/199", "weight 199.")]))
 }
@@ -184,7 +182,7 @@ test "a copy of the disk's own log, in a damaged write, doesn't bring a file bac
   first = sector_with("weight 1")
   write_and_sync(edit fs, "/backup", as_upload(read_image()[first..first + 1]))
   write_and_sync(edit fs, "/rye", "crust")
-  spoil(first + 2)
+  Drive.spoil(first + 2)
   expect rescue_all() == (some_loss, tree_of([("/lost+found/1/rye", "crust")]))
 }
 

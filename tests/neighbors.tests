@@ -3,21 +3,14 @@
 import bakefs { Error, FileSystem, Health, Report }
 import random
 import ../drive { Drive, SimDisk }
-import ./decay { no_loss, rescue_all, sector_with, spoil, tree_of }
+import ./decay { no_loss, rescue_all, tree_of }
+import ./faults { flip_a_bit_of, sector_with }
 import ./images { read_image }
 import ./model { Item }
 
 with Drive = SimDisk.new(1 << 20)
 
 const sound = Health { has_damage: false, unreadable: [] }
-
-fn flip_a_bit_of(text: Str) {
-  sector = sector_with(text)
-  var bytes = copy read_image()[sector]
-  bytes[bytes.find_bytes(text) else panic("it's there")] ^= 1
-  Drive.write(sector, bytes)
-  Drive.flush()
-}
 
 test "one flipped bit costs one file, and stops counting once that's removed" {
   var fs = FileSystem.format(8192)
@@ -47,7 +40,7 @@ test "a file between two bad sectors is sound" with Drive = SimDisk.new(4 << 20)
   fs.write("/rye", "crust")
   fs.write("/b", "b".repeat(1500))
   fs.checkpoint()
-  for step in [-1, 1] { spoil(sector_with("crust") + step) }
+  for step in [-1, 1] { Drive.spoil(sector_with("crust") + step) }
   expect fs.check() == Health { has_damage: true, unreadable: ["/a", "/b"] }
 
   for path in ["/a", "/b"] { fs.remove(path) }

@@ -3,6 +3,7 @@ import random
 import ../core/layout { Layout }
 import ../drive { Drive, Loss, PowerCut, SimDisk, sector_size }
 import ./decay { no_loss, rescue_all }
+import ./faults { losses }
 import ./flickering { Flickering }
 import ./images { old_disk_size, old_disk_with_files, salted_disk_with_files, write_image }
 import ./model { Model, Step, ask, default_segments, everything_in, random_step, small_segments }
@@ -77,9 +78,7 @@ fn cut_everywhere(disk_size: Size, segment_size: SegmentSize, steps: [Step]) {
     disk.cut_power_after(cut)
     expect promise.run_shift(edit disk, steps)
 
-    losses: List<Loss> =
-      [:nothing, :everything] + List.filled_by(4, n => Loss.at_random(4 * cut + n))
-    for loss in losses {
+    for loss in losses(4, round: cut) {
       var restarted = copy disk, owed = copy promise
       restarted.restart(loss)
       expect not owed.run_shift(edit restarted, [])
@@ -231,11 +230,10 @@ test "an older disk's files survive a cut at every write and flush of its first 
 
   // A second try may be cut too, and then tears a checkpoint over one with another salt.
   write_image(image)
-  losses: List<Loss> = [:nothing, :everything] + List.filled_by(10, n => Loss.at_random(n))
   for _ in 0..each(1, 2) {
     Drive.cut_power_after(each(0..step_count))
     expect FileSystem.mount() fails PowerCut {}
-    Drive.restart(losses[each(0..losses.size)])
+    Drive.restart(each(losses(10)))
   }
 
   var fs = FileSystem.mount()

@@ -3,8 +3,9 @@
 import bakefs { Error, FileSystem, Report }
 import random
 import ../core/layout { Layout }
-import ../drive { Drive, Loss, SimDisk, sector_size }
-import ./decay { History, churned_size, churning_steps, no_loss, rescue_all, spoil }
+import ../drive { Drive, SimDisk, sector_size }
+import ./decay { History, churned_size, churning_steps, no_loss, rescue_all }
+import ./faults { losses }
 import ./images { read_image }
 import ./model { Item, ask, everything_in, small_segments }
 
@@ -51,7 +52,7 @@ test "whichever sector is bad, a rescue opens, offers only what was there, and a
   history = History(each(1..=4), should_clear: each(false, true))
   for sector in 0..churned_size / sector_size {
     with Drive = copy history.disk {
-      spoil(sector)
+      Drive.spoil(sector)
       Drive.restart(:nothing)
       Drive.reset_traffic()
       (report, items) = rescue_all(small_segments)
@@ -84,7 +85,7 @@ test "with many bad sectors, a rescue still offers only what was there" {
   recent = history.written_by.keys().filter(sector => sector >= first)
   for _ in 0..150 {
     with Drive = copy history.disk {
-      for _ in 0..rng.below(3) { spoil(rng.between(first, Drive.sector_count() - 1)) }
+      for _ in 0..rng.below(3) { Drive.spoil(rng.between(first, Drive.sector_count() - 1)) }
       for _ in 0..rng.below(6) {
         Drive.write(recent[rng.below(recent.size)], rng.bytes(sector_size))
       }
@@ -118,7 +119,7 @@ test "a bad sector that a checkpoint covers costs only files with something in i
     (first, end) = (plan.sector_of(segment, 0), plan.sector_of(segment + 1, 0))
     bytes = image[first..end].join([])
     with_blocks = with Drive = copy disk {
-      for sector in first..end { spoil(sector) }
+      for sector in first..end { Drive.spoil(sector) }
       fs.check().unreadable
     }
 
@@ -126,7 +127,7 @@ test "a bad sector that a checkpoint covers costs only files with something in i
       files.filter((path, _) => not with_blocks.has(path) and not bytes.contains(name_of(path)))
     for sector in first..end {
       with Drive = copy disk {
-        spoil(sector)
+        Drive.spoil(sector)
         offered = rescue_all().1.values()
         expect elsewhere.all((_, contents) => offered.has(:file(contents)))
       }
@@ -146,9 +147,7 @@ test "a power cut at any write or flush never looks like damage" {
       if not steps.any(step => ask(edit fs, :change(step)) == :power_cut) { break }
     }
 
-    losses: List<Loss> =
-      [:nothing, :everything] + List.filled_by(3, n => Loss.at_random(3 * cut + n))
-    for loss in losses {
+    for loss in losses(3, round: cut) {
       with Drive = copy disk {
         Drive.restart(loss)
         rescued = rescue_all(small_segments)

@@ -1,10 +1,11 @@
 // Rescues disks that are sound, or are damaged in what their last checkpoint covers.
 
+import arrays
 import bakefs { Error, FileSystem, Report, Rescue }
 import random
-import ../core/layout { Layout }
 import ../drive { Drive, SimDisk, Traffic, sector_size }
-import ./decay { monday, no_loss, rescue_all, sector_with, spoil, tree_of, write_and_sync }
+import ./decay { monday, no_loss, plan, rescue_all, tree_of, write_and_sync }
+import ./faults { crc_polynomial, sector_with }
 import ./flickering { Flickering }
 import ./images {
   old_disk_size, old_disk_with_files, salted_disk_with_files, salted_disk_with_monday, write_image,
@@ -51,7 +52,7 @@ test "a bad sector of contents costs only their file" {
   fs.write("/a", "a".repeat(2000))
   fs.write("/b", "rye")
   fs.checkpoint()
-  spoil(sector_with("a".repeat(sector_size)) + each(0, 1))
+  Drive.spoil(sector_with("a".repeat(sector_size)) + each(0, 1))
   write_and_sync(edit fs, "/c", "spelt")
   Drive.restart(:nothing)
   Drive.reset_traffic()
@@ -62,7 +63,7 @@ test "a bad sector of contents costs only their file" {
 
 test "a lost directory's file goes in lost+found, whichever version wrote the disk" {
   if each(true, false) { _ = monday() } else { write_image(salted_disk_with_monday()) }
-  spoil(sector_with("monday"))
+  Drive.spoil(sector_with("monday"))
   Drive.restart(:nothing)
   expect FileSystem.mount() fails Error.damaged(_)
   (report, items) = rescue_all()
@@ -87,8 +88,8 @@ test "lost directories keep their subdirectories, and the log still applies to t
   fs.append("/tuesday/bun", "y")
   fs.rename("/friday", "/saturday")
   fs.sync()
-  spoil(sector_with("monday"))
-  spoil(sector_with("b".repeat(sector_size)))
+  Drive.spoil(sector_with("monday"))
+  Drive.spoil(sector_with("b".repeat(sector_size)))
 
   (report, items) = rescue_all()
   expect items == tree_of([
@@ -102,7 +103,7 @@ test "lost directories keep their subdirectories, and the log still applies to t
 test "with a bad first sector, a rescue needs the segment size" {
   var fs = FileSystem.format(8192)
   write_and_sync(edit fs, "/b", "rye")
-  spoil(0)
+  Drive.spoil(0)
   expect fs.check() == bakefs.Health { has_damage: true, unreadable: [] }
   Drive.restart(:nothing)
   expect FileSystem.mount() fails Error.not_formatted
@@ -125,24 +126,23 @@ test "a wrong segment size is refused, even if it gives as many segments" {
   var fs = FileSystem.format(128 << 10)
   write_and_sync(edit fs, "/b", "rye")
   expect Rescue.open(8192).report == no_loss  // A good first sector overrules it.
-  spoil(0)
+  Drive.spoil(0)
   expect Rescue.open(each(8, 64, 127, 129, 160) << 10) fails Error.damaged(_)
 }
 
 test "a rescue needs one whole checkpoint" {
   _ = monday()
   sound = rescue_all()
-  plan = Layout.plan(Drive.sector_count(), 8192)
   first = each(0, 1)
-  spoil(plan.checkpoint_sector(first))
+  Drive.spoil(plan().checkpoint_sector(first))
   expect rescue_all() == sound
-  spoil(plan.checkpoint_sector(1 - first))
+  Drive.spoil(plan().checkpoint_sector(1 - first))
   expect Rescue.open() fails Error.damaged(_)
 }
 
 test "an older disk's log is rescued" with Drive = SimDisk.new(old_disk_size) {
   write_image(if each(true, false) { old_disk_with_files() } else { salted_disk_with_files() })
-  if each(true, false) { spoil(0) }
+  if each(true, false) { Drive.spoil(0) }
   expect rescue_all(8192) == (no_loss, tree_of([("/a", "one"), ("/b", "two")]))
 }
 
@@ -177,19 +177,19 @@ test "a restart before any of its reads fails a rescue" {
 test "a block that decays after the rescue opens isn't returned" {
   _ = monday()
   rescue = Rescue.open()
-  spoil(sector_with("812 g"))
+  Drive.spoil(sector_with("812 g"))
   expect rescue.read("/monday/loaf") fails Error.damaged(_)
 }
 
-// These differ from a spoiled sector's bytes by CRC-32C's polynomial.
-const unseen_by_crc: [u8; 5] = [0xa5 ^ 0xf1, 0xa5 ^ 0x76, 0xa5 ^ 0xec, 0xa5 ^ 0x05, 0xa5 ^ 0x01]
+// A block that has these bytes keeps its CRC when they're spoiled.
+const spoiled_lookalike: [u8; 5] = arrays.map(crc_polynomial, bits => bits ^ 0xa5)
 
 test "a file that keeps its CRC when it's spoiled isn't offered, if no other CRC shows the damage" {
   var fs = FileSystem.format(8192)
-  fs.write("/sly", concat([[u8(0xa5); 700], unseen_by_crc, [u8(0xa5); 700]]))
+  fs.write("/sly", concat([[u8(0xa5); 700], spoiled_lookalike, [u8(0xa5); 700]]))
   fs.write("/beside", "rye")
   fs.checkpoint()
-  spoil(Layout.plan(Drive.sector_count(), 8192).sector_of(0, sector_size))
+  Drive.spoil(plan().sector_of(0, sector_size))
   (report, items) = rescue_all()
   expect items.is_empty() and report.left_out == ["/beside", "/sly"]
 }
@@ -199,10 +199,10 @@ test "if another CRC does show it, the file passes as it does in a read" {
   var fs = FileSystem.format(8192)
   fs.write("/before", [u8(1); 512])
   fs.write("/beside", "rye")
-  fs.write("/sly", unseen_by_crc)
+  fs.write("/sly", spoiled_lookalike)
   fs.write("/after", [u8(1); 700])
   fs.checkpoint()
-  spoil(Layout.plan(Drive.sector_count(), 8192).sector_of(0, sector_size))
+  Drive.spoil(plan().sector_of(0, sector_size))
   as_read = fs.read("/sly")
   (report, items) = rescue_all()
   expect report.left_out == ["/after", "/before", "/beside"]

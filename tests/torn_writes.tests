@@ -7,10 +7,8 @@ import random
 import xxh
 import ../core/layout { Layout }
 import ../drive { Drive, SimDisk, sector_size }
+import ./faults { crc_polynomial }
 import ./images { image_from_hex, write_image }
-
-// This is CRC-32C's polynomial, so flipping these bits anywhere in a block keeps its checksum.
-const unseen_by_crc: [u8; 5] = [0xf1, 0x76, 0xec, 0x05, 0x01]
 
 fn sector_of(take disk: SimDisk, sector: Size) -> List<u8> {
   var bytes = List.filled(sector_size, u8(0))
@@ -37,7 +35,7 @@ test "a write is kept just if none of its sectors is stale" (seed: u32) {
   var lookalike = copy contents
   for _ in 0..=rng.below(8) {
     at = rng.below(contents.size - 4)
-    for i, bits in unseen_by_crc { lookalike[at + i] ^= bits }
+    for i, bits in crc_polynomial { lookalike[at + i] ^= bits }
   }
 
   (written, stale) = (disk_with(contents, 0), disk_with(lookalike, 1))
@@ -63,7 +61,7 @@ test "a write is kept just if none of its sectors is stale" (seed: u32) {
 // CRC-32C's polynomial.
 fn change_unseen(edit block: [u8], amount: u64) {
   for bit in 0..40 {
-    if unseen_by_crc[bit / 8] & (u8(1) << (bit % 8)) == 0 { continue }
+    if crc_polynomial[bit / 8] & (u8(1) << (bit % 8)) == 0 { continue }
     edit record = block[64 * bit..]
     record.store_le64(0, record.load_le64(0) +% amount *% 0xba79078168d4baf)
     record.store_le64(32, record.load_le64(32) +% amount *% 0x9c90005b80000000)
