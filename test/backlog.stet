@@ -2,14 +2,9 @@
 
 import bakefs { FileSystem }
 import ../drive { Drive, SimDisk }
+import ./goals { demand }
 
 const count = 300_000
-
-data Missed { goal: Text }
-
-fn demand(is_met: Bool, goal: Str) {
-  if not is_met { fail Missed { goal } }
-}
 
 fn time_rounds(edit fs: FileSystem, title: Str) -> Duration {
   start = Clock.monotonic()

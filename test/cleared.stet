@@ -2,12 +2,7 @@
 
 import bakefs { Error, FileSystem, SegmentSize }
 import ../drive { Drive, SimDisk }
-
-data Missed { goal: Text }
-
-fn demand(is_met: Bool, goal: Str) {
-  if not is_met { fail Missed { goal } }
-}
+import ./goals { demand }
 
 fn write_a_year(edit fs: FileSystem) {
   fs.make_directory("/year")

@@ -3,14 +3,9 @@
 import bakefs { Error, FileSystem, Rescue, SegmentSize }
 import ../core/layout { Layout }
 import ../drive { Drive, SimDisk, sector_size }
+import ./goals { Missed, demand }
 
 const disk_size = 48 << 20
-
-data Missed { goal: Text }
-
-fn demand(is_met: Bool, goal: Str) {
-  if not is_met { fail Missed { goal } }
-}
 
 fn timed<R, E>(title: Str, work: fn() -> R fails E) -> R {
   start = Clock.monotonic()

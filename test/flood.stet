@@ -1,15 +1,10 @@
 // The spec's load at full size: a few hundred thousand files, on a disk that they fill many times.
 
 import ../demo/line
+import ./goals { demand }
 
 const loaves = 500_000
 const disk_size = 8 << 20
-
-data Missed { goal: Text }
-
-fn demand(is_met: Bool, goal: Str) {
-  if not is_met { fail Missed { goal } }
-}
 
 fn main() {
   report = line.run(loaves, disk_size)

@@ -1,12 +1,7 @@
 // The load that the package is tuned on, at full size.
 
 import ../bench/load { Shift }
-
-data Missed { goal: Text }
-
-fn demand(is_met: Bool, goal: Str) {
-  if not is_met { fail Missed { goal } }
-}
+import ./goals { demand }
 
 fn main() {
   report = load.run(Shift {})

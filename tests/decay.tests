@@ -5,7 +5,7 @@ import random
 import ../core/layout { Layout }
 import ../drive { Drive, SimDisk, sector_size }
 import ./images { read_image }
-import ./model { Item, Model, Step, ask, small_segments }
+import ./model { Item, Model, Step, ask, small_segments, walk }
 
 // Returns the layout that the drive has with small segments.
 pub fn plan() -> Layout { Layout.plan(Drive.sector_count(), small_segments) }
@@ -20,19 +20,7 @@ pub const no_loss = Report { left_out: [], may_lack_more: false, lost_and_found:
 // Rescues the drive. Returns the report, and all that's offered by its whole path.
 pub fn rescue_all(segment_size: bakefs.SegmentSize? = none) -> (Report, Map<Text, Item>) {
   rescue = Rescue.open(segment_size)
-  var items = Map<Text, Item>(), pending: List<Text> = [""]
-  while pending.pop() is some(directory) {
-    for name in rescue.list(directory) {
-      path = "{directory}/{name}"
-      if rescue.info(path)?.kind == :directory {
-        items[path] = :directory
-        pending.push(path)
-      } else {
-        items[path] = :file(rescue.read(path))
-      }
-    }
-  }
-
+  items = walk(path => rescue.list(path), path => rescue.info(path), path => rescue.read(path))
   (rescue.report, items)
 }
 

@@ -17,7 +17,7 @@ pub fn write_image(image: Image) {
 }
 
 // Takes a disk's first sectors, less the zeros that end each.
-pub fn image_from_hex(sectors: [Text]) -> Image {
+fn image_from_hex(sectors: [Text]) -> Image {
   sectors.map(hex => {
     var bytes = codec.from_hex(hex) else panic("it's hex")
     bytes.grow_to(sector_size, 0)
@@ -36,15 +36,27 @@ pub fn old_empty_disk() -> Image {
   image_from_hex([old_superblock, checkpoint, checkpoint])
 }
 
+// This covers one file, with one chunk of one sector.
+const old_checkpoint = "36dd3879184e85d44e0000000000000002000000000000000100000000000000"
+  + "000000000400000001000200000000000000000000020000000300000001"
+
 // Has "one" in /a in its checkpoint, and "two" in /b in the log after that.
 pub fn old_disk_with_files() -> Image {
-  checkpoint = "36dd3879184e85d44e0000000000000002000000000000000100000000000000"
-    + "000000000400000001000200000000000000000000020000000300000001"
   first = "46d4a369f16f8d5b30f1bcb078908bb50b000000220000006f6e65bc04a868e97dff4b"
     + "0101000000000000000300e9b2942a02010000000000000003000000000000000161"
   second = "343889190cf982fa36dd3879184e85d40b0000002200000074776f7ec67220d0dca7c6"
     + "0102000000000000000300a3b3d85202020000000000000003000000000000000162"
-  image_from_hex([old_superblock, checkpoint, checkpoint, first, second])
+  image_from_hex([old_superblock, old_checkpoint, old_checkpoint, first, second])
+}
+
+// This one is older still. It has "crust" in /rye in its checkpoint, and "crumb" in /bun in the
+// log.
+pub fn disk_without_digests() -> Image {
+  first = "ba787d1e6afeca5830f1bcb078908bb5050000002400000063727573740101000000000000000500"
+    + "c74f985b020100000000000000050000000000000003727965"
+  second = "7edb6c2cadfbeade36dd3879184e85d405000000240000006372756d620102000000000000000500"
+    + "4b0c79a602020000000000000005000000000000000362756e"
+  image_from_hex([old_superblock, old_checkpoint, old_checkpoint, first, second])
 }
 
 // Takes the bytes that aren't zeros, each run with its offset on the disk.

@@ -3,6 +3,7 @@
 
 import bakefs { Error, FileSystem, Info }
 import random
+import ../drive { PowerCut }
 
 pub const small_segments = 8192
 pub const default_segments = 256 << 10
@@ -233,15 +234,24 @@ pub fn ask(edit fs: FileSystem, call: Call) -> Answer {
 }
 
 pub fn everything_in(fs: FileSystem) -> Map<Text, Item> {
+  walk(path => fs.list(path), path => fs.info(path), path => fs.read(path))
+}
+
+// Returns all that a file system or a rescue has, by its whole path, given those calls on it.
+pub fn walk(
+  list: fn(Str) -> List<Text> fails Error,
+  info: fn(Str) -> Info? fails Error,
+  contents: fn(Str) -> List<u8> fails Error | PowerCut,
+) -> Map<Text, Item> {
   var items = Map<Text, Item>(), directories: List<Text> = [""]
   while directories.pop() is some(directory) {
-    for name in fs.list(directory) {
+    for name in list(directory) {
       path = "{directory}/{name}"
-      if fs.info(path)?.kind == :directory {
+      if info(path)?.kind == :directory {
         items[path] = :directory
         directories.push(path)
       } else {
-        items[path] = :file(fs.read(path))
+        items[path] = :file(contents(path))
       }
     }
   }

@@ -3,7 +3,8 @@
 import bakefs { Error, FileSystem }
 import clock { FakeRandom }
 import random
-import ../drive { Drive, Loss, PowerCut, SimDisk, Traffic, sector_size }
+import ../drive { Drive, Loss, SimDisk, Traffic, sector_size }
+import ./images { read_image }
 import ./model { Answer, Call, Step, ask, odd_call, random_step }
 import ./plain/disk as plain_disk
 import ./plain/file_system as plain
@@ -30,12 +31,6 @@ fn ask_plain(edit fs: plain.FileSystem, call: Call) -> Answer {
   }
 
   :done
-}
-
-fn whole_drive() -> List<u8> {
-  var bytes = List.filled(Drive.sector_count() * sector_size, u8(0))
-  Drive.read(0, edit bytes)
-  bytes
 }
 
 fn writing_in(traffic: Traffic) -> (Int, Int, Int) {
@@ -95,8 +90,8 @@ fn Pair.restart(edit self, loss: Loss) {
   @disk.restart(loss)
   @plain_disk.restart(loss)
 
-  bytes = with Drive = edit @disk { whole_drive() }
-  expected = with Drive = edit @plain_disk { whole_drive() }
+  bytes = with Drive = edit @disk { read_image() }
+  expected = with Drive = edit @plain_disk { read_image() }
   expect bytes == expected
 
   seed = new_seed()

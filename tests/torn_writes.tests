@@ -8,25 +8,17 @@ import xxh
 import ../core/layout { Layout }
 import ../drive { Drive, SimDisk, sector_size }
 import ./faults { crc_polynomial }
-import ./images { image_from_hex, write_image }
-
-fn sector_of(take disk: SimDisk, sector: Size) -> List<u8> {
-  var bytes = List.filled(sector_size, u8(0))
-  with Drive = edit disk { Drive.read(sector, edit bytes) }
-  bytes
-}
+import ./images { Image, disk_without_digests, old_disk_size, read_image, write_image }
 
 // Each checkpoint gives the log a different history, but leaves the file in the same place.
-fn disk_with(contents: [u8], checkpoints: Size) -> SimDisk {
-  var disk = SimDisk.new(64 << 10)
-  with Drive = edit disk {
+fn disk_with(contents: [u8], checkpoints: Size) -> Image {
+  with Drive = SimDisk.new(64 << 10) {
     var fs = FileSystem.format(8192)
     for _ in 0..checkpoints { fs.checkpoint() }
     fs.write("/rye", contents)
     fs.sync()
+    read_image()
   }
-
-  disk
 }
 
 test "a write is kept just if none of its sectors is stale" (seed: u32) {
@@ -40,17 +32,17 @@ test "a write is kept just if none of its sectors is stale" (seed: u32) {
 
   (written, stale) = (disk_with(contents, 0), disk_with(lookalike, 1))
   first = 5  // The log starts after the superblock and the checkpoints.
-  expect sector_of(written, first)[24..].starts_with(contents.first_items(100))
+  expect written[first][24..].starts_with(contents.first_items(100))
 
   var torn = copy written, is_whole = true
   for sector in first..first + 16 {
     if rng.chance(0.7) { continue }
-    bytes = sector_of(stale, sector)
-    if bytes != sector_of(written, sector) { is_whole = false }
-    with Drive = edit torn { Drive.write(sector, bytes) }
+    if stale[sector] != written[sector] { is_whole = false }
+    torn[sector] = stale[sector]
   }
 
-  with Drive = edit torn {
+  with Drive = SimDisk.new(64 << 10) {
+    write_image(torn)
     fs = FileSystem.mount()
     if is_whole { expect fs.read("/rye") == contents } else { expect fs.list("/").is_empty() }
   }
@@ -105,23 +97,9 @@ test "a write isn't kept for having the right CRCs and xxHashes" (seed: u32, for
   }
 }
 
-// The first sectors of a disk from before chunks had digests, less the zeros that end each. It has
-// /rye in its checkpoint, and /bun in the log after that.
-const old_disk: List<Text> = [
-  "62616b6566733031600000000000000000200000817638f824565572",
-  old_checkpoint,
-  old_checkpoint,
-  "ba787d1e6afeca5830f1bcb078908bb5050000002400000063727573740101000000000000000500"
-    + "c74f985b020100000000000000050000000000000003727965",
-  "7edb6c2cadfbeade36dd3879184e85d405000000240000006372756d620102000000000000000500"
-    + "4b0c79a602020000000000000005000000000000000362756e",
-]
-
-const old_checkpoint = "36dd3879184e85d44e0000000000000002000000000000000100000000000000"
-  + "000000000400000001000200000000000000000000020000000300000001"
-
-test "a disk whose chunks have no digests still rolls forward" with Drive = SimDisk.new(48 << 10) {
-  write_image(image_from_hex(old_disk))
+test "a disk whose chunks have no digests still rolls forward"
+    with Drive = SimDisk.new(old_disk_size) {
+  write_image(disk_without_digests())
   var fs = FileSystem.mount()
   fs.append("/bun", "s")
   fs.sync()
