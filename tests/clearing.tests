@@ -2,7 +2,7 @@
 
 import bakefs { Error, FileSystem, Health }
 import ../drive { Drive, PowerCut, SimDisk, Traffic, sector_size }
-import ./decay { no_loss, rescue_all, tree_of }
+import ./decay/helpers { no_loss, rescue_all, tree_of }
 import ./faults { losses, sector_with }
 import ./model { everything_in, small_segments }
 

@@ -2,7 +2,7 @@ import bakefs { Error, FileSystem, SegmentSize }
 import random
 import ../core/layout { Layout }
 import ../drive { Drive, Loss, PowerCut, SimDisk, sector_size }
-import ./decay { no_loss, rescue_all }
+import ./decay/helpers { no_loss, rescue_all }
 import ./faults { losses }
 import ./flickering { Flickering }
 import ./images { old_disk_size, old_disk_with_files, salted_disk_with_files, write_image }
