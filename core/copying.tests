@@ -1,4 +1,4 @@
-test "every size is copied whole" {
+test "a fixed-size copy takes every byte, whatever the size" {
   size = each(0..300)
   source = List.filled_by(size + each(0, 300), i => u8(1 + i % 251))
   var exact = List.filled(size, u8(0)), roomy = List.filled(size + each(0, 300), u8(0))

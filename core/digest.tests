@@ -1,4 +1,4 @@
-test "every bit of the key and of both runs counts" (key: u64, seed: u32) {
+test "a digest depends on every bit of the key and of both runs" (key: u64, seed: u32) {
   var rng = random.new(seed)
   var bytes = rng.bytes(1 + rng.below(2000))
   cut = rng.below(bytes.size + 1)

@@ -1,7 +1,7 @@
 import random
 
 // With few hashes, groups overflow and wrap around the end of the table.
-test "it holds what a set would, however many children share a hash" (seed: u32, spread: u8) {
+test "a table holds what a set would, however many children share a hash" (seed: u32, spread: u8) {
   var rng = random.new(seed), directory = Directory.new(), expected = Set<u32>()
   hashes = List.filled_by(1 + Int(spread), _ => rng.next())
   for _ in 0..600 {
@@ -21,7 +21,7 @@ test "it holds what a set would, however many children share a hash" (seed: u32,
     and directory.size == expected.size
 }
 
-test "it stays small and right as it fills and drains" (seed: u32, spread: u16) {
+test "a table stays small and right as it fills and drains" (seed: u32, spread: u16) {
   var rng = random.new(seed), directory = Directory.new(), expected = List<u32>(), next: u32 = 0
   hashes = List.filled_by(20 + Int(spread) % 2000, _ => rng.next())
   for _ in 0..8 {

@@ -10,7 +10,7 @@ test "a shortcut is only for its own path, and only until it's forgotten" {
   expect shortcuts.get("/a{rest}") is none
 }
 
-test "with too many paths, the latest is kept and none leads astray" {
+test "with too many shortcuts, the latest is kept and none leads astray" {
   var shortcuts = Shortcuts.new()
   for n in 0..3 * max_shortcuts {
     shortcuts.add("/{n}", Target { number: u32(n), table: 0 })

@@ -30,17 +30,20 @@ fn compare(
   }
 }
 
-test "it accepts, refuses and reads back just as the model does" (seed: u32, extra_segments: u8) {
+test "the package accepts, refuses and reads back as the model does" (
+  seed: u32,
+  extra_segments: u8,
+) {
   compare(small_segments, extra_segments % 12, seed, (edit rng) => :change(random_step(edit rng)))
 }
 
-test "it does so with segments of the default size, and of odd sizes" (seed: u32, extra: u8) {
+test "the package matches the model with default and odd segment sizes" (seed: u32, extra: u8) {
   set_time_limit(120s)
   size = if seed % 2 == 0 { default_segments } else { small_segments + sector_size * Int(extra) }
   compare(size, extra % 5, seed, (edit rng) => :change(random_step(edit rng, size)))
 }
 
-test "it answers as the model does for odd names and paths" (seed: u32, extra_segments: u8) {
+test "the package matches the model for odd names and paths" (seed: u32, extra_segments: u8) {
   size = if seed % 2 == 0 { small_segments } else { default_segments }
   compare(size, extra_segments % 12, seed, odd_call)
 }

@@ -34,7 +34,7 @@ test "clearing a directory takes all that's under it, and leaves one whose name 
   expect fs.space().used == 91
 }
 
-test "a file counts as one, and an empty directory as none" {
+test "clearing counts a file as one, and an empty directory as none" {
   var fs = FileSystem.format(small_segments)
   fs.write("/f", "rye")
   fs.write("/e", "")
@@ -55,7 +55,7 @@ test "a clearing is refused as a removal is, and a removal still needs an empty 
   expect fs.read("/d/f") == "rye".bytes and fs.space().used == 56
 }
 
-test "what was moved out stays, what was moved in goes, and the names can be used again" {
+test "clearing spares what was moved out, takes what was moved in, and frees the names" {
   var fs = FileSystem.format(small_segments)
   for path in ["/old", "/old/sub"] { fs.make_directory(path) }
   fs.write("/old/sub/a", "keep")
@@ -78,7 +78,7 @@ test "what was moved out stays, what was moved in goes, and the names can be use
   expect fs.space().used == 96
 }
 
-test "a file with damaged contents goes like any other" {
+test "a file with damaged contents is cleared like any other" {
   var fs = FileSystem.format(small_segments)
   fs.make_directory("/d")
   fs.write("/d/a", "a".repeat(2000))

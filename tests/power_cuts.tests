@@ -96,7 +96,7 @@ test "what was synced survives a power cut at every write and flush" {
   )
 }
 
-test "it survives a cut at every write and flush with segments of the default size" {
+test "what was synced survives a cut at every write and flush, with default segments" {
   set_time_limit(120s)
   var rng = random.new(1)
   cut_everywhere(1900 << 10, default_segments, random_steps(900, default_segments, edit rng))
@@ -201,7 +201,7 @@ test "what was synced survives a restart that fails no call, before every read, 
   }
 }
 
-test "a format that meets such a restart fails, and leaves the old files or none of them" {
+test "a restart that fails no call still fails a format, which leaves the old files or none" {
   var disk = SimDisk.new(64 << 10)
   with Drive = edit disk {
     var fs = FileSystem.format(small_segments)

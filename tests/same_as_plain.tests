@@ -119,13 +119,13 @@ fn Pair.run(edit self, edit rng: random.Rng, next_call: fn(edit random.Rng) -> C
   }
 }
 
-test "it does what the plain version does with the model's steps" (seed: u32) {
+test "the package matches the plain version on the model's steps" (seed: u32) {
   set_time_limit(120s)
   var rng = random.new(seed), pair = Pair((44 << 10) + rng.below(80 << 10), 8192)
   pair.run(edit rng, (edit source) => :change(random_step(edit source)))
 }
 
-test "it does what the plain version does with odd paths and segment sizes" (seed: u32) {
+test "the package matches the plain version with odd paths and segment sizes" (seed: u32) {
   set_time_limit(120s)
   var rng = random.new(seed)
   segment_size = 8192 + sector_size * rng.below(2) * rng.below(130)
@@ -135,7 +135,7 @@ test "it does what the plain version does with odd paths and segment sizes" (see
 
 fn line_path(loaf: Int) -> Text { "/line/batch-{loaf / 50}/loaf-{loaf}" }
 
-test "it does what the plain version does on a small bakery line" {
+test "the package matches the plain version on a small bakery line" {
   set_time_limit(120s)
   var rng = random.new(1), pair = Pair(320 << 10, each(8192, 32 << 10))
   for path in ["/line", "/audit"] { pair.change(:make_directory(path)) }
@@ -162,7 +162,7 @@ test "it does what the plain version does on a small bakery line" {
   pair.compare_files()
 }
 
-test "it does what the plain version does with clearings of about a segment" {
+test "the package matches the plain version with clearings of about a segment" {
   set_time_limit(120s)
   var pair = Pair(160 << 10, 8192)
   for count in [1000, 1631, 1632, 700, 1631] {

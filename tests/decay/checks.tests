@@ -134,7 +134,7 @@ test "a check and a sync save 100,000 files from one bad sector in their sync"
   expect_all_but_the_spoiled(count)
 }
 
-test "so they do if the damaged write wasn't yet synced, or the disk is full" {
+test "a check and a sync save the good files of an unsynced write, or of a full disk" {
   var fs = FileSystem.format(8192)
   is_full = each(false, true)
   count = bake(edit fs, if is_full { 100_000 } else { 1000 })
@@ -212,7 +212,7 @@ test "whatever has decayed, nothing is lost silently after a check and a sync" (
   }
 }
 
-test "a rescue then gets just what it would if a later sync had added more" (seed: u32) {
+test "a check and a sync give a rescue just what a later change and sync would" (seed: u32) {
   set_time_limit(120s)
   for n in 0..10 {
     var disk = SimDisk.new(0)
@@ -245,7 +245,7 @@ fn old_and_new() -> FileSystem {
   fs
 }
 
-test "a cut in that sync costs nothing before the damage, even with a bad checkpoint"
+test "a cut in the sync after a check costs nothing before the damage, even with a bad checkpoint"
     with Drive = SimDisk.new(64 << 10) {
   var fs = old_and_new()
   Drive.spoil(sector_with("spoiled"))
@@ -259,7 +259,7 @@ test "a cut in that sync costs nothing before the damage, even with a bad checkp
   if report.may_lack_more { expect FileSystem.mount() fails Error.damaged(_) }
 }
 
-test "the damage stays known through later work and a cut, even with a bad checkpoint"
+test "damage that a check found stays known through later work, a cut and a bad checkpoint"
     with Drive = SimDisk.new(64 << 10) {
   var fs = old_and_new()
   Drive.spoil(sector_with("spoiled"))
@@ -286,7 +286,7 @@ test "the damage stays known through later work and a cut, even with a bad check
 }
 
 // Every four files make the checkpoint a byte longer.
-test "it stays known wherever the checkpoint ends, and whichever of its sectors then goes bad" {
+test "a postscript is read wherever its checkpoint ends, and whichever sector of that goes bad" {
   set_time_limit(120s)
   var sizes = Set<u64>()
   for count in 800..1000 by 4 {

@@ -61,7 +61,7 @@ test "a change to part of a file isn't applied over one that was lost" {
     == (some_loss, tree_of([("/f", "a".repeat(1500)), ("/lost+found/1/g", "new")]))
 }
 
-test "nor is it applied over a second loss" {
+test "a change to part of a later file isn't applied over a second loss" {
   var fs = FileSystem.format(8192)
   write_and_sync(edit fs, "/first", "spoiled")
   for path in ["/f", "/g", "/h"] { write_and_sync(edit fs, path, "a".repeat(1500)) }
@@ -91,7 +91,7 @@ test "a write whose summary survives has its bad file named, and its others foun
     )
 }
 
-test "each directory that things came from has its own number" {
+test "each directory that things came from has its own number in lost+found" {
   var fs = FileSystem.format(8192)
   for path in ["/oven", "/lost+found", "/lost+found+"] { fs.make_directory(path) }
   fs.sync()

@@ -102,7 +102,7 @@ fn take_checkpoint(edit fs: FileSystem, edit disk: SimDisk, is_asked_for: Bool) 
   }
 }
 
-test "so it is for each sector of either copy, each cut and each loss, and when cleaning" {
+test "no bad sector in a checkpoint loses anything with any cut in the next, even the cleaner's" {
   set_time_limit(120s)
   is_asked_for = each(true, false)
   var disk = SimDisk.new(1 << 20)

@@ -148,7 +148,7 @@ test "an older disk's log is rescued" with Drive = SimDisk.new(old_disk_size) {
   expect rescue_all(8192) == (no_loss, tree_of([("/a", "one"), ("/b", "two")]))
 }
 
-test "a rescue halts the open file system, and is halted in the same ways" {
+test "a rescue halts the open file system, and is halted by a restart, a mount or a rescue" {
   var fs = monday()
   rescue = Rescue.open()
   expect fs.sync() fails Error.halted
@@ -196,8 +196,8 @@ test "a file that keeps its CRC when it's spoiled isn't offered, if no other CRC
   expect items.is_empty() and report.left_out == ["/beside", "/sly"]
 }
 
-// This is README.md's limit on such files.
-test "if another CRC does show it, the file passes as it does in a read" {
+// This is README.md's limit on files that are made to keep their CRC.
+test "a spoiled file that keeps its CRC is offered as it reads, if another CRC shows the damage" {
   var fs = FileSystem.format(8192)
   fs.write("/before", [u8(1); 512])
   fs.write("/beside", "rye")
