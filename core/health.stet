@@ -1,6 +1,7 @@
 // Looks for damage on the drive of a file system that's running.
 
-import ./checkpoint { Checkpoint }
+import ./checkpoint
+import ./checkpoint_format { Checkpoint }
 import ./error { Error }
 import ./layout { Layout }
 import ./log { Log }

@@ -1,7 +1,8 @@
 // Mounting: rebuilds what's kept in memory from the last good checkpoint and the log after it.
 
 import ../drive { Drive }
-import ./checkpoint { Checkpoint }
+import ./checkpoint
+import ./checkpoint_format { Checkpoint }
 import ./chunk
 import ./error { Error }
 import ./layout { Layout }

@@ -2,7 +2,7 @@
 
 import ./aftermath { Aftermath }
 import ./catalog { Catalog }
-import ./checkpoint { Checkpoint }
+import ./checkpoint
 import ./chunk { Block }
 import ./error { Error }
 import ./layout { Layout }

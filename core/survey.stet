@@ -1,7 +1,7 @@
 // Finds what's still good in the segments that a checkpoint covers.
 
 import ../drive { sector_size }
-import ./checkpoint { Checkpoint }
+import ./checkpoint_format { Checkpoint }
 import ./chunk { Entry, Header }
 import ./error { Error }
 import ./layout { Layout }

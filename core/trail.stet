@@ -2,7 +2,7 @@
 
 import ../drive { sector_size }
 import ./chain { Chain }
-import ./checkpoint { Checkpoint, Version }
+import ./checkpoint_format { Checkpoint, Version }
 import ./chunk { Header }
 import ./layout { Layout }
 import ./session { Session }
