@@ -3,10 +3,9 @@
 // One copy is only written after the other is safe. So a power cut can tear only one of them, and
 // once both are done, neither needs anything that only an earlier checkpoint did.
 
-import xxh
 import ../drive { Drive, sector_size }
 import ./checkpoint_format {
-  Checkpoint, decode, encode, is_checkpoint_of, postscript_size, salt_size, same_records,
+  Checkpoint, decode, encode, is_checkpoint_of, salt_size, same_records, sectors_needed,
 }
 import ./error { Error }
 import ./layout { CopyNumber, Layout }
@@ -50,14 +49,14 @@ pub fn save(edit volume: Volume) {
   // A flush brings no dead segment back to life.
   proof more_are_dead(old volume.log.usage.segments, volume.log.usage.segments, 0)
   volume.serial += 1
-  bytes = encode(volume, Random.bytes(salt_size).load_le64(0))
-  write_both(volume.log.layout, volume.log.session, bytes)
-  volume.log.follow(bytes.load_le64(0))
+  encoded = encode(volume, Random.bytes(salt_size).load_le64(0))
+  write_both(volume.log.layout, volume.log.session, encoded.sectors)
+  volume.log.follow(encoded.checksum())
   spec saved = volume.log.usage.segments
   volume.log.usage.free_dead()
   proof same_records(saved, volume.log.usage.segments)
   volume.stats.checkpoints += 1
-  volume.last_checkpoint = bytes
+  volume.last_checkpoint = encoded
   volume.has_damaged_log = false
 }
 
@@ -66,13 +65,8 @@ pub fn save(edit volume: Volume) {
 pub fn add_postscript(edit volume: Volume) {
   proved require volume.log.chain.is_flushed
 
-  saved = volume.last_checkpoint
-  var bytes = copy saved[..Int(saved.load_le64(8))]
-  count = u64(volume.log.chain.count)
-  bytes.put_le64(count)
-  bytes.put_le64(xxh.xxh64(count.le_bytes(), seed: volume.log.chain.key))
-  bytes.grow_to(bytes.size.round_up(sector_size), 0)
-  write_both(volume.log.layout, volume.log.session, bytes)
+  last = volume.last_checkpoint else panic("formatting and mounting both save one")
+  write_both(volume.log.layout, volume.log.session, last.with_postscript(volume.log.chain.count))
   volume.has_damaged_log = false
 }
 
@@ -109,7 +103,8 @@ pub fn load(layout: Layout, session: Session) -> Checkpoint {
   newest(layout, session) else fail Error.damaged("neither checkpoint is whole")
 }
 
-// Returns the newest checkpoint that's whole.
+// Returns the newest checkpoint that's whole. Adding a postscript keeps the serial, and a power cut
+// can leave it in just one copy. That one has to win, or the damage would pass for a torn tail.
 fn newest(layout: Layout, session: Session) -> Checkpoint? {
   claim never fails Error.no_space
 
@@ -126,8 +121,8 @@ fn read_copy(layout: Layout, session: Session, copy_number: CopyNumber) -> List<
   first = layout.checkpoint_sector(copy_number)
   var bytes = List.filled(sector_size, u8(0))
   session.read(first, edit bytes)
-  size = Size.of(bytes.load_le64(8)) else return bytes
-  count = min((size + postscript_size).ceil_div(sector_size), layout.checkpoint_sectors)
+  needed = sectors_needed(bytes) else return bytes
+  count = min(needed, layout.checkpoint_sectors)
   if count > 1 {
     bytes.grow_to(count * sector_size, 0)
     session.read(first + 1, edit bytes[sector_size..])

@@ -23,10 +23,19 @@ import ./layout { CopyNumber, Layout, checkpoint_header_size }
 import ./usage { Segment }
 import ./volume { Volume }
 
+// Where the header's fields are. The spec functions below spell these out for themselves.
+const checksum_at = 0
+const size_at = 8  // The checksum covers all from here on.
+const serial_at = 16
+const clock_at = 24
+const hot_at = 32
+const cold_at = 36
+
 // The layout has room for every segment's record, and a checkpoint always leaves out one that's
 // free or dead. That's where the salt, the segment size and a postscript fit.
 pub const salt_size = 8
-pub const postscript_size = 16
+const postscript_size = 16
+const postscript_hash_at = 8
 
 // Until chunks were numbered, each one's link was the checksum of the chunk or the checkpoint
 // before it. Salts and keyed digests came in together. A chunk can't be trusted to say which kind
@@ -43,25 +52,24 @@ pub data Checkpoint {
   hot: Size,
   cold: Size,
   segments: List<SavedSegment?>,  // A free segment has none.
-  trailer: List<u8>,              // All that follows the records.
-  flushed_count: Size,            // What its postscript says, or 0.
+  version: Version,
+  segment_size: u32?,   // Only a numbered one gives this.
+  flushed_count: Size,  // What its postscript says, or 0.
 }
 
-pub fn Checkpoint.version(self) -> Version {
-  if @trailer.is_empty() {
-    :unsalted
-  } else if @trailer.size == salt_size {
-    :salted
-  } else {
-    :numbered
-  }
+// A checkpoint that's ready to be written. A running file system keeps its last one in this form,
+// since to build a Checkpoint as well would copy each segment's bitmap a second time.
+pub type Encoded {
+  pub readonly sectors: List<u8>,
+  size: Size,  // Where the padding starts, or a postscript would.
 }
+
+pub fn Encoded.checksum(self) -> u64 { @sectors.load_le64(checksum_at) }
 
 // Says whether this can be a checkpoint of a disk with that layout. An older one doesn't give its
 // segment size, so only its count of records can tell.
 pub fn Checkpoint.suits(self, layout: Layout) -> Bool {
-  (@version() != :numbered
-      or @trailer.slice(salt_size, @trailer.size) == u32(layout.segment_size).le_bytes()[..])
+  (@version != :numbered or @segment_size == u32(layout.segment_size))
     and [@hot, @cold].all(number => @segments.get(number) is some(some(_)))
     and @segments.all(record => (record?.end else 0) <= layout.segment_size)
 }
@@ -166,8 +174,8 @@ pub proof fn same_records(before: [Segment], after: [Segment]) {
   }
 }
 
-pub fn encode(volume: Volume, salt: u64) -> List<u8> {
-  claim is_checkpoint_of(result, volume)
+pub fn encode(volume: Volume, salt: u64) -> Encoded {
+  claim is_checkpoint_of(result.sectors, volume)
 
   var bytes = List.filled(checkpoint_header_size, u8(0))
   segments = volume.log.usage.segments
@@ -181,14 +189,15 @@ pub fn encode(volume: Volume, salt: u64) -> List<u8> {
 
   bytes.put_le64(salt)
   bytes.put_le32(u32(volume.log.layout.segment_size))
-  bytes.store_le64(8, u64(bytes.size))
-  bytes.store_le64(16, u64(volume.serial))
-  bytes.store_le64(24, u64(volume.clock))
-  bytes.store_le32(32, u32(volume.log.segment_of(:hot)))
-  bytes.store_le32(36, u32(volume.log.segment_of(:cold)))
-  bytes.store_le64(0, xxh.xxh64(bytes[8..]))
-  bytes.grow_to(bytes.size.round_up(sector_size), 0)
-  bytes
+  size = bytes.size
+  bytes.store_le64(size_at, u64(size))
+  bytes.store_le64(serial_at, u64(volume.serial))
+  bytes.store_le64(clock_at, u64(volume.clock))
+  bytes.store_le32(hot_at, u32(volume.log.segment_of(:hot)))
+  bytes.store_le32(cold_at, u32(volume.log.segment_of(:cold)))
+  bytes.store_le64(checksum_at, xxh.xxh64(bytes[size_at..]))
+  bytes.grow_to(size.round_up(sector_size), 0)
+  Encoded { sectors: bytes, size }
 }
 
 fn put_segment(edit bytes: List<u8>, segment: Segment) {
@@ -201,6 +210,12 @@ fn put_segment(edit bytes: List<u8>, segment: Segment) {
   bytes.put_le64(u64(segment.written_at))
   bytes.put_le32(u32(segment.slot_count))
   bytes.extend(segment.live_slots)
+}
+
+// Returns how many sectors a checkpoint and any postscript take, by what its first sector says.
+pub fn sectors_needed(first_sector: [u8]) -> Size? {
+  size = try Size.of(first_sector.load_le64(size_at))
+  (size + postscript_size).ceil_div(sector_size)
 }
 
 // Returns none if the checkpoint is torn.
@@ -223,27 +238,37 @@ pub fn decode(bytes: [u8], segment_count: Size, copy_number: CopyNumber) -> Chec
       and found.cold == bytes.load_le32(36)
   }
 
-  checksum = bytes.load_le64(0)
-  size = try Size.of(bytes.load_le64(8))
+  checksum = bytes.load_le64(checksum_at)
+  size = try Size.of(bytes.load_le64(size_at))
   if not checkpoint_header_size <= size <= bytes.size { return none }
-  if xxh.xxh64(bytes[8..size]) != checksum { return none }
+  if xxh.xxh64(bytes[size_at..size]) != checksum { return none }
 
   var input = cursor.new(bytes[checkpoint_header_size..size])
   segments = read_segments(edit input, segment_count) catch cursor.Error(_) {
     fail Error.damaged("a checkpoint is cut short")
   }
 
+  (version, segment_size) = read_trailer(input.rest)
   Checkpoint {
     copy_number,
     checksum,
-    serial: count_of(bytes.load_le64(16)),
-    clock: count_of(bytes.load_le64(24)),
-    hot: bytes.load_le32(32),
-    cold: bytes.load_le32(36),
+    serial: count_of(bytes.load_le64(serial_at)),
+    clock: count_of(bytes.load_le64(clock_at)),
+    hot: bytes.load_le32(hot_at),
+    cold: bytes.load_le32(cold_at),
     segments,
-    trailer: input.rest,
+    version,
+    segment_size,
     flushed_count: read_postscript(bytes[size..], checksum) else 0,
   }
+}
+
+// Takes all that follows the records, and returns the version and the segment size. If the records
+// were counted by the wrong layout, this can be of any length, and then gives no segment size.
+fn read_trailer(trailer: [u8]) -> (Version, u32?) {
+  if trailer.is_empty() { return (:unsalted, none) }
+  if trailer.size == salt_size { return (:salted, none) }
+  (:numbered, if trailer.size == salt_size + 4 { trailer.le32(salt_size) } else { none })
 }
 
 fn count_of(saved: u64) -> Size fails Error {
@@ -293,8 +318,19 @@ fn read_segment(edit input: Cursor) -> SavedSegment? {
   SavedSegment { end, written_at, slot_count, live_slots: input.bytes(slot_count.ceil_div(8)) }
 }
 
+// Returns the checkpoint's sectors, with a postscript which says that so many chunks were flushed.
+pub fn Encoded.with_postscript(self, flushed_count: Size) -> List<u8> {
+  var bytes = copy @sectors[..@size]
+  bytes.put_le64(u64(flushed_count))
+  bytes.put_le64(postscript_hash(u64(flushed_count), @checksum()))
+  bytes.grow_to(bytes.size.round_up(sector_size), 0)
+  bytes
+}
+
 // Returns none if these bytes don't begin with a postscript to that checkpoint.
 fn read_postscript(bytes: [u8], checksum: u64) -> Size? {
-  hash = try bytes.le64(8)
-  if hash == xxh.xxh64(bytes[..8], seed: checksum) { Size.of(bytes.load_le64(0)) } else { none }
+  (count, hash) = (try bytes.le64(0), try bytes.le64(postscript_hash_at))
+  if hash == postscript_hash(count, checksum) { Size.of(count) } else { none }
 }
+
+fn postscript_hash(count: u64, checksum: u64) -> u64 { xxh.xxh64(count.le_bytes(), seed: checksum) }

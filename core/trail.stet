@@ -53,7 +53,7 @@ pub fn Trail.new(layout: Layout, session: Session, saved: Checkpoint, reach: Siz
   var trail = Trail {
     layout,
     session,
-    version: saved.version(),
+    version: saved.version,
     key: saved.checksum,
     flushed_count: saved.flushed_count,
     reach,

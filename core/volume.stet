@@ -1,6 +1,7 @@
 // The state of a mounted file system, and the two changes that every call comes down to: putting an
 // inode with some of its blocks, and removing one. Each is logged first and then applied.
 
+import ./checkpoint_format { Encoded }
 import ./chunk { Block, Entry, Inode }
 import ./layout { Layout }
 import ./log { Extent, Log, total_weight }
@@ -23,7 +24,7 @@ pub data Volume {
   stats: Stats = Stats {},
   clock: Size = 0,  // Counts the changes since formatting, and is what ages are measured by.
   serial: Size = 0,  // The number of the last checkpoint. They count up from the disk's secret.
-  last_checkpoint: List<u8> = [],  // Its bytes, for adding a postscript.
+  last_checkpoint: Encoded? = none,  // This is kept since both copies on the drive may go bad.
   has_damaged_log: Bool = false,  // Whether a check found damage that could pass for a torn tail.
 }
 
