@@ -49,7 +49,7 @@ fn current_copies(written: Log) -> List<Checkpoint> {
 fn is_log_whole(written: Log, saved: Checkpoint) -> Bool {
   var chunks = Trail.new(written.layout, written.session, saved, trail.least_reach)
   for _ in 0..written.chain.count {
-    if chunks.next_whole() is none { return false }
+    if chunks.next() is :broken(_) { return false }
   }
 
   true

@@ -8,7 +8,7 @@ import ./error { Error }
 import ./layout { Layout }
 import ./log { Extent, Log }
 import ./session { Session }
-import ./trail { Trail }
+import ./trail { Break, Trail }
 import ./tree { Restorer }
 import ./usage { Usage, has_slot }
 import ./volume { Volume }
@@ -23,8 +23,8 @@ pub fn recover(layout: Layout, session: Session) -> Volume {
   saved = checkpoint.load(layout, session)
   var volume = restore(layout, session, saved)
   var chunks = Trail.new(layout, session, saved, trail.least_reach)
-  roll_forward(edit volume, edit chunks)
-  if chunks.past_damage() is not none { fail Error.damaged("a synced change can't be read") }
+  end = roll_forward(edit volume, edit chunks)
+  if chunks.past_damage(end) is not none { fail Error.damaged("a synced change can't be read") }
   if not volume.is_sound() { fail Error.damaged("it has no room to be cleaned") }
 
   // New chunks will link to this checkpoint. Without it, one of them could take the place of a
@@ -80,15 +80,20 @@ fn restore(layout: Layout, session: Session, saved: Checkpoint) -> Volume {
   volume
 }
 
-// Applies the changes in each chunk that follows the checkpoint, up to the first that's torn. A
+// Applies the changes in each chunk that follows the checkpoint, up to the log's first break. A
 // change's blocks wait for its inode, so one that was cut off leaves only dead blocks.
-fn roll_forward(edit volume: Volume, edit chunks: Trail) {
+fn roll_forward(edit volume: Volume, edit chunks: Trail) -> Break {
   proved require volume.is_all_live()
-  claim if succeeds { volume.is_all_live() }
+  claim if succeeds { volume.is_all_live() and chunks.has_stopped_at(result) }
 
   var waiting = List<Extent>(), first = 0
-  while chunks.next_whole() is some(found) {
+  loop {
     invariant volume.is_all_live()
+
+    found = match take chunks.next() {
+      :whole(next) => next
+      :broken(at) => return at
+    }
 
     (segment, start) = (found.segment, found.start)
     if segment != volume.log.segment_of(:hot) { volume.log.move_to(:hot, segment) }

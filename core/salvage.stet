@@ -10,7 +10,7 @@ import ./remains { Remains, Replayed }
 import ./session { Session }
 import ./shelving { Shelves }
 import ./survey { Piece }
-import ./trail { Found, Trail }
+import ./trail { Break, Found, Trail }
 
 pub data Report {
   // The sorted paths of files that aren't offered, where their names survive.
@@ -36,14 +36,9 @@ pub fn salvage(layout: Layout, session: Session) -> (Catalog, Report) {
 
   // Unlike a mount, this searches every segment that the log could have reached.
   var chunks = Trail.new(layout, session, saved, reach: layout.segment_count), waiting = Waiting()
-  var sound_count = 0
-  while chunks.next_whole() is some(found) {
-    replay(layout, found, edit waiting, edit earlier)
-    sound_count += 1
-  }
-
-  past_damage = chunks.past_damage()
-  later = replay_past_damage(layout, past_damage else [], edit waiting, sound_count).settle(earlier)
+  first_break = replay_to_break(layout, edit chunks, edit waiting, edit earlier)
+  past_damage = chunks.past_damage(first_break)
+  later = replay_past_damage(layout, past_damage else [], edit waiting).settle(earlier)
 
   Shelves { catalog: offered, left_out, lost_and_found } =
     shelving.shelve(layout.block_size(), earlier, later)
@@ -54,21 +49,32 @@ pub fn salvage(layout: Layout, session: Session) -> (Catalog, Report) {
 // A change's blocks wait for its inode, which may be in a later chunk.
 type Waiting = List<(Block, Piece?)>
 
-fn replay_past_damage(
+fn replay_to_break(
   layout: Layout,
-  chunks: [Found],
+  edit chunks: Trail,
   edit waiting: Waiting,
-  first: Size,
-) -> Aftermath fails Error {
-  var later = Aftermath.new(layout.block_size()), next = first
+  edit earlier: Remains,
+) -> Break {
+  claim if succeeds { chunks.has_stopped_at(result) }
+
+  loop {
+    match take chunks.next() {
+      :whole(found) => replay(layout, found, edit waiting, edit earlier)
+      :broken(at) => return at
+    }
+  }
+}
+
+fn replay_past_damage(layout: Layout, chunks: [Found], edit waiting: Waiting) -> Aftermath
+    fails Error {
+  var later = Aftermath.new(layout.block_size())
   for found in chunks {
-    if found.before.count != next {
+    if found.follows_gap {
       waiting.clear()
       later.begin_stretch()
     }
 
     replay(layout, found, edit waiting, edit later)
-    next = found.before.count + 1
   }
 
   later

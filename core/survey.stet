@@ -60,6 +60,9 @@ fn readable_slots(segment: [u8], sector: Size) -> (List<Sifted>, Bool) fails Err
     bytes = segment[at..]
     header = Header.read(bytes)
     summary = header.summary_in(bytes) else return (slots, false)
+
+    // A chunk outlives the checkpoint that it followed, so any version may have written this one.
+    // It was flushed before it was covered, so unlike one in the trail it can't have been torn.
     is_whole = header.is_whole(bytes) or header.is_whole_unkeyed(bytes)
     doubtful = doubtful_blocks(bytes, summary, is_whole)
     for sifted in sift(summary, doubtful, sector + at / sector_size) {

@@ -17,31 +17,36 @@ pub data Found {
   start: Size,
   size: Size,
   summary: List<u8>,
-  before: Chain,  // The log as it was when this was written.
+  before: Chain,      // The log as it was when this was written.
+  follows_gap: Bool,  // Whether any chunks are missing just before it.
   is_whole: Bool,
   bytes: List<u8>,  // All of it, but only if it isn't whole.
 }
+
+pub type Step = whole(Found) | broken(Break)
+
+// Where the log first lacks a whole chunk: how many came before that, and the nearest that was
+// found in its place. A log that has simply ended has a break too.
+pub type Break { sound_count: Size, nearest: Found? }
 
 pub type Trail {
   layout: Layout,
   session: Session,
   version: Version,
   key: u64,
-  flushed_count: Size,  // How many chunks the checkpoint's postscript says were flushed.
+  postscript_count: Size,  // How many chunks the checkpoint's postscript says were flushed.
   reach: Size,  // How many more segments are searched for a chunk, after the one that had the last.
   segment: Size,
   bytes: List<u8>,  // That segment's, from where the log enters it.
   offset: Size,
-  ahead: List<Size>,       // The segments that the log would go on in, last first.
-  checksum: u64,           // That of the last chunk that was found, or else of the checkpoint.
-  count: Size = 0,         // How many chunks the log had, once it had that one.
-  sound_count: Size = 0,   // How many `next_whole` has returned.
-  refused: Found? = none,  // The one that it stopped at.
+  ahead: List<Size>,  // The segments that the log would go on in, last first.
+  checksum: u64,      // That of the last chunk that was found, or else of the checkpoint.
+  count: Size = 0,    // How many chunks the log had, once it had that one.
 }
 
 // The log goes on where it ended, and then in each free segment in turn. Segments are only freed by
-// a checkpoint, and the cleaner only takes them just before one, so those are what the writer
-// chose.
+// a checkpoint, and the cleaner only takes them just before one, so those are what
+// `Usage.next_free` chose for the writer.
 pub fn Trail.new(layout: Layout, session: Session, saved: Checkpoint, reach: Size) -> Trail {
   hot = saved.segments[saved.hot] else panic("an open segment has a record")
   var ahead = List<Size>()
@@ -55,7 +60,7 @@ pub fn Trail.new(layout: Layout, session: Session, saved: Checkpoint, reach: Siz
     session,
     version: saved.version,
     key: saved.checksum,
-    flushed_count: saved.flushed_count,
+    postscript_count: saved.flushed_count,
     reach,
     segment: saved.hot,
     bytes: List.filled(layout.segment_size, u8(0)),
@@ -74,81 +79,105 @@ fn Trail.enter(edit self, segment: Size, offset: Size) {
   @session.read(@layout.sector_of(segment, offset), edit @bytes[offset..])
 }
 
-// Returns the log's next chunk, if every part of it is there. Stop at the first none.
-pub fn Trail.next_whole(edit self) -> Found? {
-  found = try @search()
-  if not found.is_whole or found.before.count != @sound_count {
-    @refused = found
-    return none
-  }
+// Returns the log's next chunk if every part of it is there, and otherwise the break.
+pub fn Trail.next(edit self) -> Step {
+  claim if succeeds and result is :broken(at) { @has_stopped_at(at) }
 
-  @sound_count += 1
-  found
+  sound_count = @count
+  match take @search() {
+    some(found) if found.is_whole and not found.follows_gap => :whole(found)
+    nearest => :broken(Break { sound_count, nearest })
+  }
 }
 
-// Carries on from where `next_whole` stopped. If that was at damage, this returns the chunks that
-// can be found from there on, less any torn tail. It returns none if the log may just have ended.
-pub fn Trail.past_damage(edit self) -> List<Found>? {
+pub spec fn Trail.has_stopped_at(self, at: Break) -> Bool {
+  if at.nearest is some(found) { at.sound_count <= found.before.count < @count }
+}
+
+// If a break is damage, this returns the chunks that can be found from there on, less any torn
+// tail. It returns none if the log may just have ended.
+pub fn Trail.past_damage(edit self, take at: Break) -> List<Found>? {
+  proved require @has_stopped_at(at)
+
+  Break { sound_count, nearest } = take at
   var later = List<Found>()
-  if @refused.take() is some(first) {
+  if take nearest is some(first) {
     later.push(first)
-    while @search() is some(found) { later.push(found) }
-  }
+    while @search() is some(found) {
+      invariant are_in_order(later, sound_count)
+      invariant later.all(earlier => sound_count <= earlier.before.count < @count)
 
-  later.truncate(try count_to_keep(later, @sound_count, @flushed_count))
-  later
-}
-
-// A postscript shows a flush as a later chunk would, and does so even if no chunk can be found.
-fn count_to_keep(later: [Found], sound_count: Size, flushed_count: Size) -> Size? {
-  claim (result is not none)
-    == (flushed_count > sound_count
-      or later.any(found => found.before.is_flushed and found.before.count > sound_count))
-
-  // No chunk that was flushed is taken for part of a torn tail.
-  claim if flushed_count > sound_count {
-    result is some(count) and every i, found in later {
-      if found.before.count < flushed_count { i < count }
+      later.push(found)
     }
   }
 
-  by_links = count_before_tail(later, sound_count)
-  if flushed_count <= sound_count { return by_links }
-  last = later.find_last_where(found => found.before.count < flushed_count) else -1
-  max(by_links else 0, last + 1)
+  later.truncate(try count_to_keep(later, sound_count, @postscript_count))
+  later
 }
 
-// A break is damage if a later chunk says that it had been flushed. Only what follows the last such
-// flush can be torn.
-fn count_before_tail(later: [Found], sound_count: Size) -> Size? {
-  claim (result is not none)
-    == later.any(found => found.before.is_flushed and found.before.count > sound_count)
+spec fn are_in_order(later: [Found], sound_count: Size) -> Bool {
+  every j, found in later {
+    sound_count <= found.before.count
+      and every i in 0..j { later[i].before.count < found.before.count }
+  }
+}
 
-  // A chunk that isn't whole is kept just if a later one shows that it wasn't torn.
+spec fn Found.shows_flush_of(self, number: Size) -> Bool {
+  @before.is_flushed and @before.count > number
+}
+
+// This alone decides where the log ends. A power cut can't harm a chunk once it's flushed, so a
+// break among those is damage, and all of them are kept. After them, the log ends at its next
+// break.
+fn count_to_keep(later: [Found], sound_count: Size, postscript_count: Size) -> Size? {
+  proved require are_in_order(later, sound_count)
+  claim (result is not none)
+    == (postscript_count > sound_count or later.any(found => found.shows_flush_of(sound_count)))
+
+  // No chunk that the postscript covers is taken for part of a torn tail. Any other that isn't
+  // whole is kept just if a later one shows that it wasn't torn.
   claim if result is some(count) {
     every i, found in later {
-      if not found.is_whole {
+      if found.before.count < postscript_count {
+        i < count
+      } else if not found.is_whole {
         (i < count) == any j in i + 1..later.size { later[j].shows_flush_of(sound_count) }
       }
     }
   }
 
-  first = try later.find_last_where(found => found.shows_flush_of(sound_count))
-  for i, found in later[first..] {
-    if not found.is_whole or found.before.count != later[first].before.count + i {
-      return first + i
-    }
+  flushed_count = count_flushed(later, postscript_count)
+  if flushed_count <= sound_count { return none }
+
+  var next = flushed_count
+  for i, found in later {
+    if found.before.count < flushed_count { continue }
+    if not found.is_whole or found.before.count != next { return i }
+    next += 1
   }
 
   later.size
 }
 
-fn Found.shows_flush_of(self, number: Size) -> Bool {
-  @before.is_flushed and @before.count > number
+// Returns how many of the log's chunks are known to have been flushed. A postscript says so as a
+// later chunk's link would, and does so even if no chunk can be found.
+fn count_flushed(later: [Found], postscript_count: Size) -> Size {
+  claim result >= postscript_count and later.all(found => not found.shows_flush_of(result))
+  claim result == postscript_count
+    or later.any(found => found.before.is_flushed and found.before.count == result)
+
+  var count = postscript_count
+  for found in later {
+    if found.before.is_flushed { count = max(count, found.before.count) }
+  }
+
+  count
 }
 
 // Finds the nearest chunk of the log, by trying each sector in turn.
 fn Trail.search(edit self) -> Found? {
+  claim if succeeds and result is some(found) { old @count <= found.before.count < @count }
+
   var skipped = 0
   for entered in 0..=@reach {
     if entered > 0 { @enter(try @ahead.pop(), 0) }
@@ -173,6 +202,10 @@ fn Trail.take_chunk(edit self, least_missing: Size, most_missing: Size) -> Found
 
   summary = try header.summary_in(bytes)
   size = header.chunk_size()
+
+  // All of this log is from the version that wrote its checkpoint, and any of it may be torn.
+  // Chosen bytes can pass an unkeyed digest, so that's only accepted from a version that had no
+  // other.
   is_whole = if @version == :unsalted {
     header.is_whole_unkeyed(bytes)
   } else {
@@ -185,6 +218,7 @@ fn Trail.take_chunk(edit self, least_missing: Size, most_missing: Size) -> Found
     size,
     summary,
     before,
+    follows_gap: before.count != @count,
     is_whole,
     bytes: bytes[..if is_whole { 0 } else { size }],
   }

@@ -9,7 +9,7 @@ import ../flickering { Flickering }
 import ../images {
   old_disk_size, old_disk_with_files, read_image, salted_disk_with_files, write_image,
 }
-import ../model { Item, Model, ask, random_step }
+import ../model { Item, Model, Step, ask, random_step }
 import ./helpers {
   audited_loaves, monday, no_loss, plan, rescue_all, sound, tree_of, write_and_sync,
 }
@@ -157,13 +157,17 @@ test "with nothing spoiled, a sync that follows a sync and a check writes nothin
 }
 
 // Works a small disk, which is often full, and spoils some of the sectors that its last steps
-// wrote. Those may or may not have been synced.
+// wrote. Those may or may not have been synced. No random step touches the empty file /spare.
 fn decayed_line(seed: Int, edit disk: SimDisk) -> (FileSystem, Model) {
   var rng = random.new(seed)
   disk = SimDisk.new((44 << 10) + rng.below(60 << 10))
   with Drive = edit disk {
     var fs = FileSystem.format(8192)
     var model = Model { capacity: fs.space().capacity, segment_size: 8192 }, before = read_image()
+    for step in [Step.write("/spare", []), :sync] {
+      expect ask(edit fs, :change(step)) == model.ask(:change(step))
+    }
+
     for count in [rng.below(200), 1 + rng.below(15)] {
       before = read_image()
       for _ in 0..count {
@@ -212,6 +216,13 @@ test "whatever has decayed, nothing is lost silently after a check and a sync" (
   }
 }
 
+fn rescue_all_but_the_spare() -> (Report, Map<Text, Item>) {
+  (report, items) = rescue_all()
+  (report, items.filter((path, _) => path != "/spare"))
+}
+
+// The later change is a removal. Something new could get the inode number of a file whose removal
+// was lost, and so tell the twin's rescue more than that the log was flushed.
 test "a check and a sync give a rescue just what a later change and sync would" (seed: u32) {
   set_time_limit(120s)
   for n in 0..10 {
@@ -220,18 +231,17 @@ test "a check and a sync give a rescue just what a later change and sync would" 
     expected = with Drive = edit disk {
       twin.sync()
       checkpoints = twin.stats().checkpoints
-      twin.make_directory("/later") catch Error.no_space | Error.damaged(_) { continue }
-      twin.remove("/later") catch Error.damaged(_) { continue }
+      twin.remove("/spare") catch Error.damaged(_) { continue }
       twin.sync()
       if twin.stats().checkpoints > checkpoints { continue }
-      rescue_all()
+      rescue_all_but_the_spare()
     }
 
     var (fs, _) = decayed_line(10 * Int(seed) + n, edit disk)
     with Drive = edit disk {
       _ = fs.check()
       fs.sync()
-      expect rescue_all() == expected
+      expect rescue_all_but_the_spare() == expected
     }
   }
 }

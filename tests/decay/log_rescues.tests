@@ -156,6 +156,21 @@ test "a lost directory's earlier and later files share a number, unless two have
   ])
 }
 
+test "a file whose removal was lost is offered, unless something new has had its inode number" {
+  var fs = FileSystem.format(8192)
+  write_and_sync(edit fs, "/a", "first")
+  write_and_sync(edit fs, "/gone", "812 g")
+  fs.write("/b", "second")
+  fs.remove("/gone")
+  fs.sync()
+  is_reused = each(true, false)
+  if is_reused { fs.make_directory("/new") }
+  fs.remove("/a")
+  fs.sync()
+  for word in ["first", "second"] { Drive.spoil(sector_with(word)) }
+  expect rescue_all().1.values().has(:file("812 g".bytes)) == not is_reused
+}
+
 test "a torn tail is still discarded after damage" {
   var fs = FileSystem.format(8192)
   write_and_sync(edit fs, "/draft", "spoiled")
