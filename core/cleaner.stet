@@ -7,6 +7,7 @@ import ./chunk { Entry, frame_size, removal_entry_size }
 import ./error { Error }
 import ./log { Log, flush_overhead }
 import ./policy { copying_cost, is_worth_cleaning }
+import ./scan
 import ./usage { dead_count, more_are_dead }
 import ./volume { Volume }
 
@@ -154,9 +155,9 @@ fn evacuate(edit volume: Volume, number: Size, edit buffer: List<u8>) {
   if volume.log.usage.segments[number].is_dead() { return }
   written_at = volume.log.usage.segments[number].written_at
   end = volume.log.usage.segments[number].end
-  log.read_segment(volume.log.layout, volume.log.session, number, end, edit buffer)
+  scan.read_segment(volume.log.layout, volume.log.session, number, end, edit buffer)
   bytes = buffer[..end]
-  slots = log.live_slots_in(bytes, volume.log.usage.segments[number].live_slots)
+  slots = scan.live_slots_in(scan.all_chunks(bytes), volume.log.usage.segments[number].live_slots)
   if slots.sum(slot => slot.0.weight()) != volume.log.usage.segments[number].live_bytes {
     fail Error.damaged("a segment's summaries don't add up to its live bytes")
   }

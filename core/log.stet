@@ -1,12 +1,12 @@
-// Gathers entries into chunks, writes those to segments, and reads them back.
+// Gathers entries into chunks, writes those to segments, and reads blocks back.
 
 import ../drive { Drive, sector_size }
 import ./chain { Chain }
-import ./chunk { Block, Builder, Entry, Header, Inode, Reader }
+import ./chunk { Block, Builder, Entry, Inode }
 import ./error { Error }
 import ./layout { Layout }
 import ./session { Session }
-import ./usage { Place, Usage, has_slot }
+import ./usage { Place, Usage }
 
 // New changes go to the hot stream, whose chunks are linked so that a recovery can follow them. The
 // cleaner's copies go to the cold one, and don't count until a checkpoint says so.
@@ -544,81 +544,4 @@ fn Log.read_range(self, segment: Size, start: Size, end: Size, edit out: List<u8
   var sectors = List.filled((skipped + end - start).round_up(sector_size), u8(0))
   @session.read(@layout.sector_of(segment, start), edit sectors)
   out.extend(sectors[skipped..skipped + end - start])
-}
-
-// Reads the start of a segment into the start of a buffer. One long read costs less than a seek
-// to each summary.
-pub fn read_segment(
-  layout: Layout,
-  session: Session,
-  segment: Size,
-  end: Size,
-  edit buffer: List<u8>,
-) {
-  claim never fails Error.no_space
-
-  buffer.grow_to(end, 0)
-  if end > 0 {
-    session.read(layout.sector_of(segment, 0), edit buffer[..end])
-  }
-}
-
-// Returns the summary of each chunk in a segment, with the offset of the chunk.
-fn summaries_in(segment: [u8]) -> List<([u8], Size)> fails Error {
-  require segment.size % sector_size == 0
-  claim if fails { fails :damaged(_) }
-
-  var summaries = List<([u8], Size)>(), at = 0
-  while at < segment.size {
-    bytes = segment[at..]
-    header = Header.read(bytes)
-    summary = header.summary_in(bytes) else fail :damaged("a summary doesn't match its checksum")
-    summaries.push((summary, at))
-    at += header.chunk_size()
-  }
-
-  summaries
-}
-
-// Returns the entries that have slots, in the order of those, each with its offset in the segment.
-pub fn slots_in(segment: [u8]) -> List<(Entry, Size)> fails Error {
-  require segment.size % sector_size == 0
-
-  var slots = List<(Entry, Size)>()
-  for (summary, at) in summaries_in(segment) {
-    var reader = Reader.new(summary)
-    while not reader.is_at_end() {
-      offset = at + reader.offset
-      entry = reader.next()
-      if entry is not :removal(_) { slots.push((entry, offset)) }
-    }
-  }
-
-  slots
-}
-
-// Returns just the live ones. The others' fields aren't decoded, since every summary was either
-// written or checked in full since mounting, and still matches its checksum.
-pub fn live_slots_in(segment: [u8], live_slots: [u8]) -> List<(Entry, Size)> fails Error {
-  from segment
-  require segment.size % sector_size == 0
-  claim if fails { fails :damaged(_) }
-
-  var slots = List<(Entry, Size)>(), slot = 0
-  for (summary, at) in summaries_in(segment) {
-    var reader = Reader.new(summary)
-    while not reader.is_at_end() {
-      if reader.is_at_removal() {
-        reader.skip()
-        continue
-      }
-
-      if slot / 8 >= live_slots.size { fail :damaged("a segment has too many entries") }
-      offset = at + reader.offset
-      if has_slot(live_slots, slot) { slots.push((reader.next(), offset)) } else { reader.skip() }
-      slot += 1
-    }
-  }
-
-  slots
 }

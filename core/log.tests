@@ -1,5 +1,6 @@
 import random
 import ../drive { SimDisk }
+import ./scan
 
 with Drive = SimDisk.new(100_000)
 
@@ -42,16 +43,17 @@ test "a segment's summaries say who owns each slot" {
   log.flush()
 
   var bytes = List<u8>()
-  read_segment(log.layout, log.session, 0, log.usage.segments[0].end, edit bytes)
-  slots = slots_in(bytes)
+  scan.read_segment(log.layout, log.session, 0, log.usage.segments[0].end, edit bytes)
+  chunks = scan.all_chunks(bytes)
+  slots = scan.slots_in(chunks)
   expect slots.size == 2 and slots[place.slot].0 == :inode(inode)
   expect slots[extent.place.slot] is (:block(block), offset)
     and block.inode == 1
     and bytes[offset..].starts_with("crust")
 
   log.usage.mark_live(place, proof_only(:inode(1)))
-  expect live_slots_in(bytes, log.usage.segments[0].live_slots) == slots[1..]
-  expect live_slots_in(bytes, []) fails Error.damaged(_)
+  expect scan.live_slots_in(chunks, log.usage.segments[0].live_slots) == slots[1..]
+  expect scan.live_slots_in(chunks, []) fails Error.damaged(_)
 }
 
 test "a damaged block is reported, and not returned" {

@@ -7,6 +7,7 @@ import ./chunk
 import ./error { Error }
 import ./layout { Layout }
 import ./log { Extent, Log }
+import ./scan
 import ./session { Session }
 import ./trail { Break, Trail }
 import ./tree { Restorer }
@@ -44,8 +45,8 @@ fn restore(layout: Layout, session: Session, saved: Checkpoint) -> Volume {
     invariant identical(restorer.given, usage.owners)
 
     segment = record else continue
-    log.read_segment(layout, session, number, segment.end, edit buffer)
-    slots = log.slots_in(buffer[..segment.end])
+    scan.read_segment(layout, session, number, segment.end, edit buffer)
+    slots = scan.slots_in(scan.all_chunks(buffer[..segment.end]))
     if slots.size != segment.slot_count { fail Error.damaged("a segment isn't the checkpoint's") }
 
     usage.open(number)

@@ -88,9 +88,10 @@ fn replay<Files: Replayed>(layout: Layout, found: Found, edit waiting: Waiting, 
     survey.doubtful_blocks(found.bytes, found.summary, is_whole: false)
   }
 
-  for sifted in survey.sift(found.summary, doubtful, layout.sector_of(found.segment, found.start)) {
-    match sifted.entry {
-      :block(block) => waiting.push((block, sifted.piece))
+  sector = layout.sector_of(found.segment, found.start)
+  for (entry, offset) in chunk.read_entries(found.summary) {
+    match entry {
+      :block(block) => waiting.push((block, survey.piece_of(entry, sector, offset, doubtful)))
       :inode(inode) => {
         files.commit(waiting, inode)
         waiting.clear()

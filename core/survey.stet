@@ -2,10 +2,10 @@
 
 import ../drive { sector_size }
 import ./checkpoint_format { Checkpoint }
-import ./chunk { Entry, Header }
+import ./chunk { Entry }
 import ./error { Error }
 import ./layout { Layout }
-import ./log
+import ./scan { Chunk }
 import ./session { Session }
 import ./usage { has_slot }
 
@@ -28,8 +28,12 @@ pub fn live_entries(
   var harm = Harm {}, buffer = List<u8>()
   for number, record in saved.segments {
     segment = record else continue
-    log.read_segment(layout, session, number, segment.end, edit buffer)
-    (slots, is_complete) = readable_slots(buffer[..segment.end], layout.sector_of(number, 0))
+    scan.read_segment(layout, session, number, segment.end, edit buffer)
+    bytes = buffer[..segment.end]
+    (chunks, is_complete) = scan.readable_chunks(bytes)
+    slots = scan.slots_in(chunks)
+    doubtful = doubtful_in_segment(bytes, chunks)
+    sector = layout.sector_of(number, 0)
 
     // With the wrong count of slots, it isn't the segment that the checkpoint describes.
     can_match = if is_complete {
@@ -42,7 +46,8 @@ pub fn live_entries(
     for slot in 0..segment.slot_count {
       if not has_slot(segment.live_slots, slot) { continue }
       if can_match and slot < slots.size {
-        visit(slots[slot])
+        (entry, offset) = slots[slot]
+        visit(Sifted { entry, piece: piece_of(entry, sector, offset, doubtful) })
       } else {
         harm.has_lost_entries = true
       }
@@ -52,27 +57,21 @@ pub fn live_entries(
   harm
 }
 
-// Returns a segment's slots up to its first bad summary, and whether that's all of them. It doesn't
-// search for later chunks. Their keys are gone, so a file's contents could pass for one.
-fn readable_slots(segment: [u8], sector: Size) -> (List<Sifted>, Bool) fails Error {
-  var slots = List<Sifted>(), at = 0
-  while at < segment.size {
-    bytes = segment[at..]
-    header = Header.read(bytes)
-    summary = header.summary_in(bytes) else return (slots, false)
+// Returns the offsets in a segment of the blocks that can't be trusted.
+fn doubtful_in_segment(segment: [u8], chunks: [Chunk]) -> Set<Size> fails Error {
+  var doubtful = Set<Size>()
+  for found in chunks {
+    bytes = segment[found.start..]
 
     // A chunk outlives the checkpoint that it followed, so any version may have written this one.
     // It was flushed before it was covered, so unlike one in the trail it can't have been torn.
-    is_whole = header.is_whole(bytes) or header.is_whole_unkeyed(bytes)
-    doubtful = doubtful_blocks(bytes, summary, is_whole)
-    for sifted in sift(summary, doubtful, sector + at / sector_size) {
-      if sifted.entry is not :removal(_) { slots.push(sifted) }
+    is_whole = found.header.is_whole(bytes) or found.header.is_whole_unkeyed(bytes)
+    for offset in doubtful_blocks(bytes, found.summary, is_whole) {
+      doubtful.add(found.start + offset)
     }
-
-    at += header.chunk_size()
   }
 
-  (slots, true)
+  doubtful
 }
 
 // Returns the offsets of a chunk's blocks that can't be trusted. Even a whole chunk can have some,
@@ -91,23 +90,9 @@ pub fn doubtful_blocks(bytes: [u8], summary: [u8], is_whole: Bool) -> Set<Size> 
   Set.of(if failing.is_empty() and not is_whole { blocks } else { failing })
 }
 
-// Returns the entries of the chunk that starts at a sector.
-pub fn sift(summary: [u8], doubtful: Set<Size>, sector: Size) -> List<Sifted> fails Error {
-  from summary
-
-  var sifted = List<Sifted>()
-  for (entry, offset) in chunk.read_entries(summary) {
-    var piece: Piece? = none
-    if entry is :block(block) and not doubtful.has(offset) {
-      piece = Piece {
-        at: sector * sector_size + offset,
-        size: block.size,
-        checksum: block.checksum,
-      }
-    }
-
-    sifted.push(Sifted { entry, piece })
-  }
-
-  sifted
+// Returns none unless the entry is a block that can be trusted. The offsets count from the sector.
+pub fn piece_of(entry: Entry, sector: Size, offset: Size, doubtful: Set<Size>) -> Piece? {
+  :block(block) = entry else return none
+  if doubtful.has(offset) { return none }
+  Piece { at: sector * sector_size + offset, size: block.size, checksum: block.checksum }
 }
