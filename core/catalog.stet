@@ -1,8 +1,7 @@
 // The files and directories that a rescue offers.
 
-import ../drive { sector_size }
-import ./chunk
 import ./error { Error }
+import ./reading { append_from_drive, check_block, read_part }
 import ./session { Session }
 import ./survey { Piece }
 import ./tree
@@ -73,22 +72,13 @@ pub fn Catalog.find(self, path: Str) -> Item fails Error {
 pub fn Catalog.read(self, session: Session, file: File, start: Size, end: Size) -> List<u8> {
   require start <= end <= file.size
 
-  if start == end { return [] }
-  var bytes = List<u8>()
-  first = start / @block_size
-  for piece in @pieces[file.first_piece..][first..end.ceil_div(@block_size)] {
-    skipped = piece.at % sector_size
-    var sectors = List.filled((skipped + piece.size).round_up(sector_size), u8(0))
-    session.read(piece.at / sector_size, edit sectors)
-    contents = sectors[skipped..skipped + piece.size]
-    if chunk.block_checksum(contents) != piece.checksum {
-      fail Error.damaged("a block doesn't match its checksum")
+  read_part(@block_size, start, end, (first, count) => {
+    var bytes = List<u8>()
+    for piece in @pieces[file.first_piece..][first..first + count] {
+      append_from_drive(session, piece.at, piece.size, edit bytes)
+      check_block(bytes.last_items(piece.size), piece.checksum)
     }
 
-    bytes.extend(contents)
-  }
-
-  bytes.truncate(end - first * @block_size)
-  bytes.remove_range(0, start - first * @block_size)
-  bytes
+    bytes
+  })
 }

@@ -5,6 +5,7 @@ import ./chain { Chain }
 import ./chunk { Block, Builder, Entry, Inode }
 import ./error { Error }
 import ./layout { Layout }
+import ./reading { append_from_drive, check_block }
 import ./session { Session }
 import ./usage { Place, Usage }
 
@@ -475,7 +476,8 @@ pub fn Log.flush(edit self) {
   @chain.is_flushed = true
 }
 
-// Returns the contents of one block. A tiny one's sectors are read onto the stack.
+// Returns the contents of one block. Most reads are of a tiny one, so for speed this repeats what
+// `append_from_drive` does, with the sectors on the stack and not on the heap.
 pub simd fn Log.read_block(self, extent: Extent) -> List<u8> {
   claim if succeeds { result.size == extent.size() }
 
@@ -490,7 +492,7 @@ pub simd fn Log.read_block(self, extent: Extent) -> List<u8> {
     @layout.sector_of(extent.place.segment, extent.offset),
     edit sectors[..end.round_up(sector_size)],
   )
-  check_block(extent, sectors[skipped..end])
+  check_block(sectors[skipped..end], extent.checksum)
   sectors[skipped..end]
 }
 
@@ -521,14 +523,8 @@ fn is_followed_by(extent: Extent, next: Extent) -> Bool {
 fn check_blocks(extents: [Extent], contents: [u8]) fails Error {
   var at = 0
   for extent in extents {
-    check_block(extent, contents[at..at + extent.size()])
+    check_block(contents[at..at + extent.size()], extent.checksum)
     at += extent.size()
-  }
-}
-
-inline fn check_block(extent: Extent, contents: [u8]) fails Error {
-  if chunk.block_checksum(contents) != extent.checksum {
-    fail :damaged("a block doesn't match its checksum")
   }
 }
 
@@ -540,8 +536,6 @@ fn Log.read_range(self, segment: Size, start: Size, end: Size, edit out: List<u8
     return
   }
 
-  skipped = start % sector_size
-  var sectors = List.filled((skipped + end - start).round_up(sector_size), u8(0))
-  @session.read(@layout.sector_of(segment, start), edit sectors)
-  out.extend(sectors[skipped..skipped + end - start])
+  at = @layout.sector_of(segment, 0) * sector_size + start
+  append_from_drive(@session, at, end - start, edit out)
 }

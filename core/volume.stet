@@ -6,6 +6,7 @@ import ./chunk { Block, Entry, Inode }
 import ./layout { Layout }
 import ./log { Extent, Log, total_weight }
 import ./policy
+import ./reading { read_part }
 import ./session { Session }
 import ./tree { Location, Tree }
 import ./usage { Place }
@@ -54,14 +55,9 @@ pub spec fn Volume.can_log(self, weight: Int) -> Bool {
 pub fn Volume.read(self, number: u32, start: Size, end: Size) -> List<u8> {
   require start <= end <= @tree.size(number)
 
-  if start == end { return [] }
-  block_size = @log.layout.block_size()
-  first = start / block_size
-  count = end.ceil_div(block_size) - first
-  var bytes = @log.read(List.filled_by(count, i => @tree.extent(number, first + i)))
-  bytes.truncate(end - first * block_size)
-  bytes.remove_range(0, start - first * block_size)
-  bytes
+  read_part(@log.layout.block_size(), start, end, (first, count) => {
+    @log.read(List.filled_by(count, i => @tree.extent(number, first + i)))
+  })
 }
 
 pub inline fn Volume.read_whole(self, number: u32) -> List<u8> {
