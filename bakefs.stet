@@ -248,13 +248,13 @@ pub fn FileSystem.sync(edit self) fails Error | PowerCut uses Drive {
     Log.flush never failed and checkpoint.write_copy never failed
   }
 
-  // It writes both copies of the checkpoint just if a check found the log damaged, and only after
+  // It writes both copies of the checkpoint just if a check asked for a postscript, and only after
   // the log has been flushed.
   claim before checkpoint.write_copy(_, _, _, _) {
-    old @volume.has_damaged_log and Log.flush returned _
+    old @volume.needs_postscript and Log.flush returned _
   }
 
-  claim if succeeds and old @volume.has_damaged_log {
+  claim if succeeds and old @volume.needs_postscript {
     checkpoint.write_copy(copy_number: 0) returned _
       and checkpoint.write_copy(copy_number: 1) returned _
   }
@@ -268,7 +268,7 @@ pub fn FileSystem.sync(edit self) fails Error | PowerCut uses Drive {
 
   @change((edit volume) => {
     volume.log.flush()
-    if volume.has_damaged_log { checkpoint.add_postscript(edit volume) }
+    if volume.needs_postscript { checkpoint.add_postscript(edit volume) }
   })
 }
 
@@ -280,12 +280,13 @@ pub fn FileSystem.checkpoint(edit self) fails Error | PowerCut uses Drive, Rando
 }
 
 // Reads all that's in use on the drive, and reports any damage. The file system carries on as it
-// was, but remembers damage to the log for the next sync to record.
+// was, but has the next sync record damage to the log, or restore the checkpoint if both copies are
+// bad.
 pub fn FileSystem.check(edit self) -> Health fails Error | PowerCut uses Drive {
   claim never uses Drive.write
   claim never uses Drive.flush
-  claim identical(@volume, Volume { ..old @volume, has_damaged_log: @volume.has_damaged_log })
-  claim if old @volume.has_damaged_log { @volume.has_damaged_log }
+  claim identical(@volume, Volume { ..old @volume, needs_postscript: @volume.needs_postscript })
+  claim if old @volume.needs_postscript { @volume.needs_postscript }
 
   @check_running()
   health.check(edit @volume)

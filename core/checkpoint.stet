@@ -57,7 +57,7 @@ pub fn save(edit volume: Volume) {
   proof same_records(saved, volume.log.usage.segments)
   volume.stats.checkpoints += 1
   volume.last_checkpoint = encoded
-  volume.has_damaged_log = false
+  volume.needs_postscript = false
 }
 
 // Says on the drive that all of the log so far was flushed, so that no break in it can pass for a
@@ -67,7 +67,7 @@ pub fn add_postscript(edit volume: Volume) {
 
   last = volume.last_checkpoint else panic("formatting and mounting both save one")
   write_both(volume.log.layout, volume.log.session, last.with_postscript(volume.log.chain.count))
-  volume.has_damaged_log = false
+  volume.needs_postscript = false
 }
 
 // The copy that a mount would load may be the only good one, so it's replaced last. Either may have

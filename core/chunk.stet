@@ -244,11 +244,11 @@ inline fn Builder.next_entry(edit self, size: Size) -> edit [u8] {
   @summary[at..at + size]
 }
 
-// Finishes the current chunk, and returns its checksum.
-pub fn Builder.seal(edit self, link: u64) -> u64 {
+// Finishes the current chunk.
+pub fn Builder.seal(edit self, link: u64) {
   require @start % sector_size == 0
   claim @has_kept(old self) and @end == old @end and @summary_size == old @summary_size
-  claim (old self).is_sealed_in(@sealed(), link) and result == @sealed().load_le64(0)
+  claim (old self).is_sealed_in(@sealed(), link)
 
   summary = @summary[..@summary_size]
   blocks_end = @end - @start
@@ -257,12 +257,10 @@ pub fn Builder.seal(edit self, link: u64) -> u64 {
   out.store_le64(8, link)
   out.store_le32(16, u32(summary_start - header_size))
   out.store_le32(20, u32(summary.size))
-  checksum = xxh.xxh64(summary, seed: seed_of(out))
-  out.store_le64(0, checksum)
+  out.store_le64(0, xxh.xxh64(summary, seed: seed_of(out)))
   out[summary_start..summary_start + summary.size].copy_from(summary)
   out[summary_start + summary.size..].fill(0)
   out.store_le64(blocks_end, keyed_digest(link, out[8..blocks_end], summary))
-  checksum
 }
 
 // Returns the chunk that was just sealed.

@@ -29,12 +29,12 @@ test "a chunk reads back as it was built" (samples: List<Sample>, link: u64) {
   var builder = Builder.new(sector_size + padded, sector_size)
   for sample in samples { builder.add(entry_of(sample), contents_of(sample)) }
   expect builder.has_room(padded - size) and not builder.has_room(padded - size + 1)
-  checksum = builder.seal(link)
+  builder.seal(link)
 
   bytes = builder.sealed()
   header = Header.read(bytes)
   summary = header.summary_in(bytes) else panic("the chunk is sound")
-  expect header.checksum == checksum and header.link == link
+  expect header.checksum == xxh.xxh64(summary, seed: seed_of(bytes)) and header.link == link
   expect header.is_whole(bytes)
   expect header.chunk_size() == bytes.size and bytes.size == padded
 
@@ -52,7 +52,7 @@ test "a changed bit in a header, a digest or a summary is noticed" {
   var builder = Builder.new(sector_size, 0)
   builder.add(:inode(Inode { number: 1, parent: 0, kind: :file, size: 0, name: "loaf" }), [])
   size = frame_size + inode_entry_size + "loaf".size
-  _ = builder.seal(7)
+  builder.seal(7)
   expect is_sound(builder.sealed())
 
   for bit in 0..8 * size {

@@ -20,12 +20,14 @@ pub fn check(edit volume: Volume) -> Health {
 
   unreadable.sort()
   copies = current_copies(volume.log)
+
+  // With neither copy, the log can't be followed. Writing a postscript then restores them both.
   has_whole_log = copies.first() is some(saved) and is_log_whole(volume.log, saved)
   is_sound = unreadable.is_empty()
     and has_whole_log
     and copies is [saved, _]
     and is_intact(volume.log, saved)
-  if not has_whole_log { volume.has_damaged_log = true }
+  if not has_whole_log { volume.needs_postscript = true }
   Health { has_damage: not is_sound, unreadable }
 }
 

@@ -444,7 +444,7 @@ fn Log.write_chunk(edit self, stream: Stream) {
   edit head = @heads[Int(stream)]
   if head.chunk.is_empty() { return }
   sector = @layout.sector_of(head.segment, head.chunk.start)
-  _ = head.chunk.seal(if stream == :hot { @chain.link_at(sector) } else { 0 })
+  head.chunk.seal(if stream == :hot { @chain.link_at(sector) } else { 0 })
 
   size = head.chunk.sealed().size
   Drive.write(sector, head.chunk.sealed())

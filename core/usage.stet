@@ -122,7 +122,8 @@ pub spec fn Usage.keeps(self, place: Place) -> Bool {
 }
 
 // Returns the nearest free segment after the given one, going around at the end of the disk.
-// Rolling forward finds the log's next segment by asking the same question.
+// `Trail.new` lists a checkpoint's free segments in this same order, to find where the log went, so
+// the order is part of the disk's format.
 pub fn Usage.next_free(self, after: Size) -> Size? {
   require after < @segments.size
   claim if result is some(number) { number < @segments.size and @segments[number].state == :free }

@@ -1,5 +1,7 @@
 // The state of a mounted file system, and the two changes that every call comes down to: putting an
-// inode with some of its blocks, and removing one. Each is logged first and then applied.
+// inode with some of its blocks, and removing one. `put` and `remove` log a change and then apply
+// it. Rolling forward only applies them. So does a clearing that's too large to log, which takes a
+// checkpoint instead.
 
 import ./checkpoint_format { Encoded }
 import ./chunk { Block, Entry, Inode }
@@ -26,7 +28,11 @@ pub data Volume {
   clock: Size = 0,  // Counts the changes since formatting, and is what ages are measured by.
   serial: Size = 0,  // The number of the last checkpoint. They count up from the disk's secret.
   last_checkpoint: Encoded? = none,  // This is kept since both copies on the drive may go bad.
-  has_damaged_log: Bool = false,  // Whether a check found damage that could pass for a torn tail.
+
+  // Whether the next sync has to write both copies of the checkpoint again, with a postscript. A
+  // check sets this if the log has damage that could pass for a torn tail, or if neither copy is
+  // whole.
+  needs_postscript: Bool = false,
 }
 
 pub fn Volume.new(layout: Layout, session: Session) -> Volume {

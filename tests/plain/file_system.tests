@@ -1,6 +1,7 @@
-// This folder is the package as it was before it was tuned, without its claims. The tests hold the
-// real one to its answers and to the bytes that it writes, so don't share code between the two or
-// make this one faster.
+// This folder is a plain version of the file system, with no tuning and no claims. It has every
+// call but `check`, so it writes no postscripts, and it has no rescue. The tests hold the real one
+// to its answers and to the bytes that it writes. So a change to either has to be made here too,
+// but don't share code between the two or make this one faster.
 
 import ./checkpoint
 import ./chunk { Entry, Inode }
