@@ -74,9 +74,10 @@ pub fn Catalog.read(self, session: Session, file: File, start: Size, end: Size) 
 
   read_part(@block_size, start, end, (first, count) => {
     var bytes = List<u8>()
-    for piece in @pieces[file.first_piece..][first..first + count] {
+    for piece in @pieces[file.first_piece + first..][..count] {
+      at = bytes.size
       append_from_drive(session, piece.at, piece.size, edit bytes)
-      check_block(bytes.last_items(piece.size), piece.checksum)
+      check_block(bytes[at..], piece.checksum)
     }
 
     bytes

@@ -86,8 +86,13 @@ inline fn slots_where(
         continue
       }
 
-      offset = found.start + reader.offset
-      if is_wanted(slot) { slots.push((reader.next(), offset)) } else { reader.skip() }
+      if is_wanted(slot) {
+        offset = found.start + reader.offset
+        slots.push((reader.next(), offset))
+      } else {
+        reader.skip()
+      }
+
       slot += 1
     }
   }
