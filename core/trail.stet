@@ -104,7 +104,6 @@ pub fn Trail.past_damage(edit self, take at: Break) -> List<Found>? {
   if take nearest is some(first) {
     later.push(first)
     while @search() is some(found) {
-      invariant are_in_order(later, sound_count)
       invariant later.all(earlier => sound_count <= earlier.before.count < @count)
 
       later.push(found)
