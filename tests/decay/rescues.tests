@@ -1,7 +1,6 @@
 // Opens and reads rescues of disks that are sound, or have lost a first sector, a checkpoint, a
 // summary that a checkpoint covers, or some files' contents.
 
-import arrays
 import bakefs { Error, FileSystem, Health, Report, Rescue }
 import random
 import ../../drive { Drive, SimDisk, Traffic, sector_size }
@@ -184,7 +183,7 @@ test "a block that decays after the rescue opens isn't returned" {
 }
 
 // A block that has these bytes keeps its CRC when they're spoiled.
-const spoiled_lookalike: [u8; 5] = arrays.map(crc_polynomial, bits => bits ^ 0xa5)
+const spoiled_lookalike: List<u8> = crc_polynomial.map(bits => bits ^ 0xa5)
 
 test "a file that keeps its CRC when it's spoiled isn't offered, if no other CRC shows the damage" {
   var fs = FileSystem.format(8192)
